@@ -1,0 +1,60 @@
+// What one cell can hold, and how that changes overnight.
+
+const egg_days = 3
+const larva_days = 6
+const capped_days = 12
+pub const brood_days = egg_days + larva_days + capped_days
+const ripening_days = 4
+
+// An age is the number of nights that have passed, so an egg is 0 on the day that it's laid.
+pub type BroodAge = Int where 0 <= it < brood_days
+pub type NectarAge = Int where 0 <= it < ripening_days
+
+pub type Cell =
+  | bare  // Foundation on which no cell has been built yet.
+  | empty
+  | brood(BroodAge)
+  | queen_cell
+  | pollen
+  | nectar(NectarAge)
+  | honey
+
+// What a beekeeper would call a cell at a glance.
+pub type Kind = bare | empty | egg | larva | capped | queen_cell | pollen | nectar | honey
+
+pub fn Cell.kind(self) -> Kind {
+  claim (result is :egg) == (self is :brood(0..=2))
+  claim (result is :larva) == (self is :brood(3..=8))
+  claim (result is :capped) == (self is :brood(9..=20))
+
+  match self {
+    :bare => :bare
+    :empty => :empty
+    :brood(age) if age < egg_days => :egg
+    :brood(age) if age < egg_days + larva_days => :larva
+    :brood(_) => :capped
+    :queen_cell => :queen_cell
+    :pollen => :pollen
+    :nectar(_) => :nectar
+    :honey => :honey
+  }
+}
+
+// Nectar feeds the bees as well as honey does, though only honey can be harvested.
+pub fn Cell.is_sweet(self) -> Bool { self is :nectar(_) | :honey }
+
+pub fn Cell.is_alive(self) -> Bool { self is :brood(_) | :queen_cell }
+
+pub fn Cell.emerges_tomorrow(self) -> Bool {
+  claim result == (self is :brood(20))
+
+  self == :brood(brood_days - 1)
+}
+
+pub fn Cell.tomorrow(self) -> Cell {
+  match self {
+    :brood(age) => if @emerges_tomorrow() { :empty } else { :brood(age + 1) }
+    :nectar(age) => if age + 1 == ripening_days { :honey } else { :nectar(age + 1) }
+    :bare | :empty | :queen_cell | :pollen | :honey => self
+  }
+}

@@ -1,0 +1,96 @@
+// The frames that hang in a row in the hive, and all of their cells.
+import ./cell { Cell, Kind }
+
+pub const columns = 7
+pub const rows = 8
+pub const frame_size = columns * rows
+pub const max_frames = 10
+
+// A cell's position in `Comb.cells`, which goes frame by frame, and row by row from the top.
+pub type Place = Size
+
+pub data Spot { frame: Size, row: Size, column: Size }
+
+pub fn Spot.of(place: Place) -> Spot {
+  Spot { frame: place / frame_size, row: place % frame_size / columns, column: place % columns }
+}
+
+pub fn Spot.place(self) -> Place { @frame * frame_size + @row * columns + @column }
+
+pub type Comb { pub readonly cells: List<Cell> }
+  claim @cells.size % frame_size == 0 and frame_size <= @cells.size <= max_frames * frame_size
+
+pub type FrameCount = Int where 1 <= it <= max_frames
+
+// Returns frames of built, empty cells.
+pub fn Comb.new(frames: FrameCount) -> Comb {
+  Comb { cells: List.filled(frames * frame_size, Cell.empty) }
+}
+
+pub fn Comb.frame_count(self) -> Size { @cells.size / frame_size }
+
+pub fn Comb.frame(self, frame: Size) -> [Cell] {
+  @cells[frame * frame_size..(frame + 1) * frame_size]
+}
+
+pub fn Comb.count(self, kind: Kind) -> Size { @cells.count(cell => cell.kind() == kind) }
+
+pub fn Comb.brood_count(self) -> Size { @cells.count(cell => cell is :brood(_)) }
+
+pub fn Comb.sweet_count(self) -> Size { @cells.count(cell => cell.is_sweet()) }
+
+pub fn Comb.built_count(self) -> Size { @cells.count(cell => cell is not :bare) }
+
+// Ages every cell by a day, and returns the number of workers that emerged.
+pub fn Comb.pass_night(edit self) -> Size {
+  claim @cells.size == old @cells.size
+  claim every at in 0..@cells.size { @cells[at] == (old @cells)[at].tomorrow() }
+  claim result == (old @cells).count(cell => cell is :brood(20))
+
+  emerged = @cells.count(cell => cell.emerges_tomorrow())
+  @cells = @cells.map(cell => cell.tomorrow())
+  emerged
+}
+
+// Goes through `places` in order, and turns cells of the kind `from` into `to` until `limit` have
+// changed. Returns how many did. All of the bees' work on the comb is done by this.
+pub fn Comb.change(edit self, places: [Place], limit: Size, from: Kind, to: Cell) -> Size {
+  claim result <= limit and @cells.size == old @cells.size
+  claim every at in 0..@cells.size {
+    @cells[at] == (old @cells)[at]
+      or (@cells[at] == to and (old @cells)[at].kind() == from and places.has(at))
+  }
+
+  var changed = 0
+  for place in places {
+    if changed < limit and @cells[place].kind() == from {
+      @cells[place] = to
+      changed += 1
+    }
+  }
+
+  changed
+}
+
+// Hangs a frame of bare foundation at this position.
+pub fn Comb.insert_frame(edit self, frame: Size) {
+  require frame <= @frame_count() < max_frames
+
+  start = frame * frame_size
+  @cells = @cells[..start] + List.filled(frame_size, Cell.bare) + @cells[start..]
+}
+
+pub fn Comb.remove_frame(edit self, frame: Size) {
+  require frame < @frame_count() and @frame_count() > 1
+
+  start = frame * frame_size
+  @cells.remove_range(start, start + frame_size)
+}
+
+// Swaps this frame with the one on its right.
+pub fn Comb.swap_frames(edit self, left: Size) {
+  require left + 1 < @frame_count()
+
+  start = left * frame_size
+  @cells = @cells[..start] + @frame(left + 1) + @frame(left) + @cells[start + 2 * frame_size..]
+}
