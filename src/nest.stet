@@ -1,0 +1,61 @@
+// The ball of warmth that the bees keep around their brood. It cuts across several frames, so what
+// is warm depends on the order that the frames hang in.
+import ./comb { Comb, Place, Spot }
+
+const max_warm_cells = 250
+
+// In the cold, the bees can't leave their cluster for food that's more frames away than this.
+pub const cluster_reach = 2
+
+// `frame` is the middle of the nest. A cell is warm if its `distance` is less than `extent`.
+pub data Nest { frame: Size, extent: Size = 0 }
+
+// The square of a cell's distance from the heart of the nest, in quarters of a cell's width. The
+// heart is a little below the middle of its frame, which leaves an arch of stores above the brood.
+fn Nest.distance(self, place: Place) -> Int {
+  spot = Spot.of(place)
+  across = 4 * spot.column + 2 * (spot.row % 2) - 13
+  down = 4 * spot.row - 17
+  along = 8 * (spot.frame - @frame)
+  across * across + down * down + along * along
+}
+
+pub fn Nest.is_warm(self, place: Place) -> Bool { @distance(place) < @extent }
+
+// The bees keep the heart of the nest for the queen, however short of room they are.
+pub fn Nest.is_heart(self, place: Place) -> Bool { 2 * @distance(place) < @extent }
+
+// Brood survives a little way outside the warmth, so that a shrinking nest doesn't kill its edge.
+pub fn Nest.is_exposed(self, place: Place) -> Bool { @distance(place) >= 2 * @extent }
+
+pub fn Nest.is_in_reach(self, place: Place) -> Bool {
+  (Spot.of(place).frame - @frame).abs() <= cluster_reach
+}
+
+// Lists every place on the comb, from the heart of the nest outward.
+pub fn Nest.outward(self, comb: Comb) -> List<Place> {
+  var places = List.filled_by(comb.cells.size, place => Place(place))
+  places.sort_by_int(place => @distance(place))
+  places
+}
+
+// Returns the nest after a night. It moves a frame toward the middle of the brood, and is as large
+// as these workers can heat.
+pub fn Nest.settled(self, comb: Comb, workers: Size, celsius: Int) -> Nest {
+  var nest = Nest { frame: @frame }
+  if middle_brood_frame(comb) is some(middle) { nest.frame += (middle - @frame).sign() }
+
+  warm_cells = min(workers * (55 + 3 * celsius) / 100, max_warm_cells)
+  places = nest.outward(comb)
+  if places.first_items(warm_cells).last() is some(edge) { nest.extent = nest.distance(edge) + 1 }
+  nest
+}
+
+fn middle_brood_frame(comb: Comb) -> Size? {
+  var frames = List<Size>()
+  for place, cell in comb.cells {
+    if cell is :brood(_) { frames.push(Spot.of(place).frame) }
+  }
+
+  frames.get(frames.size / 2)
+}
