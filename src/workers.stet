@@ -1,0 +1,48 @@
+// The adult workers, whose jobs change as they age.
+
+// Wear is a worker's age, in tenths of a summer's day.
+const builder_wear = 100
+const forager_wear = 190
+const life_wear = 400
+
+pub type Job = nurse | builder | forager
+
+fn job_at(wear: Size) -> Job {
+  if wear < builder_wear { :nurse } else if wear < forager_wear { :builder } else { :forager }
+}
+
+// This has an item for each worker, the oldest first.
+pub type Workers { wear: List<Size> }
+
+pub fn Workers.of_all_ages(count: Size) -> Workers {
+  Workers { wear: List.filled_by(count, at => (count - 1 - at) * life_wear / count) }
+}
+
+pub fn Workers.count(self) -> Size { @wear.size }
+
+pub fn Workers.doing(self, job: Job) -> Size { @wear.count(wear => job_at(wear) == job) }
+
+// A nurse feeds one larva. Older bees can stand in, as they must after winter, but it takes four.
+pub fn Workers.larvae_fed(self) -> Size {
+  nurses = @doing(:nurse)
+  nurses + (@count() - nurses) / 4
+}
+
+// The number who will have died of old age after this much more wear.
+pub fn Workers.worn_out_by(self, more_wear: Size) -> Size {
+  @wear.count(wear => wear + more_wear >= life_wear)
+}
+
+pub fn Workers.pass_night(edit self, more_wear: Size, emerged: Size) {
+  claim @count() == old @count() - old @worn_out_by(more_wear) + emerged
+
+  @wear.retain(wear => wear + more_wear < life_wear)
+  for edit wear in @wear { wear += more_wear }
+  @wear.grow_by(emerged, 0)
+}
+
+pub fn Workers.lose_oldest(edit self, count: Size) {
+  require count <= @count()
+
+  @wear.remove_range(0, count)
+}
