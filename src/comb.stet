@@ -41,11 +41,20 @@ pub fn Comb.sweet_count(self) -> Size { @cells.count(cell => cell.is_sweet()) }
 
 pub fn Comb.built_count(self) -> Size { @cells.count(cell => cell is not :bare) }
 
+pub spec fn sweet_cells(cells: [Cell]) -> Int { cells.count(cell => cell is :honey | :nectar(_)) }
+
+spec fn sweet_gain(from: Kind, to: Cell, changed: Int) -> Int {
+  gained = if to is :honey | :nectar(_) { changed } else { 0 }
+  lost = if from is :honey | :nectar { changed } else { 0 }
+  gained - lost
+}
+
 // Ages every cell by a day, and returns the number of workers that emerged.
 pub fn Comb.pass_night(edit self) -> Size {
   claim @cells.size == old @cells.size
   claim every at in 0..@cells.size { @cells[at] == (old @cells)[at].tomorrow() }
   claim result == (old @cells).count(cell => cell is :brood(20))
+  claim sweet_cells(@cells) == sweet_cells(old @cells)
 
   emerged = @cells.count(cell => cell.emerges_tomorrow())
   @cells = @cells.map(cell => cell.tomorrow())
@@ -61,8 +70,12 @@ pub fn Comb.change(edit self, places: [Place], limit: Size, from: Kind, to: Cell
       or (@cells[at] == to and (old @cells)[at].kind() == from and places.has(at))
   }
 
+  claim sweet_cells(@cells) == sweet_cells(old @cells) + sweet_gain(from, to, result)
+
   var changed = 0
   for place in places {
+    invariant sweet_cells(@cells) == sweet_cells(old @cells) + sweet_gain(from, to, changed)
+
     if changed < limit and @cells[place].kind() == from {
       @cells[place] = to
       changed += 1

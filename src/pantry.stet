@@ -1,0 +1,68 @@
+// Putting food into cells and taking it out again.
+import ./cell { Cell }
+import ./comb { Comb, Place, sweet_cells }
+import ./nest { Nest }
+
+// Food is measured in loads, and takes up a cell only once there's enough to fill it.
+pub const loads_per_cell = 1000
+
+// The loads that the bees are passing around, which aren't in any cell.
+pub data Pantry { nectar: Size = 0, pollen: Size = 0 }
+
+// All of the colony's honey and nectar, in loads.
+pub spec fn sweet_loads(pantry: Pantry, comb: Comb) -> Int {
+  pantry.nectar + 1000 * sweet_cells(comb.cells)
+}
+
+// Whether all of the brood and queen cells are just as they were.
+pub spec fn is_same_life(before: [Cell], after: [Cell]) -> Bool {
+  after.size == before.size and every at in 0..after.size {
+    after[at] == before[at] or not (after[at].is_alive() or before[at].is_alive())
+  }
+}
+
+// Eats up to `wanted` loads, opening cells at `places` as needed. Returns the loads eaten.
+pub fn Pantry.eat_honey(edit self, edit comb: Comb, places: [Place], wanted: Size) -> Size {
+  claim is_same_life(old comb.cells, comb.cells)
+  claim sweet_loads(self, comb) == old sweet_loads(self, comb) - result
+
+  @nectar += loads_per_cell * comb.change(places, cells_short(@nectar, wanted), :nectar, :empty)
+  @nectar += loads_per_cell * comb.change(places, cells_short(@nectar, wanted), :honey, :empty)
+  eaten = min(@nectar, wanted)
+  @nectar -= eaten
+  eaten
+}
+
+pub fn Pantry.eat_pollen(edit self, edit comb: Comb, places: [Place], wanted: Size) -> Size {
+  claim is_same_life(old comb.cells, comb.cells)
+  claim sweet_loads(self, comb) == old sweet_loads(self, comb)
+
+  @pollen += loads_per_cell * comb.change(places, cells_short(@pollen, wanted), :pollen, :empty)
+  eaten = min(@pollen, wanted)
+  @pollen -= eaten
+  eaten
+}
+
+fn cells_short(loose: Size, wanted: Size) -> Size {
+  max(wanted - loose, 0).ceil_div(loads_per_cell)
+}
+
+// Puts loose food into empty cells, and returns the loads of nectar for which there was no room.
+// Pollen goes as near to the brood as it may. Nectar goes outside the warmth until that's full, and
+// then into the queen's laying room.
+pub fn Pantry.store(edit self, edit comb: Comb, nest: Nest) -> Size {
+  claim is_same_life(old comb.cells, comb.cells)
+  claim sweet_loads(self, comb) == old sweet_loads(self, comb) - result
+  claim every at, cell in old comb.cells { cell is :empty or comb.cells[at] == cell }
+
+  places = nest.outward(comb).filter(place => not nest.is_heart(place))
+  _ = comb.change(places, @pollen / loads_per_cell, :empty, :pollen)
+  @pollen %= loads_per_cell
+
+  cool = places.filter(place => not nest.is_warm(place))
+  warm = places.filter(place => nest.is_warm(place))
+  cells = @nectar / loads_per_cell
+  stored = comb.change(cool + warm.reversed(), cells, :empty, :nectar(0))
+  @nectar %= loads_per_cell
+  (cells - stored) * loads_per_cell
+}
