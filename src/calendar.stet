@@ -13,14 +13,14 @@ pub table Month | title: Str  | days: Size | celsius: Int | eggs: Size | wear: S
   may           | "May"       | 31         | 16           | 9          | 10
   june          | "June"      | 30         | 20           | 8          | 10
   july          | "July"      | 31         | 23           | 6          | 10
-  august        | "August"    | 31         | 24           | 5          | 9
-  september     | "September" | 30         | 21           | 4          | 5
-  october       | "October"   | 31         | 16           | 2          | 2
+  august        | "August"    | 31         | 24           | 4          | 10
+  september     | "September" | 30         | 21           | 3          | 10
+  october       | "October"   | 31         | 16           | 2          | 4
   november      | "November"  | 30         | 10           | 0          | 1
   december      | "December"  | 31         | 5            | 0          | 1
   january       | "January"   | 31         | 2            | 0          | 1
   february      | "February"  | 28         | 2            | 2          | 2
-  march         | "March"     | 31         | 6            | 4          | 4
+  march         | "March"     | 31         | 6            | 4          | 3
 }
 
 pub fn Month.next(self) -> Month { Month.all[(Int(self) + 1) % Month.all.size] }

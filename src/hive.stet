@@ -1,0 +1,203 @@
+// The colony, and what it does in a day.
+import ./calendar { Day }
+import ./cell { brood_days }
+import ./comb { Comb, Place }
+import ./meadow { Outdoors }
+import ./nest { Nest }
+import ./pantry { Pantry, loads_per_cell, sweet_loads }
+import ./workers { Workers }
+
+// These are in loads a day.
+const worker_honey = 3
+const flying_honey = 3
+const larva_honey = 45
+const larva_pollen = 30
+
+const wax_loads = 250  // The nectar that it takes to build one cell.
+const builders_per_cell = 8
+const pollen_cells_wanted = 32
+const chill_celsius = 18  // Exposed brood dies on days that are cooler than this.
+const max_chilled = 4     // In a day.
+
+// What happened in one day.
+pub data Report {
+  emerged: Size = 0,
+  laid: Size = 0,
+  chilled: Size = 0,  // Brood that died of cold.
+  unfed: Size = 0,    // Larvae that died for lack of food or nurses.
+  starved: Size = 0,  // Workers that died of hunger.
+
+  // These are loads of nectar or honey.
+  gathered: Size = 0,
+  eaten: Size = 0,
+  made_into_wax: Size = 0,
+  turned_away: Size = 0,
+}
+
+spec fn Report.honey_gain(self) -> Int { @gathered - @eaten - @made_into_wax - @turned_away }
+
+// The hive as it is on the evening of `day`.
+pub type Hive {
+  pub readonly seed: u32,
+  pub readonly day: Day = 0,
+  pub readonly comb: Comb,
+  pub readonly nest: Nest,
+  pub readonly workers: Workers,
+  pub readonly pantry: Pantry = Pantry {},
+  pub readonly today: Report = Report {},
+}
+
+// Returns a small, healthy colony that has come through the winter on five frames.
+pub fn Hive.new(seed: u32) -> Hive {
+  workers = Workers.of_all_ages(130)
+  var comb = Comb.new(5)
+  nest = Nest { frame: 2 }.settled(comb, workers.count(), calendar.usual_celsius(0))
+  places = nest.outward(comb)
+  for age in reverse 0..brood_days { _ = comb.change(places, 4, :empty, :brood(age)) }
+  _ = comb.change(places.filter(place => not nest.is_warm(place)), 20, :empty, :pollen)
+  _ = comb.change(places.reversed(), 50, :empty, :honey)
+  Hive { seed, comb, nest, workers }
+}
+
+pub fn Hive.outdoors(self) -> Outdoors { meadow.outdoors(@seed, @day) }
+
+fn Hive.warm_places(self) -> List<Place> {
+  @nest.outward(@comb).filter(place => @nest.is_warm(place))
+}
+
+// The places that the bees can take food from today, nearest first.
+fn Hive.places_in_reach(self) -> List<Place> {
+  is_cold = @outdoors().is_cold()
+  @nest.outward(@comb).filter(place => not is_cold or @nest.is_in_reach(place))
+}
+
+pub fn Hive.laying_room(self) -> Size {
+  @warm_places().count(place => @comb.cells[place] is :empty)
+}
+
+// The eggs that the queen would lay today if she had room. She holds back for lack of food or
+// nurses.
+pub fn Hive.eggs_wanted(self) -> Size {
+  if @comb.count(:pollen) == 0 or @comb.sweet_count() == 0 { return 0 }
+  min(calendar.month_of(@day).eggs, @workers.larvae_fed() / 7)
+}
+
+// The loads of honey that the adults need today. Each frame adds to the cost of heating the hive.
+fn Hive.adult_appetite(self) -> Size {
+  outdoors = @outdoors()
+  flight = if outdoors.can_fly() { @workers.doing(:forager) * flying_honey } else { 0 }
+  heating = max(12 - outdoors.celsius, 0) * @comb.frame_count() * 2
+  @workers.count() * worker_honey + flight + heating
+}
+
+// Whether each cell of brood was laid today, or else is a day older than it was yesterday.
+spec fn is_day_older(yesterday: Comb, today: Comb) -> Bool {
+  today.cells.size == yesterday.cells.size and every at, cell in today.cells {
+    if cell is :brood(age) and age > 0 { yesterday.cells[at] == :brood(age - 1) }
+  }
+}
+
+pub fn Hive.pass_day(edit self) {
+  claim @day == old @day + 1
+
+  // Brood can't skip a day, and only brood that has had its 21 days becomes workers.
+  claim is_day_older(old @comb, @comb)
+  claim @today.emerged == (old @comb.cells).count(cell => cell is :brood(20))
+  claim @workers.count() <= old @workers.count() + @today.emerged
+
+  // Every new egg is in a warm cell.
+  claim every at, cell in @comb.cells {
+    if cell is :brood(0) { @nest.is_warm(at) }
+  }
+
+  // All of the honey is accounted for.
+  claim sweet_loads(@pantry, @comb) == old sweet_loads(@pantry, @comb) + @today.honey_gain()
+
+  @day += 1
+  @today = Report { emerged: @comb.pass_night() }
+  @workers.pass_night(calendar.month_of(@day).wear, @today.emerged)
+  @nest = @nest.settled(@comb, @workers.count(), calendar.usual_celsius(@day))
+  @chill_brood()
+  @forage()
+  @feed_adults()
+  @feed_larvae()
+  @build()
+
+  // The queen goes last, so she gets only the cells that the foragers have left her.
+  @today.turned_away = @pantry.store(edit @comb, @nest)
+  @today.laid = @comb.change(@warm_places(), @eggs_wanted(), :empty, :brood(0))
+}
+
+// The honey that the colony woke up with, going by what it has now and by today's report.
+spec fn Hive.honey_at_dawn(self) -> Int { sweet_loads(@pantry, @comb) - @today.honey_gain() }
+
+// A chore adds no brood and no workers, and reports any honey that it gains or uses.
+spec fn is_chore(before: Hive, after: Hive) -> Bool {
+  after.honey_at_dawn() == before.honey_at_dawn()
+    and after.workers.count() <= before.workers.count()
+    and after.comb.cells.size == before.comb.cells.size
+    and every at, cell in after.comb.cells {
+      if cell is :brood(_) { before.comb.cells[at] == cell }
+    }
+}
+
+fn Hive.chill_brood(edit self) {
+  claim is_chore(old self, self)
+
+  if @outdoors().celsius >= chill_celsius { return }
+
+  exposed = @nest.outward(@comb).filter(place => @nest.is_exposed(place))
+  @today.chilled += @comb.change(exposed, max_chilled, :larva, :empty)
+  @today.chilled += @comb.change(exposed, max_chilled - @today.chilled, :egg, :empty)
+  @today.chilled += @comb.change(exposed, max_chilled - @today.chilled, :capped, :empty)
+}
+
+fn Hive.forage(edit self) {
+  claim is_chore(old self, self)
+
+  outdoors = @outdoors()
+  foragers = @workers.doing(:forager)
+  for_pollen = if @comb.count(:pollen) < pollen_cells_wanted { foragers / 4 } else { 0 }
+  nectar = (foragers - for_pollen) * outdoors.nectar
+  @today.gathered += nectar
+  @pantry.nectar += nectar
+  @pantry.pollen += for_pollen * outdoors.pollen
+}
+
+// A fifth of the workers who go without food die that day.
+fn Hive.feed_adults(edit self) {
+  claim is_chore(old self, self)
+
+  appetite = @adult_appetite()
+  eaten = @pantry.eat_honey(edit @comb, @places_in_reach(), appetite)
+  @today.eaten += eaten
+  if eaten < appetite {
+    @today.starved = (@workers.count() * (appetite - eaten)).ceil_div(5 * appetite)
+    @workers.lose_oldest(@today.starved)
+  }
+}
+
+// A larva needs a nurse, pollen and honey every day. Those at the edge are the first to go without.
+fn Hive.feed_larvae(edit self) {
+  claim is_chore(old self, self)
+
+  larvae = @comb.count(:larva)
+  places = @places_in_reach()
+  nursed = min(larvae, @workers.larvae_fed())
+  given_pollen = @pantry.eat_pollen(edit @comb, places, nursed * larva_pollen) / larva_pollen
+  honey = @pantry.eat_honey(edit @comb, places, given_pollen * larva_honey)
+  @today.eaten += honey
+  unfed = larvae - honey / larva_honey
+  @today.unfed = @comb.change(@nest.outward(@comb).reversed(), unfed, :larva, :empty)
+}
+
+// Builders make wax only from nectar that's left over from today's foraging.
+fn Hive.build(edit self) {
+  claim is_chore(old self, self)
+
+  spare = max(@today.gathered - @today.eaten, 0)
+  cells = min(@workers.doing(:builder) / builders_per_cell, spare / wax_loads)
+  wax = wax_loads * @comb.change(@nest.outward(@comb), cells, :bare, :empty)
+  @today.made_into_wax += wax
+  @pantry.nectar -= wax
+}
