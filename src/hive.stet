@@ -1,7 +1,9 @@
 // The colony, and what it does in a day.
+part keeper
+
 import ./calendar { Day }
-import ./cell { brood_days }
-import ./comb { Comb, Place }
+import ./cell { Cell, Kind, brood_days }
+import ./comb { Comb, Place, frame_size, max_frames }
 import ./meadow { Outdoors }
 import ./nest { Nest }
 import ./pantry { Pantry, loads_per_cell, sweet_loads }
@@ -45,6 +47,7 @@ pub type Hive {
   pub readonly workers: Workers,
   pub readonly pantry: Pantry = Pantry {},
   pub readonly today: Report = Report {},
+  pub readonly harvested: Size = 0,  // Cells of honey, since the first day.
 }
 
 // Returns a small, healthy colony that has come through the winter on five frames.

@@ -1,11 +1,13 @@
-import ./cell { Kind }
-
 fn Hive.pass_days(edit self, days: Size) {
   for _ in 0..days { @pass_day() }
 }
 
 fn Hive.take_all(edit self, kind: Kind) {
   _ = @comb.change(@nest.outward(@comb), @comb.cells.size, kind, :empty)
+}
+
+fn Hive.first_place(self, kind: Kind) -> Place {
+  @comb.cells.find_where(cell => cell.kind() == kind) else panic("there's no {kind}")
 }
 
 test "the colony grows through the spring" {
@@ -47,4 +49,52 @@ test "foundation is built while nectar comes in, and not in winter" {
   hive.comb.insert_frame(5)
   hive.pass_days(14)
   expect (hive.comb.count(:bare) < 56) == (day == 35)
+}
+
+test "the hive takes ten frames, and the nest stays on its own" {
+  var hive = Hive.new(1)
+  middle = copy hive.comb.frame(hive.nest.frame)
+  for frame in [0, 6, 3, 5, 0] { hive.add_frame(frame) }
+  expect hive.comb.frame(hive.nest.frame) == middle
+  expect hive.add_frame(0) fails :hive_full
+}
+
+test "a harvest takes the honey on one frame, but never brood or the last frame" {
+  var hive = Hive.new(1)
+  expect hive.harvest(2) fails :has_brood
+  honey = hive.harvest(0)
+  expect honey > 0 and hive.harvested == honey and hive.comb.count(:honey) == 50 - honey
+  expect hive.nest.frame == 1
+
+  for kind in [Kind.egg, Kind.larva, Kind.capped] { hive.take_all(kind) }
+  for frame in reverse 1..4 { _ = hive.harvest(frame) }
+  expect hive.nest.frame == 0
+  expect hive.harvest(0) fails :last_frame
+}
+
+test "brood that's moved far from the nest is chilled in April, but not in July" {
+  day = each(0, 100)
+  var hive = Hive { ..Hive.new(1), day }
+  for _ in 0..3 { hive.add_frame(3) }
+  hive.pass_day()
+  expect hive.today.chilled == if day == 0 { max_chilled } else { 0 }
+}
+
+test "in the cold, the bees starve unless their honey is moved within reach" {
+  var hive = Hive { ..Hive.new(1), day: 280 }
+  hive.take_all(:honey)
+  _ = hive.comb.change([0, 1, 2], 3, :empty, :honey)
+  hive.add_frame(1)
+  is_moved = each(false, true)
+  if is_moved { hive.swap_frames(0) }
+  hive.pass_day()
+  expect (hive.today.starved == 0) == is_moved
+}
+
+test "stores can be scraped out of a cell, and brood can't" {
+  var hive = Hive.new(1)
+  expect hive.scrape(0) == :honey and hive.harvested == 1
+  expect hive.scrape(0) fails :holds_nothing
+  expect hive.scrape(hive.first_place(:pollen)) == :pollen and hive.harvested == 1
+  expect hive.scrape(hive.first_place(:larva)) fails :is_brood
 }

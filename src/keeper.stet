@@ -1,0 +1,90 @@
+// What the beekeeper can do to the hive. None of it takes any of the bees' time.
+part of hive
+
+pub table Refusal | message: Str {
+  hive_full       | "The hive is full. Harvest a frame to make space for another."
+  last_frame      | "The bees need at least one frame."
+  has_brood       | "That frame has brood on it. Wait until it has all emerged."
+  is_brood        | "That's a future worker. Leave it be."
+  holds_nothing   | "There's nothing in that cell to scrape out."
+}
+
+// Hangs a frame of bare foundation at this position, moving later frames along.
+pub fn Hive.add_frame(edit self, frame: Size) {
+  require frame <= @comb.frame_count()
+
+  claim fails == (old @comb.frame_count() == 10)
+  claim if fails {
+    identical(self, old self)
+  } else {
+    @comb.cells == old with_frames(@comb, frame, 0, List.filled(frame_size, Cell.bare))
+  }
+
+  if @comb.frame_count() == max_frames { fail Refusal.hive_full }
+  @comb.insert_frame(frame)
+  if frame <= @nest.frame { @nest.frame += 1 }
+}
+
+// Swaps this frame with the one on its right. The nest stays where it is until the next morning.
+pub fn Hive.swap_frames(edit self, left: Size) {
+  require left + 1 < @comb.frame_count()
+
+  claim @comb.cells == old with_frames(@comb, left, 2, @comb.frame(left + 1) + @comb.frame(left))
+
+  @comb.swap_frames(left)
+}
+
+// Takes a frame away, and returns the cells of ripe honey that were on it.
+pub fn Hive.harvest(edit self, frame: Size) -> Size {
+  require frame < @comb.frame_count()
+
+  claim fails == old (@comb.frame_count() == 1 or has_young(@comb.frame(frame)))
+  claim if fails {
+    identical(self, old self)
+  } else {
+    @comb.cells == old with_frames(@comb, frame, 1, [])
+      and result == (old @comb).frame(frame).count(cell => cell is :honey)
+      and @harvested == old @harvested + result
+  }
+
+  if @comb.frame(frame).any(cell => cell.is_alive()) { fail Refusal.has_brood }
+  if @comb.frame_count() == 1 { fail Refusal.last_frame }
+
+  honey = @comb.frame(frame).count(cell => cell is :honey)
+  @harvested += honey
+  @comb.remove_frame(frame)
+  if frame < @nest.frame or @nest.frame == @comb.frame_count() { @nest.frame -= 1 }
+  honey
+}
+
+// Empties one cell, and returns what was in it. Ripe honey is added to the harvest.
+pub fn Hive.scrape(edit self, place: Place) -> Kind {
+  require place < @comb.cells.size
+
+  claim if (old @comb.cells)[place] is :brood(_) { fails }
+  claim if fails { identical(self, old self) }
+  claim @comb.cells.size == old @comb.cells.size
+  claim every at, cell in @comb.cells {
+    cell == (old @comb.cells)[at] or (at == place and cell is :empty)
+  }
+
+  kind = @comb.cells[place].kind()
+  match kind {
+    :bare | :empty => fail Refusal.holds_nothing
+    :egg | :larva | :capped => fail Refusal.is_brood
+    :honey => @harvested += 1
+    :pollen | :nectar | :queen_cell => {}
+  }
+
+  _ = @comb.change([place], 1, kind, :empty)
+  kind
+}
+
+// The comb's cells, with `replacement` in place of `count` frames from `first` on.
+spec fn with_frames(comb: Comb, first: Int, count: Int, replacement: [Cell]) -> [Cell] {
+  comb.cells[..first * frame_size] + replacement + comb.cells[(first + count) * frame_size..]
+}
+
+spec fn has_young(cells: [Cell]) -> Bool {
+  any cell in cells { cell is :brood(_) | :queen_cell }
+}
