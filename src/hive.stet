@@ -1,9 +1,9 @@
 // The colony, and what it does in a day.
-part keeper
+part keeper, swarming
 
 import ./calendar { Day }
 import ./cell { Cell, Kind, brood_days }
-import ./comb { Comb, Place, frame_size, max_frames }
+import ./comb { Comb, Place, Spot, frame_size, max_frames }
 import ./meadow { Outdoors }
 import ./nest { Nest }
 import ./pantry { Pantry, loads_per_cell, sweet_loads }
@@ -15,8 +15,8 @@ const flying_honey = 3
 const larva_honey = 45
 const larva_pollen = 30
 
-const wax_loads = 250  // The nectar that it takes to build one cell.
-const builders_per_cell = 8
+const wax_loads = 200  // The nectar that it takes to build one cell.
+const builders_per_cell = 4
 const pollen_cells_wanted = 32
 const chill_celsius = 18  // Exposed brood dies on days that are cooler than this.
 const max_chilled = 4     // In a day.
@@ -28,6 +28,7 @@ pub data Report {
   chilled: Size = 0,  // Brood that died of cold.
   unfed: Size = 0,    // Larvae that died for lack of food or nurses.
   starved: Size = 0,  // Workers that died of hunger.
+  swarmed: Size = 0,  // Workers that left with the old queen.
 
   // These are loads of nectar or honey.
   gathered: Size = 0,
@@ -47,7 +48,9 @@ pub type Hive {
   pub readonly workers: Workers,
   pub readonly pantry: Pantry = Pantry {},
   pub readonly today: Report = Report {},
-  pub readonly harvested: Size = 0,  // Cells of honey, since the first day.
+  pub readonly urge: Urge = 0,
+  pub readonly days_until_queen: Size = 0,  // This is 0 while there's a laying queen.
+  pub readonly harvested: Size = 0,         // Cells of honey, since the first day.
 }
 
 // Returns a small, healthy colony that has come through the winter on five frames.
@@ -81,7 +84,7 @@ pub fn Hive.laying_room(self) -> Size {
 // The eggs that the queen would lay today if she had room. She holds back for lack of food or
 // nurses.
 pub fn Hive.eggs_wanted(self) -> Size {
-  if @comb.count(:pollen) == 0 or @comb.sweet_count() == 0 { return 0 }
+  if @days_until_queen > 0 or @comb.count(:pollen) == 0 or @comb.sweet_count() == 0 { return 0 }
   min(calendar.month_of(@day).eggs, @workers.larvae_fed() / 7)
 }
 
@@ -113,6 +116,11 @@ pub fn Hive.pass_day(edit self) {
     if cell is :brood(0) { @nest.is_warm(at) }
   }
 
+  // A swarm comes only after 12 days of warning, each of them brought on by crowding.
+  claim @urge <= old @urge + 1
+  claim if @urge > old @urge { @is_crowded() and @is_short_of_laying_room() }
+  claim if @today.swarmed > 0 { old @urge == 12 }
+
   // All of the honey is accounted for.
   claim sweet_loads(@pantry, @comb) == old sweet_loads(@pantry, @comb) + @today.honey_gain()
 
@@ -120,6 +128,7 @@ pub fn Hive.pass_day(edit self) {
   @today = Report { emerged: @comb.pass_night() }
   @workers.pass_night(calendar.month_of(@day).wear, @today.emerged)
   @nest = @nest.settled(@comb, @workers.count(), calendar.usual_celsius(@day))
+  @raise_queen_cells()
   @chill_brood()
   @forage()
   @feed_adults()
@@ -129,6 +138,7 @@ pub fn Hive.pass_day(edit self) {
   // The queen goes last, so she gets only the cells that the foragers have left her.
   @today.turned_away = @pantry.store(edit @comb, @nest)
   @today.laid = @comb.change(@warm_places(), @eggs_wanted(), :empty, :brood(0))
+  @consider_swarming()
 }
 
 // The honey that the colony woke up with, going by what it has now and by today's report.

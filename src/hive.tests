@@ -10,9 +10,9 @@ fn Hive.first_place(self, kind: Kind) -> Place {
   @comb.cells.find_where(cell => cell.kind() == kind) else panic("there's no {kind}")
 }
 
-test "the colony grows through the spring" {
+test "the colony grows through April" {
   var hive = Hive.new(u32(each(1..=5)))
-  hive.pass_days(45)
+  hive.pass_days(28)
   expect hive.workers.count() > 160
 }
 
@@ -97,4 +97,56 @@ test "stores can be scraped out of a cell, and brood can't" {
   expect hive.scrape(0) fails :holds_nothing
   expect hive.scrape(hive.first_place(:pollen)) == :pollen and hive.harvested == 1
   expect hive.scrape(hive.first_place(:larva)) fails :is_brood
+}
+
+fn hive_with_queen_cells(seed: u32) -> Hive {
+  var hive = Hive.new(seed)
+  while not hive.has_queen_cells() and hive.day < 122 { hive.pass_day() }
+  expect hive.has_queen_cells()
+  hive
+}
+
+// Returns whether a swarm left within this many days, and stops on that day if so.
+fn Hive.swarms_within(edit self, days: Size) -> Bool {
+  for _ in 0..days {
+    @pass_day()
+    if @today.swarmed > 0 { return true }
+  }
+
+  false
+}
+
+test "a swarm takes half of the workers, and leaves a gap in the brood" {
+  var hive = hive_with_queen_cells(u32(each(1..=5)))
+  expect hive.swarms_within(60)
+  expect hive.workers.count() - hive.today.swarmed is 0 | 1
+  expect hive.scrape(hive.first_place(:queen_cell)) fails :needs_queen
+
+  var laid = List<Size>(), emerged = List<Size>()
+  for _ in 0..40 {
+    hive.pass_day()
+    laid.push(hive.today.laid)
+    emerged.push(hive.today.emerged)
+  }
+
+  expect laid[..18].sum() == 0 and laid[18] > 0
+  expect emerged[21..39].sum() == 0 and emerged[39] > 0
+}
+
+test "new frames in the nest call off a swarm" {
+  var hive = hive_with_queen_cells(u32(each(1..=5)))
+  hive.add_frame(hive.nest.frame)
+  hive.add_frame(hive.nest.frame + 1)
+  expect not hive.swarms_within(18) and hive.urge == 0 and not hive.has_queen_cells()
+}
+
+test "cutting out every queen cell only delays a swarm, and missing one doesn't" {
+  var hive = hive_with_queen_cells(1)
+  urge = hive.urge
+  while hive.has_queen_cells() {
+    expect hive.urge == urge
+    _ = hive.scrape(hive.first_place(:queen_cell))
+  }
+
+  expect not hive.swarms_within(10) and hive.swarms_within(30)
 }

@@ -7,6 +7,7 @@ pub table Refusal | message: Str {
   has_brood       | "That frame has brood on it. Wait until it has all emerged."
   is_brood        | "That's a future worker. Leave it be."
   holds_nothing   | "There's nothing in that cell to scrape out."
+  needs_queen     | "The old queen has gone, so the colony needs its queen cells."
 }
 
 // Hangs a frame of bare foundation at this position, moving later frames along.
@@ -57,12 +58,14 @@ pub fn Hive.harvest(edit self, frame: Size) -> Size {
   honey
 }
 
-// Empties one cell, and returns what was in it. Ripe honey is added to the harvest.
+// Empties one cell, and returns what was in it. Ripe honey is added to the harvest. Cutting out the
+// last queen cell sets a swarm back, but does nothing about its cause.
 pub fn Hive.scrape(edit self, place: Place) -> Kind {
   require place < @comb.cells.size
 
   claim if (old @comb.cells)[place] is :brood(_) { fails }
   claim if fails { identical(self, old self) }
+  claim @urge <= old @urge
   claim @comb.cells.size == old @comb.cells.size
   claim every at, cell in @comb.cells {
     cell == (old @comb.cells)[at] or (at == place and cell is :empty)
@@ -73,10 +76,12 @@ pub fn Hive.scrape(edit self, place: Place) -> Kind {
     :bare | :empty => fail Refusal.holds_nothing
     :egg | :larva | :capped => fail Refusal.is_brood
     :honey => @harvested += 1
+    :queen_cell if @days_until_queen > 0 => fail Refusal.needs_queen
     :pollen | :nectar | :queen_cell => {}
   }
 
   _ = @comb.change([place], 1, kind, :empty)
+  if kind is :queen_cell and not @has_queen_cells() { @urge = min(@urge, urge_after_cutting) }
   kind
 }
 

@@ -46,3 +46,12 @@ pub fn Workers.lose_oldest(edit self, count: Size) {
 
   @wear.remove_range(0, count)
 }
+
+// Removes half of the workers of every age, and returns how many that was.
+pub fn Workers.lose_half(edit self) -> Size {
+  claim @count() == old @count() - result
+
+  leaving = @count() / 2
+  @wear = List.filled_by(@count() - leaving, at => @wear[2 * at])
+  leaving
+}

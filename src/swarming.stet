@@ -1,0 +1,82 @@
+// How the colony works up to a swarm, or thinks better of it.
+part of hive
+
+pub const warning_days = 12
+const queen_cell_urge = 5  // The urge at which the bees raise queen cells.
+const urge_after_cutting = 2
+const queen_cells_raised = 3
+const swarm_honey = 40  // The loads that each bee eats before she leaves.
+
+// After a swarm, a new queen has to emerge and then mate before she can lay.
+const queen_emerging_days = 8
+const queen_mating_days = 10
+
+// The urge to swarm goes up or down by one each day.
+pub type Urge = Int where 0 <= it <= warning_days
+
+// `days_left` is the soonest that a swarm could leave.
+pub data SwarmWarning { days_left: Int, has_queen_cells: Bool }
+
+pub fn Hive.swarm_warning(self) -> SwarmWarning? {
+  claim (result is none) == (@urge == 0)
+
+  if @urge == 0 { return none }
+  SwarmWarning { days_left: warning_days + 1 - @urge, has_queen_cells: @has_queen_cells() }
+}
+
+fn Hive.has_queen_cells(self) -> Bool { @comb.cells.has(:queen_cell) }
+
+// The number of workers that fit on the comb in comfort. Bare foundation doesn't count.
+pub fn Hive.standing_room(self) -> Size { @comb.built_count() * 2 / 3 }
+
+pub fn Hive.is_crowded(self) -> Bool { @workers.count() > @standing_room() }
+
+pub fn Hive.is_short_of_laying_room(self) -> Bool { @laying_room() < calendar.month_of(@day).eggs }
+
+pub fn Hive.has_cause_to_swarm(self) -> Bool {
+  calendar.month_of(@day) is :april | :may | :june | :july
+    and @is_crowded()
+    and @is_short_of_laying_room()
+}
+
+// This is done in the morning, when emerging workers have just left some cells empty.
+fn Hive.raise_queen_cells(edit self) {
+  claim is_chore(old self, self)
+
+  if @urge < queen_cell_urge or @has_queen_cells() { return }
+  lowest_first = @warm_places().sorted_by(place => -Spot.of(place).row)
+  _ = @comb.change(lowest_first, queen_cells_raised, :empty, :queen_cell)
+}
+
+fn Hive.remove_queen_cells(edit self) {
+  claim is_chore(old self, self)
+
+  _ = @comb.change(@nest.outward(@comb), queen_cells_raised, :queen_cell, :empty)
+}
+
+fn Hive.consider_swarming(edit self) {
+  claim is_chore(old self, self)
+  claim @urge <= old @urge or (@urge == old @urge + 1 and @has_cause_to_swarm())
+  claim if @today.swarmed != old @today.swarmed { old @urge == 12 and old @has_cause_to_swarm() }
+
+  if @days_until_queen > 0 {
+    @days_until_queen -= 1
+    if @days_until_queen == queen_mating_days { @remove_queen_cells() }
+  } else if not @has_cause_to_swarm() {
+    if @urge > 0 { @urge -= 1 }
+    if @urge == 0 { @remove_queen_cells() }
+  } else if @urge == warning_days {
+    @swarm()
+  } else if @urge < queen_cell_urge or @has_queen_cells() {
+    @urge += 1
+  }
+}
+
+fn Hive.swarm(edit self) {
+  claim is_chore(old self, self)
+
+  @today.swarmed = @workers.lose_half()
+  @today.eaten += @pantry.eat_honey(edit @comb, @places_in_reach(), @today.swarmed * swarm_honey)
+  @urge = 0
+  @days_until_queen = queen_emerging_days + queen_mating_days
+}
