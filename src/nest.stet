@@ -4,6 +4,9 @@ import ./comb { Comb, Place, Spot }
 
 const max_warm_cells = 250
 
+// In cells of brood. Without this, the last few cells of autumn drag the nest to the hive's wall.
+const inertia = 20
+
 // In the cold, the bees can't leave their cluster for food that's more frames away than this.
 pub const cluster_reach = 2
 
@@ -42,20 +45,21 @@ pub fn Nest.outward(self, comb: Comb) -> List<Place> {
 // Returns the nest after a night. It moves a frame toward the middle of the brood, and is as large
 // as these workers can heat.
 pub fn Nest.settled(self, comb: Comb, workers: Size, celsius: Int) -> Nest {
-  var nest = Nest { frame: @frame }
-  if middle_brood_frame(comb) is some(middle) { nest.frame += (middle - @frame).sign() }
-
+  var nest = Nest { frame: @frame + @pull(comb) }
   warm_cells = min(workers * (55 + 3 * celsius) / 100, max_warm_cells)
   places = nest.outward(comb)
   if places.first_items(warm_cells).last() is some(edge) { nest.extent = nest.distance(edge) + 1 }
   nest
 }
 
-fn middle_brood_frame(comb: Comb) -> Size? {
-  var frames = List<Size>()
+// Returns -1 or 1 if there's clearly more brood on that side than in the rest of the hive, or
+// else 0.
+fn Nest.pull(self, comb: Comb) -> Int {
+  var by_side = [0; 3]
   for place, cell in comb.cells {
-    if cell is :brood(_) { frames.push(Spot.of(place).frame) }
+    if cell is :brood(_) { by_side[(Spot.of(place).frame - @frame).sign() + 1] += 1 }
   }
 
-  frames.get(frames.size / 2)
+  [left, middle, right] = by_side
+  if left > middle + right + inertia { -1 } else if right > middle + left + inertia { 1 } else { 0 }
 }

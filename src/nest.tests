@@ -16,9 +16,12 @@ test "more workers or milder weather warm more cells, and no workers warm none" 
   expect warm_cells_by_frame(0, 24).sum() == 0
 }
 
-test "the nest follows the brood by a frame a night, and stays put if there's none" {
+test "the nest follows the brood by a frame a night, and stays put for a few cells" {
   var frames = Comb.new(7)
   expect Nest { frame: 3 }.settled(frames, 100, 12).frame == 3
-  _ = frames.change([0], 1, :empty, :brood(0))
+  places = Nest { frame: 0 }.outward(frames)
+  _ = frames.change(places, 3, :empty, :brood(0))
+  expect Nest { frame: 3 }.settled(frames, 100, 12).frame == 3
+  _ = frames.change(places, 30, :empty, :brood(0))
   expect Nest { frame: 3 }.settled(frames, 100, 12).frame == 2
 }
