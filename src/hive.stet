@@ -97,7 +97,7 @@ fn Hive.adult_appetite(self) -> Size {
 }
 
 // Whether each cell of brood was laid today, or else is a day older than it was yesterday.
-spec fn is_day_older(yesterday: Comb, today: Comb) -> Bool {
+pub spec fn is_day_older(yesterday: Comb, today: Comb) -> Bool {
   today.cells.size == yesterday.cells.size and every at, cell in today.cells {
     if cell is :brood(age) and age > 0 { yesterday.cells[at] == :brood(age - 1) }
   }
