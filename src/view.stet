@@ -2,6 +2,7 @@
 import extra/term_ui as ui
 import extra/tui { Frame, Key }
 import ./app { Action, App }
+import ./comb_view
 import ./palette { heading, muted, plain, screen_columns, screen_rows }
 import ./season_view
 
@@ -11,6 +12,11 @@ const bindings: List<(Key, Action)> = [
   (:char('+'), :faster),
   (:char('='), :faster),
   (:char('-'), :slower),
+  (:left, :move_across(-1)),
+  (:right, :move_across(1)),
+  (:up, :move_down(-1)),
+  (:down, :move_down(1)),
+  (:tab, :next_frame),
 ]
 
 pub fn show(edit app: App) {
@@ -35,6 +41,10 @@ fn handle_events(edit app: App) {
     if ui.is_pressed(key) { app.act(action) }
   }
 
+  for frame, digit in "1234567890".char_list() {
+    if ui.is_pressed(:char(digit)) { app.act(:pick_frame(frame)) }
+  }
+
   if app.is_running() and ui.every("day", app.speed.day_length) { app.pass_day() }
 }
 
@@ -48,6 +58,10 @@ fn draw(app: App) -> Frame {
     plain,
   )
   season_view.draw_year(edit screen, 1, app.hive.day)
+  comb_view.draw_hive(edit screen, 3, app.hive, app.cursor.frame)
+  comb_view.draw_close_up(edit screen, 9, app.hive, app.cursor)
+  comb_view.draw_legend(edit screen, 18)
+  screen.put(1, 19, comb_view.describe(app.hive, app.cursor.place()), plain)
   draw_keys(edit screen, [("space", "pause"), ("+-", "speed"), ("q", "quit")])
   screen
 }

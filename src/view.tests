@@ -53,3 +53,24 @@ test "a screen of any size can be drawn" (columns: u8, rows: u8) {
   game.session.resize((Int(columns), Int(rows)))
   _ = game.screen()
 }
+
+const up_arrow = "\x1b[A"
+const right_arrow = "\x1b[C"
+const left_arrow = "\x1b[D"
+
+test "the cursor says what a cell holds, crosses frames and stops at the walls" {
+  var game = Game.new(1)
+  expect game.screen().contains("[▟●▙]")
+  expect game.screen().contains("Capped brood, due to emerge as a worker in 1 day.")
+  expect game.press(right_arrow.repeat(4)).contains("Frame 4")
+  corner = game.press(left_arrow.repeat(40) + up_arrow.repeat(10))
+  expect corner.contains("[▟=▙]") and corner.contains("Ripe honey")
+  expect game.state.cursor.place() == 0
+}
+
+test "a digit or Tab picks a frame that's in the hive" {
+  var game = Game.new(1)
+  expect game.press("5").contains("Frame 5")
+  expect game.press("60").contains("Frame 5")
+  expect game.press("\t").contains("Frame 1 ")
+}
