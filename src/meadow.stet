@@ -9,7 +9,7 @@ const days_in_spell = 3
 // `opens` is a day of the year. `nectar` and `pollen` are the loads that one forager brings home in
 // a day at the height of an ordinary bloom.
 pub table Flower | opens: Size | days: Size | nectar: Size | pollen: Size {
-  dandelion      | 0           | 30         | 80           | 150
+  cherry         | 0           | 30         | 80           | 150
   apple          | 26          | 30         | 110          | 130
   clover         | 64          | 38         | 105          | 90
   lime           | 96          | 26         | 130          | 60

@@ -1,6 +1,6 @@
 test "flowers open in turn, with gaps in June, August and winter" {
-  expect open_flowers(0) == [:dandelion]
-  expect open_flowers(28) == [:dandelion, :apple]
+  expect open_flowers(0) == [:cherry]
+  expect open_flowers(28) == [:cherry, :apple]
   expect open_flowers(365 + 110) == [:lime]
   expect open_flowers(364) == [:willow]
   expect open_flowers(each(61, 125, 270)).is_empty()

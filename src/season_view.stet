@@ -11,13 +11,13 @@ pub const first_column = 4
 pub fn column_of(day: Day) -> Int { first_column + calendar.day_of_year(day) / days_per_column }
 
 table petal_color(flower: Flower) -> u8 {
-  :dandelion => 226
-  :apple     => 218
-  :clover    => 255
-  :lime      => 155
-  :heather   => 177
-  :ivy       => 71
-  :willow    => 187
+  :cherry  => 226
+  :apple   => 218
+  :clover  => 255
+  :lime    => 155
+  :heather => 177
+  :ivy     => 71
+  :willow  => 187
 }
 
 pub fn draw_today(edit screen: Frame, hive: Hive) {
@@ -68,8 +68,6 @@ pub fn draw_year(edit screen: Frame, top: Int, today: Day) {
       ink(petal_color(flower))
     }
 
-    // A name that's longer than its bloom hangs out to the left.
-    name = flower.name.pad_end(width, '*')
-    screen.put(column_of(flower.opens) + width - name.size, top + 1, name, style)
+    screen.put(column_of(flower.opens), top + 1, flower.name.pad_end(width, '*'), style)
   }
 }
