@@ -22,3 +22,12 @@ pub fn blank_screen() -> Frame {
   for row in 0..screen_rows { screen.put(0, row, " ".repeat(screen_columns), plain) }
   screen
 }
+
+const bar_tops: [Str; 8] = ["▁", "▂", "▃", "▄", "▅", "▆", "▇", "█"]
+
+// Draws a bar that stands on the row `bottom`. Its height is in eighths of a row.
+pub fn draw_bar(edit screen: Frame, column: Int, bottom: Int, eighths: Size, style: Style) {
+  for row in 0..eighths.ceil_div(8) {
+    screen.put(column, bottom - row, bar_tops[min(eighths - 8 * row, 8) - 1], style)
+  }
+}

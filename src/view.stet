@@ -2,6 +2,7 @@
 import extra/term_ui as ui
 import extra/tui { Frame, Key }
 import ./app { Action, App }
+import ./colony_view
 import ./comb_view
 import ./palette { heading, muted, plain, screen_columns, screen_rows }
 import ./season_view
@@ -60,6 +61,8 @@ fn draw(app: App) -> Frame {
   season_view.draw_year(edit screen, 1, app.hive.day)
   comb_view.draw_hive(edit screen, 3, app.hive, app.cursor.frame)
   comb_view.draw_close_up(edit screen, 9, app.hive, app.cursor)
+  colony_view.draw_counts(edit screen, 32, 9, app.hive)
+  colony_view.draw_forecast(edit screen, 56, 9, app.hive)
   comb_view.draw_legend(edit screen, 18)
   screen.put(1, 19, comb_view.describe(app.hive, app.cursor.place()), plain)
   draw_keys(edit screen, [("space", "pause"), ("+-", "speed"), ("q", "quit")])

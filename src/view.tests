@@ -74,3 +74,23 @@ test "a digit or Tab picks a frame that's in the hive" {
   expect game.press("60").contains("Frame 5")
   expect game.press("\t").contains("Frame 1 ")
 }
+
+// Reads the height of one of the forecast's bars off the screen, in workers.
+fn forecast_bar(screen: Str, days_ahead: Size) -> Int {
+  screen.lines()[10..15].sum(line => match line.char_list().get(57 + days_ahead) {
+    some('█') => 2
+    some('▄') => 1
+    else => 0
+  })
+}
+
+test "the workers that emerge are those that the chart showed" {
+  var game = Game.new(1)
+  screen = game.press("n".repeat(14))
+  for days in 1..=21 {
+    _ = game.press("n")
+    expect game.state.hive.today.emerged == forecast_bar(screen, days)
+  }
+
+  expect screen.contains(" {game.state.hive.workers.count()} in three weeks")
+}

@@ -1,0 +1,55 @@
+// The colony in numbers, and the forecast of its workforce.
+import extra/tui { Frame, Style }
+import ./cell { brood_days }
+import ./comb_view
+import ./forecast
+import ./hive { Hive }
+import ./palette { heading, ink, muted, plain, worry }
+
+// This takes nine rows and 22 columns.
+pub fn draw_counts(edit screen: Frame, left: Int, top: Int, hive: Hive) {
+  workers = hive.workers
+  lines: List<(Text, Text, Style)> = [
+    ("Workers", "{workers.count()}", heading),
+    (" nursing", "{workers.doing(:nurse)}", muted),
+    (" building", "{workers.doing(:builder)}", muted),
+    (" foraging", "{workers.doing(:forager)}", muted),
+    ("Standing room", "{hive.standing_room()}", worry_if(hive.is_crowded())),
+    ("Laying room", "{hive.laying_room()}", worry_if(hive.is_short_of_laying_room())),
+    ("Pollen", "{hive.comb.count(:pollen)}", worry_if(hive.comb.count(:pollen) == 0)),
+    ("Honey and nectar", "{hive.comb.sweet_count()}", plain),
+    ("Harvested", "{hive.harvested}", ink(comb_view.color_of(:honey))),
+  ]
+
+  for row, (name, value, style) in lines {
+    screen.put(left, top + row, name + value.pad_start(21 - name.size), style)
+  }
+}
+
+fn worry_if(is_bad: Bool) -> Style {
+  if is_bad { worry } else { plain }
+}
+
+const chart_rows = 5
+const workers_per_row = 2
+
+// This takes nine rows and 24 columns. Each bar has the color of the brood that it will come from.
+pub fn draw_forecast(edit screen: Frame, left: Int, top: Int, hive: Hive) {
+  screen.put(left + 2, top, "Workers emerging", heading)
+  bottom = top + chart_rows
+  for row in 0..chart_rows by 2 {
+    screen.put(left - 1, bottom - row, "{(row + 1) * workers_per_row}".pad_start(2), muted)
+  }
+
+  for days in 1..=brood_days {
+    eighths = forecast.emerging(hive.comb, days) * 8 / workers_per_row
+    color = comb_view.color_of(forecast.brood_due(days).kind())
+    palette.draw_bar(edit screen, left + 1 + days, bottom, eighths, ink(color))
+  }
+
+  screen.put(left + 2, bottom + 1, "1     7    14 days 21", muted)
+  turnover = forecast.turnover(hive)
+  later = hive.workers.count() + turnover.emerging - turnover.worn_out
+  screen.put(left + 2, bottom + 2, "+{turnover.emerging} new, -{turnover.worn_out} old", muted)
+  screen.put(left + 2, bottom + 3, "{later} in three weeks", plain)
+}
