@@ -1,4 +1,5 @@
 // The state of the game, and what the player can do to it. This knows nothing about the screen.
+import ./advice
 import ./comb { Spot }
 import ./hive { Hive }
 
@@ -17,6 +18,10 @@ pub type Action =
   | move_down(Step)
   | pick_frame(Size)
   | next_frame
+  | add_frame
+  | shift_frame(Step)
+  | harvest
+  | scrape
 
 pub type Step = Int where it == -1 or it == 1
 
@@ -25,6 +30,7 @@ pub type App {
   pub readonly speed: Speed = :slow,
   pub readonly is_paused: Bool = false,
   pub readonly cursor: Spot = Spot { frame: 2, row: 4, column: 3 },
+  pub readonly notice: Text? = none,  // What came of the player's last action.
 }
 
 pub fn App.new(seed: u32) -> App { App { hive: Hive.new(seed) } }
@@ -32,6 +38,13 @@ pub fn App.new(seed: u32) -> App { App { hive: Hive.new(seed) } }
 pub fn App.is_running(self) -> Bool { not @is_paused }
 
 pub fn App.act(edit self, action: Action) {
+  @clear_notice()
+  @try_to(action) catch refusal { @notice = refusal.message }
+}
+
+pub fn App.clear_notice(edit self) { @notice = none }
+
+fn App.try_to(edit self, action: Action) {
   match action {
     :pause => @is_paused = not @is_paused
     :next_day => {
@@ -44,6 +57,10 @@ pub fn App.act(edit self, action: Action) {
     :move_down(step) => if 0 <= @cursor.row + step < comb.rows { @cursor.row += step }
     :pick_frame(frame) => if frame < @hive.comb.frame_count() { @cursor.frame = frame }
     :next_frame => @cursor.frame = (@cursor.frame + 1) % @hive.comb.frame_count()
+    :add_frame => @add_frame()
+    :shift_frame(step) => @shift_frame(step)
+    :harvest => @harvest()
+    :scrape => @scrape()
   }
 }
 
@@ -55,4 +72,43 @@ fn App.move_across(edit self, step: Step) {
   }
 }
 
-pub fn App.pass_day(edit self) { @hive.pass_day() }
+fn App.add_frame(edit self) {
+  @hive.add_frame(@cursor.frame + 1)
+  @cursor.frame += 1
+  @notice = "You hung a frame of bare foundation. Move it with [ and ]."
+}
+
+// The cursor stays on the frame that it moves.
+fn App.shift_frame(edit self, step: Step) {
+  target = @cursor.frame + step
+  if 0 <= target < @hive.comb.frame_count() {
+    @hive.swap_frames(min(@cursor.frame, target))
+    @cursor.frame = target
+  } else {
+    @notice = "That frame is already at the end of the row."
+  }
+}
+
+fn App.harvest(edit self) {
+  honey = @hive.harvest(@cursor.frame).with_noun("cell", "cells")
+  @cursor.frame = min(@cursor.frame, @hive.comb.frame_count() - 1)
+  @notice = "You took a frame with {honey} of honey. The bees have {@hive.comb.sweet_count()} left."
+}
+
+fn App.scrape(edit self) {
+  kind = @hive.scrape(@cursor.place())
+  @notice = match kind {
+    :queen_cell if @hive.comb.count(:queen_cell) > 0 =>
+      "You cut out a queen cell, but there's another."
+    :queen_cell => "That was the last queen cell. It buys a few days, but they still need room."
+    :honey => "You took a spoonful of honey."
+    else => "You scraped out the {kind.name}."
+  }
+}
+
+// The clock slows down as an emergency begins, since at full speed it'd be over in a second.
+pub fn App.pass_day(edit self) {
+  was_emergency = advice.is_emergency(@hive)
+  @hive.pass_day()
+  if advice.is_emergency(@hive) and not was_emergency { @speed = :slow }
+}

@@ -1,14 +1,17 @@
 // The colony in numbers, and the forecast of its workforce.
 import extra/tui { Frame, Style }
+import ./calendar
 import ./cell { brood_days }
 import ./comb_view
 import ./forecast
 import ./hive { Hive }
-import ./palette { heading, ink, muted, plain, worry }
+import ./palette { heading, ink, muted, patch, plain, worry }
 
 // This takes nine rows and 22 columns.
 pub fn draw_counts(edit screen: Frame, left: Int, top: Int, hive: Hive) {
   workers = hive.workers
+  honey = hive.comb.sweet_count()
+  reserve = calendar.honey_reserve(hive.day)
   lines: List<(Text, Text, Style)> = [
     ("Workers", "{workers.count()}", heading),
     (" nursing", "{workers.doing(:nurse)}", muted),
@@ -17,7 +20,7 @@ pub fn draw_counts(edit screen: Frame, left: Int, top: Int, hive: Hive) {
     ("Standing room", "{hive.standing_room()}", worry_if(hive.is_crowded())),
     ("Laying room", "{hive.laying_room()}", worry_if(hive.is_short_of_laying_room())),
     ("Pollen", "{hive.comb.count(:pollen)}", worry_if(hive.comb.count(:pollen) == 0)),
-    ("Honey and nectar", "{hive.comb.sweet_count()}", plain),
+    ("Honey", "{honey} (need {reserve})", worry_if(honey < reserve)),
     ("Harvested", "{hive.harvested}", ink(comb_view.color_of(:honey))),
   ]
 
@@ -52,4 +55,22 @@ pub fn draw_forecast(edit screen: Frame, left: Int, top: Int, hive: Hive) {
   later = hive.workers.count() + turnover.emerging - turnover.worn_out
   screen.put(left + 2, bottom + 2, "+{turnover.emerging} new, -{turnover.worn_out} old", muted)
   screen.put(left + 2, bottom + 3, "{later} in three weeks", plain)
+}
+
+// The warning has a row to itself, so that nothing else can hide it.
+pub fn draw_swarm_warning(edit screen: Frame, row: Int, hive: Hive) {
+  warning = hive.swarm_warning() else return
+  when = if warning.days_left == 1 { "tomorrow" } else { "in {warning.days_left} days" }
+  sign = if warning.has_queen_cells { "Queen cells!" } else { "Restless bees." }
+  outlook = if hive.has_cause_to_swarm() {
+    "Half of the colony could leave {when}."
+  } else {
+    "Calmer today, but could leave {when}."
+  }
+
+  text = " SWARM WARNING  {sign} {outlook}".pad_end(palette.screen_columns)
+  screen.put(0, row, text, Style {
+    ..patch(if warning.has_queen_cells { 203 } else { 221 }),
+    bold: true,
+  })
 }

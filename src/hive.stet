@@ -65,6 +65,8 @@ pub fn Hive.new(seed: u32) -> Hive {
   Hive { seed, comb, nest, workers }
 }
 
+pub fn Hive.is_dead(self) -> Bool { @workers.count() == 0 }
+
 pub fn Hive.outdoors(self) -> Outdoors { meadow.outdoors(@seed, @day) }
 
 fn Hive.warm_places(self) -> List<Place> {
@@ -94,6 +96,13 @@ fn Hive.adult_appetite(self) -> Size {
   flight = if outdoors.can_fly() { @workers.doing(:forager) * flying_honey } else { 0 }
   heating = max(12 - outdoors.celsius, 0) * @comb.frame_count() * 2
   @workers.count() * worker_honey + flight + heating
+}
+
+// The days that this many cells of honey would feed the colony, at today's rate.
+pub fn Hive.days_fed_by(self, cells: Size) -> Size {
+  require not @is_dead()
+
+  cells * loads_per_cell / (@adult_appetite() + @comb.count(:larva) * larva_honey)
 }
 
 // Whether each cell of brood was laid today, or else is a day older than it was yesterday.

@@ -31,3 +31,7 @@ pub fn draw_bar(edit screen: Frame, column: Int, bottom: Int, eighths: Size, sty
     screen.put(column, bottom - row, bar_tops[min(eighths - 8 * row, 8) - 1], style)
   }
 }
+
+pub fn put_lines(edit screen: Frame, left: Int, top: Int, text: Str, style: Style) {
+  for row, line in text.lines() { screen.put(left, top + row, line, style) }
+}

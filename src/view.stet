@@ -1,11 +1,14 @@
 // What the screen shows, and what each key does.
 import extra/term_ui as ui
 import extra/tui { Frame, Key }
+import ./advice
 import ./app { Action, App }
 import ./colony_view
 import ./comb_view
-import ./palette { heading, muted, plain, screen_columns, screen_rows }
+import ./palette { heading, ink, muted, plain, screen_columns, screen_rows }
 import ./season_view
+
+const notice_time = 5s
 
 const bindings: List<(Key, Action)> = [
   (:char(' '), :pause),
@@ -18,6 +21,21 @@ const bindings: List<(Key, Action)> = [
   (:up, :move_down(-1)),
   (:down, :move_down(1)),
   (:tab, :next_frame),
+  (:char('a'), :add_frame),
+  (:char('['), :shift_frame(-1)),
+  (:char(']'), :shift_frame(1)),
+  (:char('h'), :harvest),
+  (:char('x'), :scrape),
+]
+
+const hive_keys: List<(Text, Text)> = [
+  ("a", "add"),
+  ("[]", "move"),
+  ("h", "harvest"),
+  ("x", "scrape"),
+  ("space", "pause"),
+  ("+-", "speed"),
+  ("q", "quit"),
 ]
 
 pub fn show(edit app: App) {
@@ -46,6 +64,8 @@ fn handle_events(edit app: App) {
     if ui.is_pressed(:char(digit)) { app.act(:pick_frame(frame)) }
   }
 
+  // The timer is named after the notice, so that a new one gets its full time.
+  if app.notice is some(notice) and ui.after(notice, notice_time) { app.clear_notice() }
   if app.is_running() and ui.every("day", app.speed.day_length) { app.pass_day() }
 }
 
@@ -64,12 +84,19 @@ fn draw(app: App) -> Frame {
   colony_view.draw_counts(edit screen, 32, 9, app.hive)
   colony_view.draw_forecast(edit screen, 56, 9, app.hive)
   comb_view.draw_legend(edit screen, 18)
-  screen.put(1, 19, comb_view.describe(app.hive, app.cursor.place()), plain)
-  draw_keys(edit screen, [("space", "pause"), ("+-", "speed"), ("q", "quit")])
+  if app.notice is some(notice) {
+    screen.put(1, 19, notice, ink(51))
+  } else {
+    screen.put(1, 19, comb_view.describe(app.hive, app.cursor.place()), plain)
+  }
+
+  colony_view.draw_swarm_warning(edit screen, 20, app.hive)
+  palette.put_lines(edit screen, 1, 21, advice.most_urgent(app.hive).text(), ink(151))
+  draw_keys(edit screen, hive_keys)
   screen
 }
 
-fn draw_keys(edit screen: Frame, keys: [(Str, Str)]) {
+fn draw_keys(edit screen: Frame, keys: [(Text, Text)]) {
   screen.put(0, screen_rows - 1, " ", plain)
   for (key, meaning) in keys {
     screen.append(key, heading)

@@ -94,3 +94,48 @@ test "the workers that emerge are those that the chart showed" {
 
   expect screen.contains(" {game.state.hive.workers.count()} in three weeks")
 }
+
+test "frames are added, moved and harvested while the bees carry on" {
+  var game = Game.new(1)
+  expect game.press("a").contains("Frame 4  0 brood, 0 honey")
+  expect game.press("]]").contains("Frame 6  0 brood, 0 honey")
+  expect game.press("]").contains("already at the end")
+  expect game.press("[6").contains("Frame 6  0 brood, 22 honey")
+  expect game.press("h").contains("22 cells of honey. The bees have 28 left.")
+  expect game.state.cursor.frame == 4
+  expect game.wait(1s).contains(" 2 April")
+}
+
+test "a refusal is explained for a few seconds, and changes nothing" {
+  var game = Game.new(1)
+  expect game.press(" h").contains("That frame has brood on it.")
+  expect game.press("x").contains("That's a future worker.")
+  expect game.state.hive == App.new(1).hive
+  expect game.wait(notice_time).contains("Capped brood")
+}
+
+test "no keys move the cursor or the nest off the comb" (seed: u32, choices: List<u8>) {
+  var game = Game.new(seed)
+  for choice in choices {
+    events = game.session.active_events().filter(event => event is not :key(:char('q'), _))
+    game.session.send_event(events[choice % events.size])
+    _ = game.frame()
+    expect game.state.cursor.place() < game.state.hive.comb.cells.size
+    expect game.state.hive.nest.frame < game.state.hive.comb.frame_count()
+  }
+}
+
+test "the warning is on the screen for the 12 days before a swarm, and slows the clock" {
+  var game = Game.new(u32(each(1..=5))), days_warned = 0
+  var screen = game.press("++")
+  while not screen.contains("has swarmed") {
+    expect game.state.hive.day < 122
+    days_warned = if screen.contains("SWARM WARNING") { days_warned + 1 } else { 0 }
+    if screen.contains("Queen cells!") { expect game.state.speed == :slow }
+    could_leave = screen.contains("could leave tomorrow")
+    screen = game.wait(game.state.speed.day_length)
+    expect could_leave or game.state.hive.today.swarmed == 0
+  }
+
+  expect days_warned >= 12
+}

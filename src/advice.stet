@@ -1,0 +1,187 @@
+// What an old hand would say about the hive today.
+import ./calendar { Month }
+import ./comb { Spot, frame_size, max_frames }
+import ./hive { Hive }
+
+const hungry_days = 8         // The colony is hungry if its honey wouldn't last this long.
+const cold_snap_celsius = 14  // Below this usual temperature, any day may be too cold to fly.
+
+pub type Advice =
+  | dead
+  | honey_out_of_reach(frame: Size)
+  | hungry(days: Size)
+  | brood_exposed(frame: Size)
+  | crowded(can_add: Bool)
+  | swarmed(days_until_queen: Size)
+  | no_pollen
+  | ripe(frame: Size)
+  | no_laying_room
+  | no_room_for_nectar
+  | seasonal(Month)
+
+pub fn most_urgent(hive: Hive) -> Advice {
+  month = calendar.month_of(hive.day)
+  if hive.is_dead() { return :dead }
+  if stranded_frame(hive) is some(frame) { return :honey_out_of_reach(frame) }
+
+  days_fed = hive.days_fed_by(hive.comb.sweet_count())
+  if days_fed < hungry_days { return :hungry(days_fed) }
+  if exposed_frame(hive) is some(frame) { return :brood_exposed(frame) }
+  if hive.days_until_queen > 0 { return :swarmed(hive.days_until_queen) }
+  if hive.has_cause_to_swarm() { return :crowded(hive.comb.frame_count() < max_frames) }
+  if month.eggs > 0 and hive.comb.count(:pollen) == 0 { return :no_pollen }
+  if spare_frame(hive) is some(frame) { return :ripe(frame) }
+  if hive.laying_room() == 0 and hive.today.laid < hive.eggs_wanted() { return :no_laying_room }
+  if hive.today.turned_away > 0 { return :no_room_for_nectar }
+  :seasonal(month)
+}
+
+pub fn is_emergency(hive: Hive) -> Bool {
+  (hive.swarm_warning() is some(warning) and warning.has_queen_cells)
+    or most_urgent(hive) is :honey_out_of_reach(_) | :hungry(_)
+}
+
+// Returns the fullest frame that's out of the cluster's reach, if the bees will soon need it.
+fn stranded_frame(hive: Hive) -> Size? {
+  if calendar.usual_celsius(hive.day) >= cold_snap_celsius { return none }
+
+  var in_reach = 0, stranded = Map<Size, Int>()
+  for place, cell in hive.comb.cells {
+    if not cell.is_sweet() { continue }
+    if hive.nest.is_in_reach(place) {
+      in_reach += 1
+    } else {
+      stranded.increment(Spot.of(place).frame)
+    }
+  }
+
+  if hive.days_fed_by(in_reach) >= hungry_days { return none }
+  stranded.entry_list().max_by(entry => entry.value)?.key
+}
+
+fn exposed_frame(hive: Hive) -> Size? {
+  for place, cell in hive.comb.cells {
+    if cell is :brood(_) and hive.nest.is_exposed(place) { return Spot.of(place).frame }
+  }
+
+  none
+}
+
+// Returns a frame that's mostly ripe honey, if the bees can do without it.
+fn spare_frame(hive: Hive) -> Size? {
+  surplus = hive.comb.sweet_count() - calendar.honey_reserve(hive.day)
+  for frame in 0..hive.comb.frame_count() {
+    var after = copy hive
+    honey = after.harvest(frame) catch _ { continue }
+    is_surplus = hive.comb.frame(frame).count(cell => cell.is_sweet()) <= surplus
+    if 3 * honey >= 2 * frame_size and is_surplus and not after.is_crowded() { return frame }
+  }
+
+  none
+}
+
+// Returns two lines, which fit the screen.
+pub fn Advice.text(self) -> Text {
+  match self {
+    :dead => """
+      The last workers have starved, and the hive is silent.
+      A colony needs its honey, close to the cluster, whenever it can't forage.
+      """
+    :honey_out_of_reach(frame) => """
+      In the cold, the bees can't leave their cluster to reach frame {frame + 1}.
+      Move that frame next to the nest with [ or ], or they'll starve.
+      """
+    :hungry(0) => """
+      The honey has run out. Unless nectar comes in each day, larvae and workers
+      will starve, and the queen won't lay until there's some to spare.
+      """
+    :hungry(days) => """
+      The colony is hungry: its honey would last only {days.with_noun("day", "days")}.
+      It depends on the flowers and the weather now, so don't take any more.
+      """
+    :brood_exposed(frame) => """
+      The workers can't cover the brood on frame {frame + 1}, and a cool day will kill it.
+      Keep the frames of brood together, over the ~~~ that marks the nest.
+      """
+    :crowded(true) => """
+      The workers have outgrown their standing room, and the queen is out of cells.
+      Add a frame beside the brood with a. The bees need a few days to build it.
+      """
+    :crowded(false) => """
+      The workers have outgrown their standing room, and the queen is out of cells.
+      Move empty comb beside the brood, or harvest a frame and hang a new one there.
+      """
+    :swarmed(days) => """
+      The colony has swarmed! Half of the workers left with the old queen. Her heir
+      needs {days.with_noun("more day", "more days")} before she can lay. Watch that gap cross the forecast.
+      """
+    :no_pollen => """
+      There's no pollen to feed larvae, so the queen has stopped laying.
+      Foragers need fair weather to fetch more, and empty cells to put it in.
+      """
+    :ripe(frame) => """
+      Frame {frame + 1} is heavy with ripe honey, and the bees can spare it.
+      Pick it with the {(frame + 1) % 10} key, and harvest it with h.
+      """
+    :no_laying_room => """
+      Every warm cell is full. Each egg that isn't laid today is a worker missing in
+      three weeks. Put an empty frame beside the brood, and move the stores outward.
+      """
+    :no_room_for_nectar => """
+      Foragers are coming home with nectar, and there's nowhere to put it.
+      Another frame would give them room.
+      """
+    :seasonal(month) => almanac(month).join("\n")
+  }
+}
+
+table almanac(month: Month) -> [Str; 2] {
+  :april     => [
+    "The queen lays in the warm cells, and each egg is a worker 21 days later.",
+    "The colony will soon outgrow five frames, so watch her laying room.",
+  ]
+  :may       => [
+    "The queen is at her busiest just as the apple blossom pours in.",
+    "Eggs, pollen and nectar all want the same cells. This is the month of swarms.",
+  ]
+  :june      => [
+    "There's a gap between the apple and the clover, when stores run down fast.",
+    "The eggs of early June will be the foragers that work July's lime trees.",
+  ]
+  :july      => [
+    "Lime trees give the richest flow of the year, if there are foragers to work it.",
+    "A worker forages only for the last half of her six weeks.",
+  ]
+  :august    => [
+    "The swarming season is over, and the queen is slowing down.",
+    "From now on, most of the honey that they gather is for their own winter.",
+  ]
+  :september => [
+    "The nest is shrinking, and honey fills the cells that the brood leaves.",
+    "Today's eggs will be the winter bees, who live for months instead of weeks.",
+  ]
+  :october   => [
+    "Ivy is the last flower. What's in the hive after it has to last until April.",
+    "Put the full frames beside the nest, and take out empty ones to save heat.",
+  ]
+  :november  => [
+    "The queen has stopped laying, and the last of the brood is emerging.",
+    "There's little to do now. Press + to hurry the winter along.",
+  ]
+  :december  => [
+    "The bees huddle in a cluster, and burn honey to keep warm.",
+    "They can reach only two frames to each side of its middle.",
+  ]
+  :january   => [
+    "Nothing flies and nothing emerges. The cluster eats its way outward.",
+    "The hungriest weeks are still to come.",
+  ]
+  :february  => [
+    "The queen has begun to lay again, weeks before the first flower.",
+    "Every larva is fed on last year's pollen and honey.",
+  ]
+  :march     => [
+    "Larvae eat fast, and it's seldom warm enough to visit the willow.",
+    "More colonies starve now than in the depth of winter.",
+  ]
+}

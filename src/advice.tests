@@ -1,0 +1,77 @@
+// Does just what the advice says, as a beginner would.
+fn follow(edit colony: Hive, advice: Advice) {
+  nest = colony.nest.frame
+  frames = colony.comb.frame_count()
+  match advice {
+    :ripe(frame) => _ = colony.harvest(frame)
+    :honey_out_of_reach(frame) => colony.swap_frames(if frame < nest { frame } else { frame - 1 })
+    :crowded(_) | :no_laying_room | :no_room_for_nectar => {
+      if frames < max_frames and colony.comb.count(:bare) < frame_size / 2 {
+        colony.add_frame(if 2 * nest < frames { max(nest - 1, 0) } else { min(nest + 2, frames) })
+      }
+    }
+    else => {}
+  }
+}
+
+data Outcome { colony: Hive, swarms: Int = 0, starved: Int = 0 }
+
+fn play_year(seed: Int, tend: fn(edit Hive) fails hive.Refusal) -> Outcome {
+  var year = Outcome { colony: Hive.new(u32(seed)) }
+  for _ in 1..calendar.days_in_year {
+    tend(edit year.colony)
+    was_warned = is_emergency(year.colony) or year.colony.is_dead()
+    year.colony.pass_day()
+    if year.colony.today.swarmed > 0 { year.swarms += 1 }
+    year.starved += year.colony.today.starved
+    expect was_warned or year.colony.today.starved + year.colony.today.swarmed == 0
+  }
+
+  year
+}
+
+test "a colony that's left alone swarms, but lives through the year" {
+  year = play_year(each(1..=20), (edit _) => {})
+  expect year.swarms == 1 and year.starved == 0
+}
+
+test "following the advice brings a harvest, and nobody starves" {
+  year = play_year(each(1..=20), (edit colony) => follow(edit colony, most_urgent(colony)))
+  expect year.swarms == 0 and year.starved == 0 and year.colony.harvested >= 150
+}
+
+test "a greedy harvest in autumn leads to a hungry spring" {
+  year = play_year(each(1..=20), (edit colony) => {
+    if colony.day == 210 { _ = colony.harvest(0) }
+    if colony.day < 306 { expect colony.today.starved == 0 }
+  })
+
+  expect year.starved > 0 or most_urgent(year.colony) is :hungry(_)
+}
+
+test "brood that's been moved out of the nest is pointed out" {
+  var colony = Hive.new(1)
+  for _ in 0..3 { colony.add_frame(3) }
+  expect most_urgent(colony) == :brood_exposed(6)
+}
+
+test "all advice fits on two lines" {
+  others: List<Advice> = [
+    :dead,
+    :honey_out_of_reach(9),
+    :hungry(0),
+    :hungry(7),
+    :brood_exposed(9),
+    :crowded(true),
+    :crowded(false),
+    :swarmed(18),
+    :no_pollen,
+    :ripe(9),
+    :no_laying_room,
+    :no_room_for_nectar,
+  ]
+  for advice in others + Month.all.map(month => Advice.seasonal(month)) {
+    text = advice.text()
+    expect text.lines().size == 2 and text.lines().all(line => line.char_count() <= 79)
+  }
+}
