@@ -60,6 +60,8 @@ pub fn draw_year(edit screen: Frame, top: Int, today: Day) {
     start += month.days
   }
 
+  // Where two blooms overlap, the later one's name starts after the earlier one's.
+  var end = 0
   for flower in Flower.all {
     width = flower.days / days_per_column
     style = if flower.is_open(today) {
@@ -68,6 +70,8 @@ pub fn draw_year(edit screen: Frame, top: Int, today: Day) {
       ink(petal_color(flower))
     }
 
-    screen.put(column_of(flower.opens), top + 1, flower.name.pad_end(width, '*'), style)
+    column = max(column_of(flower.opens), end)
+    screen.put(column, top + 1, flower.name.pad_end(width, '*'), style)
+    end = column + width
   }
 }

@@ -1,3 +1,5 @@
+import ./meadow { Flower }
+
 // The game on a screen with no terminal behind it.
 type Game { state: App, session: ui.Session }
 
@@ -138,4 +140,9 @@ test "the warning is on the screen for the 12 days before a swarm, and slows the
   }
 
   expect days_warned >= 12
+}
+
+test "every flower is named under the months" {
+  var game = Game.new(1)
+  expect game.screen().lines()[2].contains(each(Flower.all).name)
 }
