@@ -1,7 +1,9 @@
 // The state of the game, and what the player can do to it. This knows nothing about the screen.
 import ./advice
+import ./calendar
 import ./comb { Spot }
 import ./hive { Hive }
+import ./journal { Journal }
 
 pub table Speed | day_length: Duration | title: Str {
   slow          | 1s                   | "▶ slow"
@@ -25,21 +27,37 @@ pub type Action =
 
 pub type Step = Int where it == -1 or it == 1
 
+pub type Page = hive | journal
+
 pub type App {
   pub readonly hive: Hive,
+  pub readonly journal: Journal,
+  pub page: Page = :hive,
   pub readonly speed: Speed = :slow,
   pub readonly is_paused: Bool = false,
   pub readonly cursor: Spot = Spot { frame: 2, row: 4, column: 3 },
   pub readonly notice: Text? = none,  // What came of the player's last action.
 }
 
-pub fn App.new(seed: u32) -> App { App { hive: Hive.new(seed) } }
+pub fn App.new(seed: u32) -> App {
+  hive = Hive.new(seed)
+  App { hive, journal: Journal.new(hive) }
+}
 
-pub fn App.is_running(self) -> Bool { not @is_paused }
+pub fn App.is_running(self) -> Bool { @page is :hive and not @is_paused and not @hive.is_dead() }
+
+pub fn App.is_year_over(self) -> Bool {
+  @hive.is_dead() or calendar.day_of_year(@hive.day + 1) == 0
+}
+
+// Starts again with the same weather, to see what other choices would have done.
+pub fn App.replay(edit self) { self = App.new(@hive.seed) }
 
 pub fn App.act(edit self, action: Action) {
   @clear_notice()
+  harvested_before = @hive.harvested
   @try_to(action) catch refusal { @notice = refusal.message }
+  @journal.record_harvest(@hive.harvested - harvested_before)
 }
 
 pub fn App.clear_notice(edit self) { @notice = none }
@@ -108,7 +126,11 @@ fn App.scrape(edit self) {
 
 // The clock slows down as an emergency begins, since at full speed it'd be over in a second.
 pub fn App.pass_day(edit self) {
+  if @hive.is_dead() { return }
+
   was_emergency = advice.is_emergency(@hive)
   @hive.pass_day()
   if advice.is_emergency(@hive) and not was_emergency { @speed = :slow }
+  @journal.record_day(@hive)
+  if @is_year_over() { @page = :journal }
 }

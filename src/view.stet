@@ -5,7 +5,8 @@ import ./advice
 import ./app { Action, App }
 import ./colony_view
 import ./comb_view
-import ./palette { heading, ink, muted, plain, screen_columns, screen_rows }
+import ./journal_view
+import ./palette { heading, ink, muted, patch, plain, screen_columns, screen_rows }
 import ./season_view
 
 const notice_time = 5s
@@ -35,6 +36,7 @@ const hive_keys: List<(Text, Text)> = [
   ("x", "scrape"),
   ("space", "pause"),
   ("+-", "speed"),
+  ("j", "journal"),
   ("q", "quit"),
 ]
 
@@ -56,6 +58,19 @@ pub fn show(edit app: App) {
 }
 
 fn handle_events(edit app: App) {
+  if app.is_year_over() and app.page is :journal and ui.is_pressed(:char('r')) { app.replay() }
+  if ui.is_pressed(:char('j')) {
+    app.page = if app.page is :journal { :hive } else { :journal }
+  }
+
+  if app.page is :hive {
+    handle_hive_events(edit app)
+  } else if ui.is_pressed(:char(' ')) or ui.is_pressed(:enter) or ui.is_pressed(:escape) {
+    app.page = :hive
+  }
+}
+
+fn handle_hive_events(edit app: App) {
   for (key, action) in bindings {
     if ui.is_pressed(key) { app.act(action) }
   }
@@ -79,6 +94,15 @@ fn draw(app: App) -> Frame {
     plain,
   )
   season_view.draw_year(edit screen, 1, app.hive.day)
+  match app.page {
+    :hive => draw_hive_page(edit screen, app)
+    :journal => draw_journal_page(edit screen, app)
+  }
+
+  screen
+}
+
+fn draw_hive_page(edit screen: Frame, app: App) {
   comb_view.draw_hive(edit screen, 3, app.hive, app.cursor.frame)
   comb_view.draw_close_up(edit screen, 9, app.hive, app.cursor)
   colony_view.draw_counts(edit screen, 32, 9, app.hive)
@@ -93,7 +117,22 @@ fn draw(app: App) -> Frame {
   colony_view.draw_swarm_warning(edit screen, 20, app.hive)
   palette.put_lines(edit screen, 1, 21, advice.most_urgent(app.hive).text(), ink(151))
   draw_keys(edit screen, hive_keys)
-  screen
+}
+
+fn draw_journal_page(edit screen: Frame, app: App) {
+  journal_view.draw(edit screen, app.journal)
+  if not app.is_year_over() {
+    return draw_keys(edit screen, [("space", "back to the hive"), ("q", "quit")])
+  }
+
+  (verdict, next) = if app.hive.is_dead() {
+    ("The colony has died.", "look at the hive")
+  } else {
+    ("The colony has lived through the year.", "carry on")
+  }
+
+  screen.put(22, 0, " {verdict}".pad_end(screen_columns), patch(221))
+  draw_keys(edit screen, [("space", next), ("r", "replay seed {app.hive.seed}"), ("q", "quit")])
 }
 
 fn draw_keys(edit screen: Frame, keys: [(Text, Text)]) {

@@ -146,3 +146,26 @@ test "every flower is named under the months" {
   var game = Game.new(1)
   expect game.screen().lines()[2].contains(each(Flower.all).name)
 }
+
+test "the journal stops the clock, and shows the harvest so far" {
+  var game = Game.new(1)
+  expect game.press("5hj").contains("You harvested 22 cells of honey")
+  expect game.wait(5s).contains(" 1 April")
+  expect game.press("rj").contains("Harvested          22")
+}
+
+test "the year ends with its journal, and the next has a new one" {
+  var game = Game.new(1)
+  screen = game.press("n".repeat(370))
+  expect screen.contains("31 March, year 1") and screen.contains("lived through the year")
+  expect screen.contains("The colony swarmed on 9 May")
+  expect game.press(" nj").contains("1 April, year 2") and game.screen().contains("hasn't swarmed")
+}
+
+test "a colony that's robbed of its honey dies, and its year can be replayed" {
+  var game = Game.new(1)
+  expect game.press("n".repeat(250) + "1hhhh" + "n".repeat(110)).contains("The colony has died.")
+  day = game.state.hive.day
+  expect game.press(" n").contains("the hive is silent") and game.state.hive.day == day
+  expect game.press("jr").contains("Frame 3") and game.state.hive == App.new(1).hive
+}
