@@ -27,12 +27,12 @@ pub type Action =
 
 pub type Step = Int where it == -1 or it == 1
 
-pub type Page = hive | journal
+pub type Page = guide | hive | journal
 
 pub type App {
   pub readonly hive: Hive,
   pub readonly journal: Journal,
-  pub page: Page = :hive,
+  pub page: Page = :guide,
   pub readonly speed: Speed = :slow,
   pub readonly is_paused: Bool = false,
   pub readonly cursor: Spot = Spot { frame: 2, row: 4, column: 3 },
@@ -51,7 +51,7 @@ pub fn App.is_year_over(self) -> Bool {
 }
 
 // Starts again with the same weather, to see what other choices would have done.
-pub fn App.replay(edit self) { self = App.new(@hive.seed) }
+pub fn App.replay(edit self) { self = App { ..App.new(@hive.seed), page: :hive } }
 
 pub fn App.act(edit self, action: Action) {
   @clear_notice()

@@ -87,16 +87,25 @@ pub fn draw_close_up(edit screen: Frame, top: Int, hive: Hive, cursor: Spot) {
   for at, cell in cells {
     place = cursor.frame * comb.frame_size + at
     spot = Spot.of(place)
-    is_warm = hive.nest.is_warm(place)
-    (mark, color) = look(cell.kind(), is_warm)
-    screen.put(left_edge(spot), top + 1 + spot.row, "▟", ink(color))
-    screen.append(mark, cell_style(cell.kind(), is_warm))
-    screen.append("▙", ink(color))
+    draw_cell(
+      edit screen,
+      left_edge(spot),
+      top + 1 + spot.row,
+      cell.kind(),
+      hive.nest.is_warm(place),
+    )
   }
 
   brackets = Style { ..ink(51), bold: true }
   screen.put(left_edge(cursor) - 1, top + 1 + cursor.row, "[", brackets)
   screen.put(left_edge(cursor) + 3, top + 1 + cursor.row, "]", brackets)
+}
+
+pub fn draw_cell(edit screen: Frame, left: Int, row: Int, kind: Kind, is_warm: Bool) {
+  (mark, color) = look(kind, is_warm)
+  screen.put(left, row, "▟", ink(color))
+  screen.append(mark, cell_style(kind, is_warm))
+  screen.append("▙", ink(color))
 }
 
 fn left_edge(spot: Spot) -> Int { 1 + 4 * spot.column + 2 * (spot.row % 2) }
@@ -138,7 +147,7 @@ pub fn describe(hive: Hive, place: Place) -> Text {
       due = (brood_days - age).with_noun("day", "days")
       "{name}, due to emerge as a worker in {due}."
     }
-    :queen_cell => "A queen cell, which holds the heir to a queen who leaves with a swarm."
+    :queen_cell => "A queen cell, for the queen's heir. Cut them all out with x to delay a swarm."
     :pollen => "Pollen, which nurses feed to the larvae."
     :nectar(_) => "Nectar. The bees can eat it now, and it ripens into honey in a few days."
     :honey => "Ripe honey: their food for the winter, or your harvest."

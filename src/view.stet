@@ -5,6 +5,7 @@ import ./advice
 import ./app { Action, App }
 import ./colony_view
 import ./comb_view
+import ./guide_view
 import ./journal_view
 import ./palette { heading, ink, muted, patch, plain, screen_columns, screen_rows }
 import ./season_view
@@ -33,10 +34,10 @@ const hive_keys: List<(Text, Text)> = [
   ("a", "add"),
   ("[]", "move"),
   ("h", "harvest"),
-  ("x", "scrape"),
   ("space", "pause"),
   ("+-", "speed"),
   ("j", "journal"),
+  ("?", "help"),
   ("q", "quit"),
 ]
 
@@ -61,6 +62,10 @@ fn handle_events(edit app: App) {
   if app.is_year_over() and app.page is :journal and ui.is_pressed(:char('r')) { app.replay() }
   if ui.is_pressed(:char('j')) {
     app.page = if app.page is :journal { :hive } else { :journal }
+  }
+
+  if ui.is_pressed(:char('?')) {
+    app.page = if app.page is :guide { :hive } else { :guide }
   }
 
   if app.page is :hive {
@@ -95,6 +100,10 @@ fn draw(app: App) -> Frame {
   )
   season_view.draw_year(edit screen, 1, app.hive.day)
   match app.page {
+    :guide => {
+      guide_view.draw(edit screen)
+      draw_keys(edit screen, [("space", "open the hive"), ("q", "quit")])
+    }
     :hive => draw_hive_page(edit screen, app)
     :journal => draw_journal_page(edit screen, app)
   }

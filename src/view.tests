@@ -5,7 +5,7 @@ type Game { state: App, session: ui.Session }
 
 fn Game.new(seed: u32) -> Game {
   var game = Game { state: App.new(seed), session: ui.Session.new((80, 24)) }
-  _ = game.screen()
+  _ = game.press(" ")
   game
 }
 
@@ -168,4 +168,13 @@ test "a colony that's robbed of its honey dies, and its year can be replayed" {
   day = game.state.hive.day
   expect game.press(" n").contains("the hive is silent") and game.state.hive.day == day
   expect game.press("jr").contains("Frame 3") and game.state.hive == App.new(1).hive
+}
+
+test "the game opens on the guide, where the bees wait and the hive's keys do nothing" {
+  var game = Game { state: App.new(1), session: ui.Session.new((80, 24)) }
+  expect game.press("an").contains("A YEAR ON THE COMB")
+  _ = game.wait(5s)
+  expect game.state.hive == App.new(1).hive
+  expect game.press("\r").contains("? help  q quit")
+  expect game.press("?").contains("A YEAR ON THE COMB")
 }

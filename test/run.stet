@@ -1,6 +1,5 @@
 // Types into the built program, PROGRAM, on a terminal of its own, and checks what it draws.
-//
-// Keep this to starting, a key or two and quitting. Test whole screens with a ui.Session.
+// It plays a whole year with a full hive.
 import exec
 import net
 import settings
@@ -25,13 +24,15 @@ fn main() {
     input_permit: exec.any_input(),
   }
 
-  // To pass arguments, write "{program} ARG" in place of `program`.
   :started(child) = exec.start(program, options) else panic("it didn't start")
   terminal = Exec.stream(child, :input) else panic("it has no terminal")
   var screen = tui.Pane.new(80, 24, 0)
-  wait_for(terminal, edit screen, "April, year 1")
-  terminal.add("+".bytes)
-  wait_for(terminal, edit screen, "medium")
+  wait_for(terminal, edit screen, "A YEAR ON THE COMB")
+  terminal.add(" 5aaaaa++".bytes)
+  wait_for(terminal, edit screen, "Frame 10")
+  wait_for(terminal, edit screen, "May, year 1")
+  terminal.add("n".repeat(365).bytes)
+  wait_for(terminal, edit screen, "replay seed")
   terminal.add("q".bytes)
 
   // Read to the end, since it can't end while the terminal's buffer is full.
