@@ -102,10 +102,13 @@ pub fn draw_close_up(edit screen: Frame, top: Int, hive: Hive, cursor: Spot) {
 }
 
 pub fn draw_cell(edit screen: Frame, left: Int, row: Int, kind: Kind, is_warm: Bool) {
-  (mark, color) = look(kind, is_warm)
-  screen.put(left, row, "▟", ink(color))
-  screen.append(mark, cell_style(kind, is_warm))
-  screen.append("▙", ink(color))
+  mark = look(kind, is_warm).0
+  screen.put(
+    left,
+    row,
+    if kind is :bare { " {mark} " } else { "({mark})" },
+    cell_style(kind, is_warm),
+  )
 }
 
 fn left_edge(spot: Spot) -> Int { 1 + 4 * spot.column + 2 * (spot.row % 2) }

@@ -55,5 +55,5 @@ fn Journal.swarm_story(self) -> Text {
   if swarms.is_empty() { return "The colony hasn't swarmed." }
 
   dates = swarms.map(entry => calendar.date(entry.day).text()).join(" and ")
-  "The colony swarmed on {dates}, and lost {swarms.sum(entry => entry.report.swarmed)} workers."
+  "The colony swarmed on {dates}, losing {swarms.sum(entry => entry.report.swarmed)} workers."
 }

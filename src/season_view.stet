@@ -11,8 +11,8 @@ pub const first_column = 4
 pub fn column_of(day: Day) -> Int { first_column + calendar.day_of_year(day) / days_per_column }
 
 table petal_color(flower: Flower) -> u8 {
-  :cherry  => 226
-  :apple   => 218
+  :cherry  => 211
+  :apple   => 224
   :clover  => 255
   :lime    => 155
   :heather => 177

@@ -62,11 +62,11 @@ const left_arrow = "\x1b[D"
 
 test "the cursor says what a cell holds, crosses frames and stops at the walls" {
   var game = Game.new(1)
-  expect game.screen().contains("[▟●▙]")
+  expect game.screen().contains("[(●)]")
   expect game.screen().contains("Capped brood, due to emerge as a worker in 1 day.")
   expect game.press(right_arrow.repeat(4)).contains("Frame 4")
   corner = game.press(left_arrow.repeat(40) + up_arrow.repeat(10))
-  expect corner.contains("[▟=▙]") and corner.contains("Ripe honey")
+  expect corner.contains("[(=)]") and corner.contains("Ripe honey")
   expect game.state.cursor.place() == 0
 }
 
