@@ -16,8 +16,8 @@ pub table Month | title: Str  | days: Size | celsius: Int | eggs: Size | wear: S
   july          | "July"      | 31         | 23           | 6          | 10         | 60
   august        | "August"    | 31         | 24           | 4          | 10         | 110
   september     | "September" | 30         | 21           | 3          | 10         | 150
-  october       | "October"   | 31         | 16           | 2          | 4          | 175
-  november      | "November"  | 30         | 10           | 0          | 1          | 170
+  october       | "October"   | 31         | 16           | 2          | 7          | 175
+  november      | "November"  | 30         | 10           | 0          | 2          | 170
   december      | "December"  | 31         | 5            | 0          | 1          | 145
   january       | "January"   | 31         | 2            | 0          | 1          | 120
   february      | "February"  | 28         | 2            | 2          | 2          | 100

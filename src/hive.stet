@@ -10,8 +10,9 @@ import ./pantry { Pantry, loads_per_cell, sweet_loads }
 import ./workers { Workers }
 
 // These are in loads a day.
-const worker_honey = 3
-const flying_honey = 3
+const worker_honey = 4
+const flying_honey = 1
+const heating_honey = 2  // For each frame, and each degree below 12°C.
 const larva_honey = 45
 const larva_pollen = 30
 
@@ -94,7 +95,7 @@ pub fn Hive.eggs_wanted(self) -> Size {
 fn Hive.adult_appetite(self) -> Size {
   outdoors = @outdoors()
   flight = if outdoors.can_fly() { @workers.doing(:forager) * flying_honey } else { 0 }
-  heating = max(12 - outdoors.celsius, 0) * @comb.frame_count() * 2
+  heating = max(12 - outdoors.celsius, 0) * @comb.frame_count() * heating_honey
   @workers.count() * worker_honey + flight + heating
 }
 

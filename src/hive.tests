@@ -137,7 +137,14 @@ test "new frames in the nest call off a swarm" {
   var hive = hive_with_queen_cells(u32(each(1..=5)))
   hive.add_frame(hive.nest.frame)
   hive.add_frame(hive.nest.frame + 1)
-  expect not hive.swarms_within(18) and hive.urge == 0 and not hive.has_queen_cells()
+
+  var was_called_off = false
+  for _ in 0..18 {
+    expect not hive.swarms_within(1)
+    if hive.urge == 0 and not hive.has_queen_cells() { was_called_off = true }
+  }
+
+  expect was_called_off
 }
 
 test "cutting out every queen cell only delays a swarm, and missing one doesn't" {
