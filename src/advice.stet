@@ -14,6 +14,7 @@ pub type Advice =
   | crowded(can_add: Bool)
   | swarmed(days_until_queen: Size)
   | no_pollen
+  | larvae_unfed
   | ripe(frame: Size)
   | no_laying_room
   | no_room_for_nectar
@@ -30,6 +31,7 @@ pub fn most_urgent(hive: Hive) -> Advice {
   if hive.days_until_queen > 0 { return :swarmed(hive.days_until_queen) }
   if hive.has_cause_to_swarm() { return :crowded(hive.comb.frame_count() < max_frames) }
   if month.eggs > 0 and hive.comb.count(:pollen) == 0 { return :no_pollen }
+  if hive.today.unfed > 0 { return :larvae_unfed }
   if spare_frame(hive) is some(frame) { return :ripe(frame) }
   if hive.laying_room() == 0 and hive.today.laid < hive.eggs_wanted() { return :no_laying_room }
   if hive.today.turned_away > 0 { return :no_room_for_nectar }
@@ -118,6 +120,10 @@ pub fn Advice.text(self) -> Text {
     :no_pollen => """
       There's no pollen to feed larvae, so the queen has stopped laying.
       Foragers need fair weather to fetch more, and empty cells to put it in.
+      """
+    :larvae_unfed => """
+      Larvae have died today, for lack of nurses or of pollen within their reach.
+      In the cold, keep a frame with pollen on it beside the brood.
       """
     :ripe(frame) => """
       Frame {frame + 1} is heavy with ripe honey, and the bees can spare it.

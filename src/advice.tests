@@ -55,6 +55,18 @@ test "brood that's been moved out of the nest is pointed out" {
   expect most_urgent(colony) == :brood_exposed(6)
 }
 
+test "larvae that die with their pollen out of reach are pointed out" {
+  var colony = Hive.new(1)
+  while colony.day < 300 { colony.pass_day() }
+  colony.add_frame(4)
+  for place in 0..4 * frame_size {
+    if colony.comb.cells[place] is :pollen { _ = colony.scrape(place) }
+  }
+
+  while colony.today.unfed == 0 and colony.day < 330 { colony.pass_day() }
+  expect most_urgent(colony) == :larvae_unfed
+}
+
 test "all advice fits on two lines" {
   others: List<Advice> = [
     :dead,
@@ -66,6 +78,7 @@ test "all advice fits on two lines" {
     :crowded(false),
     :swarmed(18),
     :no_pollen,
+    :larvae_unfed,
     :ripe(9),
     :no_laying_room,
     :no_room_for_nectar,
