@@ -147,7 +147,7 @@ pub fn Hive.pass_day(edit self) {
 
   // The queen goes last, so she gets only the cells that the foragers have left her.
   @today.turned_away = @pantry.store(edit @comb, @nest)
-  @today.laid = @comb.change(@warm_places(), @eggs_wanted(), :empty, :brood(0))
+  @lay_eggs()
   @consider_swarming()
 }
 
@@ -223,4 +223,16 @@ fn Hive.build(edit self) {
   wax = wax_loads * @comb.change(@nest.outward(@comb), cells, :bare, :empty)
   @today.made_into_wax += wax
   @pantry.nectar -= wax
+}
+
+fn Hive.lay_eggs(edit self) {
+  claim @honey_at_dawn() == old @honey_at_dawn() and @comb.cells.size == old @comb.cells.size
+
+  // The queen changes only warm, empty cells.
+  claim every at, cell in @comb.cells {
+    cell == (old @comb.cells)[at]
+      or (cell is :brood(0) and (old @comb.cells)[at] is :empty and @nest.is_warm(at))
+  }
+
+  @today.laid = @comb.change(@warm_places(), @eggs_wanted(), :empty, :brood(0))
 }
