@@ -1,3 +1,5 @@
+import random
+
 fn Hive.pass_days(edit self, days: Size) {
   for _ in 0..days { @pass_day() }
 }
@@ -156,4 +158,80 @@ test "cutting out every queen cell only delays a swarm, and missing one doesn't"
   }
 
   expect not hive.swarms_within(10) and hive.swarms_within(30)
+}
+
+test "it takes both crowding and a lack of laying room to start a swarm" {
+  is_crowded = each(false, true)
+  is_full = each(false, true)
+  var hive = Hive {
+    ..Hive.new(1),
+    workers: Workers.of_all_ages(if is_crowded { 300 } else { 130 }),
+  }
+
+  if is_full {
+    _ = hive.comb.change(hive.nest.outward(hive.comb), 280, :empty, :honey)
+  }
+
+  hive.pass_day()
+  expect (hive.swarm_warning() is not none) == (is_crowded and is_full)
+}
+
+// Does one thing at random, and does the same to `diaries`, which has an item for each cell.
+fn Hive.meddle(edit self, edit rng: random.Rng, edit diaries: List<List<Kind>>) {
+  frame = rng.below(@comb.frame_count())
+  start = frame * 56
+  match rng.below(4) {
+    0 => {
+      @add_frame(frame)
+      for _ in 0..56 { diaries.insert(start, []) }
+    }
+    1 => {
+      _ = @harvest(frame)
+      expect diaries[start..start + 56].all(diary => diary.is_empty())
+      diaries.remove_range(start, start + 56)
+    }
+    2 if frame > 0 => {
+      @swap_frames(frame - 1)
+      for place in start..start + 56 { diaries.swap(place, place - 56) }
+    }
+    else => _ = @scrape(start + rng.below(56))
+  }
+}
+
+// This watches each cell as a beekeeper would, and never reads the age that the code keeps.
+test "in two years of meddling, every worker has had each stage in full" {
+  seed = each(1..=20)
+  var hive = Hive.new(u32(seed)), rng = random.new(seed)
+  for kind in [Kind.egg, Kind.larva, Kind.capped] { hive.take_all(kind) }
+
+  whole = List.filled(3, Kind.egg) + List.filled(6, Kind.larva) + List.filled(12, Kind.capped)
+  var diaries = List.filled(hive.comb.cells.size, List<Kind>()), total = 0
+  for _ in 0..730 {
+    if rng.below(seed) == 0 {
+      hive.meddle(edit rng, edit diaries) catch Refusal(_) {}
+    }
+
+    hive.pass_day()
+
+    var emerged = 0, died = 0
+    for place, cell in hive.comb.cells {
+      if diaries[place] == whole {
+        emerged += 1
+        diaries[place].clear()
+      } else if not diaries[place].is_empty() and cell.kind() != whole[diaries[place].size] {
+        died += 1
+        diaries[place].clear()
+      }
+
+      if cell.kind() is :egg | :larva | :capped {
+        expect cell.kind() == whole[diaries[place].size]
+        diaries[place].push(cell.kind())
+      }
+    }
+
+    expect hive.today.emerged == emerged and hive.today.chilled + hive.today.unfed == died
+    total += emerged
+  }
+
+  expect total > 0
 }

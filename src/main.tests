@@ -36,3 +36,16 @@ test "it says so if there's no terminal" {
   Terminal.attached = false
   expect main() == 1 and Log.lines.any(line => line.contains("can't use the terminal"))
 }
+
+test "--seed chooses the year" {
+  run_as_written()
+  Env.arguments = ["--seed", "42"]
+  Stdin.after(1s, " " + "n".repeat(364))
+  Stdin.after(2s, "q")
+  expect main() == 0 and Stdout.out.contains("seed 42")
+}
+
+test "a seed that isn't a 32-bit number is refused" {
+  Env.arguments = ["--seed", each("-1", "4294967296", "bee")]
+  expect main() == 2
+}

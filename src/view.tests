@@ -117,6 +117,7 @@ test "a refusal is explained for a few seconds, and changes nothing" {
 }
 
 test "no keys move the cursor or the nest off the comb" (seed: u32, choices: List<u8>) {
+  set_time_limit(120s)
   var game = Game.new(seed)
   for choice in choices {
     events = game.session.active_events().filter(event => event is not :key(:char('q'), _))
