@@ -13,3 +13,20 @@
 5. The forecast is honest: workers emerge on the day that it says, unless they die first.
 6. Adding or moving a frame changes no cell. A harvest never takes brood, and gives me just the honey on that frame.
 7. Honey never appears from nowhere or vanishes unexplained.
+
+## Other rules
+- The hive is one row of 1 to 10 frames, each of 56 cells. The colony starts on 5, with 130 workers.
+- The warm nest grows with the workers and the season, and follows the brood by at most a frame a day. Brood far outside it dies on days below 18°C.
+- Stores are put away before the queen lays, but never in the heart of the nest.
+- The queen lays up to 9 eggs a day, by the month, and fewer if nurses are short. She lays none from November to January, or without both pollen and honey.
+- A larva dies on any day when it lacks a nurse, pollen or honey. A fifth of the workers who go without honey die that day.
+- A summer worker nurses for 10 days, builds for 9 and forages for 21. Workers age more slowly from October to April.
+- Foundation is built only from nectar that's left over from that day's foraging.
+- Nectar ripens into honey in 4 days. The Honey figure on the screen counts both, but a harvest counts only ripe honey, and the frame's nectar and pollen go with it.
+- Bees don't fly in rain or below 11°C. Below 11°C they reach food only within two frames of the nest's middle. Each frame adds to the cost of heating.
+- The colony is crowded with more than 2 workers to 3 built cells. It's short of laying room with fewer warm, empty cells than a day's eggs for that month.
+- From April to July, each day with both brings a swarm a day closer. Any other day puts it a day further off.
+- Queen cells appear 5 steps into the warning, and a swarm waits for them. Cutting out all of them sets it back to step 2.
+- A swarm takes half of the workers and some honey. No eggs are laid for 18 days, and the queen cells that it leaves can't be cut out.
+- The clock drops to slow when queen cells appear or hunger threatens. It stops on the guide and the journal, and in a window that's too small.
+- On 31 March, or when the last worker dies, the journal opens. The player can replay the same seed, or take a living colony into another year.
