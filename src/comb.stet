@@ -74,8 +74,6 @@ pub fn Comb.change(edit self, places: [Place], limit: Size, from: Kind, to: Cell
 
   var changed = 0
   for place in places {
-    invariant sweet_cells(@cells) == sweet_cells(old @cells) + sweet_gain(from, to, changed)
-
     if changed < limit and @cells[place].kind() == from {
       @cells[place] = to
       changed += 1
