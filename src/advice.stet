@@ -94,7 +94,7 @@ pub fn Advice.text(self) -> Text {
       Move that frame next to the nest with [ or ], or they'll starve.
       """
     :hungry(0) => """
-      The honey has run out. Unless nectar comes in each day, larvae and workers
+      The honey is all but gone. Unless nectar comes in each day, larvae and workers
       will starve, and the queen won't lay until there's some to spare.
       """
     :hungry(days) => """
