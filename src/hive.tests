@@ -135,18 +135,44 @@ test "a swarm takes half of the workers, and leaves a gap in the brood" {
   expect emerged[21..39].sum() == 0 and emerged[39] > 0
 }
 
-test "new frames in the nest call off a swarm" {
-  var hive = hive_with_queen_cells(u32(each(1..=5)))
-  hive.add_frame(hive.nest.frame)
-  hive.add_frame(hive.nest.frame + 1)
+// Hangs bare foundation on each side of the nest's middle frame.
+fn Hive.widen_nest(edit self) {
+  @add_frame(@nest.frame)
+  @add_frame(@nest.frame + 1)
+}
 
-  var was_called_off = false
-  for _ in 0..18 {
-    expect not hive.swarms_within(1)
-    if hive.urge == 0 and not hive.has_queen_cells() { was_called_off = true }
+// The days from the first queen cells until the warning ends, once the nest has been widened. The
+// warning takes 6 days to wind down, and 2 more if the bees need a day to build the new frames.
+const days_to_calm: List<(u32, Size)> = [(1, 6), (2, 6), (3, 8), (4, 6), (5, 8)]
+
+test "new frames in the nest call off a swarm, a step a day" {
+  (seed, days) = days_to_calm[each(0..5)]
+  var hive = hive_with_queen_cells(seed)
+  hive.widen_nest()
+  for day in 1..=days {
+    expect hive.has_queen_cells() and not hive.swarms_within(1)
+    expect hive.urge == days - day
   }
 
-  expect was_called_off
+  // It stays called off. With seed 5, the colony outgrows the new frames too on the 15th day.
+  for day in days + 1..=18 {
+    expect not hive.has_queen_cells() and not hive.swarms_within(1)
+    expect (hive.urge > 0) == (seed == 5 and day >= 15)
+  }
+
+  expect not hive.has_queen_cells()
+}
+
+test "without new frames, the same colonies come to the brink of a swarm" {
+  var hive = hive_with_queen_cells(u32(each(1..=5)))
+  expect not hive.swarms_within(6) and hive.urge == 12
+}
+
+test "new frames come too late if there's no nectar to build them with" {
+  var hive = hive_with_queen_cells(17)
+  hive.widen_nest()
+  expect not hive.swarms_within(6) and hive.swarms_within(1)
+  expect hive.comb.count(:bare) == 2 * 56
 }
 
 test "cutting out every queen cell only delays a swarm, and missing one doesn't" {
