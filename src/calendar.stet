@@ -34,9 +34,18 @@ pub fn day_of_year(day: Day) -> Size { day % days_in_year }
 
 pub fn year(day: Day) -> Int { day / days_in_year + 1 }
 
+spec fn days_before(month: Month) -> Int {
+  [0, 30, 61, 91, 122, 153, 183, 214, 244, 275, 306, 334][Int(month)]
+}
+
 pub fn date(day: Day) -> Date {
+  claim days_before(result.month) + result.day_of_month - 1 == day % 365
+  claim 1 <= result.day_of_month <= result.month.days
+
   var month = Month.april, days_left = day_of_year(day)
   while days_left >= month.days {
+    invariant days_before(month) + days_left == day % 365
+
     days_left -= month.days
     month = month.next()
   }

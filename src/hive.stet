@@ -81,6 +81,9 @@ fn Hive.places_in_reach(self) -> List<Place> {
 }
 
 pub fn Hive.laying_room(self) -> Size {
+  claim result == range_list(0, @comb.cells.size)
+    .count(at => { @comb.cells[at] is :empty and @nest.is_warm(at) })
+
   @warm_places().count(place => @comb.cells[place] is :empty)
 }
 

@@ -202,6 +202,54 @@ test "it takes both crowding and a lack of laying room to start a swarm" {
   expect (hive.swarm_warning() is not none) == (is_crowded and is_full)
 }
 
+test "the colony is crowded with more than 2 workers to 3 built cells" {
+  (frames, most) = each((1, 37), (3, 112), (5, 186))
+  workers = most + each(0, 1)
+  var hive = Hive { ..Hive.new(1), comb: Comb.new(frames), workers: Workers.of_all_ages(workers) }
+  expect hive.standing_room() == most and hive.is_crowded() == (workers > most)
+
+  hive.add_frame(0)
+  expect hive.standing_room() == most and hive.is_crowded() == (workers > most)
+}
+
+// Returns a crowded colony that has honey in every empty cell but `room` warm ones.
+fn packed_hive(day: Day, room: Size) -> Hive {
+  var hive = Hive { ..Hive.new(1), day, workers: Workers.of_all_ages(300) }
+  empty = hive.nest.outward(hive.comb).filter(place => hive.comb.cells[place] is :empty)
+  _ = hive.comb.change(empty[room..], empty.size, :empty, :honey)
+  hive
+}
+
+test "laying room is short with fewer warm, empty cells than a day's eggs for the month" {
+  (day, eggs) = each((0, 7), (29, 7), (30, 9), (60, 9), (61, 8), (90, 8), (91, 6), (121, 6))
+  room = eggs - each(0, 1)
+  var hive = packed_hive(day, room)
+
+  _ = hive.scrape(0)  // This cell is too cool to count.
+  expect hive.laying_room() == room
+  expect hive.is_short_of_laying_room() == (room < eggs)
+  expect hive.has_cause_to_swarm() == (room < eggs)
+}
+
+test "a swarm comes closer from 1 April to 31 July, and not a day sooner or later" {
+  (day, date, is_in_season) = each(
+    (121, "31 July", true),
+    (122, "1 August", false),
+    (364, "31 March", false),
+    (365, "1 April", true),
+    (486, "31 July", true),
+    (487, "1 August", false),
+  )
+
+  // No brood emerges and no cell of honey is opened, so the comb stays full all day.
+  var hive = Hive { ..packed_hive(day - 1, 0), urge: 3, pantry: Pantry { nectar: 5000 } }
+  _ = hive.comb.change(hive.nest.outward(hive.comb), 280, :capped, :pollen)
+  hive.pass_day()
+  expect calendar.date(hive.day).text() == date
+  expect hive.is_crowded() and hive.is_short_of_laying_room()
+  expect hive.urge == if is_in_season { 4 } else { 2 }
+}
+
 // Does one thing at random, and does the same to `diaries`, which has an item for each cell.
 fn Hive.meddle(edit self, edit rng: random.Rng, edit diaries: List<List<Kind>>) {
   frame = rng.below(@comb.frame_count())

@@ -29,11 +29,19 @@ fn Hive.has_queen_cells(self) -> Bool { @comb.cells.has(:queen_cell) }
 // The number of workers that fit on the comb in comfort. Bare foundation doesn't count.
 pub fn Hive.standing_room(self) -> Size { @comb.built_count() * 2 / 3 }
 
-pub fn Hive.is_crowded(self) -> Bool { @workers.count() > @standing_room() }
+pub fn Hive.is_crowded(self) -> Bool {
+  claim result == (3 * @workers.count() > 2 * @comb.cells.count(cell => cell is not :bare))
+
+  @workers.count() > @standing_room()
+}
 
 pub fn Hive.is_short_of_laying_room(self) -> Bool { @laying_room() < calendar.month_of(@day).eggs }
 
 pub fn Hive.has_cause_to_swarm(self) -> Bool {
+  // April to July are the first 122 days of the year.
+  claim result
+    == (@day % 365 < 122 and @is_crowded() and @laying_room() < calendar.month_of(@day).eggs)
+
   calendar.month_of(@day) is :april | :may | :june | :july
     and @is_crowded()
     and @is_short_of_laying_room()
