@@ -23,13 +23,34 @@ fn Nest.distance(self, place: Place) -> Int {
   across * across + down * down + along * along
 }
 
-pub fn Nest.is_warm(self, place: Place) -> Bool { @distance(place) < @extent }
+// The same for claims, from the figures in NOTES.md. It shares nothing with `distance` or `Spot`.
+spec fn Nest.plain_distance(self, place: Int) -> Int {
+  (frame, row, column) = (place / 56, place / 7 % 8, place % 7)
+  x = 4 * (column - 3) + if row % 2 == 0 { -1 } else { 1 }
+  y = 4 * (row - 4) - 1
+  z = 4 * 2 * (frame - @frame)
+  x * x + y * y + z * z
+}
+
+pub fn Nest.is_warm(self, place: Place) -> Bool {
+  claim result == (@plain_distance(place) < @extent)
+
+  @distance(place) < @extent
+}
 
 // The bees keep the heart of the nest for the queen, however short of room they are.
-pub fn Nest.is_heart(self, place: Place) -> Bool { 2 * @distance(place) < @extent }
+pub fn Nest.is_heart(self, place: Place) -> Bool {
+  claim result == (2 * @plain_distance(place) < @extent)
+
+  2 * @distance(place) < @extent
+}
 
 // Brood survives a little way outside the warmth, so that a shrinking nest doesn't kill its edge.
-pub fn Nest.is_exposed(self, place: Place) -> Bool { @distance(place) >= 2 * @extent }
+pub fn Nest.is_exposed(self, place: Place) -> Bool {
+  claim result == (@plain_distance(place) >= 2 * @extent)
+
+  @distance(place) >= 2 * @extent
+}
 
 pub fn Nest.is_in_reach(self, place: Place) -> Bool {
   (Spot.of(place).frame - @frame).abs() <= cluster_reach
@@ -47,6 +68,8 @@ pub fn Nest.outward(self, comb: Comb) -> List<Place> {
 // Returns the nest after a night. It moves a frame toward the middle of the brood, and is as large
 // as these workers can heat.
 pub fn Nest.settled(self, comb: Comb, workers: Size, celsius: Int) -> Nest {
+  claim (result.frame - @frame).abs() <= 1
+
   var nest = Nest { frame: @frame + @pull(comb) }
   warm_cells = min(workers * (55 + 3 * celsius) / 100, max_warm_cells)
   places = nest.outward(comb)

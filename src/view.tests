@@ -70,6 +70,18 @@ test "the cursor says what a cell holds, crosses frames and stops at the walls" 
   expect game.state.cursor.place() == 0
 }
 
+test "the close-up marks the empty cells that are warm" {
+  var game = Game.new(1)
+  rows = game.press("2").lines()[10..18].map(line => line.char_list())
+  for place in 56..112 {
+    (row, column) = ((place - 56) / 7, place % 7)
+    is_free = game.state.hive.comb.cells[place] is :empty and game.state.hive.nest.is_warm(place)
+    expect (rows[row][2 + 4 * column + 2 * (row % 2)] == '~') == is_free
+  }
+
+  expect rows.any(row => row[..31].has('~')) and rows.any(row => row[..31].has('o'))
+}
+
 test "a digit or Tab picks a frame that's in the hive" {
   var game = Game.new(1)
   expect game.press("5").contains("Frame 5")
