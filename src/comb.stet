@@ -72,8 +72,21 @@ pub fn Comb.change(edit self, places: [Place], limit: Size, from: Kind, to: Cell
 
   claim sweet_cells(@cells) == sweet_cells(old @cells) + sweet_gain(from, to, result)
 
+  // It stops short of the limit only when there's nothing left to change.
+  claim if result < limit and to.kind() != from {
+    every at, cell in @cells {
+      if places.has(at) { cell.kind() != from }
+    }
+  }
+
   var changed = 0
-  for place in places {
+  for done, place in places {
+    invariant if changed < limit and to.kind() != from {
+      every at, cell in @cells {
+        if places[..done].has(at) { cell.kind() != from }
+      }
+    }
+
     if changed < limit and @cells[place].kind() == from {
       @cells[place] = to
       changed += 1

@@ -101,6 +101,14 @@ test "stores can be scraped out of a cell, and brood can't" {
   expect hive.scrape(hive.first_place(:larva)) fails :is_brood
 }
 
+test "scraping out nectar adds nothing to the harvest, and nor does a frame's nectar" {
+  var hive = Hive.new(1)
+  _ = hive.comb.change([0, 1], 2, :honey, :nectar(3))
+  expect hive.scrape(0) == :nectar and hive.harvested == 0
+  ripe = hive.comb.frame(0).count(cell => cell is :honey)
+  expect hive.harvest(0) == ripe and hive.harvested == ripe
+}
+
 fn hive_with_queen_cells(seed: u32) -> Hive {
   var hive = Hive.new(seed)
   while not hive.has_queen_cells() and hive.day < 122 { hive.pass_day() }

@@ -21,6 +21,13 @@ pub fn Hive.add_frame(edit self, frame: Size) {
     @comb.cells == old with_frames(@comb, frame, 0, List.filled(frame_size, Cell.bare))
   }
 
+  // Nothing else changes, except that the nest goes along with its frame.
+  claim identical(self, Hive { ..old self, comb: @comb, nest: @nest })
+  claim @nest.extent == old @nest.extent
+  claim if succeeds {
+    @nest.frame == old @nest.frame + Int(frame <= old @nest.frame)
+  }
+
   if @comb.frame_count() == max_frames { fail Refusal.hive_full }
   @comb.insert_frame(frame)
   if frame <= @nest.frame { @nest.frame += 1 }
@@ -31,6 +38,7 @@ pub fn Hive.swap_frames(edit self, left: Size) {
   require left + 1 < @comb.frame_count()
 
   claim @comb.cells == old with_frames(@comb, left, 2, @comb.frame(left + 1) + @comb.frame(left))
+  claim identical(self, Hive { ..old self, comb: @comb })
 
   @comb.swap_frames(left)
 }
@@ -48,6 +56,13 @@ pub fn Hive.harvest(edit self, frame: Size) -> Size {
       and @harvested == old @harvested + result
   }
 
+  // Nothing else changes, except that the nest goes along with its frame, or to the next one.
+  claim identical(self, Hive { ..old self, comb: @comb, nest: @nest, harvested: @harvested })
+  claim @nest.extent == old @nest.extent
+  claim if succeeds and old @nest.frame < old @comb.frame_count() {
+    @nest.frame == min(old @nest.frame - Int(frame < old @nest.frame), @comb.frame_count() - 1)
+  }
+
   if @comb.frame(frame).any(cell => cell.is_alive()) { fail Refusal.has_brood }
   if @comb.frame_count() == 1 { fail Refusal.last_frame }
 
@@ -63,13 +78,25 @@ pub fn Hive.harvest(edit self, frame: Size) -> Size {
 pub fn Hive.scrape(edit self, place: Place) -> Kind {
   require place < @comb.cells.size
 
-  claim if (old @comb.cells)[place] is :brood(_) { fails }
-  claim if fails { identical(self, old self) }
-  claim @urge <= old @urge
-  claim @comb.cells.size == old @comb.cells.size
-  claim every at, cell in @comb.cells {
-    cell == (old @comb.cells)[at] or (at == place and cell is :empty)
+  claim fails
+    == old (@comb.cells[place] is :bare | :empty | :brood(_)
+      or (@comb.cells[place] is :queen_cell and @days_until_queen > 0))
+  claim if fails {
+    identical(self, old self)
+  } else {
+    @comb.cells == (old @comb.cells).with_item_at(place, :empty)
+      and result == (old @comb.cells)[place].kind()
+      and @harvested == old @harvested + Int((old @comb.cells)[place] is :honey)
   }
+
+  // Nothing else changes, except that the last queen cell takes the urge back to step 2.
+  claim identical(self, Hive { ..old self, comb: @comb, urge: @urge, harvested: @harvested })
+  claim @urge
+    == if (old @comb.cells)[place] is :queen_cell and not @comb.cells.has(:queen_cell) {
+      min(old @urge, 2)
+    } else {
+      old @urge
+    }
 
   kind = @comb.cells[place].kind()
   match kind {
