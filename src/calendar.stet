@@ -39,6 +39,8 @@ spec fn days_before(month: Month) -> Int {
 }
 
 pub fn date(day: Day) -> Date {
+  claim never panics
+  claim terminates
   claim days_before(result.month) + result.day_of_month - 1 == day % 365
   claim 1 <= result.day_of_month <= result.month.days
 

@@ -53,6 +53,10 @@ pub type Hive {
   pub readonly days_until_queen: Size = 0,  // This is 0 while there's a laying queen.
   pub readonly harvested: Size = 0,         // Cells of honey, since the first day.
 }
+  claim @urge == 0 or @days_until_queen == 0
+
+  // Nothing that the bees or the beekeeper do makes a swarm due sooner than the player was told.
+  claim every pub method { @soonest_swarm() >= old @soonest_swarm() }
 
 // Returns a small, healthy colony that has come through the winter on five frames.
 pub fn Hive.new(seed: u32) -> Hive {
@@ -71,6 +75,8 @@ pub fn Hive.is_dead(self) -> Bool { @workers.count() == 0 }
 pub fn Hive.outdoors(self) -> Outdoors { meadow.outdoors(@seed, @day) }
 
 fn Hive.warm_places(self) -> List<Place> {
+  claim result == @nest.outward(@comb).filter(place => @nest.warms(place))
+
   @nest.outward(@comb).filter(place => @nest.is_warm(place))
 }
 
@@ -80,9 +86,12 @@ fn Hive.places_in_reach(self) -> List<Place> {
   @nest.outward(@comb).filter(place => not is_cold or @nest.is_in_reach(place))
 }
 
+spec fn Hive.warm_empty_cells(self) -> Int {
+  range_list(0, @comb.cells.size).count(at => @comb.cells[at] is :empty and @nest.warms(at))
+}
+
 pub fn Hive.laying_room(self) -> Size {
-  claim result == range_list(0, @comb.cells.size)
-    .count(at => { @comb.cells[at] is :empty and @nest.is_warm(at) })
+  claim result == @warm_empty_cells()
 
   @warm_places().count(place => @comb.cells[place] is :empty)
 }
@@ -126,13 +135,14 @@ pub fn Hive.pass_day(edit self) {
 
   // Every new egg is in a warm cell.
   claim every at, cell in @comb.cells {
-    if cell is :brood(0) { @nest.is_warm(at) }
+    if cell is :brood(0) { @nest.warms(at) }
   }
 
   // A swarm comes only after 12 days of warning, each of them brought on by crowding.
   claim @urge <= old @urge + 1
-  claim if @urge > old @urge { @is_crowded() and @is_short_of_laying_room() }
-  claim if @today.swarmed > 0 { old @urge == 12 }
+  claim if @urge > old @urge { @is_congested() }
+  claim if @days_until_queen == 0 and not @is_congested() { @urge == max(old @urge - 1, 0) }
+  claim if @today.swarmed > 0 { old @urge == 12 and @day == old @soonest_swarm() }
 
   // All of the honey is accounted for.
   claim sweet_loads(@pantry, @comb) == old sweet_loads(@pantry, @comb) + @today.honey_gain()
@@ -234,7 +244,7 @@ fn Hive.lay_eggs(edit self) {
   // The queen changes only warm, empty cells.
   claim every at, cell in @comb.cells {
     cell == (old @comb.cells)[at]
-      or (cell is :brood(0) and (old @comb.cells)[at] is :empty and @nest.is_warm(at))
+      or (cell is :brood(0) and (old @comb.cells)[at] is :empty and @nest.warms(at))
   }
 
   @today.laid = @comb.change(@warm_places(), @eggs_wanted(), :empty, :brood(0))

@@ -32,8 +32,10 @@ spec fn Nest.plain_distance(self, place: Int) -> Int {
   x * x + y * y + z * z
 }
 
+pub spec fn Nest.warms(self, place: Int) -> Bool { @plain_distance(place) < @extent }
+
 pub fn Nest.is_warm(self, place: Place) -> Bool {
-  claim result == (@plain_distance(place) < @extent)
+  claim result == @warms(place)
 
   @distance(place) < @extent
 }

@@ -19,10 +19,17 @@ pub data SwarmWarning { days_left: Int, has_queen_cells: Bool }
 
 pub fn Hive.swarm_warning(self) -> SwarmWarning? {
   claim (result is none) == (@urge == 0)
+  claim if result is some(warning) {
+    warning.days_left == 13 - @urge and warning.has_queen_cells == @comb.cells.has(:queen_cell)
+  }
 
   if @urge == 0 { return none }
   SwarmWarning { days_left: warning_days + 1 - @urge, has_queen_cells: @has_queen_cells() }
 }
+
+// The first day on which a swarm could leave, going by what the player is told. With no warning,
+// all 12 days of one are still to come.
+spec fn Hive.soonest_swarm(self) -> Int { @day + (@swarm_warning()?.days_left else 13) }
 
 fn Hive.has_queen_cells(self) -> Bool { @comb.cells.has(:queen_cell) }
 
@@ -37,10 +44,15 @@ pub fn Hive.is_crowded(self) -> Bool {
 
 pub fn Hive.is_short_of_laying_room(self) -> Bool { @laying_room() < calendar.month_of(@day).eggs }
 
+// The cause of a swarm, as NOTES.md gives it. April to July are the first 122 days of the year.
+spec fn Hive.is_congested(self) -> Bool {
+  @day % 365 < 122
+    and 3 * @workers.count() > 2 * @comb.cells.count(cell => cell is not :bare)
+    and @warm_empty_cells() < calendar.month_of(@day).eggs
+}
+
 pub fn Hive.has_cause_to_swarm(self) -> Bool {
-  // April to July are the first 122 days of the year.
-  claim result
-    == (@day % 365 < 122 and @is_crowded() and @laying_room() < calendar.month_of(@day).eggs)
+  claim result == @is_congested()
 
   calendar.month_of(@day) is :april | :may | :june | :july
     and @is_crowded()
@@ -64,8 +76,19 @@ fn Hive.remove_queen_cells(edit self) {
 
 fn Hive.consider_swarming(edit self) {
   claim is_chore(old self, self)
-  claim @urge <= old @urge or (@urge == old @urge + 1 and @has_cause_to_swarm())
-  claim if @today.swarmed != old @today.swarmed { old @urge == 12 and old @has_cause_to_swarm() }
+  claim @urge <= old @urge or (@urge == old @urge + 1 and @is_congested())
+  claim if @today.swarmed != old @today.swarmed { old @urge == 12 and old @is_congested() }
+
+  // With a queen, each day moves the urge by a step, unless it's waiting for queen cells.
+  claim if old @days_until_queen == 0 {
+    if not old @is_congested() {
+      @urge == max(old @urge - 1, 0)
+    } else if old @urge == 12 {
+      @urge == 0 and @today.swarmed == old @workers.count() / 2 and @days_until_queen == 18
+    } else {
+      @urge == old @urge + Int(old @urge < 5 or @comb.cells.has(:queen_cell)) and @is_congested()
+    }
+  }
 
   if @days_until_queen > 0 {
     @days_until_queen -= 1

@@ -155,6 +155,25 @@ test "the warning is on the screen for the 12 days before a swarm, and slows the
   expect days_warned >= 12
 }
 
+fn days_in_warning(screen: Str) -> Int? {
+  when = try screen.lines()[20].cut_text("could leave ").1
+  if when.starts_with("tomorrow") { 1 } else { (try when.words().get(1)).to_int() }
+}
+
+test "the warning counts down from 12 days, and a swarm never comes sooner than it said" {
+  var game = Game.new(u32(each(1..=6))), counts = List<Int>()
+  while game.state.hive.today.swarmed == 0 {
+    expect game.state.hive.day < 122
+    counts.push(days_in_warning(game.screen()) else 13)
+    _ = game.press("n")
+  }
+
+  expect counts.first() == 13 and counts.last() == 1
+  for at in 1..counts.size {
+    expect (counts[at] - counts[at - 1]).abs() <= 1 and counts[at] <= counts.size - at
+  }
+}
+
 test "every flower is named under the months" {
   var game = Game.new(1)
   expect game.screen().lines()[2].contains(each(Flower.all).name)
