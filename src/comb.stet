@@ -43,6 +43,14 @@ pub fn Comb.built_count(self) -> Size { @cells.count(cell => cell is not :bare) 
 
 pub spec fn sweet_cells(cells: [Cell]) -> Int { cells.count(cell => cell is :honey | :nectar(_)) }
 
+pub spec fn brood_cells(cells: [Cell]) -> Int { cells.count(cell => cell is :brood(_)) }
+
+spec fn brood_gain(from: Kind, to: Cell, changed: Int) -> Int {
+  gained = if to is :brood(_) { changed } else { 0 }
+  lost = if from is :egg | :larva | :capped { changed } else { 0 }
+  gained - lost
+}
+
 spec fn sweet_gain(from: Kind, to: Cell, changed: Int) -> Int {
   gained = if to is :honey | :nectar(_) { changed } else { 0 }
   lost = if from is :honey | :nectar { changed } else { 0 }
@@ -71,6 +79,7 @@ pub fn Comb.change(edit self, places: [Place], limit: Size, from: Kind, to: Cell
   }
 
   claim sweet_cells(@cells) == sweet_cells(old @cells) + sweet_gain(from, to, result)
+  claim brood_cells(@cells) == brood_cells(old @cells) + brood_gain(from, to, result)
 
   // It stops short of the limit only when there's nothing left to change.
   claim if result < limit and to.kind() != from {

@@ -3,13 +3,13 @@ test "the forecast comes true, apart from the bees that are reported lost" {
   for _ in 0..each(0, 30, 50, 100, 200, 330) { colony.pass_day() }
 
   start = copy colony
-  var missing = 0, brood_lost = 0, workers_lost = 0
+  var missing = 0, brood_dead = 0, workers_lost = 0
   for days in 1..=brood_days {
     colony.pass_day()
     expect colony.today.emerged <= emerging(start.comb, days)
     missing += emerging(start.comb, days) - colony.today.emerged
-    expect missing <= brood_lost
-    brood_lost += colony.today.chilled + colony.today.unfed
+    expect missing <= brood_dead
+    brood_dead += colony.today.chilled + colony.today.unfed
     workers_lost += colony.today.swarmed + colony.today.starved
   }
 

@@ -1,9 +1,9 @@
 // The colony, and what it does in a day.
-part keeper, swarming
+part keeper, rules, swarming
 
 import ./calendar { Day }
-import ./cell { Cell, Kind, brood_days }
-import ./comb { Comb, Place, Spot, frame_size, max_frames }
+import ./cell { BroodAge, Cell, Kind, brood_days }
+import ./comb { Comb, Place, Spot, brood_cells, frame_size, max_frames }
 import ./meadow { Outdoors }
 import ./nest { Nest }
 import ./pantry { Pantry, loads_per_cell, sweet_loads }
@@ -57,6 +57,14 @@ pub type Hive {
 
   // Nothing that the bees or the beekeeper do makes a swarm due sooner than the player was told.
   claim every pub method { @soonest_swarm() >= old @soonest_swarm() }
+
+  // Nothing that the beekeeper does changes the forecast, or the workers.
+  claim every pub method except [pass_day] {
+    identical(@workers, old @workers) and every age: BroodAge {
+      @comb.cells.count(cell => cell == :brood(age))
+        == (old @comb.cells).count(cell => cell == :brood(age))
+    }
+  }
 
 // Returns a small, healthy colony that has come through the winter on five frames.
 pub fn Hive.new(seed: u32) -> Hive {
@@ -118,20 +126,20 @@ pub fn Hive.days_fed_by(self, cells: Size) -> Size {
   cells * loads_per_cell / (@adult_appetite() + @comb.count(:larva) * larva_honey)
 }
 
-// Whether each cell of brood was laid today, or else is a day older than it was yesterday.
-pub spec fn is_day_older(yesterday: Comb, today: Comb) -> Bool {
-  today.cells.size == yesterday.cells.size and every at, cell in today.cells {
-    if cell is :brood(age) and age > 0 { yesterday.cells[at] == :brood(age - 1) }
-  }
-}
-
 pub fn Hive.pass_day(edit self) {
   claim @day == old @day + 1
 
   // Brood can't skip a day, and only brood that has had its 21 days becomes workers.
   claim is_day_older(old @comb, @comb)
   claim @today.emerged == (old @comb.cells).count(cell => cell is :brood(20))
-  claim @workers.count() <= old @workers.count() + @today.emerged
+
+  // All of the brood that's lost is reported. Those who emerge join the colony, and workers leave
+  // it only by old age, hunger or a swarm.
+  claim brood_lost(old @comb, @comb) == @today.chilled + @today.unfed
+  claim @workers_at_dawn()
+    == old @workers.count()
+      - (old @workers).worn_out_by(calendar.month_of(@day).wear)
+      + @today.emerged
 
   // Every new egg is in a warm cell.
   claim every at, cell in @comb.cells {
@@ -149,6 +157,8 @@ pub fn Hive.pass_day(edit self) {
 
   @day += 1
   @today = Report { emerged: @comb.pass_night() }
+  spec dawn = @comb.cells
+  prove dawn == at_dawn(old @comb)
   @workers.pass_night(calendar.month_of(@day).wear, @today.emerged)
   @nest = @nest.settled(@comb, @workers.count(), calendar.usual_celsius(@day))
   @raise_queen_cells()
@@ -157,20 +167,31 @@ pub fn Hive.pass_day(edit self) {
   @feed_adults()
   @feed_larvae()
   @build()
+  spec noon = @comb.cells
+  proof count_lost(dawn, noon, cell => cell is :brood(_))
 
   // The queen goes last, so she gets only the cells that the foragers have left her.
   @today.turned_away = @pantry.store(edit @comb, @nest)
   @lay_eggs()
   @consider_swarming()
+  prove cells_lost(dawn, @comb.cells, cell => cell is :brood(_))
+    == cells_lost(dawn, noon, cell => cell is :brood(_))
 }
 
 // The honey that the colony woke up with, going by what it has now and by today's report.
 spec fn Hive.honey_at_dawn(self) -> Int { sweet_loads(@pantry, @comb) - @today.honey_gain() }
 
-// A chore adds no brood and no workers, and reports any honey that it gains or uses.
+spec fn Hive.workers_at_dawn(self) -> Int { @workers.count() + @today.starved + @today.swarmed }
+
+// This holds until the queen lays.
+spec fn Hive.brood_at_dawn(self) -> Int { brood_cells(@comb.cells) + @today.chilled + @today.unfed }
+
+// A chore adds no brood and no workers, and reports any that it loses. It reports any honey that
+// it gains or uses.
 spec fn is_chore(before: Hive, after: Hive) -> Bool {
   after.honey_at_dawn() == before.honey_at_dawn()
-    and after.workers.count() <= before.workers.count()
+    and after.workers_at_dawn() == before.workers_at_dawn()
+    and after.brood_at_dawn() == before.brood_at_dawn()
     and after.comb.cells.size == before.comb.cells.size
     and every at, cell in after.comb.cells {
       if cell is :brood(_) { before.comb.cells[at] == cell }
@@ -208,8 +229,9 @@ fn Hive.feed_adults(edit self) {
   eaten = @pantry.eat_honey(edit @comb, @places_in_reach(), appetite)
   @today.eaten += eaten
   if eaten < appetite {
-    @today.starved = (@workers.count() * (appetite - eaten)).ceil_div(5 * appetite)
-    @workers.lose_oldest(@today.starved)
+    starved = (@workers.count() * (appetite - eaten)).ceil_div(5 * appetite)
+    @today.starved += starved
+    @workers.lose_oldest(starved)
   }
 }
 
@@ -224,7 +246,7 @@ fn Hive.feed_larvae(edit self) {
   honey = @pantry.eat_honey(edit @comb, places, given_pollen * larva_honey)
   @today.eaten += honey
   unfed = larvae - honey / larva_honey
-  @today.unfed = @comb.change(@nest.outward(@comb).reversed(), unfed, :larva, :empty)
+  @today.unfed += @comb.change(@nest.outward(@comb).reversed(), unfed, :larva, :empty)
 }
 
 // Builders make wax only from nectar that's left over from today's foraging.

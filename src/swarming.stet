@@ -75,7 +75,7 @@ fn Hive.remove_queen_cells(edit self) {
 }
 
 fn Hive.consider_swarming(edit self) {
-  claim is_chore(old self, self)
+  claim is_chore(old self, self) and is_same_brood(old @comb.cells, @comb.cells)
   claim @urge <= old @urge or (@urge == old @urge + 1 and @is_congested())
   claim if @today.swarmed != old @today.swarmed { old @urge == 12 and old @is_congested() }
 
@@ -84,7 +84,9 @@ fn Hive.consider_swarming(edit self) {
     if not old @is_congested() {
       @urge == max(old @urge - 1, 0)
     } else if old @urge == 12 {
-      @urge == 0 and @today.swarmed == old @workers.count() / 2 and @days_until_queen == 18
+      @urge == 0
+        and @today.swarmed == old @today.swarmed + old @workers.count() / 2
+        and @days_until_queen == 18
     } else {
       @urge == old @urge + Int(old @urge < 5 or @comb.cells.has(:queen_cell)) and @is_congested()
     }
@@ -106,7 +108,7 @@ fn Hive.consider_swarming(edit self) {
 fn Hive.swarm(edit self) {
   claim is_chore(old self, self)
 
-  @today.swarmed = @workers.lose_half()
+  @today.swarmed += @workers.lose_half()
   @today.eaten += @pantry.eat_honey(edit @comb, @places_in_reach(), @today.swarmed * swarm_honey)
   @urge = 0
   @days_until_queen = queen_emerging_days + queen_mating_days
