@@ -43,6 +43,16 @@ pub fn Comb.built_count(self) -> Size { @cells.count(cell => cell is not :bare) 
 
 pub spec fn sweet_cells(cells: [Cell]) -> Int { cells.count(cell => cell is :honey | :nectar(_)) }
 
+// Whether all that has changed is that some cells that pass `test` have been emptied.
+pub spec fn only_empties(before: [Cell], after: [Cell], test: fn(Cell) -> Bool) -> Bool {
+  after.size == before.size
+    and every at, cell in before { after[at] == cell or (test(cell) and after[at] is :empty) }
+}
+
+pub spec fn pollen_cells(cells: [Cell]) -> Int { cells.count(cell => cell is :pollen) }
+
+pub spec fn larva_cells(cells: [Cell]) -> Int { cells.count(cell => cell is :brood(3..=8)) }
+
 pub spec fn brood_cells(cells: [Cell]) -> Int { cells.count(cell => cell is :brood(_)) }
 
 spec fn brood_gain(from: Kind, to: Cell, changed: Int) -> Int {
@@ -72,7 +82,11 @@ pub fn Comb.pass_night(edit self) -> Size {
 // Goes through `places` in order, and turns cells of the kind `from` into `to` until `limit` have
 // changed. Returns how many did. All of the bees' work on the comb is done by this.
 pub fn Comb.change(edit self, places: [Place], limit: Size, from: Kind, to: Cell) -> Size {
+  // Nothing is ever put on top of something else. A cell has to be emptied before it's filled.
+  proved require from is :empty or to is :empty
+
   claim result <= limit and @cells.size == old @cells.size
+  claim if result == 0 { @cells == old @cells }
   claim every at in 0..@cells.size {
     @cells[at] == (old @cells)[at]
       or (@cells[at] == to and (old @cells)[at].kind() == from and places.has(at))
@@ -80,6 +94,12 @@ pub fn Comb.change(edit self, places: [Place], limit: Size, from: Kind, to: Cell
 
   claim sweet_cells(@cells) == sweet_cells(old @cells) + sweet_gain(from, to, result)
   claim brood_cells(@cells) == brood_cells(old @cells) + brood_gain(from, to, result)
+  claim every kind: Kind {
+    @cells.count(cell => cell.kind() == kind)
+      == (old @cells).count(cell => cell.kind() == kind)
+        + (if to.kind() == kind { result } else { 0 })
+        - (if from == kind { result } else { 0 })
+  }
 
   // It stops short of the limit only when there's nothing left to change.
   claim if result < limit and to.kind() != from {

@@ -3,10 +3,13 @@ part keeper, rules, swarming
 
 import ./calendar { Day }
 import ./cell { BroodAge, Cell, Kind, brood_days }
-import ./comb { Comb, Place, Spot, brood_cells, frame_size, max_frames }
+import ./comb {
+  Comb, Place, Spot, brood_cells, frame_size, larva_cells, max_frames, only_empties, pollen_cells,
+  sweet_cells,
+}
 import ./meadow { Outdoors }
 import ./nest { Nest }
-import ./pantry { Pantry, loads_per_cell, sweet_loads }
+import ./pantry { Pantry, loads_per_cell, pollen_loads, sweet_loads }
 import ./workers { Workers }
 
 // These are in loads a day.
@@ -36,6 +39,10 @@ pub data Report {
   eaten: Size = 0,
   made_into_wax: Size = 0,
   turned_away: Size = 0,
+
+  // These are loads of pollen.
+  pollen_gathered: Size = 0,
+  pollen_eaten: Size = 0,
 }
 
 spec fn Report.honey_gain(self) -> Int { @gathered - @eaten - @made_into_wax - @turned_away }
@@ -146,6 +153,16 @@ pub fn Hive.pass_day(edit self) {
     if cell is :brood(0) { @nest.warms(at) }
   }
 
+  // Nothing takes the place of brood or a queen cell, unless that has died or been torn down.
+  claim every at, cell in @comb.cells { @is_fair_change(at, at_dawn(old @comb)[at], cell) }
+
+  // Nor does anything take the place of food, beyond the cells that were opened for today's meals.
+  claim cells_reused(at_dawn(old @comb), @comb.cells, cell => cell is :honey | :nectar(_))
+    <= cells_needed(@today.eaten, old @pantry.nectar + @today.gathered)
+  claim cells_reused(at_dawn(old @comb), @comb.cells, cell => cell is :pollen)
+    <= cells_needed(@today.pollen_eaten, old @pantry.pollen + @today.pollen_gathered)
+  claim @today.pollen_eaten <= 30 * larva_cells(at_dawn(old @comb))
+
   // A swarm comes only after 12 days of warning, each of them brought on by crowding.
   claim @urge <= old @urge + 1
   claim if @urge > old @urge { @is_congested() }
@@ -168,30 +185,36 @@ pub fn Hive.pass_day(edit self) {
   @feed_larvae()
   @build()
   spec noon = @comb.cells
-  proof count_lost(dawn, noon, cell => cell is :brood(_))
+  prove sweet_cells(dawn) - sweet_cells(noon)
+    <= cells_needed(@today.eaten, old @pantry.nectar + @today.gathered)
 
   // The queen goes last, so she gets only the cells that the foragers have left her.
   @today.turned_away = @pantry.store(edit @comb, @nest)
   @lay_eggs()
   @consider_swarming()
-  prove cells_lost(dawn, @comb.cells, cell => cell is :brood(_))
-    == cells_lost(dawn, noon, cell => cell is :brood(_))
+  proof lost_by_noon(dawn, noon, @comb.cells)
 }
 
 // The honey that the colony woke up with, going by what it has now and by today's report.
 spec fn Hive.honey_at_dawn(self) -> Int { sweet_loads(@pantry, @comb) - @today.honey_gain() }
 
+// This and `brood_at_dawn` hold until noon, when the bees begin to fill cells.
+spec fn Hive.pollen_at_dawn(self) -> Int {
+  pollen_loads(@pantry, @comb) - @today.pollen_gathered + @today.pollen_eaten
+}
+
 spec fn Hive.workers_at_dawn(self) -> Int { @workers.count() + @today.starved + @today.swarmed }
 
-// This holds until the queen lays.
 spec fn Hive.brood_at_dawn(self) -> Int { brood_cells(@comb.cells) + @today.chilled + @today.unfed }
 
-// A chore adds no brood and no workers, and reports any that it loses. It reports any honey that
+// A chore adds no brood and no workers, and reports any that it loses. It reports any food that
 // it gains or uses.
 spec fn is_chore(before: Hive, after: Hive) -> Bool {
   after.honey_at_dawn() == before.honey_at_dawn()
+    and after.pollen_at_dawn() == before.pollen_at_dawn()
     and after.workers_at_dawn() == before.workers_at_dawn()
     and after.brood_at_dawn() == before.brood_at_dawn()
+    and larva_cells(after.comb.cells) <= larva_cells(before.comb.cells)
     and after.comb.cells.size == before.comb.cells.size
     and every at, cell in after.comb.cells {
       if cell is :brood(_) { before.comb.cells[at] == cell }
@@ -200,6 +223,13 @@ spec fn is_chore(before: Hive, after: Hive) -> Bool {
 
 fn Hive.chill_brood(edit self) {
   claim is_chore(old self, self)
+  claim every at, cell in old @comb.cells {
+    @comb.cells[at] == cell
+      or (cell is :brood(_)
+        and @comb.cells[at] is :empty
+        and @nest.exposes(at)
+        and @today.chilled > 0)
+  }
 
   if @outdoors().celsius >= chill_celsius { return }
 
@@ -218,12 +248,16 @@ fn Hive.forage(edit self) {
   nectar = (foragers - for_pollen) * outdoors.nectar
   @today.gathered += nectar
   @pantry.nectar += nectar
-  @pantry.pollen += for_pollen * outdoors.pollen
+  pollen = for_pollen * outdoors.pollen
+  @today.pollen_gathered += pollen
+  @pantry.pollen += pollen
 }
 
 // A fifth of the workers who go without food die that day.
 fn Hive.feed_adults(edit self) {
   claim is_chore(old self, self)
+  claim only_empties(old @comb.cells, @comb.cells, cell => cell.is_sweet())
+  claim sweet_cells(@comb.cells) == sweet_cells(old @comb.cells) or @pantry.nectar < 1000
 
   appetite = @adult_appetite()
   eaten = @pantry.eat_honey(edit @comb, @places_in_reach(), appetite)
@@ -238,12 +272,21 @@ fn Hive.feed_adults(edit self) {
 // A larva needs a nurse, pollen and honey every day. Those at the edge are the first to go without.
 fn Hive.feed_larvae(edit self) {
   claim is_chore(old self, self)
+  claim only_empties(old @comb.cells, @comb.cells, cell => {
+    cell is :pollen | :nectar(_) | :honey or (cell is :brood(3..=8) and @today.unfed > 0)
+  })
+
+  claim sweet_cells(@comb.cells) == sweet_cells(old @comb.cells) or @pantry.nectar < 1000
+  claim @pantry.nectar <= max(old @pantry.nectar, 999)
+  claim @pantry.pollen < 1000 or pollen_cells(@comb.cells) == pollen_cells(old @comb.cells)
+  claim @today.pollen_eaten <= old @today.pollen_eaten + 30 * larva_cells(old @comb.cells)
 
   larvae = @comb.count(:larva)
   places = @places_in_reach()
   nursed = min(larvae, @workers.larvae_fed())
-  given_pollen = @pantry.eat_pollen(edit @comb, places, nursed * larva_pollen) / larva_pollen
-  honey = @pantry.eat_honey(edit @comb, places, given_pollen * larva_honey)
+  pollen = @pantry.eat_pollen(edit @comb, places, nursed * larva_pollen)
+  honey = @pantry.eat_honey(edit @comb, places, pollen / larva_pollen * larva_honey)
+  @today.pollen_eaten += pollen
   @today.eaten += honey
   unfed = larvae - honey / larva_honey
   @today.unfed += @comb.change(@nest.outward(@comb).reversed(), unfed, :larva, :empty)
@@ -252,6 +295,13 @@ fn Hive.feed_larvae(edit self) {
 // Builders make wax only from nectar that's left over from today's foraging.
 fn Hive.build(edit self) {
   claim is_chore(old self, self)
+  claim only_empties(
+    old @comb.cells,
+    @comb.cells,
+    cell => cell is :bare and @today.made_into_wax > 0,
+  )
+
+  claim sweet_cells(@comb.cells) == sweet_cells(old @comb.cells)
 
   spare = max(@today.gathered - @today.eaten, 0)
   cells = min(@workers.doing(:builder) / builders_per_cell, spare / wax_loads)

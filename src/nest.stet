@@ -34,6 +34,10 @@ spec fn Nest.plain_distance(self, place: Int) -> Int {
 
 pub spec fn Nest.warms(self, place: Int) -> Bool { @plain_distance(place) < @extent }
 
+pub spec fn Nest.has_at_heart(self, place: Int) -> Bool { 2 * @plain_distance(place) < @extent }
+
+pub spec fn Nest.exposes(self, place: Int) -> Bool { @plain_distance(place) >= 2 * @extent }
+
 pub fn Nest.is_warm(self, place: Place) -> Bool {
   claim result == @warms(place)
 
@@ -42,14 +46,14 @@ pub fn Nest.is_warm(self, place: Place) -> Bool {
 
 // The bees keep the heart of the nest for the queen, however short of room they are.
 pub fn Nest.is_heart(self, place: Place) -> Bool {
-  claim result == (2 * @plain_distance(place) < @extent)
+  claim result == @has_at_heart(place)
 
   2 * @distance(place) < @extent
 }
 
 // Brood survives a little way outside the warmth, so that a shrinking nest doesn't kill its edge.
 pub fn Nest.is_exposed(self, place: Place) -> Bool {
-  claim result == (@plain_distance(place) >= 2 * @extent)
+  claim result == @exposes(place)
 
   @distance(place) >= 2 * @extent
 }

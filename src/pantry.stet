@@ -1,6 +1,5 @@
 // Putting food into cells and taking it out again.
-import ./cell { Cell }
-import ./comb { Comb, Place, sweet_cells }
+import ./comb { Comb, Place, only_empties, pollen_cells, sweet_cells }
 import ./nest { Nest }
 
 // Food is measured in loads, and takes up a cell only once there's enough to fill it.
@@ -14,17 +13,15 @@ pub spec fn sweet_loads(pantry: Pantry, comb: Comb) -> Int {
   pantry.nectar + 1000 * sweet_cells(comb.cells)
 }
 
-// Whether all of the brood and queen cells are just as they were.
-pub spec fn is_same_life(before: [Cell], after: [Cell]) -> Bool {
-  after.size == before.size and every at in 0..after.size {
-    after[at] == before[at] or not (after[at].is_alive() or before[at].is_alive())
-  }
+pub spec fn pollen_loads(pantry: Pantry, comb: Comb) -> Int {
+  pantry.pollen + 1000 * pollen_cells(comb.cells)
 }
 
 // Eats up to `wanted` loads, opening cells at `places` as needed. Returns the loads eaten.
 pub fn Pantry.eat_honey(edit self, edit comb: Comb, places: [Place], wanted: Size) -> Size {
-  claim is_same_life(old comb.cells, comb.cells)
-  claim sweet_loads(self, comb) == old sweet_loads(self, comb) - result
+  claim only_empties(old comb.cells, comb.cells, cell => cell.is_sweet())
+  claim comb.cells == old comb.cells or (@nectar < 1000 and wanted > old @nectar)
+  claim result <= wanted and sweet_loads(self, comb) == old sweet_loads(self, comb) - result
 
   @nectar += loads_per_cell * comb.change(places, cells_short(@nectar, wanted), :nectar, :empty)
   @nectar += loads_per_cell * comb.change(places, cells_short(@nectar, wanted), :honey, :empty)
@@ -34,7 +31,9 @@ pub fn Pantry.eat_honey(edit self, edit comb: Comb, places: [Place], wanted: Siz
 }
 
 pub fn Pantry.eat_pollen(edit self, edit comb: Comb, places: [Place], wanted: Size) -> Size {
-  claim is_same_life(old comb.cells, comb.cells)
+  claim only_empties(old comb.cells, comb.cells, cell => cell is :pollen)
+  claim comb.cells == old comb.cells or @pollen < 1000
+  claim result <= wanted and pollen_loads(self, comb) == old pollen_loads(self, comb) - result
   claim sweet_loads(self, comb) == old sweet_loads(self, comb)
 
   @pollen += loads_per_cell * comb.change(places, cells_short(@pollen, wanted), :pollen, :empty)
@@ -51,9 +50,12 @@ fn cells_short(loose: Size, wanted: Size) -> Size {
 // Pollen goes as near to the brood as it may. Nectar goes outside the warmth until that's full, and
 // then into the queen's laying room.
 pub fn Pantry.store(edit self, edit comb: Comb, nest: Nest) -> Size {
-  claim is_same_life(old comb.cells, comb.cells)
+  claim comb.cells.size == old comb.cells.size
   claim sweet_loads(self, comb) == old sweet_loads(self, comb) - result
-  claim every at, cell in old comb.cells { cell is :empty or comb.cells[at] == cell }
+  claim every at, cell in old comb.cells {
+    comb.cells[at] == cell
+      or (cell is :empty and comb.cells[at] is :pollen | :nectar(0) and not nest.has_at_heart(at))
+  }
 
   places = nest.outward(comb).filter(place => not nest.is_heart(place))
   _ = comb.change(places, @pollen / loads_per_cell, :empty, :pollen)

@@ -31,8 +31,57 @@ proof fn count_lost(before: [Cell], after: [Cell], test: fn(Cell) -> Bool) {
   claim cells_lost(before, after, test) == before.count(test) - after.count(test)
 }
 
-spec fn is_same_brood(before: [Cell], after: [Cell]) -> Bool {
-  after.size == before.size and every at, cell in before {
-    if cell is :brood(_) { after[at] == cell }
+// Whether the day's work could have turned the cell at this place from `dawn` into `evening`.
+spec fn Hive.is_fair_change(self, place: Int, dawn: Cell, evening: Cell) -> Bool {
+  may_go = match dawn {
+    :empty => true
+    :bare => @today.made_into_wax > 0
+    :brood(age) =>
+      (3 <= age < 9 and @today.unfed > 0) or (@today.chilled > 0 and @nest.exposes(place))
+    :queen_cell => evening is :empty and @urge == 0
+    :pollen | :nectar(_) | :honey => true  // A claim on `cells_reused` counts these.
   }
+
+  may_come = match evening {
+    :empty => true
+    :brood(0) => @nest.warms(place)
+    :queen_cell => dawn is :empty and @nest.warms(place)
+    :pollen | :nectar(0) => not @nest.has_at_heart(place)
+    :bare | :brood(_) | :nectar(_) | :honey => false
+  }
+
+  evening == dawn or (may_go and may_come)
+}
+
+// Returns how many of the cells that passed `test` at dawn have been filled with something else.
+spec fn cells_reused(dawn: [Cell], evening: [Cell], test: fn(Cell) -> Bool) -> Int {
+  range_list(0, min(dawn.size, evening.size))
+    .count(at => test(dawn[at]) and evening[at] != dawn[at] and evening[at] is not :empty)
+}
+
+// The cells that have to be opened for a meal, once the loose food has gone. These are in loads.
+spec fn cells_needed(eaten: Int, loose: Int) -> Int { (max(eaten - loose, 0) + 999) / 1000 }
+
+// Brood and food are only taken out of cells before noon, and only put into empty ones after it.
+proof fn lost_by_noon(dawn: [Cell], noon: [Cell], evening: [Cell]) {
+  require noon.size == dawn.size, evening.size == dawn.size
+  require every at, cell in noon { cell == dawn[at] or cell is :empty | :queen_cell }
+  require every at, cell in noon {
+    cell is :empty or evening[at] == cell or (cell is not :brood(_) and evening[at] is :empty)
+  }
+
+  require every at, cell in evening {
+    if cell is :brood(_) { cell == noon[at] or cell != dawn[at] }
+  }
+
+  claim cells_lost(dawn, evening, cell => cell is :brood(_))
+    == brood_cells(dawn) - brood_cells(noon)
+  claim cells_reused(dawn, evening, cell => cell is :honey | :nectar(_))
+    <= sweet_cells(dawn) - sweet_cells(noon)
+  claim cells_reused(dawn, evening, cell => cell is :pollen)
+    <= pollen_cells(dawn) - pollen_cells(noon)
+
+  count_lost(dawn, noon, cell => cell is :brood(_))
+  count_lost(dawn, noon, cell => cell is :honey | :nectar(_))
+  count_lost(dawn, noon, cell => cell is :pollen)
 }

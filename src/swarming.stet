@@ -62,6 +62,10 @@ pub fn Hive.has_cause_to_swarm(self) -> Bool {
 // This is done in the morning, when emerging workers have just left some cells empty.
 fn Hive.raise_queen_cells(edit self) {
   claim is_chore(old self, self)
+  claim every at, cell in old @comb.cells {
+    @comb.cells[at] == cell
+      or (cell is :empty and @comb.cells[at] is :queen_cell and @nest.warms(at) and @urge >= 5)
+  }
 
   if @urge < queen_cell_urge or @has_queen_cells() { return }
   lowest_first = @warm_places().sorted_by(place => -Spot.of(place).row)
@@ -75,7 +79,13 @@ fn Hive.remove_queen_cells(edit self) {
 }
 
 fn Hive.consider_swarming(edit self) {
-  claim is_chore(old self, self) and is_same_brood(old @comb.cells, @comb.cells)
+  claim is_chore(old self, self)
+  claim only_empties(old @comb.cells, @comb.cells, cell => {
+    (cell.is_sweet() and @today.swarmed > 0)
+      or (cell is :queen_cell and @urge == 0 and old @urge <= 1)
+  })
+
+  claim old @today.eaten <= @today.eaten <= old @today.eaten + 40 * @today.swarmed
   claim @urge <= old @urge or (@urge == old @urge + 1 and @is_congested())
   claim if @today.swarmed != old @today.swarmed { old @urge == 12 and old @is_congested() }
 
