@@ -33,7 +33,11 @@ pub fn Comb.frame(self, frame: Size) -> [Cell] {
   @cells[frame * frame_size..(frame + 1) * frame_size]
 }
 
-pub fn Comb.count(self, kind: Kind) -> Size { @cells.count(cell => cell.kind() == kind) }
+pub fn Comb.count(self, kind: Kind) -> Size {
+  claim result == tally(@cells, kind)
+
+  @cells.count(cell => cell.kind() == kind)
+}
 
 pub fn Comb.brood_count(self) -> Size { @cells.count(cell => cell is :brood(_)) }
 
@@ -49,9 +53,11 @@ pub spec fn only_empties(before: [Cell], after: [Cell], test: fn(Cell) -> Bool) 
     and every at, cell in before { after[at] == cell or (test(cell) and after[at] is :empty) }
 }
 
-pub spec fn pollen_cells(cells: [Cell]) -> Int { cells.count(cell => cell is :pollen) }
+pub spec fn tally(cells: [Cell], kind: Kind) -> Int {
+  opaque
 
-pub spec fn larva_cells(cells: [Cell]) -> Int { cells.count(cell => cell is :brood(3..=8)) }
+  cells.count(cell => cell.kind() == kind)
+}
 
 pub spec fn brood_cells(cells: [Cell]) -> Int { cells.count(cell => cell is :brood(_)) }
 
@@ -73,6 +79,7 @@ pub fn Comb.pass_night(edit self) -> Size {
   claim every at in 0..@cells.size { @cells[at] == (old @cells)[at].tomorrow() }
   claim result == (old @cells).count(cell => cell is :brood(20))
   claim sweet_cells(@cells) == sweet_cells(old @cells)
+  claim tally(@cells, :bare) == tally(old @cells, :bare)
 
   emerged = @cells.count(cell => cell.emerges_tomorrow())
   @cells = @cells.map(cell => cell.tomorrow())
@@ -95,8 +102,8 @@ pub fn Comb.change(edit self, places: [Place], limit: Size, from: Kind, to: Cell
   claim sweet_cells(@cells) == sweet_cells(old @cells) + sweet_gain(from, to, result)
   claim brood_cells(@cells) == brood_cells(old @cells) + brood_gain(from, to, result)
   claim every kind: Kind {
-    @cells.count(cell => cell.kind() == kind)
-      == (old @cells).count(cell => cell.kind() == kind)
+    tally(@cells, kind)
+      == tally(old @cells, kind)
         + (if to.kind() == kind { result } else { 0 })
         - (if from == kind { result } else { 0 })
   }

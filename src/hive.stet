@@ -4,8 +4,7 @@ part keeper, rules, swarming
 import ./calendar { Day }
 import ./cell { BroodAge, Cell, Kind, brood_days }
 import ./comb {
-  Comb, Place, Spot, brood_cells, frame_size, larva_cells, max_frames, only_empties, pollen_cells,
-  sweet_cells,
+  Comb, Place, Spot, brood_cells, frame_size, max_frames, only_empties, sweet_cells, tally,
 }
 import ./meadow { Outdoors }
 import ./nest { Nest }
@@ -120,6 +119,9 @@ pub fn Hive.eggs_wanted(self) -> Size {
 
 // The loads of honey that the adults need today. Each frame adds to the cost of heating the hive.
 fn Hive.adult_appetite(self) -> Size {
+  claim result
+    == adults_meal(@workers.count(), @workers.doing(:forager), @comb.frame_count(), @outdoors())
+
   outdoors = @outdoors()
   flight = if outdoors.can_fly() { @workers.doing(:forager) * flying_honey } else { 0 }
   heating = max(12 - outdoors.celsius, 0) * @comb.frame_count() * heating_honey
@@ -161,7 +163,7 @@ pub fn Hive.pass_day(edit self) {
     <= cells_needed(@today.eaten, old @pantry.nectar + @today.gathered)
   claim cells_reused(at_dawn(old @comb), @comb.cells, cell => cell is :pollen)
     <= cells_needed(@today.pollen_eaten, old @pantry.pollen + @today.pollen_gathered)
-  claim @today.pollen_eaten <= 30 * larva_cells(at_dawn(old @comb))
+  claim @today.pollen_eaten <= 30 * tally(at_dawn(old @comb), :larva)
 
   // A swarm comes only after 12 days of warning, each of them brought on by crowding.
   claim @urge <= old @urge + 1
@@ -171,6 +173,25 @@ pub fn Hive.pass_day(edit self) {
 
   // All of the honey is accounted for.
   claim sweet_loads(@pantry, @comb) == old sweet_loads(@pantry, @comb) + @today.honey_gain()
+  claim @pantry.nectar < 1000
+
+  // Each entry in that account has its cause.
+  claim is_days_forage(@today.gathered, old @foragers_tomorrow(), @outdoors())
+  claim @is_eaten_in_meals(
+    adults_meal(@workers_at_dawn(), old @foragers_tomorrow(), @comb.frame_count(), @outdoors()),
+    tally(at_dawn(old @comb), :larva),
+  )
+  claim @today.made_into_wax == 200 * (tally(old @comb.cells, :bare) - tally(@comb.cells, :bare))
+  claim @today.turned_away <= old @pantry.nectar + @today.gathered
+
+  // A swarm's meal or the tearing down of queen cells can leave room after the foragers are home.
+  claim if @today.turned_away > 0 and @today.swarmed == 0 {
+    every at, cell in @comb.cells {
+      if cell is :empty {
+        @nest.has_at_heart(at) or (old @comb.cells)[at] is :queen_cell
+      }
+    }
+  }
 
   @day += 1
   @today = Report { emerged: @comb.pass_night() }
@@ -191,12 +212,25 @@ pub fn Hive.pass_day(edit self) {
   // The queen goes last, so she gets only the cells that the foragers have left her.
   @today.turned_away = @pantry.store(edit @comb, @nest)
   @lay_eggs()
+  prove every at, cell in @comb.cells {
+    if cell is :queen_cell { @urge >= 5 or (old @comb.cells)[at] is :queen_cell }
+  }
+
+  prove if @today.turned_away > 0 {
+    every at, cell in @comb.cells {
+      if cell is :empty { @nest.has_at_heart(at) }
+    }
+  }
+
   @consider_swarming()
   proof lost_by_noon(dawn, noon, @comb.cells)
 }
 
 // The honey that the colony woke up with, going by what it has now and by today's report.
 spec fn Hive.honey_at_dawn(self) -> Int { sweet_loads(@pantry, @comb) - @today.honey_gain() }
+
+// The loads of wax that it would have taken at dawn to build all of the foundation.
+spec fn Hive.wax_at_dawn(self) -> Int { 200 * tally(@comb.cells, :bare) + @today.made_into_wax }
 
 // This and `brood_at_dawn` hold until noon, when the bees begin to fill cells.
 spec fn Hive.pollen_at_dawn(self) -> Int {
@@ -212,9 +246,12 @@ spec fn Hive.brood_at_dawn(self) -> Int { brood_cells(@comb.cells) + @today.chil
 spec fn is_chore(before: Hive, after: Hive) -> Bool {
   after.honey_at_dawn() == before.honey_at_dawn()
     and after.pollen_at_dawn() == before.pollen_at_dawn()
+    and after.wax_at_dawn() == before.wax_at_dawn()
     and after.workers_at_dawn() == before.workers_at_dawn()
     and after.brood_at_dawn() == before.brood_at_dawn()
-    and larva_cells(after.comb.cells) <= larva_cells(before.comb.cells)
+    and 0
+      <= tally(before.comb.cells, :larva) - tally(after.comb.cells, :larva)
+      <= brood_cells(before.comb.cells) - brood_cells(after.comb.cells)
     and after.comb.cells.size == before.comb.cells.size
     and every at, cell in after.comb.cells {
       if cell is :brood(_) { before.comb.cells[at] == cell }
@@ -241,6 +278,7 @@ fn Hive.chill_brood(edit self) {
 
 fn Hive.forage(edit self) {
   claim is_chore(old self, self)
+  claim is_days_forage(@today.gathered - old @today.gathered, @workers.doing(:forager), @outdoors())
 
   outdoors = @outdoors()
   foragers = @workers.doing(:forager)
@@ -258,6 +296,11 @@ fn Hive.feed_adults(edit self) {
   claim is_chore(old self, self)
   claim only_empties(old @comb.cells, @comb.cells, cell => cell.is_sweet())
   claim sweet_cells(@comb.cells) == sweet_cells(old @comb.cells) or @pantry.nectar < 1000
+  claim @pantry.nectar <= max(old @pantry.nectar, 999)
+  claim @today.eaten <= old (@today.eaten + @adult_appetite())
+  claim @today.eaten == old (@today.eaten + @adult_appetite())
+    or @today.starved > 0
+    or @workers.count() == 0
 
   appetite = @adult_appetite()
   eaten = @pantry.eat_honey(edit @comb, @places_in_reach(), appetite)
@@ -278,8 +321,10 @@ fn Hive.feed_larvae(edit self) {
 
   claim sweet_cells(@comb.cells) == sweet_cells(old @comb.cells) or @pantry.nectar < 1000
   claim @pantry.nectar <= max(old @pantry.nectar, 999)
-  claim @pantry.pollen < 1000 or pollen_cells(@comb.cells) == pollen_cells(old @comb.cells)
-  claim @today.pollen_eaten <= old @today.pollen_eaten + 30 * larva_cells(old @comb.cells)
+  claim @pantry.pollen < 1000 or tally(@comb.cells, :pollen) == tally(old @comb.cells, :pollen)
+  claim @today.pollen_eaten <= old @today.pollen_eaten + 30 * tally(old @comb.cells, :larva)
+  claim @today.eaten <= old (@today.eaten + 45 * tally(@comb.cells, :larva))
+  claim @today.eaten == old (@today.eaten + 45 * tally(@comb.cells, :larva)) or @today.unfed > 0
 
   larvae = @comb.count(:larva)
   places = @places_in_reach()
@@ -302,6 +347,7 @@ fn Hive.build(edit self) {
   )
 
   claim sweet_cells(@comb.cells) == sweet_cells(old @comb.cells)
+    and @pantry.nectar <= old @pantry.nectar
 
   spare = max(@today.gathered - @today.eaten, 0)
   cells = min(@workers.doing(:builder) / builders_per_cell, spare / wax_loads)
@@ -311,6 +357,7 @@ fn Hive.build(edit self) {
 }
 
 fn Hive.lay_eggs(edit self) {
+  claim @wax_at_dawn() == old @wax_at_dawn()
   claim @honey_at_dawn() == old @honey_at_dawn() and @comb.cells.size == old @comb.cells.size
 
   // The queen changes only warm, empty cells.

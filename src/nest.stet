@@ -65,6 +65,7 @@ pub fn Nest.is_in_reach(self, place: Place) -> Bool {
 // Lists every place on the comb, from the heart of the nest outward.
 pub fn Nest.outward(self, comb: Comb) -> List<Place> {
   claim is_permutation(result, range_list(0, comb.cells.size))
+  claim every place in 0..comb.cells.size { result.has(place) }
 
   var places = List.filled_by(comb.cells.size, place => Place(place))
   places.sort_by_int(place => @distance(place))

@@ -1,5 +1,6 @@
 // Putting food into cells and taking it out again.
-import ./comb { Comb, Place, only_empties, pollen_cells, sweet_cells }
+import ./cell { Cell }
+import ./comb { Comb, Place, brood_cells, only_empties, sweet_cells, tally }
 import ./nest { Nest }
 
 // Food is measured in loads, and takes up a cell only once there's enough to fill it.
@@ -14,12 +15,20 @@ pub spec fn sweet_loads(pantry: Pantry, comb: Comb) -> Int {
 }
 
 pub spec fn pollen_loads(pantry: Pantry, comb: Comb) -> Int {
-  pantry.pollen + 1000 * pollen_cells(comb.cells)
+  pantry.pollen + 1000 * tally(comb.cells, :pollen)
+}
+
+pub spec fn is_same_but_for_food(before: [Cell], after: [Cell]) -> Bool {
+  brood_cells(after) == brood_cells(before)
+    and tally(after, :larva) == tally(before, :larva)
+    and tally(after, :bare) == tally(before, :bare)
 }
 
 // Eats up to `wanted` loads, opening cells at `places` as needed. Returns the loads eaten.
 pub fn Pantry.eat_honey(edit self, edit comb: Comb, places: [Place], wanted: Size) -> Size {
   claim only_empties(old comb.cells, comb.cells, cell => cell.is_sweet())
+  claim is_same_but_for_food(old comb.cells, comb.cells)
+  claim tally(comb.cells, :pollen) == tally(old comb.cells, :pollen)
   claim comb.cells == old comb.cells or (@nectar < 1000 and wanted > old @nectar)
   claim result <= wanted and sweet_loads(self, comb) == old sweet_loads(self, comb) - result
 
@@ -32,6 +41,7 @@ pub fn Pantry.eat_honey(edit self, edit comb: Comb, places: [Place], wanted: Siz
 
 pub fn Pantry.eat_pollen(edit self, edit comb: Comb, places: [Place], wanted: Size) -> Size {
   claim only_empties(old comb.cells, comb.cells, cell => cell is :pollen)
+  claim is_same_but_for_food(old comb.cells, comb.cells)
   claim comb.cells == old comb.cells or @pollen < 1000
   claim result <= wanted and pollen_loads(self, comb) == old pollen_loads(self, comb) - result
   claim sweet_loads(self, comb) == old sweet_loads(self, comb)
@@ -50,6 +60,14 @@ fn cells_short(loose: Size, wanted: Size) -> Size {
 // Pollen goes as near to the brood as it may. Nectar goes outside the warmth until that's full, and
 // then into the queen's laying room.
 pub fn Pantry.store(edit self, edit comb: Comb, nest: Nest) -> Size {
+  claim @nectar < 1000 and (result == 0 or 1000 <= result <= old @nectar)
+  claim if result > 0 {
+    every at, cell in comb.cells {
+      if cell is :empty { nest.has_at_heart(at) }
+    }
+  }
+
+  claim tally(comb.cells, :bare) == tally(old comb.cells, :bare)
   claim comb.cells.size == old comb.cells.size
   claim sweet_loads(self, comb) == old sweet_loads(self, comb) - result
   claim every at, cell in old comb.cells {

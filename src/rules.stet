@@ -79,9 +79,30 @@ proof fn lost_by_noon(dawn: [Cell], noon: [Cell], evening: [Cell]) {
   claim cells_reused(dawn, evening, cell => cell is :honey | :nectar(_))
     <= sweet_cells(dawn) - sweet_cells(noon)
   claim cells_reused(dawn, evening, cell => cell is :pollen)
-    <= pollen_cells(dawn) - pollen_cells(noon)
+    <= tally(dawn, :pollen) - tally(noon, :pollen)
 
   count_lost(dawn, noon, cell => cell is :brood(_))
   count_lost(dawn, noon, cell => cell is :honey | :nectar(_))
   count_lost(dawn, noon, cell => cell is :pollen)
+}
+
+spec fn Hive.foragers_tomorrow(self) -> Int {
+  @workers.foragers_after(calendar.month_of(@day + 1).wear)
+}
+
+// Every forager fetches nectar, but for a quarter of them who may fetch pollen instead.
+spec fn is_days_forage(gathered: Int, foragers: Int, outdoors: Outdoors) -> Bool {
+  gathered == foragers * outdoors.nectar or gathered == (foragers - foragers / 4) * outdoors.nectar
+}
+
+spec fn adults_meal(workers: Int, foragers: Int, frames: Int, outdoors: Outdoors) -> Int {
+  flying = if outdoors.celsius >= 11 and outdoors.sky is not :rainy { foragers } else { 0 }
+  4 * workers + flying + 2 * frames * max(12 - outdoors.celsius, 0)
+}
+
+// The bees never eat more than their meals, and eat less only on a day when some die or swarm.
+spec fn Hive.is_eaten_in_meals(self, adults: Int, larvae: Int) -> Bool {
+  meals = adults + 45 * larvae + 40 * @today.swarmed
+  losses = @today.starved + @today.unfed + @today.chilled + @today.swarmed
+  @today.eaten == meals or (@today.eaten < meals and (losses > 0 or @workers.count() == 0))
 }

@@ -85,6 +85,7 @@ fn Hive.consider_swarming(edit self) {
       or (cell is :queen_cell and @urge == 0 and old @urge <= 1)
   })
 
+  claim @pantry.nectar <= max(old @pantry.nectar, 999)
   claim old @today.eaten <= @today.eaten <= old @today.eaten + 40 * @today.swarmed
   claim @urge <= old @urge or (@urge == old @urge + 1 and @is_congested())
   claim if @today.swarmed != old @today.swarmed { old @urge == 12 and old @is_congested() }

@@ -33,11 +33,16 @@ pub fn Workers.worn_out_by(self, more_wear: Size) -> Size {
   @wear.count(wear => wear + more_wear >= life_wear)
 }
 
+pub spec fn Workers.foragers_after(self, more_wear: Int) -> Int {
+  @wear.count(wear => 190 <= wear + more_wear < 400)
+}
+
 pub fn Workers.pass_night(edit self, more_wear: Size, emerged: Size) {
+  claim @doing(:forager) == old @foragers_after(more_wear)
   claim @count() == old @count() - old @worn_out_by(more_wear) + emerged
 
   @wear.retain(wear => wear + more_wear < life_wear)
-  for edit wear in @wear { wear += more_wear }
+  @wear = @wear.map(wear => wear + more_wear)
   @wear.grow_by(emerged, 0)
 }
 
