@@ -96,6 +96,10 @@ fn Hive.warm_places(self) -> List<Place> {
 
 // The places that the bees can take food from today, nearest first.
 fn Hive.places_in_reach(self) -> List<Place> {
+  claim every at in 0..@comb.cells.size {
+    if @can_reach(at, @outdoors()) { result.has(at) }
+  }
+
   is_cold = @outdoors().is_cold()
   @nest.outward(@comb).filter(place => not is_cold or @nest.is_in_reach(place))
 }
@@ -149,6 +153,11 @@ pub fn Hive.pass_day(edit self) {
     == old @workers.count()
       - (old @workers).worn_out_by(calendar.month_of(@day).wear)
       + @today.emerged
+
+  // Nobody is reported dead of cold on a mild day, or of hunger with food in reach.
+  claim if @today.chilled > 0 { @outdoors().celsius < 18 and @today.chilled <= 4 }
+  claim if @today.starved > 0 { @is_out_of_honey(@outdoors()) }
+  claim if @today.unfed > 0 and @today.swarmed == 0 { @lacks_care_for_larvae(@outdoors()) }
 
   // Every new egg is in a warm cell.
   claim every at, cell in @comb.cells {
@@ -206,6 +215,10 @@ pub fn Hive.pass_day(edit self) {
   @feed_larvae()
   @build()
   spec noon = @comb.cells
+  prove @is_eaten_in_meals(
+    adults_meal(@workers_at_dawn(), old @foragers_tomorrow(), @comb.frame_count(), @outdoors()),
+    tally(dawn, :larva),
+  )
   prove sweet_cells(dawn) - sweet_cells(noon)
     <= cells_needed(@today.eaten, old @pantry.nectar + @today.gathered)
 
@@ -268,6 +281,9 @@ fn Hive.chill_brood(edit self) {
         and @today.chilled > 0)
   }
 
+  claim @today.chilled == old @today.chilled
+    or (@outdoors().celsius < 18 and @today.chilled <= old @today.chilled + 4)
+
   if @outdoors().celsius >= chill_celsius { return }
 
   exposed = @nest.outward(@comb).filter(place => @nest.is_exposed(place))
@@ -301,6 +317,7 @@ fn Hive.feed_adults(edit self) {
   claim @today.eaten == old (@today.eaten + @adult_appetite())
     or @today.starved > 0
     or @workers.count() == 0
+  claim if @today.starved > old @today.starved { @is_out_of_honey(@outdoors()) }
 
   appetite = @adult_appetite()
   eaten = @pantry.eat_honey(edit @comb, @places_in_reach(), appetite)
@@ -325,6 +342,8 @@ fn Hive.feed_larvae(edit self) {
   claim @today.pollen_eaten <= old @today.pollen_eaten + 30 * tally(old @comb.cells, :larva)
   claim @today.eaten <= old (@today.eaten + 45 * tally(@comb.cells, :larva))
   claim @today.eaten == old (@today.eaten + 45 * tally(@comb.cells, :larva)) or @today.unfed > 0
+  claim if @today.unfed > old @today.unfed { @lacks_care_for_larvae(@outdoors()) }
+  claim if old @is_out_of_honey(@outdoors()) { @is_out_of_honey(@outdoors()) }
 
   larvae = @comb.count(:larva)
   places = @places_in_reach()
@@ -358,6 +377,7 @@ fn Hive.build(edit self) {
 
 fn Hive.lay_eggs(edit self) {
   claim @wax_at_dawn() == old @wax_at_dawn()
+  claim tally(@comb.cells, :larva) == tally(old @comb.cells, :larva)
   claim @honey_at_dawn() == old @honey_at_dawn() and @comb.cells.size == old @comb.cells.size
 
   // The queen changes only warm, empty cells.

@@ -317,3 +317,12 @@ test "in two years of meddling, every worker has had each stage in full" {
 
   expect total > 0
 }
+
+test "larvae go unfed for lack of nurses, and only those that are too many" {
+  var hive = Hive { ..Hive.new(1), day: 100, workers: Workers.of_all_ages(40) }
+  hive.pass_day()
+
+  // There are 24 larvae, 13 nurses with today's 4, and 30 older bees who do the work of 7 more.
+  expect hive.workers.doing(:nurse) == 13 and hive.workers.count() == 43
+  expect hive.today.unfed == 4 and hive.comb.count(:larva) == 20
+}

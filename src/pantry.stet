@@ -30,6 +30,12 @@ pub fn Pantry.eat_honey(edit self, edit comb: Comb, places: [Place], wanted: Siz
   claim is_same_but_for_food(old comb.cells, comb.cells)
   claim tally(comb.cells, :pollen) == tally(old comb.cells, :pollen)
   claim comb.cells == old comb.cells or (@nectar < 1000 and wanted > old @nectar)
+  claim if result < wanted {
+    @nectar == 0 and every at, cell in comb.cells {
+      if cell.is_sweet() { not places.has(at) }
+    }
+  }
+
   claim result <= wanted and sweet_loads(self, comb) == old sweet_loads(self, comb) - result
 
   @nectar += loads_per_cell * comb.change(places, cells_short(@nectar, wanted), :nectar, :empty)
@@ -43,6 +49,12 @@ pub fn Pantry.eat_pollen(edit self, edit comb: Comb, places: [Place], wanted: Si
   claim only_empties(old comb.cells, comb.cells, cell => cell is :pollen)
   claim is_same_but_for_food(old comb.cells, comb.cells)
   claim comb.cells == old comb.cells or @pollen < 1000
+  claim if result < wanted {
+    @pollen == 0 and every at, cell in comb.cells {
+      if cell is :pollen { not places.has(at) }
+    }
+  }
+
   claim result <= wanted and pollen_loads(self, comb) == old pollen_loads(self, comb) - result
   claim sweet_loads(self, comb) == old sweet_loads(self, comb)
 
@@ -60,6 +72,20 @@ fn cells_short(loose: Size, wanted: Size) -> Size {
 // Pollen goes as near to the brood as it may. Nectar goes outside the warmth until that's full, and
 // then into the queen's laying room.
 pub fn Pantry.store(edit self, edit comb: Comb, nest: Nest) -> Size {
+  // With no loose food, it stores none.
+  claim if old @nectar == 0 {
+    @nectar == 0 and every at, cell in comb.cells {
+      if cell.is_sweet() { (old comb.cells)[at] == cell }
+    }
+  }
+
+  claim if old @pollen == 0 {
+    @pollen == 0 and every at, cell in comb.cells {
+      if cell is :pollen { (old comb.cells)[at] == cell }
+    }
+  }
+
+  claim tally(comb.cells, :larva) == tally(old comb.cells, :larva)
   claim @nectar < 1000 and (result == 0 or 1000 <= result <= old @nectar)
   claim if result > 0 {
     every at, cell in comb.cells {

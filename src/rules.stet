@@ -106,3 +106,26 @@ spec fn Hive.is_eaten_in_meals(self, adults: Int, larvae: Int) -> Bool {
   losses = @today.starved + @today.unfed + @today.chilled + @today.swarmed
   @today.eaten == meals or (@today.eaten < meals and (losses > 0 or @workers.count() == 0))
 }
+
+spec fn Hive.can_reach(self, place: Int, outdoors: Outdoors) -> Bool {
+  outdoors.celsius >= 11 or -2 <= place / 56 - @nest.frame <= 2
+}
+
+spec fn Hive.is_out_of_honey(self, outdoors: Outdoors) -> Bool {
+  @pantry.nectar == 0 and every at, cell in @comb.cells {
+    if cell is :honey | :nectar(_) { not @can_reach(at, outdoors) }
+  }
+}
+
+spec fn Hive.is_out_of_pollen(self, outdoors: Outdoors) -> Bool {
+  @pantry.pollen == 0 and every at, cell in @comb.cells {
+    if cell is :pollen { not @can_reach(at, outdoors) }
+  }
+}
+
+// Whether the colony couldn't have fed one more larva than it has.
+spec fn Hive.lacks_care_for_larvae(self, outdoors: Outdoors) -> Bool {
+  tally(@comb.cells, :larva) >= @workers.larvae_fed()
+    or @is_out_of_honey(outdoors)
+    or @is_out_of_pollen(outdoors)
+}

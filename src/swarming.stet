@@ -86,6 +86,8 @@ fn Hive.consider_swarming(edit self) {
   })
 
   claim @pantry.nectar <= max(old @pantry.nectar, 999)
+  claim if old @is_out_of_honey(@outdoors()) { @pantry.nectar == 0 }
+  claim if @today.swarmed == 0 { @workers == old @workers and @pantry == old @pantry }
   claim old @today.eaten <= @today.eaten <= old @today.eaten + 40 * @today.swarmed
   claim @urge <= old @urge or (@urge == old @urge + 1 and @is_congested())
   claim if @today.swarmed != old @today.swarmed { old @urge == 12 and old @is_congested() }

@@ -55,6 +55,7 @@ pub fn Workers.lose_oldest(edit self, count: Size) {
 // Removes half of the workers of every age, and returns how many that was.
 pub fn Workers.lose_half(edit self) -> Size {
   claim result == old @count() / 2 and @count() == old @count() - result
+  claim if result == 0 { self == old self }
 
   leaving = @count() / 2
   @wear = List.filled_by(@count() - leaving, at => @wear[2 * at])
