@@ -52,6 +52,17 @@ pub fn Cell.emerges_tomorrow(self) -> Bool {
 }
 
 pub fn Cell.tomorrow(self) -> Cell {
+  // The claims on a whole day start from this, so it has its own.
+  claim if self is :brood(age) {
+    if age < 20 { result is :brood(next) and next == age + 1 } else { result is :empty }
+  }
+
+  claim if self is :nectar(age) {
+    if age < 3 { result is :nectar(next) and next == age + 1 } else { result is :honey }
+  }
+
+  claim if self is not :brood(_) | :nectar(_) { result == self }
+
   match self {
     :brood(age) => if @emerges_tomorrow() { :empty } else { :brood(age + 1) }
     :nectar(age) => if age + 1 == ripening_days { :honey } else { :nectar(age + 1) }

@@ -27,9 +27,15 @@ pub fn Comb.new(frames: FrameCount) -> Comb {
   Comb { cells: List.filled(frames * frame_size, Cell.empty) }
 }
 
-pub fn Comb.frame_count(self) -> Size { @cells.size / frame_size }
+pub fn Comb.frame_count(self) -> Size {
+  claim 56 * result == @cells.size
+
+  @cells.size / frame_size
+}
 
 pub fn Comb.frame(self, frame: Size) -> [Cell] {
+  claim result == @cells[56 * frame..56 * frame + 56]
+
   @cells[frame * frame_size..(frame + 1) * frame_size]
 }
 

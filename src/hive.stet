@@ -140,7 +140,7 @@ pub fn Hive.days_fed_by(self, cells: Size) -> Size {
 }
 
 pub fn Hive.pass_day(edit self) {
-  claim @day == old @day + 1
+  claim @day == old @day + 1 and @seed == old @seed and @harvested == old @harvested
 
   // Brood can't skip a day, and only brood that has had its 21 days becomes workers.
   claim is_day_older(old @comb, @comb)
@@ -164,6 +164,8 @@ pub fn Hive.pass_day(edit self) {
     if cell is :brood(0) { @nest.warms(at) }
   }
 
+  claim (@nest.frame - old @nest.frame).abs() <= 1
+
   // Nothing takes the place of brood or a queen cell, unless that has died or been torn down.
   claim every at, cell in @comb.cells { @is_fair_change(at, at_dawn(old @comb)[at], cell) }
 
@@ -179,6 +181,9 @@ pub fn Hive.pass_day(edit self) {
   claim if @urge > old @urge { @is_congested() }
   claim if @days_until_queen == 0 and not @is_congested() { @urge == max(old @urge - 1, 0) }
   claim if @today.swarmed > 0 { old @urge == 12 and @day == old @soonest_swarm() }
+  claim if @today.swarmed > 0 {
+    @day % 365 < 122 and @today.swarmed == (@workers.count() + @today.swarmed) / 2
+  }
 
   // All of the honey is accounted for.
   claim sweet_loads(@pantry, @comb) == old sweet_loads(@pantry, @comb) + @today.honey_gain()
