@@ -59,6 +59,7 @@ pub spec fn only_empties(before: [Cell], after: [Cell], test: fn(Cell) -> Bool) 
     and every at, cell in before { after[at] == cell or (test(cell) and after[at] is :empty) }
 }
 
+// The number of cells of this kind. Keeping it opaque speeds up the proofs about a whole day.
 pub spec fn tally(cells: [Cell], kind: Kind) -> Int {
   opaque
 

@@ -244,38 +244,6 @@ pub fn Hive.pass_day(edit self) {
   proof lost_by_noon(dawn, noon, @comb.cells)
 }
 
-// The honey that the colony woke up with, going by what it has now and by today's report.
-spec fn Hive.honey_at_dawn(self) -> Int { sweet_loads(@pantry, @comb) - @today.honey_gain() }
-
-// The loads of wax that it would have taken at dawn to build all of the foundation.
-spec fn Hive.wax_at_dawn(self) -> Int { 200 * tally(@comb.cells, :bare) + @today.made_into_wax }
-
-// This and `brood_at_dawn` hold until noon, when the bees begin to fill cells.
-spec fn Hive.pollen_at_dawn(self) -> Int {
-  pollen_loads(@pantry, @comb) - @today.pollen_gathered + @today.pollen_eaten
-}
-
-spec fn Hive.workers_at_dawn(self) -> Int { @workers.count() + @today.starved + @today.swarmed }
-
-spec fn Hive.brood_at_dawn(self) -> Int { brood_cells(@comb.cells) + @today.chilled + @today.unfed }
-
-// A chore adds no brood and no workers, and reports any that it loses. It reports any food that
-// it gains or uses.
-spec fn is_chore(before: Hive, after: Hive) -> Bool {
-  after.honey_at_dawn() == before.honey_at_dawn()
-    and after.pollen_at_dawn() == before.pollen_at_dawn()
-    and after.wax_at_dawn() == before.wax_at_dawn()
-    and after.workers_at_dawn() == before.workers_at_dawn()
-    and after.brood_at_dawn() == before.brood_at_dawn()
-    and 0
-      <= tally(before.comb.cells, :larva) - tally(after.comb.cells, :larva)
-      <= brood_cells(before.comb.cells) - brood_cells(after.comb.cells)
-    and after.comb.cells.size == before.comb.cells.size
-    and every at, cell in after.comb.cells {
-      if cell is :brood(_) { before.comb.cells[at] == cell }
-    }
-}
-
 fn Hive.chill_brood(edit self) {
   claim is_chore(old self, self)
   claim every at, cell in old @comb.cells {

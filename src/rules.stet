@@ -1,5 +1,9 @@
-// The terms that the claims on a whole day are written in. None of this is built into the program.
+// The terms that the claims on a day and its chores are written in, and two lemmas. None of this is
+// built into the program. Its numbers are written out, so that a slip in a constant is caught.
 part of hive
+
+// The cells as they'll be tomorrow, before the bees have done any work.
+pub spec fn at_dawn(comb: Comb) -> [Cell] { comb.cells.map(cell => cell.tomorrow()) }
 
 // Whether each cell of brood was laid today, or else is a day older than it was yesterday.
 pub spec fn is_day_older(yesterday: Comb, today: Comb) -> Bool {
@@ -14,21 +18,31 @@ pub spec fn cells_lost(dawn: [Cell], evening: [Cell], test: fn(Cell) -> Bool) ->
     .count(at => test(dawn[at]) and evening[at] != dawn[at])
 }
 
-// The cells as they'll be tomorrow, before the bees have done any work.
-pub spec fn at_dawn(comb: Comb) -> [Cell] { comb.cells.map(cell => cell.tomorrow()) }
-
 pub spec fn brood_lost(yesterday: Comb, today: Comb) -> Int {
   cells_lost(at_dawn(yesterday), today.cells, cell => cell is :brood(_))
 }
 
-// While no cell that passes `test` is added, the cells that are lost are the fall in their count.
-proof fn count_lost(before: [Cell], after: [Cell], test: fn(Cell) -> Bool) {
-  require after.size == before.size
-  require every at, cell in after {
-    if test(cell) { before[at] == cell }
-  }
+spec fn Hive.can_reach(self, place: Int, outdoors: Outdoors) -> Bool {
+  outdoors.celsius >= 11 or -2 <= place / 56 - @nest.frame <= 2
+}
 
-  claim cells_lost(before, after, test) == before.count(test) - after.count(test)
+spec fn Hive.is_out_of_honey(self, outdoors: Outdoors) -> Bool {
+  @pantry.nectar == 0 and every at, cell in @comb.cells {
+    if cell is :honey | :nectar(_) { not @can_reach(at, outdoors) }
+  }
+}
+
+spec fn Hive.is_out_of_pollen(self, outdoors: Outdoors) -> Bool {
+  @pantry.pollen == 0 and every at, cell in @comb.cells {
+    if cell is :pollen { not @can_reach(at, outdoors) }
+  }
+}
+
+// Whether the colony couldn't have fed one more larva than it has.
+spec fn Hive.lacks_care_for_larvae(self, outdoors: Outdoors) -> Bool {
+  tally(@comb.cells, :larva) >= @workers.larvae_fed()
+    or @is_out_of_honey(outdoors)
+    or @is_out_of_pollen(outdoors)
 }
 
 // Whether the day's work could have turned the cell at this place from `dawn` into `evening`.
@@ -59,8 +73,70 @@ spec fn cells_reused(dawn: [Cell], evening: [Cell], test: fn(Cell) -> Bool) -> I
     .count(at => test(dawn[at]) and evening[at] != dawn[at] and evening[at] is not :empty)
 }
 
-// The cells that have to be opened for a meal, once the loose food has gone. These are in loads.
+// The cells that have to be opened for a meal, given the loads eaten and those that were loose.
 spec fn cells_needed(eaten: Int, loose: Int) -> Int { (max(eaten - loose, 0) + 999) / 1000 }
+
+spec fn Hive.foragers_tomorrow(self) -> Int {
+  @workers.foragers_after(calendar.month_of(@day + 1).wear)
+}
+
+// Every forager fetches nectar, but for a quarter of them who may fetch pollen instead.
+spec fn is_days_forage(gathered: Int, foragers: Int, outdoors: Outdoors) -> Bool {
+  gathered == foragers * outdoors.nectar or gathered == (foragers - foragers / 4) * outdoors.nectar
+}
+
+spec fn adults_meal(workers: Int, foragers: Int, frames: Int, outdoors: Outdoors) -> Int {
+  flying = if outdoors.celsius >= 11 and outdoors.sky is not :rainy { foragers } else { 0 }
+  4 * workers + flying + 2 * frames * max(12 - outdoors.celsius, 0)
+}
+
+// The bees never eat more than their meals, and eat less only on a day when some die or swarm.
+spec fn Hive.is_eaten_in_meals(self, adults: Int, larvae: Int) -> Bool {
+  meals = adults + 45 * larvae + 40 * @today.swarmed
+  losses = @today.starved + @today.unfed + @today.chilled + @today.swarmed
+  @today.eaten == meals or (@today.eaten < meals and (losses > 0 or @workers.count() == 0))
+}
+
+// The honey that the colony woke up with, going by what it has now and by today's report.
+spec fn Hive.honey_at_dawn(self) -> Int { sweet_loads(@pantry, @comb) - @today.honey_gain() }
+
+// The loads of wax that it would have taken at dawn to build all of the foundation.
+spec fn Hive.wax_at_dawn(self) -> Int { 200 * tally(@comb.cells, :bare) + @today.made_into_wax }
+
+spec fn Hive.workers_at_dawn(self) -> Int { @workers.count() + @today.starved + @today.swarmed }
+
+// This and `brood_at_dawn` hold until noon, when the bees begin to fill cells.
+spec fn Hive.pollen_at_dawn(self) -> Int {
+  pollen_loads(@pantry, @comb) - @today.pollen_gathered + @today.pollen_eaten
+}
+
+spec fn Hive.brood_at_dawn(self) -> Int { brood_cells(@comb.cells) + @today.chilled + @today.unfed }
+
+// A chore adds no brood and no workers, and reports any that it loses. It reports any food that
+// it gains or uses.
+spec fn is_chore(before: Hive, after: Hive) -> Bool {
+  larvae_lost = tally(before.comb.cells, :larva) - tally(after.comb.cells, :larva)
+  after.honey_at_dawn() == before.honey_at_dawn()
+    and after.pollen_at_dawn() == before.pollen_at_dawn()
+    and after.wax_at_dawn() == before.wax_at_dawn()
+    and after.workers_at_dawn() == before.workers_at_dawn()
+    and after.brood_at_dawn() == before.brood_at_dawn()
+    and 0 <= larvae_lost <= brood_cells(before.comb.cells) - brood_cells(after.comb.cells)
+    and after.comb.cells.size == before.comb.cells.size
+    and every at, cell in after.comb.cells {
+      if cell is :brood(_) { before.comb.cells[at] == cell }
+    }
+}
+
+// While no cell that passes `test` is added, the cells that are lost are the fall in their count.
+proof fn count_lost(before: [Cell], after: [Cell], test: fn(Cell) -> Bool) {
+  require after.size == before.size
+  require every at, cell in after {
+    if test(cell) { before[at] == cell }
+  }
+
+  claim cells_lost(before, after, test) == before.count(test) - after.count(test)
+}
 
 // Brood and food are only taken out of cells before noon, and only put into empty ones after it.
 proof fn lost_by_noon(dawn: [Cell], noon: [Cell], evening: [Cell]) {
@@ -84,48 +160,4 @@ proof fn lost_by_noon(dawn: [Cell], noon: [Cell], evening: [Cell]) {
   count_lost(dawn, noon, cell => cell is :brood(_))
   count_lost(dawn, noon, cell => cell is :honey | :nectar(_))
   count_lost(dawn, noon, cell => cell is :pollen)
-}
-
-spec fn Hive.foragers_tomorrow(self) -> Int {
-  @workers.foragers_after(calendar.month_of(@day + 1).wear)
-}
-
-// Every forager fetches nectar, but for a quarter of them who may fetch pollen instead.
-spec fn is_days_forage(gathered: Int, foragers: Int, outdoors: Outdoors) -> Bool {
-  gathered == foragers * outdoors.nectar or gathered == (foragers - foragers / 4) * outdoors.nectar
-}
-
-spec fn adults_meal(workers: Int, foragers: Int, frames: Int, outdoors: Outdoors) -> Int {
-  flying = if outdoors.celsius >= 11 and outdoors.sky is not :rainy { foragers } else { 0 }
-  4 * workers + flying + 2 * frames * max(12 - outdoors.celsius, 0)
-}
-
-// The bees never eat more than their meals, and eat less only on a day when some die or swarm.
-spec fn Hive.is_eaten_in_meals(self, adults: Int, larvae: Int) -> Bool {
-  meals = adults + 45 * larvae + 40 * @today.swarmed
-  losses = @today.starved + @today.unfed + @today.chilled + @today.swarmed
-  @today.eaten == meals or (@today.eaten < meals and (losses > 0 or @workers.count() == 0))
-}
-
-spec fn Hive.can_reach(self, place: Int, outdoors: Outdoors) -> Bool {
-  outdoors.celsius >= 11 or -2 <= place / 56 - @nest.frame <= 2
-}
-
-spec fn Hive.is_out_of_honey(self, outdoors: Outdoors) -> Bool {
-  @pantry.nectar == 0 and every at, cell in @comb.cells {
-    if cell is :honey | :nectar(_) { not @can_reach(at, outdoors) }
-  }
-}
-
-spec fn Hive.is_out_of_pollen(self, outdoors: Outdoors) -> Bool {
-  @pantry.pollen == 0 and every at, cell in @comb.cells {
-    if cell is :pollen { not @can_reach(at, outdoors) }
-  }
-}
-
-// Whether the colony couldn't have fed one more larva than it has.
-spec fn Hive.lacks_care_for_larvae(self, outdoors: Outdoors) -> Bool {
-  tally(@comb.cells, :larva) >= @workers.larvae_fed()
-    or @is_out_of_honey(outdoors)
-    or @is_out_of_pollen(outdoors)
 }
