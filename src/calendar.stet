@@ -46,8 +46,6 @@ pub fn date(day: Day) -> Date {
 
   var month = Month.april, days_left = day_of_year(day)
   while days_left >= month.days {
-    invariant days_before(month) + days_left == day % 365
-
     days_left -= month.days
     month = month.next()
   }

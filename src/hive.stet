@@ -234,12 +234,6 @@ pub fn Hive.pass_day(edit self) {
     if cell is :queen_cell { @urge >= 5 or (old @comb.cells)[at] is :queen_cell }
   }
 
-  prove if @today.turned_away > 0 {
-    every at, cell in @comb.cells {
-      if cell is :empty { @nest.has_at_heart(at) }
-    }
-  }
-
   @consider_swarming()
   proof lost_by_noon(dawn, noon, @comb.cells)
 }

@@ -107,6 +107,9 @@ pub fn Pantry.store(edit self, edit comb: Comb, nest: Nest) -> Size {
 
   cool = places.filter(place => not nest.is_warm(place))
   warm = places.filter(place => nest.is_warm(place))
+
+  // Without this step, the proof takes a long search.
+  prove every place in cool + warm.reversed() { not nest.has_at_heart(place) }
   cells = @nectar / loads_per_cell
   stored = comb.change(cool + warm.reversed(), cells, :empty, :nectar(0))
   @nectar %= loads_per_cell

@@ -157,6 +157,7 @@ proof fn lost_by_noon(dawn: [Cell], noon: [Cell], evening: [Cell]) {
   claim cells_reused(dawn, evening, cell => cell is :pollen)
     <= tally(dawn, :pollen) - tally(noon, :pollen)
 
+  // The same argument gives each of the three.
   count_lost(dawn, noon, cell => cell is :brood(_))
   count_lost(dawn, noon, cell => cell is :honey | :nectar(_))
   count_lost(dawn, noon, cell => cell is :pollen)
