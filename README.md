@@ -27,12 +27,21 @@ To see a swarm, use seed 1 and do nothing until the middle of May. To see a hung
 This is a toy colony, about a hundredth of the size of a real one. The lengths of the brood stages are real, and the other numbers are tuned for play.
 
 ## What's proved
-- A cell holds one kind of thing, by its type. Food is stored, and eggs are laid, only in empty cells, and every new egg is in a warm one. Which cells are warm is only tested.
-- Brood ages by exactly one day each day: 3 as an egg, 6 as a larva and 12 capped. A day adds no workers but those that have finished all 21.
-- The urge to swarm rises by at most one step a day, and only when the colony is both crowded and short of laying room. A swarm leaves only after the 12th step, and there's a warning at every step. Measuring the crowding and the room, and putting the warning on the screen, are only tested.
-- Tomorrow's forecast is exact, and no day's forecast grows as that day comes closer. That it shrinks only when brood dies is only tested, and so is the total for three weeks ahead.
-- Adding or moving a frame changes no cell. A harvest is refused just when the frame has brood or a queen cell, or is the last one, and otherwise gives exactly that frame's ripe honey. Scraping never takes worker brood.
-- Each day, the honey and nectar change by exactly what was gathered, less what was eaten, made into wax or turned away for lack of room.
+These hold for every hive and every day, in calls that don't panic. `stet prove --list-claims` has their exact words.
+
+- **Cells.** A cell holds one kind of thing, by its type, and the bees fill only empty ones. Over a whole day, nothing takes the place of brood unless it's reported dead, or of a queen cell at all. No more cells of honey or pollen are refilled than that day's meals had to open.
+- **Laying.** Every new egg and queen cell is in a warm cell, which means inside the ball that NOTES.md describes. The ball moves by at most a frame a day. Its size, which way it moves and how many eggs are laid are only tested.
+- **Brood and workers.** Brood ages by exactly one day each day: 3 as an egg, 6 as a larva and 12 capped. All that finish the 21 days join the workers, and nobody else does. Workers leave only by old age, hunger or a swarm. The length of their lives is only tested.
+- **Deaths.** The brood that's lost in a day is exactly what's reported as chilled or unfed. It's chilled only far outside the nest, and below 18°C. Workers starve only with no honey in reach, and larvae go unfed only for lack of nurses, or of honey or pollen in reach. How many die, and how many larvae the nurses can feed, are only tested.
+- **The forecast.** Tomorrow's is exact. No day's forecast grows as that day comes closer, and it shrinks by no more than the brood that dies. Nothing that the player does to a frame or a cell changes it at once. Drawing it, and the total for three weeks ahead, are only tested.
+- **Swarms.** The urge to swarm rises by at most one step a day, and only from April to July, with more than 2 workers to 3 built cells and fewer warm, empty cells than the month's daily eggs. Any other day takes it a step back. There's a warning at every step, and a swarm leaves only after the 12th. Nothing that the bees or the player do makes it due sooner than the warning said. Putting the warning on the screen is only tested.
+- **Frames.** Adding or moving a frame changes no cell. A harvest is refused just when the frame has brood or a queen cell, or is the last one, and otherwise gives exactly that frame's ripe honey. None of the three changes the urge to swarm, the workers or the loose food.
+- **Scraping** empties just the one cell, and never takes worker brood. It adds one cell to the harvest if that was ripe honey, and otherwise none. It changes the urge only by cutting out the last queen cell.
+- **Honey.** Each day, the honey and nectar change by exactly what was gathered, less what was eaten, made into wax or turned away. What's gathered is what the foragers can bring home in that day's weather. What's eaten is never more than the day's meals, and wax is paid for just the cells that were built. Only loose nectar is turned away, and only when no cell outside the heart of the nest is empty.
+
+The cause of unfed larvae and the lack of room for nectar are proved for the moment when they arise. They're also proved for the evening, unless a swarm has since left, or queen cells have been torn down to leave room.
 
 ## What's only tested
-The screen and its keys, the weather, the workers' jobs, chilling, hunger and the advice. Tests also play whole years with 20 seeds, in which an untended colony swarms but survives, following the advice brings a harvest with no swarm, and a greedy autumn leads to a hungry spring. Indexes and arithmetic that the compiler couldn't prove safe are checked at run time.
+The screen and its keys, including that a key acts on the frame or cell under the cursor; the weather and the flowers; the workers' jobs; the journal; and the advice. The warm cells are compared with two pictures and with a plain model that shares no code with the program.
+
+Tests also play whole years with 20 seeds, in which an untended colony swarms but survives, following the advice brings a harvest with no swarm, and a greedy autumn leads to a hungry spring. Indexes and arithmetic that the compiler couldn't prove safe are checked at run time.
