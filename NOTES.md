@@ -19,7 +19,7 @@
 - The warm nest is a ball, which follows the brood by at most a frame a day. Brood far outside it dies on days below 18°C.
 - The ball's heart is 3¼ cells right of its frame's first cell, and 4¼ below it. Every second row is set in by half a cell, and frames hang 2 cells apart.
 - Each 100 workers warm the nearest 55 cells, and 3 more for each degree of the day's usual temperature, up to 250 in all. Cells that tie with the last one are warm too.
-- Stores are put away before the queen lays, but never in the heart of the nest.
+- Stores are put away before the queen lays, but never in the heart of the nest. Nectar and pollen that find no other empty cell are lost.
 - The queen lays up to 9 eggs a day, by the month, and fewer if nurses are short. She lays none from November to January, or without both pollen and honey.
 - A larva dies on any day when it lacks a nurse, pollen or honey. A fifth of the workers who go without honey die that day.
 - A summer worker nurses for 10 days, builds for 9 and forages for 21. Workers age more slowly from October to April.
