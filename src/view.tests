@@ -210,3 +210,16 @@ test "the game opens on the guide, where the bees wait and the hive's keys do no
   expect game.press("\r").contains("? help  q quit")
   expect game.press("?").contains("A YEAR ON THE COMB")
 }
+
+test "a harvest that leaves the colony hungry slows the clock" {
+  var game = Game.new(1)
+  screen = game.press("++1h4h")
+  expect screen.contains("The colony is hungry") and screen.contains("▶ slow")
+}
+
+test "queen cells slow the clock even if the colony was already hungry" {
+  var game = Game.new(1)
+  before = game.press("1h4h" + "n".repeat(11) + " ++")
+  expect before.contains("The colony is hungry") and before.contains("fast")
+  expect game.wait(125ms).contains("Queen cells!") and game.state.speed == :slow
+}
