@@ -38,10 +38,17 @@ pub fn most_urgent(hive: Hive) -> Advice {
   :seasonal(month)
 }
 
-pub fn is_emergency(hive: Hive) -> Bool {
-  (hive.swarm_warning() is some(warning) and warning.has_queen_cells)
-    or most_urgent(hive) is :honey_out_of_reach(_) | :hungry(_)
+// What the player has only a few days to act on.
+pub data Dangers { swarm: Bool, hunger: Bool }
+
+pub fn dangers(hive: Hive) -> Dangers {
+  Dangers {
+    swarm: hive.swarm_warning() is some(warning) and warning.has_queen_cells,
+    hunger: most_urgent(hive) is :honey_out_of_reach(_) | :hungry(_),
+  }
 }
+
+pub fn is_emergency(hive: Hive) -> Bool { dangers(hive).swarm or dangers(hive).hunger }
 
 // Returns the fullest frame that's out of the cluster's reach, if the bees will soon need it.
 fn stranded_frame(hive: Hive) -> Size? {

@@ -38,6 +38,14 @@ pub type App {
   pub readonly cursor: Spot = Spot { frame: 2, row: 4, column: 3 },
   pub readonly notice: Text? = none,  // What came of the player's last action.
 }
+  // Each danger slows the clock as it begins, whatever caused it and whatever else is wrong.
+  claim every pub method {
+    if advice.dangers(@hive).swarm and not (old advice.dangers(@hive)).swarm { @speed is :slow }
+  }
+
+  claim every pub method {
+    if advice.dangers(@hive).hunger and not (old advice.dangers(@hive)).hunger { @speed is :slow }
+  }
 
 pub fn App.new(seed: u32) -> App {
   hive = Hive.new(seed)
