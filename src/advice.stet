@@ -48,8 +48,6 @@ pub fn dangers(hive: Hive) -> Dangers {
   }
 }
 
-pub fn is_emergency(hive: Hive) -> Bool { dangers(hive).swarm or dangers(hive).hunger }
-
 // Returns the fullest frame that's out of the cluster's reach, if the bees will soon need it.
 fn stranded_frame(hive: Hive) -> Size? {
   if calendar.usual_celsius(hive.day) >= cold_snap_celsius { return none }

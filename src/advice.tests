@@ -20,11 +20,13 @@ fn play_year(seed: Int, tend: fn(edit Hive) fails hive.Refusal) -> Outcome {
   var year = Outcome { colony: Hive.new(u32(seed)) }
   for _ in 1..calendar.days_in_year {
     tend(edit year.colony)
-    was_warned = is_emergency(year.colony) or year.colony.is_dead()
+    warned = dangers(year.colony)
+    was_dead = year.colony.is_dead()
     year.colony.pass_day()
     if year.colony.today.swarmed > 0 { year.swarms += 1 }
     year.starved += year.colony.today.starved
-    expect was_warned or year.colony.today.starved + year.colony.today.swarmed == 0
+    expect warned.swarm or year.colony.today.swarmed == 0
+    expect warned.hunger or was_dead or year.colony.today.starved == 0
   }
 
   year

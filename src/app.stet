@@ -1,5 +1,5 @@
 // The state of the game, and what the player can do to it. This knows nothing about the screen.
-import ./advice
+import ./advice { Dangers }
 import ./calendar
 import ./comb { Spot }
 import ./hive { Hive }
@@ -64,8 +64,10 @@ pub fn App.replay(edit self) { self = App { ..App.new(@hive.seed), page: :hive }
 pub fn App.act(edit self, action: Action) {
   @clear_notice()
   harvested_before = @hive.harvested
+  known = advice.dangers(@hive)
   @try_to(action) catch refusal { @notice = refusal.message }
   @journal.record_harvest(@hive.harvested - harvested_before)
+  @slow_for_new_danger(known)
 }
 
 pub fn App.clear_notice(edit self) { @notice = none }
@@ -132,13 +134,18 @@ fn App.scrape(edit self) {
   }
 }
 
-// The clock slows down as an emergency begins, since at full speed it'd be over in a second.
 pub fn App.pass_day(edit self) {
   if @hive.is_dead() { return }
 
-  was_emergency = advice.is_emergency(@hive)
+  known = advice.dangers(@hive)
   @hive.pass_day()
-  if advice.is_emergency(@hive) and not was_emergency { @speed = :slow }
+  @slow_for_new_danger(known)
   @journal.record_day(@hive)
   if @is_year_over() { @page = :journal }
+}
+
+// At full speed, a danger would run its course in a second.
+fn App.slow_for_new_danger(edit self, known: Dangers) {
+  now = advice.dangers(@hive)
+  if (now.swarm and not known.swarm) or (now.hunger and not known.hunger) { @speed = :slow }
 }
