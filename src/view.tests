@@ -223,3 +223,20 @@ test "queen cells slow the clock even if the colony was already hungry" {
   expect before.contains("The colony is hungry") and before.contains("fast")
   expect game.wait(125ms).contains("Queen cells!") and game.state.speed == :slow
 }
+
+test "the day on which queen cells appear is a slow one" {
+  var game = Game.new(1)
+  _ = game.press("++")
+  while not game.wait(125ms).contains("Queen cells!") { expect game.state.hive.day < 122 }
+
+  day = game.state.hive.day
+  expect game.wait(999ms).contains("▶ slow") and game.state.hive.day == day
+}
+
+test "a refusal that's repeated is shown for its full time again" {
+  var game = Game.new(1)
+  _ = game.press(" h")
+  _ = game.wait(4900ms)
+  _ = game.press("h")
+  expect game.wait(4900ms).contains("That frame has brood on it.")
+}
