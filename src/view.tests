@@ -240,3 +240,25 @@ test "a refusal that's repeated is shown for its full time again" {
   _ = game.press("h")
   expect game.wait(4900ms).contains("That frame has brood on it.")
 }
+
+// Between keys, this looks at the screen every 25 ms.
+test "nothing leaves the screen before its time" (seed: u32, choices: [u8; 4]) {
+  set_time_limit(120s)
+  var game = Game.new(seed), notice_age = 0s, day_age = 0s
+  for choice in choices {
+    speed = game.state.speed
+    _ = game.press(["+", "-", "h", "x"][choice % 4])
+    notice_age = 0s
+    if game.state.speed != speed { day_age = 0s }
+
+    for _ in 0..choice {
+      before = copy game.state
+      _ = game.wait(25ms)
+      notice_age += 25ms
+      day_age += 25ms
+      if before.notice is not none { expect (game.state.notice is none) == (notice_age == 5s) }
+      expect (game.state.hive.day > before.hive.day) == (day_age == before.speed.day_length)
+      if game.state.hive.day > before.hive.day { day_age = 0s }
+    }
+  }
+}
