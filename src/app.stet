@@ -36,6 +36,7 @@ pub type App {
   pub readonly speed: Speed = :slow,
   pub readonly is_paused: Bool = false,
   pub readonly cursor: Spot = Spot { frame: 2, row: 4, column: 3 },
+  pub readonly actions_taken: Size = 0,
   pub readonly notice: Text? = none,  // What came of the player's last action.
 }
   // Each danger slows the clock as it begins, whatever caused it and whatever else is wrong.
@@ -62,6 +63,7 @@ pub fn App.is_year_over(self) -> Bool {
 pub fn App.replay(edit self) { self = App { ..App.new(@hive.seed), page: :hive } }
 
 pub fn App.act(edit self, action: Action) {
+  @actions_taken += 1
   @clear_notice()
   harvested_before = @hive.harvested
   known = advice.dangers(@hive)

@@ -84,9 +84,10 @@ fn handle_hive_events(edit app: App) {
     if ui.is_pressed(:char(digit)) { app.act(:pick_frame(frame)) }
   }
 
-  // The timer is named after the notice, so that a new one gets its full time.
-  if app.notice is some(notice) and ui.after(notice, notice_time) { app.clear_notice() }
-  if app.is_running() and ui.every("day", app.speed.day_length) { app.pass_day() }
+  // A timer starts again only when its name changes, so each notice and speed has its own name.
+  notice_timer = "notice {app.actions_taken}"
+  if app.notice is not none and ui.after(notice_timer, notice_time) { app.clear_notice() }
+  if app.is_running() and ui.every("{app.speed.name} day", app.speed.day_length) { app.pass_day() }
 }
 
 fn draw(app: App) -> Frame {
