@@ -1,3 +1,4 @@
+import ./helpers
 import ./meadow { Flower }
 
 // The game on a screen with no terminal behind it.
@@ -261,4 +262,25 @@ test "nothing leaves the screen before its time" (seed: u32, choices: [u8; 4]) {
       if game.state.hive.day > before.hive.day { day_age = 0s }
     }
   }
+}
+
+// With no pollen, no more brood is reared.
+fn Game.pass_day_without_pollen(edit self) {
+  helpers.scrape_all(edit @state, :pollen)
+  @state.pass_day()
+}
+
+test "a colony that dies of old age isn't said to have starved" {
+  var game = Game.new(1)
+  while not game.state.is_year_over() { game.pass_day_without_pollen() }
+  expect game.screen().contains("The colony has died.")
+    and game.screen().contains(" 0 workers starved")
+  expect game.press(" ").contains("died of old age")
+}
+
+test "a dead colony isn't about to swarm" {
+  var game = Game.new(2)
+  while game.state.hive.comb.brood_count() > 0 { game.pass_day_without_pollen() }
+  expect game.press("5a1hhhhh" + "n".repeat(90)).contains("The colony has died.")
+  expect game.state.hive.urge > 0 and not game.press(" ").contains("SWARM")
 }
