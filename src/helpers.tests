@@ -1,5 +1,6 @@
 // Ways to mistreat a colony, using only what the player can do.
-import ./app { App }
+import random
+import ./app { Action, App }
 import ./cell { Kind }
 import ./comb { Spot }
 
@@ -8,13 +9,42 @@ pub fn scrape_all(edit state: App, kind: Kind) {
     spot = Spot.of(place)
     state.act(:pick_frame(spot.frame))
     while state.cursor != spot {
-      state.act(if state.cursor.row != spot.row {
-        :move_down((spot.row - state.cursor.row).sign())
-      } else {
-        :move_across((spot.column - state.cursor.column).sign())
-      })
+      state.act(
+        if state.cursor.row != spot.row {
+          :move_down((spot.row - state.cursor.row).sign())
+        } else {
+          :move_across((spot.column - state.cursor.column).sign())
+        }
+      )
     }
 
     state.act(:scrape)
+  }
+}
+
+const meddling: List<Action> = [
+  :add_frame,
+  :harvest,
+  :shift_frame(-1),
+  :shift_frame(1),
+  :scrape,
+  :next_frame,
+  :move_across(-1),
+  :move_across(1),
+  :move_down(-1),
+  :move_down(1),
+]
+
+// Plays at random for two years, or until the colony dies, and calls `watch` after each day. Odd
+// seeds meddle gently, and even ones wildly.
+pub fn meddle(seed: Int, watch: fn(App)) {
+  var state = App.new(u32(seed)), rng = random.new(seed)
+  while state.hive.day < 730 and not state.hive.is_dead() {
+    for _ in 0..rng.below(if seed % 2 == 1 { 3 } else { 40 }) {
+      state.act(meddling[rng.below(meddling.size)])
+    }
+
+    state.pass_day()
+    watch(state)
   }
 }

@@ -284,3 +284,20 @@ test "a dead colony isn't about to swarm" {
   expect game.press("5a1hhhhh" + "n".repeat(90)).contains("The colony has died.")
   expect game.state.hive.urge > 0 and not game.press(" ").contains("SWARM")
 }
+
+fn hive_page(state: App) -> Text {
+  var screen = palette.blank_screen()
+  draw_hive_page(edit screen, state)
+  screen.text()
+}
+
+test "however a colony dies, the screen gives the true cause and promises nothing" {
+  helpers.meddle(each(1..=20), state => if state.hive.is_dead() {
+    screen = hive_page(state)
+    expect screen.contains("starved") == (state.hive.today.starved > 0)
+    expect screen.contains("old age") == (state.hive.today.starved == 0)
+    for promise in ["SWARM", "Workers emerging", "in three weeks", "due to emerge"] {
+      expect not screen.contains(promise)
+    }
+  })
+}
