@@ -31,4 +31,5 @@
 - Queen cells appear 5 steps into the warning, and a swarm waits for them. Cutting out all of them sets it back to step 2.
 - A swarm takes half of the workers and some honey. No eggs are laid for 18 days, and the queen cells that it leaves can't be cut out.
 - The clock drops to slow when queen cells appear or hunger threatens, even by the player's doing. It stops on the guide and the journal, and in a window that's too small.
-- On 31 March, or when the last worker dies, the journal opens. The player can replay the same seed, or take a living colony into another year.
+- The colony dies with its last worker, and so does any brood that's left.
+- On 31 March, or when the colony dies, the journal opens. The player can replay the same seed, or take a living colony into another year.

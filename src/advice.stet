@@ -7,7 +7,8 @@ const hungry_days = 8         // The colony is hungry if its honey wouldn't last
 const cold_snap_celsius = 14  // Below this usual temperature, any day may be too cold to fly.
 
 pub type Advice =
-  | dead
+  | starved
+  | dwindled
   | honey_out_of_reach(frame: Size)
   | hungry(days: Size)
   | brood_exposed(frame: Size)
@@ -22,7 +23,10 @@ pub type Advice =
 
 pub fn most_urgent(hive: Hive) -> Advice {
   month = calendar.month_of(hive.day)
-  if hive.is_dead() { return :dead }
+  if hive.is_dead() {
+    return if hive.today.starved > 0 { :starved } else { :dwindled }
+  }
+
   if stranded_frame(hive) is some(frame) { return :honey_out_of_reach(frame) }
 
   days_fed = hive.days_fed_by(hive.comb.sweet_count())
@@ -90,9 +94,13 @@ fn spare_frame(hive: Hive) -> Size? {
 // Returns two lines, which fit the screen.
 pub fn Advice.text(self) -> Text {
   match self {
-    :dead => """
+    :starved => """
       The last workers have starved, and the hive is silent.
       A colony needs its honey, close to the cluster, whenever it can't forage.
+      """
+    :dwindled => """
+      The last workers have died of old age, and the hive is silent.
+      To replace them, a colony needs pollen, honey and warm, empty cells.
       """
     :honey_out_of_reach(frame) => """
       In the cold, the bees can't leave their cluster to reach frame {frame + 1}.

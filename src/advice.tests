@@ -71,7 +71,8 @@ test "larvae that die with their pollen out of reach are pointed out" {
 
 test "all advice fits on two lines" {
   others: List<Advice> = [
-    :dead,
+    :starved,
+    :dwindled,
     :honey_out_of_reach(9),
     :hungry(0),
     :hungry(7),

@@ -140,6 +140,7 @@ pub fn describe(hive: Hive, place: Place) -> Text {
     :bare => "Bare foundation. Young workers will build on it while nectar comes in."
     :empty if hive.nest.is_warm(place) => "A warm, empty cell. The queen can lay here."
     :empty => "An empty cell that's too cool for an egg, but will do for stores."
+    :brood(_) if hive.is_dead() => "Dead brood. No workers were left to keep it warm."
     :brood(age) => {
       name = match cell.kind() {
         :egg => "An egg"

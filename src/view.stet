@@ -116,7 +116,6 @@ fn draw_hive_page(edit screen: Frame, app: App) {
   comb_view.draw_hive(edit screen, 3, app.hive, app.cursor.frame)
   comb_view.draw_close_up(edit screen, 9, app.hive, app.cursor)
   colony_view.draw_counts(edit screen, 32, 9, app.hive)
-  colony_view.draw_forecast(edit screen, 56, 9, app.hive)
   comb_view.draw_legend(edit screen, 18)
   if app.notice is some(notice) {
     screen.put(1, 19, notice, ink(51))
@@ -124,7 +123,11 @@ fn draw_hive_page(edit screen: Frame, app: App) {
     screen.put(1, 19, comb_view.describe(app.hive, app.cursor.place()), plain)
   }
 
-  colony_view.draw_swarm_warning(edit screen, 20, app.hive)
+  if not app.hive.is_dead() {
+    colony_view.draw_forecast(edit screen, 56, 9, app.hive)
+    colony_view.draw_swarm_warning(edit screen, 20, app.hive)
+  }
+
   palette.put_lines(edit screen, 1, 21, advice.most_urgent(app.hive).text(), ink(151))
   draw_keys(edit screen, hive_keys)
 }
