@@ -301,3 +301,16 @@ test "however a colony dies, the screen gives the true cause and promises nothin
     }
   })
 }
+
+test "a swarm is announced even if the colony is hungry" {
+  var game = Game.new(5)
+  screen = game.press("1h4h" + "n".repeat(23))
+  expect game.state.hive.today.swarmed > 0 and screen.contains("The colony is hungry")
+  expect screen.contains("has swarmed")
+}
+
+test "the queen cells that a swarm leaves aren't offered for cutting" {
+  var game = Game.new(1)
+  expect game.press("n".repeat(38) + up_arrow + right_arrow.repeat(2)).contains("[(Q)]")
+  expect game.state.hive.today.swarmed > 0 and not game.screen().contains("Cut them")
+}
