@@ -314,3 +314,18 @@ test "the queen cells that a swarm leaves aren't offered for cutting" {
   expect game.press("n".repeat(38) + up_arrow + right_arrow.repeat(2)).contains("[(Q)]")
   expect game.state.hive.today.swarmed > 0 and not game.screen().contains("Cut them")
 }
+
+test "whatever else is wrong, the screen shows a swarm for 12 days before and 18 after" {
+  var days_warned = 0, days_since_swarm = 18
+  helpers.meddle(each(1..=12), state => if not state.hive.is_dead() {
+    screen = hive_page(state)
+    days_since_swarm = if state.hive.today.swarmed > 0 { 0 } else { days_since_swarm + 1 }
+    expect days_since_swarm > 0 or days_warned >= 12
+    expect screen.contains("has swarmed") == (days_since_swarm < 18)
+    days_warned = if screen.contains("SWARM WARNING") { days_warned + 1 } else { 0 }
+
+    if state.hive.comb.cells.find(:queen_cell) is some(place) {
+      expect comb_view.describe(state.hive, place).contains("with x") == (days_warned > 0)
+    }
+  })
+}
