@@ -127,8 +127,8 @@ pub fn Advice.text(self) -> Text {
       Move empty comb beside the brood, or harvest a frame and hang a new one there.
       """
     :swarmed(days) => """
-      The colony has swarmed! Half of the workers left with the old queen. Her heir
-      needs {days.with_noun("more day", "more days")} before she can lay. Watch that gap cross the forecast.
+      The new queen needs {days.with_noun("more day", "more days")} before she can lay.
+      Watch that gap cross the forecast.
       """
     :no_pollen => """
       There's no pollen to feed larvae, so the queen has stopped laying.

@@ -4,7 +4,7 @@ import ./calendar
 import ./cell { brood_days }
 import ./comb_view
 import ./forecast
-import ./hive { Hive }
+import ./hive { Hive, SwarmWarning }
 import ./palette { heading, ink, muted, patch, plain, worry }
 
 // This takes nine rows and 22 columns.
@@ -57,9 +57,20 @@ pub fn draw_forecast(edit screen: Frame, left: Int, top: Int, hive: Hive) {
   screen.put(left + 2, bottom + 3, "{later} in three weeks", plain)
 }
 
-// The warning has a row to itself, so that nothing else can hide it.
-pub fn draw_swarm_warning(edit screen: Frame, row: Int, hive: Hive) {
-  warning = hive.swarm_warning() else return
+// This has a row to itself, so that nothing else can hide it.
+pub fn draw_swarm_news(edit screen: Frame, row: Int, hive: Hive) {
+  (text, color) = if hive.swarm_warning() is some(warning) {
+    (warning_text(hive, warning), patch(if warning.has_queen_cells { 203 } else { 221 }))
+  } else if hive.days_until_queen > 0 {
+    ("The colony has swarmed! Half of the workers left with the old queen.", patch(201))
+  } else {
+    return
+  }
+
+  screen.put(0, row, " {text}".pad_end(palette.screen_columns), Style { ..color, bold: true })
+}
+
+fn warning_text(hive: Hive, warning: SwarmWarning) -> Text {
   when = if warning.days_left == 1 { "tomorrow" } else { "in {warning.days_left} days" }
   sign = if warning.has_queen_cells { "Queen cells!" } else { "Restless bees." }
   outlook = if hive.has_cause_to_swarm() {
@@ -68,9 +79,5 @@ pub fn draw_swarm_warning(edit screen: Frame, row: Int, hive: Hive) {
     "Calmer today, but could leave {when}."
   }
 
-  text = " SWARM WARNING  {sign} {outlook}".pad_end(palette.screen_columns)
-  screen.put(0, row, text, Style {
-    ..patch(if warning.has_queen_cells { 203 } else { 221 }),
-    bold: true,
-  })
+  "SWARM WARNING  {sign} {outlook}"
 }

@@ -151,6 +151,7 @@ pub fn describe(hive: Hive, place: Place) -> Text {
       due = (brood_days - age).with_noun("day", "days")
       "{name}, due to emerge as a worker in {due}."
     }
+    :queen_cell if hive.days_until_queen > 0 => "A queen cell. The colony needs it for a new queen."
     :queen_cell => "A queen cell, for the queen's heir. Cut them all out with x to delay a swarm."
     :pollen => "Pollen, which nurses feed to the larvae."
     :nectar(_) => "Nectar. The bees can eat it now, and it ripens into honey in a few days."

@@ -125,7 +125,7 @@ fn draw_hive_page(edit screen: Frame, app: App) {
 
   if not app.hive.is_dead() {
     colony_view.draw_forecast(edit screen, 56, 9, app.hive)
-    colony_view.draw_swarm_warning(edit screen, 20, app.hive)
+    colony_view.draw_swarm_news(edit screen, 20, app.hive)
   }
 
   palette.put_lines(edit screen, 1, 21, advice.most_urgent(app.hive).text(), ink(151))
