@@ -329,3 +329,11 @@ test "whatever else is wrong, the screen shows a swarm for 12 days before and 18
     }
   })
 }
+
+test "the warning doesn't threaten a swarm once the season is over" {
+  var game = Game.new(12)
+  _ = game.press("n".repeat(364))
+  screen = game.press(" " + "n".repeat(123))
+  expect screen.contains(" 1 August") and screen.contains("The swarming season is over")
+  expect screen.contains("Queen cells!") and not screen.contains("could leave")
+}
