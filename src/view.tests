@@ -337,3 +337,11 @@ test "the warning doesn't threaten a swarm once the season is over" {
   expect screen.contains(" 1 August") and screen.contains("The swarming season is over")
   expect screen.contains("Queen cells!") and not screen.contains("could leave")
 }
+
+test "the warning names a day just when a swarm could leave by 31 July" {
+  helpers.meddle(each(21..=30), state => if state.hive.urge > 0 and not state.hive.is_dead() {
+    days = 13 - state.hive.urge
+    is_possible = state.hive.day % 365 + days <= 121
+    expect days_in_warning(hive_page(state)) == if is_possible { days } else { none }
+  })
+}
