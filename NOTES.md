@@ -27,7 +27,7 @@
 - Nectar ripens into honey in 4 days. The Honey figure on the screen counts both, but a harvest counts only ripe honey, and the frame's nectar and pollen go with it.
 - Bees don't fly in rain or below 11°C. Below 11°C they reach food only within two frames of the nest's middle. Each frame adds to the cost of heating.
 - The colony is crowded with more than 2 workers to 3 built cells. It's short of laying room with fewer warm, empty cells than a day's eggs for that month.
-- From April to July, each day with both brings a swarm a day closer. Any other day puts it a day further off.
+- From April to July, each day with both brings a swarm a day closer. Any other day puts it a day further off. If that makes it due after 31 July, the warning says that it's too late.
 - Queen cells appear 5 steps into the warning, and a swarm waits for them. Cutting out all of them sets it back to step 2.
 - A swarm takes half of the workers and some honey. No eggs are laid for 18 days, and the queen cells that it leaves can't be cut out.
 - The clock drops to slow when queen cells appear or hunger threatens, even by the player's doing. It stops on the guide and the journal, and in a window that's too small.

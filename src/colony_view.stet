@@ -73,7 +73,9 @@ pub fn draw_swarm_news(edit screen: Frame, row: Int, hive: Hive) {
 fn warning_text(hive: Hive, warning: SwarmWarning) -> Text {
   when = if warning.days_left == 1 { "tomorrow" } else { "in {warning.days_left} days" }
   sign = if warning.has_queen_cells { "Queen cells!" } else { "Restless bees." }
-  outlook = if hive.has_cause_to_swarm() {
+  outlook = if warning.is_too_late {
+    "But it's too late in the year for them to leave."
+  } else if hive.has_cause_to_swarm() {
     "Half of the colony could leave {when}."
   } else {
     "Calmer today, but could leave {when}."

@@ -14,8 +14,8 @@ const queen_mating_days = 10
 // The urge to swarm goes up or down by one each day.
 pub type Urge = Int where 0 <= it <= warning_days
 
-// `days_left` is the soonest that a swarm could leave.
-pub data SwarmWarning { days_left: Int, has_queen_cells: Bool }
+// `days_left` is the soonest that the bees could be ready, which is too late if it's after July.
+pub data SwarmWarning { days_left: Int, has_queen_cells: Bool, is_too_late: Bool }
 
 pub fn Hive.swarm_warning(self) -> SwarmWarning? {
   claim (result is none) == (@urge == 0)
@@ -23,9 +23,17 @@ pub fn Hive.swarm_warning(self) -> SwarmWarning? {
     warning.days_left == 13 - @urge and warning.has_queen_cells == @comb.cells.has(:queen_cell)
   }
 
+  claim if result is some(warning) {
+    warning.is_too_late == ((@day + warning.days_left) % 365 >= 122)
+  }
+
   if @urge == 0 { return none }
-  SwarmWarning { days_left: warning_days + 1 - @urge, has_queen_cells: @has_queen_cells() }
+  days_left = warning_days + 1 - @urge
+  is_too_late = not is_swarming_season(@day + days_left)
+  SwarmWarning { days_left, has_queen_cells: @has_queen_cells(), is_too_late }
 }
+
+fn is_swarming_season(day: Day) -> Bool { calendar.month_of(day) is :april | :may | :june | :july }
 
 // The first day on which a swarm could leave, going by what the player is told. With no warning,
 // all 12 days of one are still to come.
@@ -54,9 +62,7 @@ spec fn Hive.is_congested(self) -> Bool {
 pub fn Hive.has_cause_to_swarm(self) -> Bool {
   claim result == @is_congested()
 
-  calendar.month_of(@day) is :april | :may | :june | :july
-    and @is_crowded()
-    and @is_short_of_laying_room()
+  is_swarming_season(@day) and @is_crowded() and @is_short_of_laying_room()
 }
 
 // This is done in the morning, when emerging workers have just left some cells empty.
