@@ -91,3 +91,17 @@ test "all advice fits on two lines" {
     expect text.lines().size == 2 and text.lines().all(line => line.char_count() <= 79)
   }
 }
+
+test "with no nectar to build on them, the advice doesn't ask for frames" {
+  var colony = Hive.new(17)
+  while not dangers(colony).swarm { colony.pass_day() }
+  expect colony.outdoors().nectar == 0 and most_urgent(colony) is :crowded(_)
+  expect not most_urgent(colony).text().contains("Add a frame")
+}
+
+test "the advice doesn't ask for another frame when I've just added one" {
+  var colony = Hive.new(1)
+  while not most_urgent(colony).text().contains("Add a frame") { colony.pass_day() }
+  colony.add_frame(4)
+  expect not most_urgent(colony).text().contains("Add a frame")
+}
