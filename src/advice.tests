@@ -1,3 +1,5 @@
+import ./helpers
+
 // Does just what the advice says, as a beginner would.
 fn follow(edit colony: Hive, advice: Advice) {
   nest = colony.nest.frame
@@ -104,4 +106,16 @@ test "the advice doesn't ask for another frame when I've just added one" {
   while not most_urgent(colony).text().contains("Add a frame") { colony.pass_day() }
   colony.add_frame(4)
   expect not most_urgent(colony).text().contains("Add a frame")
+}
+
+fn asks_for_frame(advice: Advice) -> Bool {
+  ["Add a frame", "Another frame", "an empty frame"].any(words => advice.text().contains(words))
+}
+
+test "the advice asks for a frame only if it would fit, and the bees could start on it" {
+  helpers.meddle(each(1..=12), state => if asks_for_frame(most_urgent(state.hive)) {
+    var colony = copy state.hive
+    expect colony.outdoors().nectar > 0 and colony.comb.count(:bare) < 28
+    expect colony.add_frame(0) succeeds
+  })
 }
