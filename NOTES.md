@@ -24,6 +24,7 @@
 - A larva dies on any day when it lacks a nurse, pollen or honey. A fifth of the workers who go without honey die that day.
 - A summer worker nurses for 10 days, builds for 9 and forages for 21. Workers age more slowly from October to April.
 - Foundation is built only from nectar that's left over from that day's foraging.
+- The advice asks for a new frame only on a day with nectar to gather, and with less than half a frame of foundation waiting.
 - Nectar ripens into honey in 4 days. The Honey figure on the screen counts both, but a harvest counts only ripe honey, and the frame's nectar and pollen go with it.
 - Bees don't fly in rain or below 11°C. Below 11°C they reach food only within two frames of the nest's middle. Each frame adds to the cost of heating.
 - The colony is crowded with more than 2 workers to 3 built cells. It's short of laying room with fewer warm, empty cells than a day's eggs for that month.

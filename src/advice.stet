@@ -12,14 +12,17 @@ pub type Advice =
   | honey_out_of_reach(frame: Size)
   | hungry(days: Size)
   | brood_exposed(frame: Size)
-  | crowded(can_add: Bool)
+  | crowded(Remedy)
   | swarmed(days_until_queen: Size)
   | no_pollen
   | larvae_unfed
   | ripe(frame: Size)
-  | no_laying_room
-  | no_room_for_nectar
+  | no_laying_room(Remedy)
+  | no_room_for_nectar(Remedy)
   | seasonal(Month)
+
+// The ways to give the bees more room.
+pub type Remedy = add_frame | replace_frame | wait_for_builders | use_built_comb
 
 pub fn most_urgent(hive: Hive) -> Advice {
   month = calendar.month_of(hive.day)
@@ -33,13 +36,23 @@ pub fn most_urgent(hive: Hive) -> Advice {
   if days_fed < hungry_days { return :hungry(days_fed) }
   if exposed_frame(hive) is some(frame) { return :brood_exposed(frame) }
   if hive.days_until_queen > 0 { return :swarmed(hive.days_until_queen) }
-  if hive.has_cause_to_swarm() { return :crowded(hive.comb.frame_count() < max_frames) }
+  if hive.has_cause_to_swarm() { return :crowded(remedy(hive)) }
   if month.eggs > 0 and hive.comb.count(:pollen) == 0 { return :no_pollen }
   if hive.today.unfed > 0 { return :larvae_unfed }
   if spare_frame(hive) is some(frame) { return :ripe(frame) }
-  if hive.laying_room() == 0 and hive.today.laid < hive.eggs_wanted() { return :no_laying_room }
-  if hive.today.turned_away > 0 { return :no_room_for_nectar }
+  if hive.laying_room() == 0 and hive.today.laid < hive.eggs_wanted() {
+    return :no_laying_room(remedy(hive))
+  }
+
+  if hive.today.turned_away > 0 { return :no_room_for_nectar(remedy(hive)) }
   :seasonal(month)
+}
+
+// Until it's built, a new frame in the nest only takes warm cells from the queen.
+fn remedy(hive: Hive) -> Remedy {
+  if hive.outdoors().nectar == 0 { return :use_built_comb }
+  if 2 * hive.comb.count(:bare) >= frame_size { return :wait_for_builders }
+  if hive.comb.frame_count() < max_frames { :add_frame } else { :replace_frame }
 }
 
 // What the player has only a few days to act on.
@@ -118,13 +131,9 @@ pub fn Advice.text(self) -> Text {
       The workers can't cover the brood on frame {frame + 1}, and a cool day will kill it.
       Keep the frames of brood together, over the ~~~ that marks the nest.
       """
-    :crowded(true) => """
+    :crowded(cure) => """
       The workers have outgrown their standing room, and the queen is out of cells.
-      Add a frame beside the brood with a. The bees need a few days to build it.
-      """
-    :crowded(false) => """
-      The workers have outgrown their standing room, and the queen is out of cells.
-      Move empty comb beside the brood, or harvest a frame and hang a new one there.
+      {instruction(cure)}
       """
     :swarmed(days) => """
       The new queen needs {days.with_noun("more day", "more days")} before she can lay.
@@ -142,16 +151,23 @@ pub fn Advice.text(self) -> Text {
       Frame {frame + 1} is heavy with ripe honey, and the bees can spare it.
       Pick it with the {(frame + 1) % 10} key, and harvest it with h.
       """
-    :no_laying_room => """
-      Every warm cell is full. Each egg that isn't laid today is a worker missing in
-      three weeks. Put an empty frame beside the brood, and move the stores outward.
+    :no_laying_room(cure) => """
+      No warm cell is free. Each egg not laid is a worker missing in three weeks.
+      {instruction(cure)}
       """
-    :no_room_for_nectar => """
+    :no_room_for_nectar(cure) => """
       Foragers are coming home with nectar, and there's nowhere to put it.
-      Another frame would give them room.
+      {instruction(cure)}
       """
     :seasonal(month) => almanac(month).join("\n")
   }
+}
+
+table instruction(cure: Remedy) -> Str {
+  :add_frame         => "Add a frame beside the brood with a. The bees need a few days to build it."
+  :replace_frame     => "Move empty comb beside the brood, or harvest a frame and hang a new one."
+  :wait_for_builders => "Keep the bare foundation beside the brood, and give them time to build it."
+  :use_built_comb    => "They can't build without nectar. Move in empty comb, or scrape warm cells."
 }
 
 table almanac(month: Month) -> [Str; 2] {

@@ -1,5 +1,7 @@
 import ./helpers
 
+fn asks_for_frame(advice: Advice) -> Bool { advice.text().contains("Add a frame") }
+
 // Does just what the advice says, as a beginner would.
 fn follow(edit colony: Hive, advice: Advice) {
   nest = colony.nest.frame
@@ -7,11 +9,8 @@ fn follow(edit colony: Hive, advice: Advice) {
   match advice {
     :ripe(frame) => _ = colony.harvest(frame)
     :honey_out_of_reach(frame) => colony.swap_frames(if frame < nest { frame } else { frame - 1 })
-    :crowded(_) | :no_laying_room | :no_room_for_nectar => {
-      if frames < max_frames and colony.comb.count(:bare) < frame_size / 2 {
-        colony.add_frame(if 2 * nest < frames { max(nest - 1, 0) } else { min(nest + 2, frames) })
-      }
-    }
+    _ if asks_for_frame(advice) =>
+      colony.add_frame(if 2 * nest < frames { max(nest - 1, 0) } else { min(nest + 2, frames) })
     else => {}
   }
 }
@@ -79,16 +78,17 @@ test "all advice fits on two lines" {
     :hungry(0),
     :hungry(7),
     :brood_exposed(9),
-    :crowded(true),
-    :crowded(false),
     :swarmed(18),
     :no_pollen,
     :larvae_unfed,
     :ripe(9),
-    :no_laying_room,
-    :no_room_for_nectar,
   ]
-  for advice in others + Month.all.map(month => Advice.seasonal(month)) {
+  on_room = Remedy.all.flat_map(cure => [
+    Advice.crowded(cure),
+    :no_laying_room(cure),
+    :no_room_for_nectar(cure),
+  ])
+  for advice in others + on_room + Month.all.map(month => Advice.seasonal(month)) {
     text = advice.text()
     expect text.lines().size == 2 and text.lines().all(line => line.char_count() <= 79)
   }
@@ -106,10 +106,6 @@ test "the advice doesn't ask for another frame when I've just added one" {
   while not most_urgent(colony).text().contains("Add a frame") { colony.pass_day() }
   colony.add_frame(4)
   expect not most_urgent(colony).text().contains("Add a frame")
-}
-
-fn asks_for_frame(advice: Advice) -> Bool {
-  ["Add a frame", "Another frame", "an empty frame"].any(words => advice.text().contains(words))
 }
 
 test "the advice asks for a frame only if it would fit, and the bees could start on it" {
