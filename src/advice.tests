@@ -115,3 +115,30 @@ test "the advice asks for a frame only if it would fit, and the bees could start
     expect colony.add_frame(0) succeeds
   })
 }
+
+fn leave_honey_only_on(edit colony: Hive, frame: Size) {
+  for place in 0..colony.comb.cells.size {
+    if place / 56 != frame and colony.comb.cells[place].is_sweet() { _ = colony.scrape(place) }
+  }
+}
+
+test "honey that's out of reach is pointed out before autumn's first cold day" {
+  var colony = Hive.new(3)
+  while colony.day < 198 { colony.pass_day() }
+  leave_honey_only_on(edit colony, 0)
+  colony.add_frame(1)
+  advice = most_urgent(colony)
+  colony.pass_day()
+  expect colony.today.starved > 0
+  expect advice == :honey_out_of_reach(0)
+}
+
+test "honey is pointed out before the nest moves out of reach of it" {
+  var colony = Hive.new(11)
+  leave_honey_only_on(edit colony, 0)
+  for left in [3, 2, 1] { colony.swap_frames(left) }
+  advice = most_urgent(colony)
+  colony.pass_day()
+  expect colony.today.starved > 0
+  expect advice == :honey_out_of_reach(0)
+}
