@@ -1,3 +1,4 @@
+import random
 import ./helpers
 
 fn asks_for_frame(advice: Advice) -> Bool { advice.text().contains("Add a frame") }
@@ -141,4 +142,22 @@ test "honey is pointed out before the nest moves out of reach of it" {
   colony.pass_day()
   expect colony.today.starved > 0
   expect advice == :honey_out_of_reach(0)
+}
+
+test "wherever the honey and the brood are put, nobody starves without a warning" {
+  seed = each(1..=4)
+  var colony = Hive.new(u32(seed)), rng = random.new(seed)
+  for _ in 0..365 {
+    colony.pass_day()
+    var shuffled = copy colony
+    leave_honey_only_on(edit shuffled, rng.below(5))
+    for _ in 0..rng.below(4) { shuffled.add_frame(rng.below(6)) }
+    for _ in 0..8 {
+      shuffled.swap_frames(rng.below(shuffled.comb.frame_count() - 1))
+    }
+
+    was_warned = dangers(shuffled).hunger
+    shuffled.pass_day()
+    expect was_warned or shuffled.today.starved == 0
+  }
 }
