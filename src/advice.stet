@@ -67,16 +67,15 @@ pub fn dangers(hive: Hive) -> Dangers {
 
 // Returns the fullest frame that's out of the cluster's reach, if the bees will soon need it.
 fn stranded_frame(hive: Hive) -> Size? {
-  if calendar.usual_celsius(hive.day) >= cold_snap_celsius { return none }
+  celsius = min(calendar.usual_celsius(hive.day), calendar.usual_celsius(hive.day + hungry_days))
+  if celsius >= cold_snap_celsius { return none }
 
+  // The nest may move before their next meal.
+  nest = hive.nest.moved(hive.comb)
   var in_reach = 0, stranded = Map<Size, Int>()
   for place, cell in hive.comb.cells {
     if not cell.is_sweet() { continue }
-    if hive.nest.is_in_reach(place) {
-      in_reach += 1
-    } else {
-      stranded.increment(Spot.of(place).frame)
-    }
+    if nest.is_in_reach(place) { in_reach += 1 } else { stranded.increment(Spot.of(place).frame) }
   }
 
   if hive.days_fed_by(in_reach) >= hungry_days { return none }

@@ -77,12 +77,15 @@ pub fn Nest.outward(self, comb: Comb) -> List<Place> {
 pub fn Nest.settled(self, comb: Comb, workers: Size, celsius: Int) -> Nest {
   claim (result.frame - @frame).abs() <= 1
 
-  var nest = Nest { frame: @frame + @pull(comb) }
+  var nest = Nest { frame: @moved(comb).frame }
   warm_cells = min(workers * (55 + 3 * celsius) / 100, max_warm_cells)
   places = nest.outward(comb)
   if places.first_items(warm_cells).last() is some(edge) { nest.extent = nest.distance(edge) + 1 }
   nest
 }
+
+// Returns this nest, in the place where it'll be tomorrow.
+pub fn Nest.moved(self, comb: Comb) -> Nest { Nest { ..self, frame: @frame + @pull(comb) } }
 
 // Returns -1 or 1 if there's clearly more brood on that side than in the rest of the hive, or
 // else 0.
