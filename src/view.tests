@@ -110,6 +110,13 @@ test "the workers that emerge are those that the chart showed" {
   expect screen.contains(" {game.state.hive.workers.count()} in three weeks")
 }
 
+test "each day on the forecast's axis ends under its own bar" {
+  days = each(1, 7, 14, 21)
+  var game = Game.new(1)
+  axis = game.screen().lines()[15].char_list()
+  expect axis[56 + days..58 + days] == "{days}".pad_start(2).char_list()
+}
+
 test "frames are added, moved and harvested while the bees carry on" {
   var game = Game.new(1)
   expect game.press("a").contains("Frame 4  0 brood, 0 honey")
