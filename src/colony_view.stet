@@ -50,7 +50,7 @@ pub fn draw_forecast(edit screen: Frame, left: Int, top: Int, hive: Hive) {
     palette.draw_bar(edit screen, left + 1 + days, bottom, eighths, ink(color))
   }
 
-  screen.put(left + 2, bottom + 1, "1     7    14 days 21", muted)
+  screen.put(left + 2, bottom + 1, "1 day 7     14     21", muted)
   turnover = forecast.turnover(hive)
   later = hive.workers.count() + turnover.emerging - turnover.worn_out
   screen.put(left + 2, bottom + 2, "+{turnover.emerging} new, -{turnover.worn_out} old", muted)
