@@ -68,6 +68,8 @@ pub spec fn tally(cells: [Cell], kind: Kind) -> Int {
 
 pub spec fn brood_cells(cells: [Cell]) -> Int { cells.count(cell => cell is :brood(_)) }
 
+pub spec fn new_eggs(cells: [Cell]) -> Int { cells.count(cell => cell is :brood(0)) }
+
 spec fn brood_gain(from: Kind, to: Cell, changed: Int) -> Int {
   gained = if to is :brood(_) { changed } else { 0 }
   lost = if from is :egg | :larva | :capped { changed } else { 0 }
@@ -108,6 +110,10 @@ pub fn Comb.change(edit self, places: [Place], limit: Size, from: Kind, to: Cell
 
   claim sweet_cells(@cells) == sweet_cells(old @cells) + sweet_gain(from, to, result)
   claim brood_cells(@cells) == brood_cells(old @cells) + brood_gain(from, to, result)
+  claim if from is not :egg {
+    new_eggs(@cells) == new_eggs(old @cells) + if to is :brood(0) { result } else { 0 }
+  }
+
   claim every kind: Kind {
     tally(@cells, kind)
       == tally(old @cells, kind)

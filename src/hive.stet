@@ -4,7 +4,8 @@ part keeper, rules, swarming
 import ./calendar { Day }
 import ./cell { BroodAge, Cell, Kind, brood_days }
 import ./comb {
-  Comb, Place, Spot, brood_cells, frame_size, max_frames, only_empties, sweet_cells, tally,
+  Comb, Place, Spot, brood_cells, frame_size, max_frames, new_eggs, only_empties, sweet_cells,
+  tally,
 }
 import ./meadow { Outdoors }
 import ./nest { Nest }
@@ -117,6 +118,12 @@ pub fn Hive.laying_room(self) -> Size {
 // The eggs that the queen would lay today if she had room. She holds back for lack of food or
 // nurses.
 pub fn Hive.eggs_wanted(self) -> Size {
+  claim if result > 0 {
+    tally(@comb.cells, :pollen) > 0 and sweet_cells(@comb.cells) > 0
+  }
+
+  claim 7 * result <= @workers.larvae_fed()
+
   if @days_until_queen > 0 or @comb.count(:pollen) == 0 or @comb.sweet_count() == 0 { return 0 }
   min(calendar.month_of(@day).eggs, @workers.larvae_fed() / 7)
 }
@@ -163,6 +170,13 @@ pub fn Hive.pass_day(edit self) {
   claim every at, cell in @comb.cells {
     if cell is :brood(0) { @nest.warms(at) }
   }
+
+  // The queen lays no more than the month's eggs, and there's none to lay for 18 days after a
+  // swarm.
+  claim new_eggs(@comb.cells) == @today.laid
+  claim @today.laid <= if old @days_until_queen > 0 { 0 } else { calendar.month_of(@day).eggs }
+  claim if @today.swarmed > 0 { @days_until_queen == 18 }
+  claim @days_until_queen == max(old @days_until_queen - 1, 0) or old @urge == 12
 
   claim (@nest.frame - old @nest.frame).abs() <= 1
 
@@ -229,6 +243,10 @@ pub fn Hive.pass_day(edit self) {
 
   // The queen goes last, so she gets only the cells that the foragers have left her.
   @today.turned_away = @pantry.store(edit @comb, @nest)
+  prove new_eggs(@comb.cells) == 0 by {
+    prove every cell in @comb.cells { cell is not :brood(0) }
+  }
+
   @lay_eggs()
   prove every at, cell in @comb.cells {
     if cell is :queen_cell { @urge >= 5 or (old @comb.cells)[at] is :queen_cell }
@@ -351,6 +369,13 @@ fn Hive.lay_eggs(edit self) {
   claim every at, cell in @comb.cells {
     cell == (old @comb.cells)[at]
       or (cell is :brood(0) and (old @comb.cells)[at] is :empty and @nest.warms(at))
+  }
+
+  // She lays all that she wants to, unless she runs out of those.
+  claim new_eggs(@comb.cells) == new_eggs(old @comb.cells) + @today.laid
+  claim @today.laid <= old @eggs_wanted()
+  claim @today.laid == old @eggs_wanted() or every at, cell in @comb.cells {
+    if cell is :empty { not @nest.warms(at) }
   }
 
   @today.laid = @comb.change(@warm_places(), @eggs_wanted(), :empty, :brood(0))

@@ -91,6 +91,8 @@ fn Hive.consider_swarming(edit self) {
       or (cell is :queen_cell and @urge == 0 and old @urge <= 1)
   })
 
+  claim new_eggs(@comb.cells) == new_eggs(old @comb.cells)
+  claim @days_until_queen == max(old @days_until_queen - 1, 0) or old @urge == 12
   claim @pantry.nectar <= max(old @pantry.nectar, 999)
   claim if old @is_out_of_honey(@outdoors()) { @pantry.nectar == 0 }
   claim if @today.swarmed == 0 { @workers == old @workers and @pantry == old @pantry }
