@@ -62,6 +62,9 @@ pub type Hive {
 }
   claim @urge == 0 or @days_until_queen == 0
 
+  // There are queen cells to see for the last 7 steps before a swarm.
+  claim @urge <= 5 or @comb.cells.has(:queen_cell)
+
   // Nothing that the bees or the beekeeper do makes a swarm due sooner than the player was told.
   claim every pub method { @soonest_swarm() >= old @soonest_swarm() }
 
@@ -97,9 +100,7 @@ fn Hive.warm_places(self) -> List<Place> {
 
 // The places that the bees can take food from today, nearest first.
 fn Hive.places_in_reach(self) -> List<Place> {
-  claim every at in 0..@comb.cells.size {
-    if @can_reach(at, @outdoors()) { result.has(at) }
-  }
+  claim every at in 0..@comb.cells.size { result.has(at) == @can_reach(at, @outdoors()) }
 
   is_cold = @outdoors().is_cold()
   @nest.outward(@comb).filter(place => not is_cold or @nest.is_in_reach(place))
@@ -280,6 +281,8 @@ fn Hive.chill_brood(edit self) {
 fn Hive.forage(edit self) {
   claim is_chore(old self, self)
   claim is_days_forage(@today.gathered - old @today.gathered, @workers.doing(:forager), @outdoors())
+  claim @today.pollen_gathered - old @today.pollen_gathered
+    <= @workers.doing(:forager) / 4 * @outdoors().pollen
 
   outdoors = @outdoors()
   foragers = @workers.doing(:forager)
@@ -352,6 +355,7 @@ fn Hive.build(edit self) {
 
   claim sweet_cells(@comb.cells) == sweet_cells(old @comb.cells)
     and @pantry.nectar <= old @pantry.nectar
+  claim @today.made_into_wax - old @today.made_into_wax <= max(@today.gathered - @today.eaten, 0)
 
   spare = max(@today.gathered - @today.eaten, 0)
   cells = min(@workers.doing(:builder) / builders_per_cell, spare / wax_loads)

@@ -108,7 +108,10 @@ pub fn Hive.scrape(edit self, place: Place) -> Kind {
   }
 
   _ = @comb.change([place], 1, kind, :empty)
-  if kind is :queen_cell and not @has_queen_cells() { @urge = min(@urge, urge_after_cutting) }
+  if kind is :queen_cell and not @comb.cells.has(:queen_cell) {
+    @urge = min(@urge, urge_after_cutting)
+  }
+
   kind
 }
 

@@ -79,6 +79,8 @@ fn Hive.raise_queen_cells(edit self) {
 }
 
 fn Hive.remove_queen_cells(edit self) {
+  proved require @urge == 0
+
   claim is_chore(old self, self)
 
   _ = @comb.change(@nest.outward(@comb), queen_cells_raised, :queen_cell, :empty)
