@@ -60,6 +60,7 @@ pub type Hive {
   pub readonly days_until_queen: Size = 0,  // This is 0 while there's a laying queen.
   pub readonly harvested: Size = 0,         // Cells of honey, since the first day.
 }
+  claim @nest.frame < @comb.cells.size / 56
   claim @urge == 0 or @days_until_queen == 0
 
   // There are queen cells to see for the last 7 steps before a swarm.

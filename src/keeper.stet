@@ -59,7 +59,7 @@ pub fn Hive.harvest(edit self, frame: Size) -> Size {
   // Nothing else changes, except that the nest goes along with its frame, or to the next one.
   claim identical(self, Hive { ..old self, comb: @comb, nest: @nest, harvested: @harvested })
   claim @nest.extent == old @nest.extent
-  claim if succeeds and old @nest.frame < old @comb.frame_count() {
+  claim if succeeds {
     @nest.frame == min(old @nest.frame - Int(frame < old @nest.frame), @comb.frame_count() - 1)
   }
 

@@ -76,6 +76,7 @@ pub fn Nest.outward(self, comb: Comb) -> List<Place> {
 // as these workers can heat.
 pub fn Nest.settled(self, comb: Comb, workers: Size, celsius: Int) -> Nest {
   claim (result.frame - @frame).abs() <= 1
+  claim result.frame == @frame or @has_brood_toward(comb, result.frame - @frame)
 
   var nest = Nest { frame: @moved(comb).frame }
   warm_cells = min(workers * (55 + 3 * celsius) / 100, max_warm_cells)
@@ -90,11 +91,25 @@ pub fn Nest.moved(self, comb: Comb) -> Nest { Nest { ..self, frame: @frame + @pu
 // Returns -1 or 1 if there's clearly more brood on that side than in the rest of the hive, or
 // else 0.
 fn Nest.pull(self, comb: Comb) -> Int {
+  claim -1 <= result <= 1
+  claim if result != 0 { @has_brood_toward(comb, result) }
+
   var by_side = [0; 3]
   for place, cell in comb.cells {
+    invariant by_side[0] >= 0 and by_side[1] >= 0 and by_side[2] >= 0
+    invariant if by_side[0] > 0 { @has_brood_toward(comb, -1) }
+    invariant if by_side[2] > 0 { @has_brood_toward(comb, 1) }
+
     if cell is :brood(_) { by_side[(Spot.of(place).frame - @frame).sign() + 1] += 1 }
   }
 
   [left, middle, right] = by_side
   if left > middle + right + inertia { -1 } else if right > middle + left + inertia { 1 } else { 0 }
+}
+
+// `side` is -1 for the frames on the left of the nest's middle, or 1 for those on its right.
+spec fn Nest.has_brood_toward(self, comb: Comb, side: Int) -> Bool {
+  any place, cell in comb.cells {
+    cell is :brood(_) and if side < 0 { place / 56 < @frame } else { place / 56 > @frame }
+  }
 }
