@@ -45,6 +45,30 @@ test "with no honey in winter, the colony starves" {
   expect hive.workers.count() == 0
 }
 
+test "only a fifth of the workers who go without are lost" {
+  (fed_percent, starved) = each((0, 27), (50, 14), (99, 1), (100, 0))
+  var hive = Hive { ..Hive.new(1), day: 280 }
+  hive.take_all(:honey)
+
+  // With tomorrow's 4, there'll be 134 workers on 5 frames.
+  meal = 134 * 4 + 5 * 2 * (12 - meadow.outdoors(1, 281).celsius)
+  hive.pantry.nectar = meal * fed_percent / 100
+  hive.pass_day()
+  expect hive.today.starved == starved
+}
+
+test "exposed brood of any stage is chilled, four cells a day" {
+  var hive = Hive.new(1)
+  for _ in 0..3 { hive.add_frame(5) }
+  far = List.filled_by(6, at => Place(7 * 56 + at))
+  _ = hive.comb.change(far, 6, :bare, :empty)
+  _ = hive.comb.change(far, 6, :empty, :brood(each(0, 4, 12)))
+  for chilled in [4, 2, 0] {
+    hive.pass_day()
+    expect hive.today.chilled == chilled
+  }
+}
+
 test "foundation is built while nectar comes in, and not in winter" {
   day = each(35, 280)
   var hive = Hive { ..Hive.new(1), day }
@@ -133,8 +157,9 @@ test "a swarm takes half of the workers, and leaves a gap in the brood" {
   expect hive.scrape(hive.first_place(:queen_cell)) fails :needs_queen
 
   var laid = List<Size>(), emerged = List<Size>()
-  for _ in 0..40 {
+  for day in 1..=40 {
     hive.pass_day()
+    if day <= 18 { expect hive.has_queen_cells() == (day < 8) }
     laid.push(hive.today.laid)
     emerged.push(hive.today.emerged)
   }

@@ -29,6 +29,16 @@ test "the nest follows the brood by a frame a night, and stays put for a few cel
   expect Nest { frame: 3 }.settled(frames, 100, 12).frame == 2
 }
 
+test "the nest moves to either side, once that has over 20 more brood than the rest" {
+  (side, extra) = (each(-1, 1), each(20, 21))
+  var frames = Comb.new(3)
+  for (frame, brood) in [(1 - side, 4), (1, 6), (1 + side, 10 + extra)] {
+    _ = frames.change(List.filled_by(56, at => Place(56 * frame + at)), brood, :empty, :brood(0))
+  }
+
+  expect Nest { frame: 1 }.settled(frames, 100, 12).frame == if extra > 20 { 1 + side } else { 1 }
+}
+
 // Draws the frames side by side, with a ~ for each warm cell.
 fn picture(nest: Nest, frames: Size) -> Text {
   List

@@ -22,3 +22,9 @@ test "the oldest are lost first" {
   workers.lose_oldest(21)
   expect Job.all.map(job => workers.doing(job)) == [10, 9, 0]
 }
+
+test "a swarm takes half of the workers in each job" {
+  var workers = Workers.of_all_ages(80)
+  expect workers.lose_half() == 40
+  expect Job.all.map(job => workers.doing(job)) == [10, 9, 21]
+}
