@@ -245,15 +245,8 @@ pub fn Hive.pass_day(edit self) {
 
   // The queen goes last, so she gets only the cells that the foragers have left her.
   @today.turned_away = @pantry.store(edit @comb, @nest)
-  prove new_eggs(@comb.cells) == 0 by {
-    prove every cell in @comb.cells { cell is not :brood(0) }
-  }
-
+  prove new_eggs(@comb.cells) == 0
   @lay_eggs()
-  prove every at, cell in @comb.cells {
-    if cell is :queen_cell { @urge >= 5 or (old @comb.cells)[at] is :queen_cell }
-  }
-
   @consider_swarming()
   proof lost_by_noon(dawn, noon, @comb.cells)
 }

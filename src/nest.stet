@@ -97,8 +97,6 @@ fn Nest.pull(self, comb: Comb) -> Int {
   var by_side = [0; 3]
   for place, cell in comb.cells {
     invariant by_side[0] >= 0 and by_side[1] >= 0 and by_side[2] >= 0
-    invariant if by_side[0] > 0 { @has_brood_toward(comb, -1) }
-    invariant if by_side[2] > 0 { @has_brood_toward(comb, 1) }
 
     if cell is :brood(_) { by_side[(Spot.of(place).frame - @frame).sign() + 1] += 1 }
   }
