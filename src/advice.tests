@@ -144,6 +144,19 @@ test "honey is pointed out before the nest moves out of reach of it" {
   expect advice == :honey_out_of_reach(0)
 }
 
+test "starvation is explained even if the nest is on its way to the honey" {
+  var colony = Hive.new(11)
+  leave_honey_only_on(edit colony, 4)
+  for _ in 0..2 { colony.add_frame(4) }
+  for bare in 4..6 {
+    for left in reverse 0..bare { colony.swap_frames(left) }
+  }
+
+  colony.pass_day()
+  expect colony.nest.frame == 3 and colony.today.starved > 0
+  expect most_urgent(colony) == :honey_out_of_reach(6)
+}
+
 test "wherever the honey and the brood are put, nobody starves without a warning" {
   seed = each(1..=4)
   var colony = Hive.new(u32(seed)), rng = random.new(seed)
@@ -158,6 +171,6 @@ test "wherever the honey and the brood are put, nobody starves without a warning
 
     was_warned = dangers(shuffled).hunger
     shuffled.pass_day()
-    expect was_warned or shuffled.today.starved == 0
+    if shuffled.today.starved > 0 { expect was_warned and dangers(shuffled).hunger }
   }
 }
