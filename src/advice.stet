@@ -2,6 +2,7 @@
 import ./calendar { Month }
 import ./comb { Spot, frame_size, max_frames }
 import ./hive { Hive }
+import ./nest { Nest }
 
 const hungry_days = 8         // The colony is hungry if its honey wouldn't last this long.
 const cold_snap_celsius = 14  // Below this usual temperature, any day may be too cold to fly.
@@ -30,7 +31,10 @@ pub fn most_urgent(hive: Hive) -> Advice {
     return if hive.today.starved > 0 { :starved } else { :dwindled }
   }
 
-  if stranded_frame(hive) is some(frame) { return :honey_out_of_reach(frame) }
+  // The nest may move before their next meal.
+  for nest in [hive.nest, hive.nest.moved(hive.comb)] {
+    if stranded_frame(hive, nest) is some(frame) { return :honey_out_of_reach(frame) }
+  }
 
   days_fed = hive.days_fed_by(hive.comb.sweet_count())
   if days_fed < hungry_days { return :hungry(days_fed) }
@@ -65,13 +69,11 @@ pub fn dangers(hive: Hive) -> Dangers {
   }
 }
 
-// Returns the fullest frame that's out of the cluster's reach, if the bees will soon need it.
-fn stranded_frame(hive: Hive) -> Size? {
+// Returns the fullest frame that's out of this nest's reach, if the bees will soon need it.
+fn stranded_frame(hive: Hive, nest: Nest) -> Size? {
   celsius = min(calendar.usual_celsius(hive.day), calendar.usual_celsius(hive.day + hungry_days))
   if celsius >= cold_snap_celsius { return none }
 
-  // The nest may move before their next meal.
-  nest = hive.nest.moved(hive.comb)
   var in_reach = 0, stranded = Map<Size, Int>()
   for place, cell in hive.comb.cells {
     if not cell.is_sweet() { continue }
