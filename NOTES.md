@@ -4,6 +4,9 @@
 - Does a harvested frame go back in the hive? Here it's taken away, comb and all, so a harvest costs the bees room as well as food.
 - When does the year start? Here it's on 1 April, so that it ends with the spring that the player's harvests led to.
 - What does the player do "cell by cell"? Here they can inspect any cell, and scrape out a store or a queen cell.
+- May bad luck alone starve a beginner's colony? Here workers starve on about 1 seed in 60, whether the hive is left alone or the advice is followed, and the player can't feed them. On seed 69, a player who follows the advice meets it before any harvest. A feeder, or a limit on wet spells, would prevent it.
+- Should laying room be counted before or after the queen lays? Here it's after, so the bees can move toward a swarm on a day when she laid every egg that she wanted to. Counting it before would make swarms later and rarer.
+- Should last year's journal be kept? Here it's cleared on 1 April, so a Space that was meant to pause the game on 31 March closes it, and a day later it's gone.
 
 ## Rules that must always hold
 1. A cell holds one kind of thing, and the bees never put one thing on top of another.
@@ -16,7 +19,7 @@
 
 ## Other rules
 - The hive is one row of 1 to 10 frames, each of 56 cells. The colony starts on 5, with 130 workers.
-- The warm nest is a ball, which follows the brood by at most a frame a day. Brood far outside it dies on days below 18°C.
+- The warm nest is a ball, which moves a frame a day toward a side that has over 20 more cells of brood than the rest of the hive. Brood far outside it dies on days below 18°C, at up to 4 cells a day.
 - The ball's heart is 3¼ cells right of its frame's first cell, and 4¼ below it. Every second row is set in by half a cell, and frames hang 2 cells apart.
 - Each 100 workers warm the nearest 55 cells, and 3 more for each degree of the day's usual temperature, up to 250 in all. Cells that tie with the last one are warm too.
 - Stores are put away before the queen lays, but never in the heart of the nest. Nectar and pollen that find no other empty cell are lost.

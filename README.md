@@ -30,11 +30,12 @@ This is a toy colony, about a hundredth of the size of a real one. The lengths o
 These hold for every hive and every day, in calls that don't panic. `stet prove --list-claims` has their exact words.
 
 - **Cells.** A cell holds one kind of thing, by its type, and the bees fill only empty ones. Over a whole day, nothing takes the place of brood unless it's reported dead, or of a queen cell at all. No more cells of honey or pollen are refilled than that day's meals had to open.
-- **Laying.** Every new egg and queen cell is in a warm cell, which means inside the ball that NOTES.md describes. The ball moves by at most a frame a day. Its size, which way it moves and how many eggs are laid are only tested.
+- **Laying.** Every new egg and queen cell is in a warm cell, which means inside the ball that NOTES.md describes. The ball's middle stays on the comb, and moves by at most a frame a day, to a side that has brood. The queen lays no more than the month's daily eggs, and none for 18 days after a swarm, or without pollen, honey and nurses. The ball's size, when it moves, and that she lays as many as she should are only tested.
 - **Brood and workers.** Brood ages by exactly one day each day: 3 as an egg, 6 as a larva and 12 capped. All that finish the 21 days join the workers, and nobody else does. Workers leave only by old age, hunger or a swarm. The length of their lives is only tested.
 - **Deaths.** The brood that's lost in a day is exactly what's reported as chilled or unfed. It's chilled only far outside the nest, and below 18°C. Workers starve only with no honey in reach, and larvae go unfed only for lack of nurses, or of honey or pollen in reach. How many die, and how many larvae the nurses can feed, are only tested.
 - **The forecast.** Tomorrow's is exact. No day's forecast grows as that day comes closer, and it shrinks by no more than the brood that dies. Nothing that the player does to a frame or a cell changes it at once. Drawing it, and the total for three weeks ahead, are only tested.
-- **Swarms.** The urge to swarm rises by at most one step a day, and only from April to July, with more than 2 workers to 3 built cells and fewer warm, empty cells than the month's daily eggs. Any other day takes it a step back. There's a warning at every step, and a swarm leaves only after the 12th. Nothing that the bees or the player do makes it due sooner than the warning said. Putting the warning on the screen is only tested.
+- **Swarms.** The urge to swarm rises by at most one step a day, and only from April to July, with more than 2 workers to 3 built cells and fewer warm, empty cells than the month's daily eggs. Any other day takes it a step back. There's a warning at every step, there are queen cells from the 6th on, and a swarm leaves only after the 12th. Nothing that the bees or the player do makes it due sooner than the warning said. Putting the warning on the screen is only tested.
+- **The clock** is set to slow whenever queen cells join the warning or the advice turns to hunger, whether the bees or the player caused it. Judging when hunger threatens, and timing the days, are only tested.
 - **Frames.** Adding or moving a frame changes no cell. A harvest is refused just when the frame has brood or a queen cell, or is the last one, and otherwise gives exactly that frame's ripe honey. None of the three changes the urge to swarm, the workers or the loose food.
 - **Scraping** empties just the one cell, and never takes worker brood. It adds one cell to the harvest if that was ripe honey, and otherwise none. It changes the urge only by cutting out the last queen cell.
 - **Honey.** Each day, the honey and nectar change by exactly what was gathered, less what was eaten, made into wax or turned away. What's gathered is what the foragers can bring home in that day's weather. What's eaten is never more than the day's meals, and wax is paid for just the cells that were built. Only loose nectar is turned away, and only when no cell outside the heart of the nest is empty.
@@ -44,4 +45,6 @@ The cause of unfed larvae and the lack of room for nectar are proved for the mom
 ## What's only tested
 The screen and its keys, including that a key acts on the frame or cell under the cursor; the weather and the flowers; the workers' jobs; the journal; and the advice. The warm cells are compared with two pictures and with a plain model that shares no code with the program.
 
-Tests also play whole years with 20 seeds, in which an untended colony swarms but survives, following the advice brings a harvest with no swarm, and a greedy autumn leads to a hungry spring. Indexes and arithmetic that the compiler couldn't prove safe are checked at run time.
+Games of random play check that the screen shows every swarm, gives a colony's true cause of death, and asks only for frames that the bees can build. Hives with shuffled frames check that nobody starves without a warning.
+
+Tests also play whole years with seeds 1 to 20, in which an untended colony swarms but survives, following the advice brings a harvest with no swarm, and a greedy autumn leads to a hungry spring. That doesn't hold for every seed, as NOTES.md explains. Indexes and arithmetic that the compiler couldn't prove safe are checked at run time.

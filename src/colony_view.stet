@@ -59,7 +59,7 @@ pub fn draw_forecast(edit screen: Frame, left: Int, top: Int, hive: Hive) {
 
 // This has a row to itself, so that nothing else can hide it.
 pub fn draw_swarm_news(edit screen: Frame, row: Int, hive: Hive) {
-  (text, color) = if hive.swarm_warning() is some(warning) {
+  (text, style) = if hive.swarm_warning() is some(warning) {
     (warning_text(hive, warning), patch(if warning.has_queen_cells { 203 } else { 221 }))
   } else if hive.days_until_queen > 0 {
     ("The colony has swarmed! Half of the workers left with the old queen.", patch(201))
@@ -67,7 +67,7 @@ pub fn draw_swarm_news(edit screen: Frame, row: Int, hive: Hive) {
     return
   }
 
-  screen.put(0, row, " {text}".pad_end(palette.screen_columns), Style { ..color, bold: true })
+  screen.put(0, row, " {text}".pad_end(palette.screen_columns), Style { ..style, bold: true })
 }
 
 fn warning_text(hive: Hive, warning: SwarmWarning) -> Text {

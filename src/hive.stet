@@ -173,8 +173,7 @@ pub fn Hive.pass_day(edit self) {
     if cell is :brood(0) { @nest.warms(at) }
   }
 
-  // The queen lays no more than the month's eggs, and there's none to lay for 18 days after a
-  // swarm.
+  // The queen lays no more than the month's eggs, and none for 18 days after a swarm.
   claim new_eggs(@comb.cells) == @today.laid
   claim @today.laid <= if old @days_until_queen > 0 { 0 } else { calendar.month_of(@day).eggs }
   claim if @today.swarmed > 0 { @days_until_queen == 18 }
@@ -369,7 +368,7 @@ fn Hive.lay_eggs(edit self) {
       or (cell is :brood(0) and (old @comb.cells)[at] is :empty and @nest.warms(at))
   }
 
-  // She lays all that she wants to, unless she runs out of those.
+  // She lays all that she wants to, unless she runs out of room.
   claim new_eggs(@comb.cells) == new_eggs(old @comb.cells) + @today.laid
   claim @today.laid <= old @eggs_wanted()
   claim @today.laid == old @eggs_wanted() or every at, cell in @comb.cells {
