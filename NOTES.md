@@ -1,12 +1,8 @@
 # Notes
 
 ## Open questions
-- Does a harvested frame go back in the hive? Here it's taken away, comb and all, so a harvest costs the bees room as well as food.
-- When does the year start? Here it's on 1 April, so that it ends with the spring that the player's harvests led to.
-- What does the player do "cell by cell"? Here they can inspect any cell, and scrape out a store or a queen cell.
-- May bad luck alone starve a beginner's colony? Here workers starve on about 1 seed in 60, whether the hive is left alone or the advice is followed, and the player can't feed them. On seed 69, a player who follows the advice meets it before any harvest. A feeder, or a limit on wet spells, would prevent it.
-- Should laying room be counted before or after the queen lays? Here it's after, so the bees can move toward a swarm on a day when she laid every egg that she wanted to. Counting it before would make swarms later and rarer.
-- Should last year's journal be kept? Here it's cleared on 1 April, so a Space that was meant to pause the game on 31 March closes it, and a day later it's gone.
+- Should r on 31 March start the replay paused? Here it does, since no day may pass however I leave the journal that day. Any other replay starts with the clock running, as a new game does.
+- Has a year ended once its colony has died? Here r is offered, but honey that's then taken from the dead hive still counts in that year, as it does on 31 March. Otherwise it would be in no year, against rule 9, unless such a harvest were refused.
 
 ## Rules that must always hold
 1. A cell holds one kind of thing, and the bees never put one thing on top of another.
@@ -16,8 +12,13 @@
 5. The forecast is honest: workers emerge on the day that it says, unless they die first.
 6. Adding or moving a frame changes no cell. A harvest never takes brood, and gives me just the honey on that frame.
 7. Honey never appears from nowhere or vanishes unexplained.
+8. Once a year has ended, nothing that the bees or I do changes or loses its page in the journal, short of a replay or quitting.
+9. Every day and every harvest is counted in exactly one year.
+10. Reading the journal passes no day and changes nothing in the hive.
 
 ## Other rules
+- The year runs from 1 April to 31 March, and ends when that day does.
+- "Cell by cell" means that the player can inspect any cell, and scrape out a store or a queen cell.
 - The hive is one row of 1 to 10 frames, each of 56 cells. The colony starts on 5, with 130 workers.
 - The warm nest is a ball, which moves a frame a day toward a side that has over 20 more cells of brood than the rest of the hive. Brood far outside it dies on days below 18°C, at up to 4 cells a day.
 - The ball's heart is 3¼ cells right of its frame's first cell, and 4¼ below it. Every second row is set in by half a cell, and frames hang 2 cells apart.
@@ -28,12 +29,17 @@
 - A summer worker nurses for 10 days, builds for 9 and forages for 21. Workers age more slowly from October to April.
 - Foundation is built only from nectar that's left over from that day's foraging.
 - The advice asks for a new frame only on a day with nectar to gather, and with less than half a frame of foundation waiting.
-- Nectar ripens into honey in 4 days. The Honey figure on the screen counts both, but a harvest counts only ripe honey, and the frame's nectar and pollen go with it.
+- Nectar ripens into honey in 4 days. The Honey figure on the screen counts both, but a harvest counts only ripe honey. It takes the frame away, comb and all, so its nectar and pollen go too.
 - Bees don't fly in rain or below 11°C. Below 11°C they reach food only within two frames of the nest's middle. Each frame adds to the cost of heating.
-- The colony is crowded with more than 2 workers to 3 built cells. It's short of laying room with fewer warm, empty cells than a day's eggs for that month.
+- Bad weather alone may starve a well-kept colony, so long as the warning of hunger comes first. Wet spells have no limit.
+- The colony is crowded with more than 2 workers to 3 built cells. It's short of laying room with fewer warm, empty cells than a day's eggs for that month. They're counted after the queen lays, which is the number that the player sees.
 - From April to July, each day with both brings a swarm a day closer. Any other day puts it a day further off. If that makes it due after 31 July, the warning says that it's too late.
 - Queen cells appear 5 steps into the warning, and a swarm waits for them. Cutting out all of them sets it back to step 2.
 - A swarm takes half of the workers and some honey. No eggs are laid for 18 days, and the queen cells that it leaves can't be cut out.
 - The clock drops to slow when queen cells appear or hunger threatens, even by the player's doing. It stops on the guide and the journal, and in a window that's too small.
 - The colony dies with its last worker, and so does any brood that's left.
-- On 31 March, or when the colony dies, the journal opens. The player can replay the same seed, or take a living colony into another year.
+- On 31 March, or when the colony dies, the journal opens. On 31 March the game is paused too: however the player leaves that page, no day passes until they press Space or n on the hive's page.
+- The journal keeps every year of this game, and always opens on the current one. Each page says which year it shows.
+- In the journal, the left and right arrows turn to the year before and the year after, and do nothing at either end. They're offered only when there's more than one year.
+- An earlier year's page is as it stood when 31 March ended, with any honey that was taken that day. It says that the colony lived through that year, even if it has died since, and has a full strip of months and no weather.
+- r is offered, and works, only on the page of a year that has reached 31 March or in which the colony died. It starts the same seed from 1 April of year 1, with a fresh journal.
