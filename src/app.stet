@@ -55,12 +55,14 @@ pub fn App.new(seed: u32) -> App {
 
 pub fn App.is_running(self) -> Bool { @page is :hive and not @is_paused and not @hive.is_dead() }
 
-pub fn App.is_year_over(self) -> Bool {
-  @hive.is_dead() or calendar.day_of_year(@hive.day + 1) == 0
-}
+pub fn App.is_year_over(self) -> Bool { @hive.is_dead() or calendar.is_last_of_year(@hive.day) }
 
 // Starts again with the same weather, to see what other choices would have done.
-pub fn App.replay(edit self) { self = App { ..App.new(@hive.seed), page: :hive } }
+pub fn App.replay(edit self) {
+  // The pause on 31 March holds however the player leaves the journal.
+  is_paused = @is_paused and calendar.is_last_of_year(@hive.day)
+  self = App { ..App.new(@hive.seed), page: :hive, is_paused }
+}
 
 pub fn App.act(edit self, action: Action) {
   @actions_taken += 1
@@ -144,6 +146,9 @@ pub fn App.pass_day(edit self) {
   @slow_for_new_danger(known)
   @journal.record_day(@hive)
   if @is_year_over() { @page = :journal }
+
+  // A Space that was meant to pause the game may close the journal instead.
+  if calendar.is_last_of_year(@hive.day) { @is_paused = true }
 }
 
 // At full speed, a danger would run its course in a second.

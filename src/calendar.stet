@@ -32,6 +32,8 @@ pub fn Date.text(self) -> Text { "{@day_of_month} {@month.title}" }
 
 pub fn day_of_year(day: Day) -> Size { day % days_in_year }
 
+pub fn is_last_of_year(day: Day) -> Bool { day_of_year(day) == days_in_year - 1 }
+
 pub fn year(day: Day) -> Int { day / days_in_year + 1 }
 
 spec fn days_before(month: Month) -> Int {

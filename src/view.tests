@@ -202,12 +202,47 @@ test "the year ends with its journal, and the next has a new one" {
   expect game.press(" nj").contains("1 April, year 2") and game.screen().contains("hasn't swarmed")
 }
 
+// Lets the clock run at full speed until the journal opens by itself.
+fn Game.run_to_journal(edit self) {
+  while @state.page is :hive {
+    expect @state.is_running()
+    if @state.speed is not :fast { _ = @press("++") }
+    _ = @wait(125ms)
+  }
+}
+
+test "a Space that comes just too late on 31 March leaves the game paused" {
+  var game = Game.new(1)
+  game.run_to_journal()
+  _ = game.press(" ")
+  screen = game.wait(2s)
+  expect screen.contains("31 March, year 1") and screen.contains("paused")
+  expect screen.contains("Frame 3")
+  expect game.press(" ").contains("31 March, year 1")
+  expect game.wait(game.state.speed.day_length).contains(" 1 April, year 2")
+}
+
+test "however I leave the journal on 31 March, no day passes until I ask for one" {
+  var game = Game.new(1)
+  game.run_to_journal()
+  for keys in ["\r", "\x1b", "j", "??", "? ", "?jj", "j+-", "r"] {
+    var left = Game { state: game.state, session: ui.Session.new((80, 24)) }
+    expect left.press(keys).contains("Frame 3")
+    day = left.state.hive.day
+    expect day == if keys == "r" { 0 } else { 364 }
+    expect left.wait(5s).contains("paused") and left.state.hive.day == day
+    _ = left.press("n")
+    expect left.state.hive.day == day + 1
+  }
+}
+
 test "a colony that's robbed of its honey dies, and its year can be replayed" {
   var game = Game.new(1)
   expect game.press("n".repeat(250) + "1hhhh" + "n".repeat(110)).contains("The colony has died.")
   day = game.state.hive.day
   expect game.press(" n").contains("the hive is silent") and game.state.hive.day == day
   expect game.press("jr").contains("Frame 3") and game.state.hive == App.new(1).hive
+  expect game.wait(1s).contains(" 2 April, year 1")
 }
 
 test "the game opens on the guide, where the bees wait and the hive's keys do nothing" {
