@@ -1,4 +1,4 @@
-// A record of each day of this year, which shows causes and their effects weeks apart.
+// A record of each day of this game, which shows causes and their effects weeks apart.
 import ./calendar { Day }
 import ./hive { Hive, Report }
 
@@ -12,9 +12,18 @@ pub data Entry {
   harvested: Size = 0,
 }
 
-pub type Journal { pub readonly entries: List<Entry> }
+// One page of the journal, with an entry for each day from 1 April on.
+pub type Year { pub readonly entries: List<Entry> }
 
-pub fn Journal.new(hive: Hive) -> Journal { Journal { entries: [entry_for(hive)] } }
+pub type Journal {
+  // These are frozen because the screen copies the whole game for each event.
+  pub readonly earlier: List<Frozen<Year>> = [],
+  pub readonly current: Year,
+}
+
+pub fn Journal.new(hive: Hive) -> Journal {
+  Journal { current: Year { entries: [entry_for(hive)] } }
+}
 
 fn entry_for(hive: Hive) -> Entry {
   Entry {
@@ -28,16 +37,25 @@ fn entry_for(hive: Hive) -> Entry {
 }
 
 pub fn Journal.record_day(edit self, hive: Hive) {
-  if calendar.day_of_year(hive.day) == 0 { @entries.clear() }
-  @entries.push(entry_for(hive))
+  if calendar.day_of_year(hive.day) == 0 {
+    @earlier.push(Frozen.of(replace(edit @current, Year { entries: [] })))
+  }
+
+  @current.entries.push(entry_for(hive))
 }
 
 pub fn Journal.record_harvest(edit self, cells: Size) {
-  @entries[@entries.size - 1].harvested += cells
+  @current.entries[@current.entries.size - 1].harvested += cells
+}
+
+pub fn Journal.year(self, years_back: Size) -> read Year {
+  require years_back <= @earlier.size
+
+  if years_back == 0 { @current } else { @earlier[@earlier.size - years_back].value }
 }
 
 // Tells the year so far in three lines.
-pub fn Journal.summary(self) -> Text {
+pub fn Year.summary(self) -> Text {
   harvest = @entries.sum(entry => entry.harvested).with_noun("cell", "cells")
   emerged = @entries.sum(entry => entry.report.emerged).with_commas()
   chilled = @entries.sum(entry => entry.report.chilled)
@@ -50,7 +68,7 @@ pub fn Journal.summary(self) -> Text {
     """
 }
 
-fn Journal.swarm_story(self) -> Text {
+fn Year.swarm_story(self) -> Text {
   swarms = @entries.filter(entry => entry.report.swarmed > 0)
   if swarms.is_empty() { return "The colony hasn't swarmed." }
 

@@ -1,17 +1,17 @@
 // The journal's charts, which line up with the months at the top of the screen.
 import extra/tui { Frame, Style }
 import ./comb_view { color_of }
-import ./journal { Entry, Journal }
+import ./journal { Entry, Year }
 import ./palette { ink, muted, patch, plain }
 import ./season_view { column_of, days_per_column, first_column }
 
 const chart_rows = 4
 
-pub fn draw(edit screen: Frame, journal: Journal) {
-  draw_chart(edit screen, 3, journal, "Brood", ink(color_of(:capped)), entry => entry.brood)
-  draw_chart(edit screen, 8, journal, "Workers", ink(110), entry => entry.workers)
-  draw_chart(edit screen, 13, journal, "Honey", ink(color_of(:honey)), entry => entry.honey)
-  for days in journal.entries.chunks(days_per_column) {
+pub fn draw(edit screen: Frame, year: Year) {
+  draw_chart(edit screen, 3, year, "Brood", ink(color_of(:capped)), entry => entry.brood)
+  draw_chart(edit screen, 8, year, "Workers", ink(110), entry => entry.workers)
+  draw_chart(edit screen, 13, year, "Honey", ink(color_of(:honey)), entry => entry.honey)
+  for days in year.entries.chunks(days_per_column) {
     if main_event(days) is some(event) {
       screen.put(column_of(days[0].day), 18, event.mark, patch(event.color))
     }
@@ -23,23 +23,23 @@ pub fn draw(edit screen: Frame, journal: Journal) {
     screen.append(" {event.name}   ", muted)
   }
 
-  palette.put_lines(edit screen, first_column, 20, journal.summary(), plain)
+  palette.put_lines(edit screen, first_column, 20, year.summary(), plain)
 }
 
 fn draw_chart(
   edit screen: Frame,
   top: Int,
-  journal: Journal,
+  year: Year,
   title: Str,
   style: Style,
   value: fn(Entry) -> Size,
 ) {
-  peak = journal.entries.map(value).max() else panic("a journal has its first day")
+  peak = year.entries.map(value).max() else panic("a year has its first day")
   screen.put(first_column, top, title, Style { ..style, bold: true })
   screen.append("  peak {peak}", muted)
   if peak == 0 { return }
 
-  for days in journal.entries.chunks(days_per_column) {
+  for days in year.entries.chunks(days_per_column) {
     eighths = (days.sum(value) * chart_rows * 8).ceil_div(days.size * peak)
     palette.draw_bar(edit screen, column_of(days[0].day), top + chart_rows, eighths, style)
   }

@@ -133,7 +133,7 @@ fn draw_hive_page(edit screen: Frame, app: App) {
 }
 
 fn draw_journal_page(edit screen: Frame, app: App) {
-  journal_view.draw(edit screen, app.journal)
+  journal_view.draw(edit screen, app.journal.current)
   if not app.is_year_over() {
     return draw_keys(edit screen, [("space", "back to the hive"), ("q", "quit")])
   }
