@@ -238,7 +238,13 @@ test "it takes both crowding and a lack of laying room to start a swarm" {
 test "the colony is crowded with more than 2 workers to 3 built cells" {
   (frames, most) = each((1, 37), (3, 112), (5, 186))
   workers = most + each(0, 1)
-  var hive = Hive { ..Hive.new(1), comb: Comb.new(frames), workers: Workers.of_all_ages(workers) }
+  var hive = Hive {
+    ..Hive.new(1),
+    comb: Comb.new(frames),
+    nest: Nest { frame: 0 },
+    workers: Workers.of_all_ages(workers),
+  }
+
   expect hive.standing_room() == most and hive.is_crowded() == (workers > most)
 
   hive.add_frame(0)
