@@ -27,7 +27,7 @@ pub type Action =
 
 pub type Step = Int where it == -1 or it == 1
 
-pub type Page = guide | hive | journal
+pub type Page = guide | hive | journal(years_back: Size)
 
 pub type App {
   pub readonly hive: Hive,
@@ -55,7 +55,17 @@ pub fn App.new(seed: u32) -> App {
 
 pub fn App.is_running(self) -> Bool { @page is :hive and not @is_paused and not @hive.is_dead() }
 
-pub fn App.is_year_over(self) -> Bool { @hive.is_dead() or calendar.is_last_of_year(@hive.day) }
+// Whether that year has reached 31 March, or the colony has died in it.
+pub fn App.is_year_over(self, years_back: Size = 0) -> Bool {
+  years_back > 0 or @hive.is_dead() or calendar.is_last_of_year(@hive.day)
+}
+
+// Turns to the year before or the year after, if the journal is open and has one.
+pub fn App.turn_journal(edit self, step: Step) {
+  if @page is :journal(years_back) and 0 <= years_back - step <= @journal.earlier.size {
+    @page = :journal(years_back - step)
+  }
+}
 
 // Starts again with the same weather, to see what other choices would have done.
 pub fn App.replay(edit self) {
@@ -145,7 +155,7 @@ pub fn App.pass_day(edit self) {
   @hive.pass_day()
   @slow_for_new_danger(known)
   @journal.record_day(@hive)
-  if @is_year_over() { @page = :journal }
+  if @is_year_over() { @page = :journal(0) }
 
   // A Space that was meant to pause the game may close the journal instead.
   if calendar.is_last_of_year(@hive.day) { @is_paused = true }

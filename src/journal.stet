@@ -54,6 +54,8 @@ pub fn Journal.year(self, years_back: Size) -> read Year {
   if years_back == 0 { @current } else { @earlier[@earlier.size - years_back].value }
 }
 
+pub fn Year.last_day(self) -> Day { @entries[@entries.size - 1].day }
+
 // Tells the year so far in three lines.
 pub fn Year.summary(self) -> Text {
   harvest = @entries.sum(entry => entry.harvested).with_noun("cell", "cells")

@@ -20,9 +20,12 @@ table petal_color(flower: Flower) -> u8 {
   :willow  => 187
 }
 
-pub fn draw_today(edit screen: Frame, hive: Hive) {
+pub fn draw_date(edit screen: Frame, day: Day) {
+  screen.put(1, 0, "{calendar.date(day).text()}, year {calendar.year(day)}", heading)
+}
+
+pub fn draw_weather(edit screen: Frame, hive: Hive) {
   outdoors = hive.outdoors()
-  screen.put(1, 0, "{calendar.date(hive.day).text()}, year {calendar.year(hive.day)}", heading)
   screen.put(23, 0, "{outdoors.celsius}°C {outdoors.sky.name}", plain)
 
   flowers = meadow.open_flowers(hive.day).map(flower => flower.name).join(" and ")

@@ -59,9 +59,14 @@ pub fn show(edit app: App) {
 }
 
 fn handle_events(edit app: App) {
-  if app.is_year_over() and app.page is :journal and ui.is_pressed(:char('r')) { app.replay() }
+  if app.page is :journal(years_back) {
+    if app.is_year_over(years_back) and ui.is_pressed(:char('r')) { app.replay() }
+    if ui.is_pressed(:left) { app.turn_journal(-1) }
+    if ui.is_pressed(:right) { app.turn_journal(1) }
+  }
+
   if ui.is_pressed(:char('j')) {
-    app.page = if app.page is :journal { :hive } else { :journal }
+    app.page = if app.page is :journal(_) { :hive } else { :journal(0) }
   }
 
   if ui.is_pressed(:char('?')) {
@@ -92,7 +97,26 @@ fn handle_hive_events(edit app: App) {
 
 fn draw(app: App) -> Frame {
   var screen = palette.blank_screen()
-  season_view.draw_today(edit screen, app.hive)
+  match app.page {
+    :guide => {
+      draw_top(edit screen, app)
+      guide_view.draw(edit screen)
+      draw_keys(edit screen, [("space", "open the hive"), ("q", "quit")])
+    }
+    :hive => {
+      draw_top(edit screen, app)
+      draw_hive_page(edit screen, app)
+    }
+    :journal(years_back) => draw_journal_page(edit screen, app, years_back)
+  }
+
+  screen
+}
+
+// The top three rows, as they are today.
+fn draw_top(edit screen: Frame, app: App) {
+  season_view.draw_date(edit screen, app.hive.day)
+  season_view.draw_weather(edit screen, app.hive)
   screen.put(
     69,
     0,
@@ -100,16 +124,6 @@ fn draw(app: App) -> Frame {
     plain,
   )
   season_view.draw_year(edit screen, 1, app.hive.day)
-  match app.page {
-    :guide => {
-      guide_view.draw(edit screen)
-      draw_keys(edit screen, [("space", "open the hive"), ("q", "quit")])
-    }
-    :hive => draw_hive_page(edit screen, app)
-    :journal => draw_journal_page(edit screen, app)
-  }
-
-  screen
 }
 
 fn draw_hive_page(edit screen: Frame, app: App) {
@@ -132,20 +146,39 @@ fn draw_hive_page(edit screen: Frame, app: App) {
   draw_keys(edit screen, hive_keys)
 }
 
-fn draw_journal_page(edit screen: Frame, app: App) {
-  journal_view.draw(edit screen, app.journal.current)
-  if not app.is_year_over() {
-    return draw_keys(edit screen, [("space", "back to the hive"), ("q", "quit")])
-  }
+fn draw_journal_page(edit screen: Frame, app: App, years_back: Size) {
+  year = app.journal.year(years_back)
+  journal_view.draw(edit screen, year)
 
-  (verdict, next) = if app.hive.is_dead() {
-    ("The colony has died.", "look at the hive")
+  is_over = app.is_year_over(years_back)
+  has_died = years_back == 0 and app.hive.is_dead()
+  if is_over {
+    verdict = if has_died {
+      "The colony has died."
+    } else {
+      "The colony has lived through the year."
+    }
+
+    screen.put(22, 0, " {verdict}".pad_end(screen_columns), patch(221))
+    season_view.draw_date(edit screen, year.last_day())
+    season_view.draw_year(edit screen, 1, year.last_day())
   } else {
-    ("The colony has lived through the year.", "carry on")
+    draw_top(edit screen, app)
   }
 
-  screen.put(22, 0, " {verdict}".pad_end(screen_columns), patch(221))
-  draw_keys(edit screen, [("space", next), ("r", "replay seed {app.hive.seed}"), ("q", "quit")])
+  next = if has_died {
+    "look at the hive"
+  } else if is_over and years_back == 0 {
+    "carry on"
+  } else {
+    "back to the hive"
+  }
+
+  var keys: List<(Text, Text)> = [("space", next)]
+  if not app.journal.earlier.is_empty() { keys.push(("←→", "other years")) }
+  if is_over { keys.push(("r", "replay seed {app.hive.seed}")) }
+  keys.push(("q", "quit"))
+  draw_keys(edit screen, keys)
 }
 
 fn draw_keys(edit screen: Frame, keys: [(Text, Text)]) {

@@ -387,3 +387,101 @@ test "the warning names a day just when a swarm could leave by 31 July" {
     expect days_in_warning(hive_page(state)) == if is_possible { days } else { none }
   })
 }
+
+// Steps a day at a time, and closes the journal if it opens on the way.
+fn Game.step_to(edit self, day: Size) {
+  while @state.hive.day < day {
+    expect not @state.hive.is_dead()
+    if @state.page is not :hive { _ = @press(" ") }
+    _ = @press("n".repeat(min(day - @state.hive.day, 365)))
+  }
+}
+
+fn expect_all(screen: Str, parts: [Str]) {
+  for part in parts { expect screen.contains(part) }
+}
+
+// The first year of seed 1, with the hive left alone.
+fn expect_first_year(screen: Str) {
+  expect screen.lines()[0].trim() == "31 March, year 1      The colony has lived through the year."
+  expect_all(screen, [
+    "Brood  peak 112",
+    "Workers  peak 214",
+    "Honey  peak 188",
+    "You harvested 0 cells of honey, and 974 new workers emerged.",
+    "The colony swarmed on 9 May, losing 107 workers.",
+    "Losses: 0 brood chilled, 12 unfed, and 0 workers starved.",
+    "space back to the hive  ←→ other years  r replay seed 1  q quit",
+  ])
+}
+
+test "the arrows turn the journal's years, stop at each end, and leave the hive alone" {
+  var game = Game.new(1)
+  game.step_to(365)
+  hive = game.screen()
+  second = game.press("j")
+  expect_all(second, [
+    " 1 April, year 2",
+    "harvested 0 cells of honey, and 4 new workers",
+    "space back to the hive  ←→ other years  q quit",
+  ])
+  expect game.press("r") == second
+
+  first = game.press(left_arrow)
+  expect_first_year(first)
+  expect game.press(left_arrow) == first
+  expect game.press(right_arrow) == second and game.press(right_arrow) == second
+
+  expect game.press(left_arrow + " ") == hive and game.state.cursor == App.new(1).cursor
+  expect game.press("j") == second
+  expect game.press(left_arrow + "?j") == second
+}
+
+test "honey that's taken on 31 March counts in the year that's ending" {
+  var game = Game.new(1)
+  game.step_to(364)
+  expect game.press(" 1h").contains("20 cells") and game.press("4h").contains("21 cells")
+  expect_all(game.press("nj"), [" 1 April, year 2", "harvested 0 cells"])
+  first = game.press(left_arrow)
+  expect_all(first, ["31 March, year 1", "harvested 41 cells"])
+  expect first.lines()[18].char_list().find('H') == 76
+}
+
+test "the second year ends on its own page, with the first behind it" {
+  var game = Game.new(1)
+  game.step_to(729)
+  expect_all(game.screen(), [
+    "31 March, year 2",
+    "Brood  peak 153",
+    "Workers  peak 300",
+    "Honey  peak 190",
+    "1,028 new workers",
+    "swarmed on 13 May, losing 149 workers",
+    "space carry on  ←→ other years  r replay seed 1  q quit",
+  ])
+  expect_first_year(game.press(left_arrow))
+}
+
+test "a colony that dies in its second year has still lived through its first" {
+  var game = Game.new(1)
+  game.step_to(365 + 244)
+  expect game.screen().contains(" 1 December, year 2")
+  for cells in [54, 18, 11, 19] { expect game.press("1h").contains("with {cells} cells") }
+  expect_all(game.press("n".repeat(120)), [
+    " 9 March, year 2       The colony has died.",
+    "harvested 102 cells of honey, and 948 new workers",
+    "150 workers starved",
+    "space look at the hive  ←→ other years  r replay seed 1  q quit",
+  ])
+  expect_first_year(game.press(left_arrow))
+}
+
+test "r on an earlier year's page starts again with a fresh journal" {
+  var game = Game.new(1), fresh = Game.new(1)
+  game.step_to(365 + 9)
+  expect_all(game.press("j" + left_arrow + "r"), [" 1 April, year 1", "Workers           130"])
+  expect game.state.hive == fresh.state.hive and game.state.journal == fresh.state.journal
+  page = game.press("j")
+  expect page.contains("space back to the hive  q quit")
+  expect game.press(left_arrow) == page and game.press(right_arrow) == page
+}
