@@ -19,8 +19,12 @@ The screen shows every frame in miniature, one frame up close, the colony's numb
 | h | Harvest the frame, comb and all |
 | x | Scrape out a cell of stores, or a queen cell |
 | Space, n, +, - | Pause, step one day, go faster, go slower |
-| j | Chart the year so far |
+| j | Open the journal, which charts the year so far |
+| left, right | In the journal, turn to the year before or the year after |
+| r | In the journal, on a year that's over, replay the same seed from the start |
 | ?, q | Help, quit |
+
+On 31 March the game pauses and the journal opens. It keeps every year until you replay or quit.
 
 To see a swarm, use seed 1 and do nothing until the middle of May. To see a hungry spring, leave the hive alone until the end of October, and then harvest frame 1.
 

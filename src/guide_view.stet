@@ -23,7 +23,7 @@ const keys: List<(Text, Text)> = [
   ("space", "pause"),
   ("n", "step one day"),
   ("+ -", "faster or slower"),
-  ("j", "the year's journal"),
+  ("j", "journal; arrows turn years"),
   ("?", "this page"),
   ("q", "quit"),
 ]

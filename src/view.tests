@@ -252,6 +252,7 @@ test "the game opens on the guide, where the bees wait and the hive's keys do no
   expect game.state.hive == App.new(1).hive
   expect game.press("\r").contains("? help  q quit")
   expect game.press("?").contains("A YEAR ON THE COMB")
+  expect game.screen().contains("journal; arrows turn years")
 }
 
 test "a harvest that leaves the colony hungry slows the clock" {
