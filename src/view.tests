@@ -1,3 +1,5 @@
+import random
+import extra/tui { Run }
 import ./helpers
 import ./meadow { Flower }
 
@@ -485,4 +487,68 @@ test "r on an earlier year's page starts again with a fresh journal" {
   page = game.press("j")
   expect page.contains("space back to the hive  q quit")
   expect game.press(left_arrow) == page and game.press(right_arrow) == page
+}
+
+// All of a journal's page but its line of keys, with its colors.
+fn journal_page(state: App, years_back: Size) -> List<List<Run>> {
+  var screen = palette.blank_screen()
+  draw_journal_page(edit screen, state, years_back)
+  copy screen.runs()[..23]
+}
+
+test "whatever I press around 31 March, reading changes nothing, and the year's page is kept" {
+  var start = Game.new(1), rng = random.new(each(1..=3)), years_kept = 0
+  start.step_to(362)
+  for _ in 0..10 {
+    var game = Game { state: start.state, session: ui.Session.new((80, 24)) }
+    var last_evening = List<List<Run>>(), is_held = false
+    _ = game.press(" ")
+    for _ in 0..100 {
+      before = copy game.state
+      events = game.session.active_events().filter(event => event is not :key(:char('q' | 'r'), _))
+      event = events[rng.below(events.size)]
+      game.session.send_event(event)
+      _ = game.frame()
+      if before.page is :journal(_) {
+        expect game.state.hive == before.hive and game.state.cursor == before.cursor
+      }
+
+      if before.page is :hive and event is :key(:char(' ' | 'n'), _) { is_held = false }
+      if game.state.hive.day == 364 { last_evening = journal_page(game.state, 0) }
+
+      is_reading = game.state.page is :journal(_)
+      day = game.state.hive.day
+      _ = game.wait(game.state.speed.day_length)
+      if is_held or is_reading { expect game.state.hive.day == day }
+      if before.hive.day < 364 and game.state.hive.day == 364 { is_held = true }
+      if game.state.hive.day == 364 { last_evening = journal_page(game.state, 0) }
+      if game.state.hive.day > 364 { expect journal_page(game.state, 1) == last_evening }
+    }
+
+    if game.state.hive.day > 364 { years_kept += 1 }
+  }
+
+  expect years_kept >= 5
+}
+
+test "the arrows go through three years in order, and the longest line of keys fits" {
+  var game = Game.new(4_294_967_295)
+  game.step_to(730)
+  expect game.press("j").contains(" 1 April, year 3")
+  for year in [2, 1, 1] {
+    expect_all(game.press(left_arrow), [
+      "31 March, year {year}",
+      "space back to the hive  ←→ other years  r replay seed 4294967295  q quit",
+    ])
+  }
+
+  for year in [2, 3, 3] { expect game.press(right_arrow).contains(", year {year}") }
+}
+
+test "honey that's taken from a dead hive counts in its last year" {
+  var game = Game.new(1)
+  while not game.state.is_year_over() { game.pass_day_without_pollen() }
+  page = game.press(" 1hj")
+  expect game.state.hive.harvested > 0
+  expect_all(page, ["has died", "You harvested {game.state.hive.harvested} cells"])
 }
