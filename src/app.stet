@@ -48,6 +48,25 @@ pub type App {
     if advice.dangers(@hive).hunger and not (old advice.dangers(@hive)).hunger { @speed is :slow }
   }
 
+  // The journal has every day and every harvest.
+  claim @journal.day_count() == @hive.day + 1
+  claim @journal.harvested() == @hive.harvested
+
+  // A harvest goes in the year when it's taken, and a year is kept as it stood when it ended.
+  claim every pub method except [replay] {
+    if @hive.day / 365 == old @hive.day / 365 {
+      @journal.earlier == old @journal.earlier
+    } else {
+      @journal.earlier == old @journal.earlier + [Frozen.of(old @journal.current)]
+        and @hive.harvested == old @hive.harvested
+    }
+  }
+
+  // However 31 March comes, the game pauses.
+  claim every pub method {
+    if @hive.day != old @hive.day and @hive.day % 365 == 364 { @is_paused }
+  }
+
 pub fn App.new(seed: u32) -> App {
   hive = Hive.new(seed)
   App { hive, journal: Journal.new(hive) }
@@ -62,6 +81,8 @@ pub fn App.is_year_over(self, years_back: Size = 0) -> Bool {
 
 // Turns to the year before or the year after, if the journal is open and has one.
 pub fn App.turn_journal(edit self, step: Step) {
+  claim identical(self, App { ..old self, page: @page })
+
   if @page is :journal(years_back) and 0 <= years_back - step <= @journal.earlier.size {
     @page = :journal(years_back - step)
   }
@@ -77,10 +98,8 @@ pub fn App.replay(edit self) {
 pub fn App.act(edit self, action: Action) {
   @actions_taken += 1
   @clear_notice()
-  harvested_before = @hive.harvested
   known = advice.dangers(@hive)
   @try_to(action) catch refusal { @notice = refusal.message }
-  @journal.record_harvest(@hive.harvested - harvested_before)
   @slow_for_new_danger(known)
 }
 
@@ -132,13 +151,16 @@ fn App.shift_frame(edit self, step: Step) {
 }
 
 fn App.harvest(edit self) {
-  honey = @hive.harvest(@cursor.frame).with_noun("cell", "cells")
+  cells = @hive.harvest(@cursor.frame)
+  @journal.record_harvest(cells)
+  honey = cells.with_noun("cell", "cells")
   @cursor.frame = min(@cursor.frame, @hive.comb.frame_count() - 1)
   @notice = "You took a frame with {honey} of honey. The bees have {@hive.comb.sweet_count()} left."
 }
 
 fn App.scrape(edit self) {
   kind = @hive.scrape(@cursor.place())
+  if kind is :honey { @journal.record_harvest(1) }
   @notice = match kind {
     :queen_cell if @hive.comb.count(:queen_cell) > 0 =>
       "You cut out a queen cell, but there's another."
@@ -153,8 +175,8 @@ pub fn App.pass_day(edit self) {
 
   known = advice.dangers(@hive)
   @hive.pass_day()
-  @slow_for_new_danger(known)
   @journal.record_day(@hive)
+  @slow_for_new_danger(known)
   if @is_year_over() { @page = :journal(0) }
 
   // A Space that was meant to pause the game may close the journal instead.

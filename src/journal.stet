@@ -20,8 +20,25 @@ pub type Journal {
   pub readonly earlier: List<Frozen<Year>> = [],
   pub readonly current: Year,
 }
+  // Each day is in its own year, once and in order.
+  claim every at, year in @earlier { year.entries.size == 365 and year.starts_on(365 * at) }
+  claim 1 <= @current.entries.size <= 365 and @current.starts_on(365 * @earlier.size)
+
+spec fn Year.starts_on(self, first: Int) -> Bool {
+  every at, entry in @entries { entry.day == first + at }
+}
+
+pub spec fn Year.harvested(self) -> Int { @entries.sum(entry => entry.harvested) }
+
+pub spec fn Journal.harvested(self) -> Int {
+  @earlier.sum(year => year.harvested()) + @current.harvested()
+}
+
+pub spec fn Journal.day_count(self) -> Int { 365 * @earlier.size + @current.entries.size }
 
 pub fn Journal.new(hive: Hive) -> Journal {
+  require hive.day == 0
+
   Journal { current: Year { entries: [entry_for(hive)] } }
 }
 
@@ -37,6 +54,8 @@ fn entry_for(hive: Hive) -> Entry {
 }
 
 pub fn Journal.record_day(edit self, hive: Hive) {
+  require hive.day == @earlier.size * calendar.days_in_year + @current.entries.size
+
   if calendar.day_of_year(hive.day) == 0 {
     @earlier.push(Frozen.of(replace(edit @current, Year { entries: [] })))
   }
@@ -50,6 +69,8 @@ pub fn Journal.record_harvest(edit self, cells: Size) {
 
 pub fn Journal.year(self, years_back: Size) -> read Year {
   require years_back <= @earlier.size
+
+  claim result.starts_on(365 * (@earlier.size - years_back))
 
   if years_back == 0 { @current } else { @earlier[@earlier.size - years_back].value }
 }
