@@ -30,6 +30,8 @@ To see a swarm, use seed 1 and do nothing until the middle of May. To see a hung
 
 This is a toy colony, about a hundredth of the size of a real one. The lengths of the brood stages are real, and the other numbers are tuned for play.
 
+Bad weather alone can starve a well-kept colony, as it does in the first year on about 1 seed in 70, such as seed 69. A warning of hunger comes first, but there's no way to feed the bees.
+
 ## What's proved
 These hold for every hive and every day, in calls that don't panic. `stet prove --list-claims` has their exact words.
 
@@ -51,4 +53,4 @@ The screen and its keys, including that a key acts on the frame or cell under th
 
 Games of random play check that the screen shows every swarm, gives a colony's true cause of death, and asks only for frames that the bees can build. Hives with shuffled frames check that nobody starves without a warning.
 
-Tests also play whole years with seeds 1 to 20, in which an untended colony swarms but survives, following the advice brings a harvest with no swarm, and a greedy autumn leads to a hungry spring. That doesn't hold for every seed, as NOTES.md explains. Indexes and arithmetic that the compiler couldn't prove safe are checked at run time.
+Tests also play whole years with seeds 1 to 20, in which an untended colony swarms but survives, following the advice brings a harvest with no swarm, and a greedy autumn leads to a hungry spring. That doesn't hold for every seed, since bad weather can starve a colony. Indexes and arithmetic that the compiler couldn't prove safe are checked at run time.

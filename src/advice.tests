@@ -44,6 +44,12 @@ test "following the advice brings a harvest, and nobody starves" {
   expect year.swarms == 0 and year.starved == 0 and year.colony.harvested >= 150
 }
 
+// play_year expects the warning of hunger before each day on which workers starve.
+test "bad weather alone can starve a well-kept colony, but only after a warning" {
+  year = play_year(69, (edit colony) => follow(edit colony, most_urgent(colony)))
+  expect year.starved > 0 and year.colony.harvested == 0
+}
+
 test "a greedy harvest in autumn leads to a hungry spring" {
   year = play_year(each(1..=20), (edit colony) => {
     if colony.day == 210 { _ = colony.harvest(0) }
