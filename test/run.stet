@@ -1,8 +1,7 @@
 // Types into the built program, PROGRAM, on a terminal of its own, and checks what it draws.
-// It plays a whole year with a full hive.
+// It plays a whole year with a full hive, and then a game of 31 years.
 import exec
 import net
-import settings
 import tasks
 import extra/tui
 
@@ -14,8 +13,8 @@ fn wait_for(terminal: net.Conn, edit screen: tui.Pane, text: Str) {
   }
 }
 
-fn main() {
-  program = settings.program("PROGRAM") else panic("PROGRAM isn't set")
+// Starts the game, has `keys` play it, and then quits.
+fn play<E>(program: exec.Command, keys: fn(net.Conn, edit tui.Pane) fails E) {
   options = exec.Start {
     input: :terminal,
     output: :terminal,
@@ -28,14 +27,36 @@ fn main() {
   terminal = Exec.stream(child, :input) else panic("it has no terminal")
   var screen = tui.Pane.new(80, 24, 0)
   wait_for(terminal, edit screen, "A YEAR ON THE COMB")
-  terminal.add(" 5aaaaa++".bytes)
-  wait_for(terminal, edit screen, "Frame 10")
-  wait_for(terminal, edit screen, "May, year 1")
-  terminal.add("n".repeat(365).bytes)
-  wait_for(terminal, edit screen, "replay seed")
+  keys(terminal, edit screen)
   terminal.add("q".bytes)
 
   // Read to the end, since it can't end while the terminal's buffer is full.
   while tasks.limit_waits(10s, () => terminal.next()) is not none {}
   if not exec.wait_for_end(child) is :exited(0) { panic("it didn't end cleanly") }
+}
+
+fn main() {
+  program = Env.get("PROGRAM") else panic("PROGRAM isn't set")
+  play("{program}", (terminal, edit screen) => {
+    terminal.add(" 5aaaaa++".bytes)
+    wait_for(terminal, edit screen, "Frame 10")
+    wait_for(terminal, edit screen, "May, year 1")
+    terminal.add("n".repeat(365).bytes)
+    wait_for(terminal, edit screen, "replay seed")
+  })
+
+  // Left alone, this colony dies in its 31st year.
+  play("{program} --seed 1", (terminal, edit screen) => {
+    for year in 1..=31 {
+      terminal.add((" " + "n".repeat(365)).bytes)
+      wait_for(terminal, edit screen, if year < 31 { "31 March, year {year} " } else { "has died" })
+    }
+
+    for year in reverse 1..=30 {
+      terminal.add("\x1b[D".bytes)
+      wait_for(terminal, edit screen, "31 March, year {year} ")
+    }
+
+    wait_for(terminal, edit screen, "974 new workers")
+  })
 }
