@@ -1,7 +1,7 @@
 # Notes
 
 ## Open questions
-- Should r on 31 March start the replay paused? Here it does, since no day may pass however I leave the journal that day. Any other replay starts with the clock running, as a new game does.
+- Should r on 31 March start the replay paused? Here it does, since no day may pass however I leave the journal that day. On any other day, a replay starts with the clock running.
 - Has a year ended once its colony has died? Here r is offered, but honey that's then taken from the dead hive still counts in that year, as it does on 31 March. Otherwise it would be in no year, against rule 9, unless such a harvest were refused.
 
 ## Rules that must always hold

@@ -41,7 +41,8 @@ These hold for every hive and every day, in calls that don't panic. `stet prove 
 - **Deaths.** The brood that's lost in a day is exactly what's reported as chilled or unfed. It's chilled only far outside the nest, and below 18°C. Workers starve only with no honey in reach, and larvae go unfed only for lack of nurses, or of honey or pollen in reach. How many die, and how many larvae the nurses can feed, are only tested.
 - **The forecast.** Tomorrow's is exact. No day's forecast grows as that day comes closer, and it shrinks by no more than the brood that dies. Nothing that the player does to a frame or a cell changes it at once. Drawing it, and the total for three weeks ahead, are only tested.
 - **Swarms.** The urge to swarm rises by at most one step a day, and only from April to July, with more than 2 workers to 3 built cells and fewer warm, empty cells than the month's daily eggs. Any other day takes it a step back. There's a warning at every step, there are queen cells from the 6th on, and a swarm leaves only after the 12th. Nothing that the bees or the player do makes it due sooner than the warning said. Putting the warning on the screen is only tested.
-- **The clock** is set to slow whenever queen cells join the warning or the advice turns to hunger, whether the bees or the player caused it. Judging when hunger threatens, and timing the days, are only tested.
+- **The clock** is set to slow whenever queen cells join the warning or the advice turns to hunger, whether the bees or the player caused it. It's paused whenever 31 March comes. Judging when hunger threatens, timing the days, and that the game stays paused until Space or n are only tested.
+- **The journal** has each day of the game once, in its own year, and each cell of honey that's harvested is counted once, in the year when it was taken. A year's record is kept as it stood when 31 March ended, and nothing but a replay changes or loses it. Turning to another year changes only the page. Each day's other figures, drawing the pages, and that no day passes while one is open are only tested.
 - **Frames.** Adding or moving a frame changes no cell. A harvest is refused just when the frame has brood or a queen cell, or is the last one, and otherwise gives exactly that frame's ripe honey. None of the three changes the urge to swarm, the workers or the loose food.
 - **Scraping** empties just the one cell, and never takes worker brood. It adds one cell to the harvest if that was ripe honey, and otherwise none. It changes the urge only by cutting out the last queen cell.
 - **Honey.** Each day, the honey and nectar change by exactly what was gathered, less what was eaten, made into wax or turned away. What's gathered is what the foragers can bring home in that day's weather. What's eaten is never more than the day's meals, and wax is paid for just the cells that were built. Only loose nectar is turned away, and only when no cell outside the heart of the nest is empty.
@@ -49,8 +50,8 @@ These hold for every hive and every day, in calls that don't panic. `stet prove 
 The cause of unfed larvae and the lack of room for nectar are proved for the moment when they arise. They're also proved for the evening, unless a swarm has since left, or queen cells have been torn down to leave room.
 
 ## What's only tested
-The screen and its keys, including that a key acts on the frame or cell under the cursor; the weather and the flowers; the workers' jobs; the journal; and the advice. The warm cells are compared with two pictures and with a plain model that shares no code with the program.
+The screen and its keys, including that a key acts on the frame or cell under the cursor; the weather and the flowers; the workers' jobs; the journal's charts and summary; and the advice. The warm cells are compared with two pictures and with a plain model that shares no code with the program.
 
-Games of random play check that the screen shows every swarm, gives a colony's true cause of death, and asks only for frames that the bees can build. Hives with shuffled frames check that nobody starves without a warning.
+Games of random play check that the screen shows every swarm, gives a colony's true cause of death, and asks only for frames that the bees can build. Random keys around 31 March check that the pause holds, that reading the journal leaves the hive alone, and that the old year's page stays the same. Hives with shuffled frames check that nobody starves without a warning.
 
 Tests also play whole years with seeds 1 to 20, in which an untended colony swarms but survives, following the advice brings a harvest with no swarm, and a greedy autumn leads to a hungry spring. That doesn't hold for every seed, since bad weather can starve a colony. Indexes and arithmetic that the compiler couldn't prove safe are checked at run time.
