@@ -42,7 +42,7 @@ These hold for every hive and every day, in calls that don't panic. `stet prove 
 - **The forecast.** Tomorrow's is exact. No day's forecast grows as that day comes closer, and it shrinks by no more than the brood that dies. Nothing that the player does to a frame or a cell changes it at once. Drawing it, and the total for three weeks ahead, are only tested.
 - **Swarms.** The urge to swarm rises by at most one step a day, and only from April to July, with more than 2 workers to 3 built cells and fewer warm, empty cells than the month's daily eggs. Any other day takes it a step back. There's a warning at every step, there are queen cells from the 6th on, and a swarm leaves only after the 12th. Nothing that the bees or the player do makes it due sooner than the warning said. Putting the warning on the screen is only tested.
 - **The clock** is set to slow whenever queen cells join the warning or the advice turns to hunger, whether the bees or the player caused it. It's paused whenever 31 March comes. Judging when hunger threatens, timing the days, and that the game stays paused until Space or n are only tested.
-- **The journal** has each day of the game once, in its own year, and each cell of honey that's harvested is counted once, in the year when it was taken. A year's record is kept as it stood when 31 March ended, and nothing but a replay changes or loses it. Turning to another year changes only the page. Each day's other figures, drawing the pages, and that no day passes while one is open are only tested.
+- **The journal** has each day of the game once, in its own year, and each cell of honey that's harvested is counted once, in the year when it was taken. A year's record is kept as it stood when 31 March ended, and nothing changes or loses it, short of a replay or quitting. Turning to another year changes only the page. Each day's other figures, drawing the pages, and that no day passes while one is open are only tested.
 - **Frames.** Adding or moving a frame changes no cell. A harvest is refused just when the frame has brood or a queen cell, or is the last one, and otherwise gives exactly that frame's ripe honey. None of the three changes the urge to swarm, the workers or the loose food.
 - **Scraping** empties just the one cell, and never takes worker brood. It adds one cell to the harvest if that was ripe honey, and otherwise none. It changes the urge only by cutting out the last queen cell.
 - **Honey.** Each day, the honey and nectar change by exactly what was gathered, less what was eaten, made into wax or turned away. What's gathered is what the foragers can bring home in that day's weather. What's eaten is never more than the day's meals, and wax is paid for just the cells that were built. Only loose nectar is turned away, and only when no cell outside the heart of the nest is empty.
