@@ -1,8 +1,8 @@
 # Notes
 
 ## Open questions
-- Should r on 31 March start the replay paused? Here it does, since no day may pass however I leave the journal that day. On any other day, a replay starts with the clock running.
-- Has a year ended once its colony has died? Here r is offered, but honey that's then taken from the dead hive still counts in that year, as it does on 31 March. Otherwise it would be in no year, against rule 9, unless such a harvest were refused.
+- Should October's advice still give the shortfall while the feeder is full? Here it does, and only stops saying to feed.
+- Is the warning of food out of reach "advice about hunger"? Here it isn't, so it says to move the frame and not to feed, though feeding would help too.
 
 ## Rules that must always hold
 1. A cell holds one kind of thing, and the bees never put one thing on top of another.
@@ -15,6 +15,9 @@
 8. Once a year has ended, nothing that the bees or I do changes or loses its page in the journal, short of a replay or quitting.
 9. Every day and every harvest is counted in exactly one year.
 10. Reading the journal passes no day and changes nothing in the hive.
+11. Syrup never becomes honey, wax or harvest. All that I've poured is in the feeder, in the comb, loose, eaten, or taken out by me.
+12. No worker starves while there's syrup in the feeder.
+13. If I never press f, the hive is cell for cell as it was before there was a feeder.
 
 ## Other rules
 - The year runs from 1 April to 31 March, and ends when that day does.
@@ -24,22 +27,30 @@
 - The ball's heart is 3¼ cells right of its frame's first cell, and 4¼ below it. Every second row is set in by half a cell, and frames hang 2 cells apart.
 - Each 100 workers warm the nearest 55 cells, and 3 more for each degree of the day's usual temperature, up to 250 in all. Cells that tie with the last one are warm too.
 - Stores are put away before the queen lays, but never in the heart of the nest. Nectar and pollen that find no other empty cell are lost.
-- The queen lays up to 9 eggs a day, by the month, and fewer if nurses are short. She lays none from November to January, or without both pollen and honey.
+- The queen lays up to 9 eggs a day, by the month, and fewer if nurses are short. She lays none from November to January, or without both pollen and either honey or syrup.
 - A larva dies on any day when it lacks a nurse, pollen or honey. A fifth of the workers who go without honey die that day.
 - A summer worker nurses for 10 days, builds for 9 and forages for 21. Workers age more slowly from October to April.
 - Foundation is built only from nectar that's left over from that day's foraging.
 - The advice asks for a new frame only on a day with nectar to gather, and with less than half a frame of foundation waiting.
-- Nectar ripens into honey in 4 days. The Honey figure on the screen counts both, but a harvest counts only ripe honey. It takes the frame away, comb and all, so its nectar and pollen go too.
+- Nectar ripens into honey in 4 days. The Honey figure on the screen counts both, but a harvest counts only ripe honey. It takes the frame away, comb and all, so its nectar, pollen and syrup go too, and its notice says how many cells of each.
+- The feeder starts empty and holds 20 cells. f pours 5, or tops it up if there's less room, and says how much. It's refused if the colony is dead or the feeder is full. Pouring passes no day and changes no cell.
+- On each day of 11°C or more, even in rain, a living colony moves up to 3 cells from the feeder into the comb, after pollen and nectar and before the queen lays. Syrup takes empty cells in the same order as nectar, and what finds no room stays in the feeder.
+- Syrup never ripens. A cell of it feeds the bees as a cell of honey does, for every kind of meal, a swarm's included.
+- The bees eat loose nectar, then loose syrup, and then open syrup in reach, nearest first, then nectar, then honey, and last a cell from the feeder, which is in reach in any weather. What's left of a cell of syrup stays loose, and is never stored.
+- Syrup in the comb or the feeder counts as honey does for the queen's laying, for the month's need, and for the warnings of hunger and of food out of reach. So the advice to harvest counts it too, less any that would go with the frame.
+- Scraping syrup adds nothing to the harvest. The Honey figure and the journal's Honey chart leave syrup out, and the hive's page always shows the cells in the comb and in the feeder.
+- The advice about hunger says to feed. In October, if the stores are below the need, the advice says by how many cells, and to feed, which is just more urgent than a harvest. No advice says to feed while the feeder is full.
 - Bees don't fly in rain or below 11°C. Below 11°C they reach food only within two frames of the nest's middle. Each frame adds to the cost of heating.
-- Bad weather alone may starve a well-kept colony, so long as the warning of hunger comes first. Wet spells have no limit.
+- Bad weather alone may starve a well-kept colony that isn't fed, so long as the warning of hunger comes first. Wet spells have no limit.
 - The colony is crowded with more than 2 workers to 3 built cells. It's short of laying room with fewer warm, empty cells than a day's eggs for that month. They're counted after the queen lays, which is the number that the player sees.
 - From April to July, each day with both brings a swarm a day closer. Any other day puts it a day further off. If that makes it due after 31 July, the warning says that it's too late.
 - Queen cells appear 5 steps into the warning, and a swarm waits for them. Cutting out all of them sets it back to step 2.
 - A swarm takes half of the workers and some honey. No eggs are laid for 18 days, and the queen cells that it leaves can't be cut out.
 - The clock drops to slow when queen cells appear or hunger threatens, even by the player's doing. It stops on the guide and the journal, and in a window that's too small.
-- The colony dies with its last worker, and so does any brood that's left.
+- The colony dies with its last worker, and so does any brood that's left. Honey that's then taken from the dead hive counts in its last year.
 - On 31 March, or when the colony dies, the journal opens. On 31 March the game is paused too: however the player leaves that page, no day passes until they press Space or n on the hive's page.
 - The journal keeps every year of this game, and always opens on the current one. Each page says which year it shows.
 - In the journal, the left and right arrows turn to the year before and the year after, and do nothing at either end. They're offered only when there's more than one year.
-- An earlier year's page is as it stood when 31 March ended, with any honey that was taken that day. It says that the colony lived through that year, even if it has died since, and has a full strip of months and no weather.
-- r is offered, and works, only on the page of a year that has reached 31 March or in which the colony died. It starts the same seed from 1 April of year 1, with a fresh journal.
+- An earlier year's page is as it stood when 31 March ended, with any honey that was taken or syrup that was poured that day. It says that the colony lived through that year, even if it has died since, and has a full strip of months and no weather.
+- Each year's page gives the cells of syrup poured that year, and marks feeding with F, unless another mark needs that column. The feeder carries over into a new year.
+- r is offered, and works, only on the page of a year that has reached 31 March or in which the colony died. It starts the same seed from 1 April of year 1, with a fresh journal and an empty feeder. On 31 March the replay starts paused, and on any other day with the clock running.
