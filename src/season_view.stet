@@ -63,18 +63,17 @@ pub fn draw_year(edit screen: Frame, top: Int, today: Day) {
     start += month.days
   }
 
-  // Where two blooms overlap, the later one's name starts after the earlier one's.
+  // Where two blooms meet or overlap, the later one's name starts a space after the earlier one.
   var end = 0
   for flower in Flower.all {
-    width = flower.days / days_per_column
     style = if flower.is_open(today) {
       patch(petal_color(flower))
     } else {
       ink(petal_color(flower))
     }
 
-    column = max(column_of(flower.opens), end)
-    screen.put(column, top + 1, flower.name.pad_end(width, '*'), style)
-    end = column + width
+    column = max(column_of(flower.opens), end + 1)
+    end = max(column_of(flower.opens) + flower.days / days_per_column, column + flower.name.size)
+    screen.put(column, top + 1, flower.name.pad_end(end - column, '*'), style)
   }
 }

@@ -189,6 +189,14 @@ test "every flower is named under the months" {
   expect game.screen().lines()[2].contains(each(Flower.all).name)
 }
 
+test "the flowers' names are kept apart, each under its own months" {
+  var game = Game.new(1)
+  expect game.screen().lines()[1..3] == [
+    "     Apr   May   Jun   Jul   Aug   Sep   Oct   Nov   Dec    Jan   Feb  Mar",
+    "    cherry apple clover lime  heather* ivy**                           willow",
+  ]
+}
+
 test "the journal stops the clock, and shows the harvest so far" {
   var game = Game.new(1)
   expect game.press("5hj").contains("You harvested 22 cells of honey")
