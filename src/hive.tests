@@ -1,4 +1,6 @@
+import fnv
 import random
+import ./helpers
 
 fn Hive.pass_days(edit self, days: Size) {
   for _ in 0..days { @pass_day() }
@@ -356,4 +358,27 @@ test "larvae go unfed for lack of nurses, and only those that are too many" {
   // There are 24 larvae, 13 nurses with today's 4, and 30 older bees who do the work of 7 more.
   expect hive.workers.doing(:nurse) == 13 and hive.workers.count() == 43
   expect hive.today.unfed == 4 and hive.comb.count(:larva) == 20
+}
+
+// Adds this evening's cells, workers, loose food and harvest to a hash of the earlier ones.
+fn Hive.fingerprint(self, earlier: u32) -> u32 {
+  counts = [@workers.count(), @pantry.nectar, @pantry.pollen, @urge, @harvested]
+  fnv.hash_32("{@comb.cells} {counts}", earlier)
+}
+
+// These hashes were taken from the program as it was before there was a feeder.
+test "a hive that's never fed is cell for cell as it always was" {
+  var left_alone: u32 = 0, meddled_with: u32 = 0
+  for seed in 1..=12 {
+    var hive = Hive.new(u32(seed))
+    for _ in 0..730 {
+      hive.pass_day()
+      left_alone = hive.fingerprint(left_alone)
+    }
+
+    helpers.meddle(seed, state => { meddled_with = state.hive.fingerprint(meddled_with) })
+  }
+
+  expect left_alone == 1_037_807_710
+  expect meddled_with == 3_780_754_517
 }
