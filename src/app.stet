@@ -24,6 +24,7 @@ pub type Action =
   | shift_frame(Step)
   | harvest
   | scrape
+  | feed
 
 pub type Step = Int where it == -1 or it == 1
 
@@ -122,6 +123,7 @@ fn App.try_to(edit self, action: Action) {
     :shift_frame(step) => @shift_frame(step)
     :harvest => @harvest()
     :scrape => @scrape()
+    :feed => @feed()
   }
 }
 
@@ -168,6 +170,11 @@ fn App.scrape(edit self) {
     :honey => "You took a spoonful of honey."
     else => "You scraped out the {kind.name}."
   }
+}
+
+fn App.feed(edit self) {
+  cells = @hive.feed()
+  @notice = "You poured {cells.with_noun("cell", "cells")} of syrup into the feeder."
 }
 
 pub fn App.pass_day(edit self) {

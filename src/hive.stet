@@ -9,7 +9,7 @@ import ./comb {
 }
 import ./meadow { Outdoors }
 import ./nest { Nest }
-import ./pantry { Pantry, loads_per_cell, pollen_loads, sweet_loads }
+import ./pantry { Pantry, feeder_cells, loads_per_cell, pollen_loads, sweet_loads }
 import ./workers { Workers }
 
 // These are in loads a day.

@@ -382,3 +382,16 @@ test "a hive that's never fed is cell for cell as it always was" {
   expect left_alone == 1_037_807_710
   expect meddled_with == 3_780_754_517
 }
+
+test "a pour tops up a feeder that has less room than five cells" {
+  (level, poured) = each((15, 5), (16, 4), (19, 1))
+  var hive = Hive { ..Hive.new(1), pantry: Pantry { feeder: level } }
+  expect hive.feed() == poured and hive.pantry.feeder == 20
+  expect hive.feed() fails :feeder_full
+}
+
+test "a dead colony can't be fed, whatever is in the feeder" {
+  var hive = Hive { ..Hive.new(1), pantry: Pantry { feeder: each(0, 20) } }
+  hive.workers.lose_oldest(130)
+  expect hive.feed() fails :colony_dead
+}

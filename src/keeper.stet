@@ -8,7 +8,11 @@ pub table Refusal | message: Str {
   is_brood        | "That's a future worker. Leave it be."
   holds_nothing   | "There's nothing in that cell to scrape out."
   needs_queen     | "The old queen has gone, so the colony needs its queen cells."
+  colony_dead     | "The colony has died, so there are no bees to feed."
+  feeder_full     | "The feeder is full. Wait until the bees have taken some of the syrup."
 }
+
+const cells_per_pour = 5
 
 // Hangs a frame of bare foundation at this position, moving later frames along.
 pub fn Hive.add_frame(edit self, frame: Size) {
@@ -113,6 +117,30 @@ pub fn Hive.scrape(edit self, place: Place) -> Kind {
   }
 
   kind
+}
+
+pub fn Hive.is_feeder_full(self) -> Bool { @pantry.feeder == feeder_cells }
+
+// Pours syrup into the feeder, and returns how many cells of it that was.
+pub fn Hive.feed(edit self) -> Size {
+  claim fails == old (@workers.count() == 0 or @pantry.feeder == 20)
+  claim if fails {
+    identical(self, old self)
+  } else {
+    @pantry.feeder == min(old @pantry.feeder + 5, 20)
+      and result == @pantry.feeder - old @pantry.feeder
+  }
+
+  // Nothing else changes.
+  claim identical(self, Hive { ..old self, pantry: @pantry })
+  claim @pantry == Pantry { ..old @pantry, feeder: @pantry.feeder }
+
+  if @is_dead() { fail Refusal.colony_dead }
+  if @is_feeder_full() { fail Refusal.feeder_full }
+
+  cells = min(cells_per_pour, feeder_cells - @pantry.feeder)
+  @pantry.feeder += cells
+  cells
 }
 
 // The comb's cells, with `replacement` in place of `count` frames from `first` on.

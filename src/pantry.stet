@@ -6,8 +6,18 @@ import ./nest { Nest }
 // Food is measured in loads, and takes up a cell only once there's enough to fill it.
 pub const loads_per_cell = 1000
 
-// The loads that the bees are passing around, which aren't in any cell.
-pub data Pantry { nectar: Size = 0, pollen: Size = 0 }
+pub const feeder_cells = 20
+
+pub type FeederLevel = Int where 0 <= it <= feeder_cells
+
+// The food that isn't in any cell.
+pub data Pantry {
+  // These are the loose loads that the bees are passing around.
+  nectar: Size = 0,
+  pollen: Size = 0,
+
+  feeder: FeederLevel = 0,  // Cells of syrup.
+}
 
 // All of the colony's honey and nectar, in loads.
 pub spec fn sweet_loads(pantry: Pantry, comb: Comb) -> Int {

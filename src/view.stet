@@ -28,12 +28,14 @@ const bindings: List<(Key, Action)> = [
   (:char(']'), :shift_frame(1)),
   (:char('h'), :harvest),
   (:char('x'), :scrape),
+  (:char('f'), :feed),
 ]
 
 const hive_keys: List<(Text, Text)> = [
   ("a", "add"),
   ("[]", "move"),
   ("h", "harvest"),
+  ("f", "feed"),
   ("space", "pause"),
   ("+-", "speed"),
   ("j", "journal"),
@@ -143,7 +145,7 @@ fn draw_hive_page(edit screen: Frame, app: App) {
   }
 
   palette.put_lines(edit screen, 1, 21, advice.most_urgent(app.hive).text(), ink(151))
-  draw_keys(edit screen, hive_keys)
+  draw_keys(edit screen, hive_keys, gap: " ")
 }
 
 fn draw_journal_page(edit screen: Frame, app: App, years_back: Size) {
@@ -181,10 +183,10 @@ fn draw_journal_page(edit screen: Frame, app: App, years_back: Size) {
   draw_keys(edit screen, keys)
 }
 
-fn draw_keys(edit screen: Frame, keys: [(Text, Text)]) {
+fn draw_keys(edit screen: Frame, keys: [(Text, Text)], gap: Str = "  ") {
   screen.put(0, screen_rows - 1, " ", plain)
   for (key, meaning) in keys {
     screen.append(key, heading)
-    screen.append(" {meaning}  ", muted)
+    screen.append(" {meaning}{gap}", muted)
   }
 }

@@ -260,7 +260,7 @@ test "the game opens on the guide, where the bees wait and the hive's keys do no
   expect game.press("an").contains("A YEAR ON THE COMB")
   _ = game.wait(5s)
   expect game.state.hive == App.new(1).hive
-  expect game.press("\r").contains("? help  q quit")
+  expect game.press("\r").contains("? help q quit")
   expect game.press("?").contains("A YEAR ON THE COMB")
   expect game.screen().contains("journal; arrows turn years")
 }
@@ -559,4 +559,24 @@ test "honey that's taken from a dead hive counts in its last year" {
   page = game.press(" 1hj")
   expect game.state.hive.harvested > 0
   expect_all(page, ["has died", "You harvested {game.state.hive.harvested} cells"])
+}
+
+test "f pours five cells at a time until the feeder is full, and changes no cell" {
+  var game = Game.new(1)
+  expect game.screen().lines()[23]
+    == " a add [] move h harvest f feed space pause +- speed j journal ? help q quit"
+  for level in [5, 10, 15, 20] {
+    expect game.press("f").contains("You poured 5 cells of syrup")
+    expect game.state.hive.pantry.feeder == level
+  }
+
+  full = copy game.state.hive
+  expect_all(game.press("f"), ["The feeder is full.", " 1 April"])
+  expect game.state.hive == full and full.comb == App.new(1).hive.comb
+}
+
+test "f does nothing on the guide or in the journal" {
+  var game = Game.new(1)
+  _ = game.press(each("?f", "jf"))
+  expect game.state.hive == App.new(1).hive
 }
