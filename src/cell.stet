@@ -18,9 +18,10 @@ pub type Cell =
   | pollen
   | nectar(NectarAge)
   | honey
+  | syrup
 
 // What a beekeeper would call a cell at a glance.
-pub type Kind = bare | empty | egg | larva | capped | queen_cell | pollen | nectar | honey
+pub type Kind = bare | empty | egg | larva | capped | queen_cell | pollen | nectar | honey | syrup
 
 pub fn Cell.kind(self) -> Kind {
   claim (result is :egg) == (self is :brood(0..=2))
@@ -37,10 +38,12 @@ pub fn Cell.kind(self) -> Kind {
     :pollen => :pollen
     :nectar(_) => :nectar
     :honey => :honey
+    :syrup => :syrup
   }
 }
 
-// Nectar feeds the bees as well as honey does, though only honey can be harvested.
+// Nectar feeds the bees as well as honey does, though only honey can be harvested. Syrup is kept
+// out of this, since it never becomes honey.
 pub fn Cell.is_sweet(self) -> Bool { self is :nectar(_) | :honey }
 
 pub fn Cell.is_alive(self) -> Bool { self is :brood(_) | :queen_cell }
@@ -66,6 +69,6 @@ pub fn Cell.tomorrow(self) -> Cell {
   match self {
     :brood(age) => if @emerges_tomorrow() { :empty } else { :brood(age + 1) }
     :nectar(age) => if age + 1 == ripening_days { :honey } else { :nectar(age + 1) }
-    :bare | :empty | :queen_cell | :pollen | :honey => self
+    :bare | :empty | :queen_cell | :pollen | :honey | :syrup => self
   }
 }

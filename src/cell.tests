@@ -16,3 +16,5 @@ test "an egg hatches after 3 days, is capped after 6 more and emerges after 12 m
 test "nectar ripens in 4 days, and honey keeps" {
   expect kinds_by_day(:nectar(0), 6) == [:nectar, :nectar, :nectar, :nectar, :honey, :honey]
 }
+
+test "syrup never ripens" { expect kinds_by_day(:syrup, 6) == List.filled(6, Kind.syrup) }

@@ -7,26 +7,33 @@ import ./forecast
 import ./hive { Hive, SwarmWarning }
 import ./palette { heading, ink, muted, patch, plain, worry }
 
-// This takes nine rows and 22 columns.
+// This takes nine rows and 22 columns, or 24 in the rows that are below the forecast's bars.
 pub fn draw_counts(edit screen: Frame, left: Int, top: Int, hive: Hive) {
   workers = hive.workers
+  pollen = hive.comb.count(:pollen)
   honey = hive.comb.sweet_count()
   reserve = calendar.honey_reserve(hive.day)
-  lines: List<(Text, Text, Style)> = [
-    ("Workers", "{workers.count()}", heading),
-    (" nursing", "{workers.doing(:nurse)}", muted),
-    (" building", "{workers.doing(:builder)}", muted),
-    (" foraging", "{workers.doing(:forager)}", muted),
-    ("Standing room", "{hive.standing_room()}", worry_if(hive.is_crowded())),
-    ("Laying room", "{hive.laying_room()}", worry_if(hive.is_short_of_laying_room())),
-    ("Pollen", "{hive.comb.count(:pollen)}", worry_if(hive.comb.count(:pollen) == 0)),
-    ("Honey", "{honey} (need {reserve})", worry_if(honey < reserve)),
-    ("Harvested", "{hive.harvested}", ink(comb_view.color_of(:honey))),
+  lines: List<(Text, Style)> = [
+    (figure("Workers", "{workers.count()}"), heading),
+    (figure(" nursing", "{workers.doing(:nurse)}"), muted),
+    (figure(" building", "{workers.doing(:builder)}"), muted),
+    (figure(" foraging", "{workers.doing(:forager)}"), muted),
+    (figure("Standing room", "{hive.standing_room()}"), worry_if(hive.is_crowded())),
+    (figure("Laying room", "{hive.laying_room()}"), worry_if(hive.is_short_of_laying_room())),
+    (figure("Honey", "{honey} (need {reserve})"), worry_if(honey < reserve)),
+    (figure("Pollen", "{pollen}", width: 13), worry_if(pollen == 0)),
+    (figure("Harvested", "{hive.harvested}", width: 13), ink(comb_view.color_of(:honey))),
   ]
 
-  for row, (name, value, style) in lines {
-    screen.put(left, top + row, name + value.pad_start(21 - name.size), style)
-  }
+  for row, (line, style) in lines { screen.put(left, top + row, line, style) }
+
+  syrup = ink(comb_view.color_of(:syrup))
+  screen.put(left + 15, top + 7, figure("Syrup", "{hive.comb.count(:syrup)}", width: 9), syrup)
+  screen.put(left + 15, top + 8, figure("Feeder", "{hive.pantry.feeder}", width: 9), syrup)
+}
+
+fn figure(name: Str, value: Str, width: Size = 21) -> Text {
+  "{name} " + value.pad_start(width - name.size - 1)
 }
 
 fn worry_if(is_bad: Bool) -> Style {

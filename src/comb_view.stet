@@ -20,6 +20,7 @@ table look(kind: Kind, is_warm: Bool) -> (Str, u8) {
   :pollen     | _     => ("*", 70)
   :nectar     | _     => ("-", 228)
   :honey      | _     => ("=", 214)
+  :syrup      | _     => ("%", 99)
 }
 
 pub fn color_of(kind: Kind) -> u8 { look(kind, true).1 }
@@ -120,6 +121,7 @@ const legend: List<(Kind, Bool, Text)> = [
   (:pollen, true, "pollen"),
   (:nectar, true, "nectar"),
   (:honey, true, "honey"),
+  (:syrup, true, "syrup"),
   (:empty, true, "warm"),
   (:empty, false, "cool"),
   (:bare, false, "bare"),
@@ -129,8 +131,11 @@ const legend: List<(Kind, Bool, Text)> = [
 pub fn draw_legend(edit screen: Frame, row: Int) {
   screen.put(0, row, " ", plain)
   for (kind, is_warm, name) in legend {
-    screen.append(look(kind, is_warm).0, cell_style(kind, is_warm))
-    screen.append(" {name} ", muted)
+    mark = look(kind, is_warm).0
+    screen.append(mark, cell_style(kind, is_warm))
+
+    // There's only room for a space after the marks that would read as part of their names.
+    screen.append(if mark[0].is_letter() { " {name} " } else { "{name} " }, muted)
   }
 }
 
@@ -156,5 +161,6 @@ pub fn describe(hive: Hive, place: Place) -> Text {
     :pollen => "Pollen, which nurses feed to the larvae."
     :nectar(_) => "Nectar. The bees can eat it now, and it ripens into honey in a few days."
     :honey => "Ripe honey: their food for the winter, or your harvest."
+    :syrup => "Sugar syrup. It feeds the bees and takes up a cell, but never becomes honey."
   }
 }

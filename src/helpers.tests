@@ -4,20 +4,25 @@ import ./app { Action, App }
 import ./cell { Kind }
 import ./comb { Spot }
 
-pub fn scrape_all(edit state: App, kind: Kind) {
-  while state.hive.comb.cells.find_where(cell => cell.kind() == kind) is some(place) {
-    spot = Spot.of(place)
-    state.act(:pick_frame(spot.frame))
-    while state.cursor != spot {
-      state.act(
-        if state.cursor.row != spot.row {
-          :move_down((spot.row - state.cursor.row).sign())
-        } else {
-          :move_across((spot.column - state.cursor.column).sign())
-        }
-      )
-    }
+// Moves the cursor to the first cell of this kind.
+pub fn point_at(edit state: App, kind: Kind) {
+  place = state.hive.comb.cells.find_where(cell => cell.kind() == kind) else panic("no {kind}")
+  spot = Spot.of(place)
+  state.act(:pick_frame(spot.frame))
+  while state.cursor != spot {
+    state.act(
+      if state.cursor.row != spot.row {
+        :move_down((spot.row - state.cursor.row).sign())
+      } else {
+        :move_across((spot.column - state.cursor.column).sign())
+      }
+    )
+  }
+}
 
+pub fn scrape_all(edit state: App, kind: Kind) {
+  while state.hive.comb.count(kind) > 0 {
+    point_at(edit state, kind)
     state.act(:scrape)
   }
 }

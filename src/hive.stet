@@ -244,6 +244,7 @@ pub fn Hive.pass_day(edit self) {
 
   // The queen goes last, so she gets only the cells that the foragers have left her.
   @today.turned_away = @pantry.store(edit @comb, @nest)
+  if not @outdoors().is_cold() and not @is_dead() { @pantry.store_syrup(edit @comb, @nest) }
   prove new_eggs(@comb.cells) == 0
   @lay_eggs()
   @consider_swarming()

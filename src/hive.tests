@@ -395,3 +395,46 @@ test "a dead colony can't be fed, whatever is in the feeder" {
   hive.workers.lose_oldest(130)
   expect hive.feed() fails :colony_dead
 }
+
+test "syrup is stored on every day of 11°C or more, even in rain, and on no other" {
+  var hive = Hive.new(u32(each(1..=3))), rainy_days = 0
+  for _ in 0..365 {
+    var fed = copy hive
+    fed.take_all(:honey)
+    fed.pantry.nectar = 10_000
+    _ = fed.feed()
+    fed.pass_day()
+    hive.pass_day()
+
+    is_mild = hive.outdoors().celsius >= 11
+    expect fed.comb.count(:syrup) == if is_mild { 3 } else { 0 }
+    if is_mild and hive.outdoors().sky is :rainy { rainy_days += 1 }
+  }
+
+  expect rainy_days > 0
+}
+
+test "syrup gets the room that nectar leaves, and the queen gets what syrup leaves" {
+  (room, syrup, eggs) = each((1, 0, 0), (3, 2, 0), (4, 3, 0), (6, 3, 2))
+
+  // Tomorrow is wet, and the loose nectar is enough for its meal and one cell.
+  var hive = Hive { ..Hive.new(1), day: 9, pantry: Pantry { nectar: 1900, feeder: 5 } }
+  for kind in [Kind.egg, Kind.larva, Kind.capped] { hive.take_all(kind) }
+  outward = hive.nest.outward(hive.comb)
+  _ = hive.comb.change(outward, 280, :empty, :honey)
+  _ = hive.comb.change(outward[70..], room, :honey, :empty)
+  expect hive.laying_room() == room
+
+  hive.pass_day()
+  expect hive.comb.count(:nectar) == 1 and hive.today.turned_away == 0
+  expect hive.comb.count(:syrup) == syrup and hive.pantry.feeder == 5 - syrup
+  expect hive.today.laid == eggs
+}
+
+test "no syrup is stored once the last worker has died" {
+  var hive = Hive { ..Hive.new(1), pantry: Pantry { feeder: 5 } }
+  hive.take_all(:capped)
+  hive.workers.lose_oldest(130)
+  hive.pass_day()
+  expect hive.outdoors().celsius >= 11 and hive.pantry.feeder == 5
+}

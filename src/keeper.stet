@@ -108,7 +108,7 @@ pub fn Hive.scrape(edit self, place: Place) -> Kind {
     :egg | :larva | :capped => fail Refusal.is_brood
     :honey => @harvested += 1
     :queen_cell if @days_until_queen > 0 => fail Refusal.needs_queen
-    :pollen | :nectar | :queen_cell => {}
+    :pollen | :nectar | :syrup | :queen_cell => {}
   }
 
   _ = @comb.change([place], 1, kind, :empty)

@@ -7,6 +7,7 @@ import ./nest { Nest }
 pub const loads_per_cell = 1000
 
 pub const feeder_cells = 20
+const syrup_cells_a_day = 3  // The most that the bees move from the feeder into the comb.
 
 pub type FeederLevel = Int where 0 <= it <= feeder_cells
 
@@ -79,8 +80,7 @@ fn cells_short(loose: Size, wanted: Size) -> Size {
 }
 
 // Puts loose food into empty cells, and returns the loads of nectar for which there was no room.
-// Pollen goes as near to the brood as it may. Nectar goes outside the warmth until that's full, and
-// then into the queen's laying room.
+// Pollen goes as near to the brood as it may.
 pub fn Pantry.store(edit self, edit comb: Comb, nest: Nest) -> Size {
   // With no loose food, it stores none.
   claim if old @nectar == 0 {
@@ -111,17 +111,32 @@ pub fn Pantry.store(edit self, edit comb: Comb, nest: Nest) -> Size {
       or (cell is :empty and comb.cells[at] is :pollen | :nectar(0) and not nest.has_at_heart(at))
   }
 
-  places = nest.outward(comb).filter(place => not nest.is_heart(place))
+  places = storing_places(comb, nest)
   _ = comb.change(places, @pollen / loads_per_cell, :empty, :pollen)
   @pollen %= loads_per_cell
 
-  cool = places.filter(place => not nest.is_warm(place))
-  warm = places.filter(place => nest.is_warm(place))
-
-  // Without this step, the proof takes a long search.
-  prove every place in cool + warm.reversed() { not nest.has_at_heart(place) }
   cells = @nectar / loads_per_cell
-  stored = comb.change(cool + warm.reversed(), cells, :empty, :nectar(0))
+  stored = comb.change(in_nectar_order(places, nest), cells, :empty, :nectar(0))
   @nectar %= loads_per_cell
   (cells - stored) * loads_per_cell
+}
+
+// Moves a day's syrup from the feeder into empty cells. What finds no room stays in the feeder.
+pub fn Pantry.store_syrup(edit self, edit comb: Comb, nest: Nest) {
+  if @feeder == 0 { return }
+
+  places = in_nectar_order(storing_places(comb, nest), nest)
+  @feeder -= comb.change(places, min(@feeder, syrup_cells_a_day), :empty, :syrup)
+}
+
+// The places outside the heart of the nest, nearest first.
+fn storing_places(comb: Comb, nest: Nest) -> List<Place> {
+  nest.outward(comb).filter(place => not nest.is_heart(place))
+}
+
+// Nectar goes outside the warmth until that's full, and then into the queen's laying room.
+fn in_nectar_order(places: [Place], nest: Nest) -> List<Place> {
+  cool = places.filter(place => not nest.is_warm(place))
+  warm = places.filter(place => nest.is_warm(place))
+  cool + warm.reversed()
 }

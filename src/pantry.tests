@@ -26,3 +26,19 @@ test "the bees eat nectar before honey, and only what they can reach" {
   expect frames.cells[..2] == [:honey, :empty] and pantry.nectar == 600
   expect pantry.eat_honey(edit frames, [0, 1], 5000) == 1600 and frames.cells[9] == :honey
 }
+
+test "syrup takes the cells that nectar would, three a day, and what's left stays in the feeder" {
+  var fed = Comb.new(1), foraged = Comb.new(1), feeder = Pantry {}
+  room = small_nest.outward(fed).count(place => not small_nest.is_heart(place))
+  for day in 1..=20 {
+    feeder.feeder = 20
+    before = fed.count(:syrup)
+    feeder.store_syrup(edit fed, small_nest)
+    expect fed.count(:syrup) == min(3 * day, room)
+    expect feeder == Pantry { feeder: 20 - (fed.count(:syrup) - before) }
+
+    var foragers = Pantry { nectar: 3000 }
+    _ = foragers.store(edit foraged, small_nest)
+    expect fed.cells.map(held => held is :syrup) == foraged.cells.map(held => held is :nectar(_))
+  }
+}

@@ -53,14 +53,14 @@ spec fn Hive.is_fair_change(self, place: Int, dawn: Cell, evening: Cell) -> Bool
     :brood(age) =>
       (3 <= age < 9 and @today.unfed > 0) or (@today.chilled > 0 and @nest.exposes(place))
     :queen_cell => evening is :empty and @urge == 0
-    :pollen | :nectar(_) | :honey => true  // A claim on `cells_reused` counts these.
+    :pollen | :nectar(_) | :honey | :syrup => true  // A claim on `cells_reused` counts these.
   }
 
   may_come = match evening {
     :empty => true
     :brood(0) => @nest.warms(place)
     :queen_cell => dawn is :empty and @nest.warms(place)
-    :pollen | :nectar(0) => not @nest.has_at_heart(place)
+    :pollen | :nectar(0) | :syrup => not @nest.has_at_heart(place)
     :bare | :brood(_) | :nectar(_) | :honey => false
   }
 

@@ -1,5 +1,7 @@
 import random
 import extra/tui { Run }
+import ./calendar
+import ./cell { Kind }
 import ./helpers
 import ./meadow { Flower }
 
@@ -201,7 +203,7 @@ test "the journal stops the clock, and shows the harvest so far" {
   var game = Game.new(1)
   expect game.press("5hj").contains("You harvested 22 cells of honey")
   expect game.wait(5s).contains(" 1 April")
-  expect game.press("rj").contains("Harvested          22")
+  expect game.press("rj").contains("Harvested  22")
 }
 
 test "the year ends with its journal, and the next has a new one" {
@@ -561,13 +563,37 @@ test "honey that's taken from a dead hive counts in its last year" {
   expect_all(page, ["has died", "You harvested {game.state.hive.harvested} cells"])
 }
 
+// The figures on the hive's page.
+data Stores { honey: Int, syrup: Int = 0, feeder: Int = 0, harvested: Int = 0 }
+
+fn Game.figure(edit self, name: Str) -> Int {
+  counts = @screen().lines()[9..18].join("\n")
+  counts.cut_text(name).1?.words().first()?.to_int() else panic("there's no {name}")
+}
+
+fn Game.stores(edit self) -> Stores {
+  Stores {
+    honey: @figure("Honey"),
+    syrup: @figure("Syrup"),
+    feeder: @figure("Feeder"),
+    harvested: @figure("Harvested"),
+  }
+}
+
+// Steps to this date, if it isn't today.
+fn Game.step_to_date(edit self, date: Str) {
+  var day = @state.hive.day
+  while calendar.date(day).text() != date { day += 1 }
+  @step_to(day)
+}
+
 test "f pours five cells at a time until the feeder is full, and changes no cell" {
   var game = Game.new(1)
   expect game.screen().lines()[23]
     == " a add [] move h harvest f feed space pause +- speed j journal ? help q quit"
   for level in [5, 10, 15, 20] {
     expect game.press("f").contains("You poured 5 cells of syrup")
-    expect game.state.hive.pantry.feeder == level
+    expect game.stores() == Stores { honey: 50, feeder: level }
   }
 
   full = copy game.state.hive
@@ -579,4 +605,34 @@ test "f does nothing on the guide or in the journal" {
   var game = Game.new(1)
   _ = game.press(each("?f", "jf"))
   expect game.state.hive == App.new(1).hive
+}
+
+test "the bees store three cells of syrup in a day, and f tops the feeder up" {
+  var game = Game.new(1)
+  expect game.press("ffffn").contains(" 2 April")
+  expect game.figure("Syrup") == 3 and game.figure("Feeder") == 17
+  expect game.press("f").contains("You poured 3 cells of syrup") and game.figure("Feeder") == 20
+}
+
+test "syrup stays in the feeder all winter, until the first day of 11°C" {
+  var game = Game.new(1)
+  game.step_to_date("1 December")
+  _ = game.press("ffff")
+  while not game.screen().contains(" 15 March") {
+    expect game.figure("Syrup") == 0 and game.figure("Feeder") == 20
+    _ = game.press("n")
+  }
+
+  expect game.screen().contains("11°C")
+  expect game.stores() == Stores { honey: 60, syrup: 3, feeder: 17 }
+}
+
+test "syrup has its own mark, color and description, and the whole legend fits" {
+  var game = Game.new(1)
+  legend = " i egg c larva ●capped *pollen -nectar =honey %syrup ~warm o cool ·bare Q queen"
+  expect game.press("?").lines().has(legend) and game.press("?fn").lines()[18] == legend
+  expect Kind.all.count(kind => comb_view.color_of(kind) == comb_view.color_of(:syrup)) == 1
+
+  helpers.point_at(edit game.state, :syrup)
+  expect_all(game.screen(), ["[(%)]", "takes up a cell, but never becomes honey."])
 }
