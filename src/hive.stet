@@ -43,6 +43,8 @@ pub data Report {
   // These are loads of pollen.
   pollen_gathered: Size = 0,
   pollen_eaten: Size = 0,
+
+  syrup_eaten: Size = 0,  // In loads.
 }
 
 spec fn Report.honey_gain(self) -> Int { @gathered - @eaten - @made_into_wax - @turned_away }
@@ -289,6 +291,14 @@ fn Hive.forage(edit self) {
   @pantry.pollen += pollen
 }
 
+// Every meal of honey or syrup is eaten by this. Returns the loads of both together.
+fn Hive.eat(edit self, places: [Place], wanted: Size) -> Size {
+  meal = @pantry.eat(edit @comb, places, wanted)
+  @today.eaten += meal.honey
+  @today.syrup_eaten += meal.syrup
+  meal.honey + meal.syrup
+}
+
 // A fifth of the workers who go without food die that day.
 fn Hive.feed_adults(edit self) {
   claim is_chore(old self, self)
@@ -302,8 +312,7 @@ fn Hive.feed_adults(edit self) {
   claim if @today.starved > old @today.starved { @is_out_of_honey(@outdoors()) }
 
   appetite = @adult_appetite()
-  eaten = @pantry.eat_honey(edit @comb, @places_in_reach(), appetite)
-  @today.eaten += eaten
+  eaten = @eat(@places_in_reach(), appetite)
   if eaten < appetite {
     starved = (@workers.count() * (appetite - eaten)).ceil_div(5 * appetite)
     @today.starved += starved
@@ -331,10 +340,9 @@ fn Hive.feed_larvae(edit self) {
   places = @places_in_reach()
   nursed = min(larvae, @workers.larvae_fed())
   pollen = @pantry.eat_pollen(edit @comb, places, nursed * larva_pollen)
-  honey = @pantry.eat_honey(edit @comb, places, pollen / larva_pollen * larva_honey)
   @today.pollen_eaten += pollen
-  @today.eaten += honey
-  unfed = larvae - honey / larva_honey
+  eaten = @eat(places, pollen / larva_pollen * larva_honey)
+  unfed = larvae - eaten / larva_honey
   @today.unfed += @comb.change(@nest.outward(@comb).reversed(), unfed, :larva, :empty)
 }
 

@@ -438,3 +438,41 @@ test "no syrup is stored once the last worker has died" {
   hive.pass_day()
   expect hive.outdoors().celsius >= 11 and hive.pantry.feeder == 5
 }
+
+test "the workers, the larvae and a swarm eat as much syrup as they would honey" {
+  var on_honey = hive_with_queen_cells(1)
+  while on_honey.urge < 12 { on_honey.pass_day() }
+  var on_syrup = copy on_honey
+  for place, cell in on_honey.comb.cells {
+    if cell.is_sweet() {
+      _ = on_syrup.comb.change([place], 1, cell.kind(), :empty)
+      _ = on_syrup.comb.change([place], 1, :empty, :syrup)
+    }
+  }
+
+  on_honey.pass_day()
+  on_syrup.pass_day()
+  expect on_syrup.today.swarmed == on_honey.today.swarmed and on_syrup.today.swarmed > 0
+  expect on_syrup.today.syrup_eaten > 0
+  expect on_syrup.today.eaten + on_syrup.today.syrup_eaten == on_honey.today.eaten
+}
+
+test "in the cold, the feeder is in reach, and syrup on a far frame isn't" {
+  var hive = Hive { ..Hive.new(1), day: 280 }
+  hive.take_all(:honey)
+  _ = hive.comb.change([0, 1, 2], 3, :empty, :syrup)
+  hive.add_frame(1)
+  is_fed = each(false, true)
+  if is_fed { _ = hive.feed() }
+  hive.pass_day()
+  expect hive.comb.count(:syrup) == 3
+  expect (hive.today.starved == 0) == is_fed and (hive.today.unfed == 0) == is_fed
+}
+
+test "syrup builds no foundation" {
+  var hive = Hive { ..Hive.new(1), day: 9, pantry: Pantry { syrup: 999, feeder: 20 } }
+  _ = hive.comb.change(hive.nest.outward(hive.comb), 20, :empty, :syrup)
+  hive.add_frame(2)
+  hive.pass_day()
+  expect hive.today.gathered == 0 and hive.comb.count(:bare) == 56
+}

@@ -10,12 +10,14 @@ pub const feeder_cells = 20
 const syrup_cells_a_day = 3  // The most that the bees move from the feeder into the comb.
 
 pub type FeederLevel = Int where 0 <= it <= feeder_cells
+pub type PartOfCell = Int where 0 <= it < loads_per_cell
 
 // The food that isn't in any cell.
 pub data Pantry {
   // These are the loose loads that the bees are passing around.
   nectar: Size = 0,
   pollen: Size = 0,
+  syrup: PartOfCell = 0,  // What's left of a cell that was opened. It's never stored.
 
   feeder: FeederLevel = 0,  // Cells of syrup.
 }
@@ -35,8 +37,37 @@ pub spec fn is_same_but_for_food(before: [Cell], after: [Cell]) -> Bool {
     and tally(after, :bare) == tally(before, :bare)
 }
 
-// Eats up to `wanted` loads, opening cells at `places` as needed. Returns the loads eaten.
-pub fn Pantry.eat_honey(edit self, edit comb: Comb, places: [Place], wanted: Size) -> Size {
+// The loads that were eaten. `honey` includes nectar.
+pub data Meal { honey: Size, syrup: Size }
+
+// Eats up to `wanted` loads, opening cells at `places` as needed. Loose nectar goes first, and then
+// loose syrup, the comb's syrup, its nectar and honey, and last the feeder.
+pub fn Pantry.eat(edit self, edit comb: Comb, places: [Place], wanted: Size) -> Meal {
+  syrup = @eat_syrup(edit comb, places, max(wanted - @nectar, 0))
+  honey = @eat_honey(edit comb, places, wanted - syrup)
+  Meal { honey, syrup: syrup + @eat_from_feeder(wanted - syrup - honey) }
+}
+
+fn Pantry.eat_syrup(edit self, edit comb: Comb, places: [Place], wanted: Size) -> Size {
+  opened = comb.change(places, cells_short(@syrup, wanted), :syrup, :empty)
+  @eat_opened_syrup(opened, wanted)
+}
+
+fn Pantry.eat_from_feeder(edit self, wanted: Size) -> Size {
+  opened = min(cells_short(@syrup, wanted), @feeder)
+  @feeder -= opened
+  @eat_opened_syrup(opened, wanted)
+}
+
+// Eats from the loose syrup and the cells that were just opened, and leaves the rest loose.
+fn Pantry.eat_opened_syrup(edit self, cells: Size, wanted: Size) -> Size {
+  loose = @syrup + loads_per_cell * cells
+  eaten = min(loose, wanted)
+  @syrup = loose - eaten
+  eaten
+}
+
+fn Pantry.eat_honey(edit self, edit comb: Comb, places: [Place], wanted: Size) -> Size {
   claim only_empties(old comb.cells, comb.cells, cell => cell.is_sweet())
   claim is_same_but_for_food(old comb.cells, comb.cells)
   claim tally(comb.cells, :pollen) == tally(old comb.cells, :pollen)

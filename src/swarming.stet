@@ -132,7 +132,7 @@ fn Hive.swarm(edit self) {
   claim is_chore(old self, self)
 
   @today.swarmed += @workers.lose_half()
-  @today.eaten += @pantry.eat_honey(edit @comb, @places_in_reach(), @today.swarmed * swarm_honey)
+  _ = @eat(@places_in_reach(), @today.swarmed * swarm_honey)
   @urge = 0
   @days_until_queen = queen_emerging_days + queen_mating_days
 }

@@ -636,3 +636,33 @@ test "syrup has its own mark, color and description, and the whole legend fits" 
   helpers.point_at(edit game.state, :syrup)
   expect_all(game.screen(), ["[(%)]", "takes up a cell, but never becomes honey."])
 }
+
+test "syrup is left alone while nectar comes in, and is eaten before honey in the rain" {
+  var game = Game.new(1), unfed = Game.new(1)
+  expect game.press("ffff" + "n".repeat(7)).contains(" 8 April")
+  expect game.stores() == Stores { honey: 62, syrup: 20 }
+  unfed.step_to_date("8 April")
+  expect unfed.stores() == Stores { honey: 62 }
+
+  expect game.press("n").contains(" 9 April") and game.figure("Honey") == 64
+  for _ in 0..3 { expect game.press("n").contains("rainy") }
+  expect game.stores() == Stores { honey: 64, syrup: 13 }
+}
+
+// Takes 99 cells of honey on 1 December.
+fn Game.robbed_in_december() -> Game {
+  var game = Game.new(1)
+  game.step_to_date("1 December")
+  _ = game.press("1h".repeat(4))
+  expect game.figure("Harvested") == 99
+  game
+}
+
+test "a full feeder sees a robbed colony through the winter, and is eaten last" {
+  var game = Game.robbed_in_december()
+  _ = game.press("ffff")
+  while game.figure("Honey") > 0 { _ = game.press("n") }
+  expect game.screen().contains(" 20 February") and game.figure("Feeder") == 20
+  while game.figure("Feeder") == 20 { _ = game.press("n") }
+  expect game.screen().contains(" 22 February") and game.figure("Feeder") == 19
+}
