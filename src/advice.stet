@@ -4,7 +4,7 @@ import ./comb { Spot, frame_size, max_frames }
 import ./hive { Hive }
 import ./nest { Nest }
 
-const hungry_days = 8         // The colony is hungry if its honey wouldn't last this long.
+const hungry_days = 8         // The colony is hungry if its stores wouldn't last this long.
 const cold_snap_celsius = 14  // Below this usual temperature, any day may be too cold to fly.
 
 pub type Advice =
@@ -36,7 +36,7 @@ pub fn most_urgent(hive: Hive) -> Advice {
     if stranded_frame(hive, nest) is some(frame) { return :honey_out_of_reach(frame) }
   }
 
-  days_fed = hive.days_fed_by(hive.comb.sweet_count())
+  days_fed = hive.days_fed_by(hive.stores())
   if days_fed < hungry_days { return :hungry(days_fed) }
   if exposed_frame(hive) is some(frame) { return :brood_exposed(frame) }
   if hive.days_until_queen > 0 { return :swarmed(hive.days_until_queen) }
@@ -74,9 +74,9 @@ fn stranded_frame(hive: Hive, nest: Nest) -> Size? {
   celsius = min(calendar.usual_celsius(hive.day), calendar.usual_celsius(hive.day + hungry_days))
   if celsius >= cold_snap_celsius { return none }
 
-  var in_reach = 0, stranded = Map<Size, Int>()
+  var in_reach: Int = hive.pantry.feeder, stranded = Map<Size, Int>()
   for place, cell in hive.comb.cells {
-    if not cell.is_sweet() { continue }
+    if not cell.is_sweet_or_syrup() { continue }
     if nest.is_in_reach(place) { in_reach += 1 } else { stranded.increment(Spot.of(place).frame) }
   }
 
@@ -94,11 +94,11 @@ fn exposed_frame(hive: Hive) -> Size? {
 
 // Returns a frame that's mostly ripe honey, if the bees can do without it.
 fn spare_frame(hive: Hive) -> Size? {
-  surplus = hive.comb.sweet_count() - calendar.honey_reserve(hive.day)
+  surplus = hive.surplus()
   for frame in 0..hive.comb.frame_count() {
     var after = copy hive
     honey = after.harvest(frame) catch _ { continue }
-    is_surplus = hive.comb.frame(frame).count(cell => cell.is_sweet()) <= surplus
+    is_surplus = hive.comb.frame(frame).count(cell => cell.is_sweet_or_syrup()) <= surplus
     if 3 * honey >= 2 * frame_size and is_surplus and not after.is_crowded() { return frame }
   }
 
@@ -125,7 +125,7 @@ pub fn Advice.text(self) -> Text {
       will starve, and the queen won't lay until there's some to spare.
       """
     :hungry(days) => """
-      The colony is hungry: its honey would last only {days.with_noun("day", "days")}.
+      The colony is hungry: its stores would last only {days.with_noun("day", "days")}.
       It depends on the flowers and the weather now, so don't take any more.
       """
     :brood_exposed(frame) => """

@@ -180,3 +180,56 @@ test "wherever the honey and the brood are put, nobody starves without a warning
     if shuffled.today.starved > 0 { expect was_warned and dangers(shuffled).hunger }
   }
 }
+
+test "syrup counts toward the days of food, in the feeder or in the comb" {
+  var colony = Hive.new(1)
+  leave_honey_only_on(edit colony, 2)
+  expect most_urgent(colony) == :hungry(0)
+  _ = colony.feed()
+  expect most_urgent(colony) == :hungry(3)
+  for _ in 0..3 { _ = colony.feed() }
+  expect not dangers(colony).hunger
+
+  for _ in 0..7 { colony.pass_day() }
+  for frame in 0..2 { leave_honey_only_on(edit colony, frame) }
+  expect colony.comb.sweet_count() == 0 and colony.pantry.feeder == 0
+  expect not dangers(colony).hunger
+}
+
+test "the feeder is always in reach, so it ends the warning of honey out of reach" {
+  var colony = Hive.new(3)
+  while colony.day < 198 { colony.pass_day() }
+  leave_honey_only_on(edit colony, 0)
+  colony.add_frame(1)
+  expect most_urgent(colony) == :honey_out_of_reach(0)
+  for _ in 0..4 { _ = colony.feed() }
+  expect not dangers(colony).hunger
+}
+
+test "syrup that's out of reach is pointed out, as honey is" {
+  var colony = Hive.new(1)
+  _ = colony.feed()
+  colony.pass_day()
+  for frame in 0..2 { leave_honey_only_on(edit colony, frame) }
+  place = colony.comb.cells.find(:syrup) else panic("none was stored")
+  for left in reverse 0..place / 56 { colony.swap_frames(left) }
+  for _ in 0..2 { colony.add_frame(1) }
+  expect most_urgent(colony) == :honey_out_of_reach(0)
+}
+
+test "a frame is spare only if the rest meet the need, with their syrup and the feeder's" {
+  var colony = Hive.new(u32(each(1..=4))), spared_by_syrup = 0
+  for _ in 0..365 {
+    colony.pass_day()
+    if colony.day % 10 == 0 and not colony.is_feeder_full() { _ = colony.feed() }
+    advice = most_urgent(colony)
+    follow(edit colony, advice)
+    if advice is :ripe(_) {
+      short = calendar.honey_reserve(colony.day) - colony.comb.sweet_count()
+      expect colony.comb.count(:syrup) + colony.pantry.feeder >= short
+      if short > 0 { spared_by_syrup += 1 }
+    }
+  }
+
+  expect spared_by_syrup > 0
+}

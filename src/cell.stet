@@ -46,6 +46,8 @@ pub fn Cell.kind(self) -> Kind {
 // out of this, since it never becomes honey.
 pub fn Cell.is_sweet(self) -> Bool { self is :nectar(_) | :honey }
 
+pub fn Cell.is_sweet_or_syrup(self) -> Bool { @is_sweet() or self is :syrup }
+
 pub fn Cell.is_alive(self) -> Bool { self is :brood(_) | :queen_cell }
 
 pub fn Cell.emerges_tomorrow(self) -> Bool {

@@ -20,7 +20,7 @@ pub fn draw_counts(edit screen: Frame, left: Int, top: Int, hive: Hive) {
     (figure(" foraging", "{workers.doing(:forager)}"), muted),
     (figure("Standing room", "{hive.standing_room()}"), worry_if(hive.is_crowded())),
     (figure("Laying room", "{hive.laying_room()}"), worry_if(hive.is_short_of_laying_room())),
-    (figure("Honey", "{honey} (need {reserve})"), worry_if(honey < reserve)),
+    (figure("Honey", "{honey} (need {reserve})"), worry_if(hive.surplus() < 0)),
     (figure("Pollen", "{pollen}", width: 13), worry_if(pollen == 0)),
     (figure("Harvested", "{hive.harvested}", width: 13), ink(comb_view.color_of(:honey))),
   ]

@@ -95,6 +95,14 @@ pub fn Hive.is_dead(self) -> Bool { @workers.count() == 0 }
 
 pub fn Hive.outdoors(self) -> Outdoors { meadow.outdoors(@seed, @day) }
 
+// The cells of honey, nectar and syrup that the colony has to live on, the feeder's included.
+pub fn Hive.stores(self) -> Size {
+  @comb.cells.count(cell => cell.is_sweet_or_syrup()) + @pantry.feeder
+}
+
+// The cells by which the stores exceed the month's need. It's negative if they fall short.
+pub fn Hive.surplus(self) -> Int { @stores() - calendar.honey_reserve(@day) }
+
 fn Hive.warm_places(self) -> List<Place> {
   claim result == @nest.outward(@comb).filter(place => @nest.warms(place))
 
@@ -128,7 +136,7 @@ pub fn Hive.eggs_wanted(self) -> Size {
 
   claim 7 * result <= @workers.larvae_fed()
 
-  if @days_until_queen > 0 or @comb.count(:pollen) == 0 or @comb.sweet_count() == 0 { return 0 }
+  if @days_until_queen > 0 or @comb.count(:pollen) == 0 or @stores() == 0 { return 0 }
   min(calendar.month_of(@day).eggs, @workers.larvae_fed() / 7)
 }
 
@@ -143,7 +151,7 @@ fn Hive.adult_appetite(self) -> Size {
   @workers.count() * worker_honey + flight + heating
 }
 
-// The days that this many cells of honey would feed the colony, at today's rate.
+// The days that this many cells of stores would feed the colony, at today's rate.
 pub fn Hive.days_fed_by(self, cells: Size) -> Size {
   require not @is_dead()
 

@@ -476,3 +476,12 @@ test "syrup builds no foundation" {
   hive.pass_day()
   expect hive.today.gathered == 0 and hive.comb.count(:bare) == 56
 }
+
+test "the queen lays with syrup alone, in the comb or in the feeder" {
+  (in_comb, feeder, eggs) = each((0, 0, 0), (1, 0, 2), (0, 1, 2))
+  var hive = Hive { ..Hive.new(1), day: 310, pantry: Pantry { nectar: 2400, feeder } }
+  hive.take_all(:honey)
+  _ = hive.comb.change([0], in_comb, :empty, :syrup)
+  hive.pass_day()
+  expect hive.comb.sweet_count() == 0 and hive.today.starved == 0 and hive.today.laid == eggs
+}

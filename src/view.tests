@@ -665,4 +665,17 @@ test "a full feeder sees a robbed colony through the winter, and is eaten last" 
   expect game.screen().contains(" 20 February") and game.figure("Feeder") == 20
   while game.figure("Feeder") == 20 { _ = game.press("n") }
   expect game.screen().contains(" 22 February") and game.figure("Feeder") == 19
+  while not advice.dangers(game.state.hive).hunger { _ = game.press("n") }
+  expect_all(game.screen(), [" 20 March", "The colony is hungry"])
+
+  game.step_to_date("31 March")
+  expect game.screen().contains(" 0 workers starved")
+  expect game.press(" ").contains("Workers            99")
+}
+
+test "the Honey figure is a worry until syrup makes up the need" {
+  (keys, is_short) = each(("5h", true), ("5hf", true), ("5hff", false))
+  var game = Game.new(1)
+  expect game.press(keys).contains(" 28 (need 35)")
+  expect game.frame().runs()[15].any(run => run.style == palette.worry) == is_short
 }
