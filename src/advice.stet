@@ -11,12 +11,13 @@ pub type Advice =
   | starved
   | dwindled
   | honey_out_of_reach(frame: Size)
-  | hungry(days: Size)
+  | hungry(days: Size, can_feed: Bool)
   | brood_exposed(frame: Size)
   | crowded(Remedy)
   | swarmed(days_until_queen: Size)
   | no_pollen
   | larvae_unfed
+  | short_for_winter(cells: Size, can_feed: Bool)
   | ripe(frame: Size)
   | no_laying_room(Remedy)
   | no_room_for_nectar(Remedy)
@@ -36,13 +37,18 @@ pub fn most_urgent(hive: Hive) -> Advice {
     if stranded_frame(hive, nest) is some(frame) { return :honey_out_of_reach(frame) }
   }
 
+  can_feed = not hive.is_feeder_full()
   days_fed = hive.days_fed_by(hive.stores())
-  if days_fed < hungry_days { return :hungry(days_fed) }
+  if days_fed < hungry_days { return :hungry(days_fed, can_feed) }
   if exposed_frame(hive) is some(frame) { return :brood_exposed(frame) }
   if hive.days_until_queen > 0 { return :swarmed(hive.days_until_queen) }
   if hive.has_cause_to_swarm() { return :crowded(remedy(hive)) }
   if month.eggs > 0 and hive.comb.count(:pollen) == 0 { return :no_pollen }
   if hive.today.unfed > 0 { return :larvae_unfed }
+  if month is :october and hive.surplus() < 0 {
+    return :short_for_winter(-hive.surplus(), can_feed)
+  }
+
   if spare_frame(hive) is some(frame) { return :ripe(frame) }
   if hive.laying_room() == 0 and hive.today.laid < hive.eggs_wanted() {
     return :no_laying_room(remedy(hive))
@@ -65,7 +71,7 @@ pub data Dangers { swarm: Bool, hunger: Bool }
 pub fn dangers(hive: Hive) -> Dangers {
   Dangers {
     swarm: hive.swarm_warning() is some(warning) and warning.has_queen_cells,
-    hunger: most_urgent(hive) is :honey_out_of_reach(_) | :hungry(_),
+    hunger: most_urgent(hive) is :honey_out_of_reach(_) | :hungry(_, _),
   }
 }
 
@@ -120,13 +126,13 @@ pub fn Advice.text(self) -> Text {
       In the cold, the bees can't leave their cluster to reach frame {frame + 1}.
       Move that frame next to the nest with [ or ], or they'll starve.
       """
-    :hungry(0) => """
+    :hungry(0, true) => """
       The honey is all but gone. Unless nectar comes in each day, larvae and workers
-      will starve, and the queen won't lay until there's some to spare.
+      will starve, and the queen won't lay until there's some to spare. Feed with f.
       """
-    :hungry(days) => """
+    :hungry(days, can_feed) => """
       The colony is hungry: its stores would last only {days.with_noun("day", "days")}.
-      It depends on the flowers and the weather now, so don't take any more.
+      {on_hunger(can_feed)}
       """
     :brood_exposed(frame) => """
       The workers can't cover the brood on frame {frame + 1}, and a cool day will kill it.
@@ -148,6 +154,10 @@ pub fn Advice.text(self) -> Text {
       Larvae have died today, for lack of nurses or of pollen within their reach.
       In the cold, keep a frame with pollen on it beside the brood.
       """
+    :short_for_winter(cells, can_feed) => """
+      The stores are {cells.with_noun("cell", "cells")} short of what the colony needs for the winter.
+      {on_winter(can_feed)}
+      """
     :ripe(frame) => """
       Frame {frame + 1} is heavy with ripe honey, and the bees can spare it.
       Pick it with the {(frame + 1) % 10} key, and harvest it with h.
@@ -162,6 +172,16 @@ pub fn Advice.text(self) -> Text {
       """
     :seasonal(month) => almanac(month).join("\n")
   }
+}
+
+table on_hunger(can_feed: Bool) -> Str {
+  true  => "Feed with f to tide it over, and don't take any more honey."
+  false => "It depends on the flowers and the weather now, so don't take any more."
+}
+
+table on_winter(can_feed: Bool) -> Str {
+  true  => "Feed with f, while there are still mild days for storing the syrup."
+  false => "They have all the syrup that they can take for now, and store it on mild days."
 }
 
 table instruction(cure: Remedy) -> Str {

@@ -3,7 +3,9 @@ import ./helpers
 
 fn asks_for_frame(advice: Advice) -> Bool { advice.text().contains("Add a frame") }
 
-// Does just what the advice says, as a beginner would.
+fn says_to_feed(advice: Advice) -> Bool { advice.text().contains("Feed with f") }
+
+// Does just what the advice says, as a beginner would, but never feeds.
 fn follow(edit colony: Hive, advice: Advice) {
   nest = colony.nest.frame
   frames = colony.comb.frame_count()
@@ -45,9 +47,19 @@ test "following the advice brings a harvest, and nobody starves" {
 }
 
 // play_year expects the warning of hunger before each day on which workers starve.
-test "bad weather alone can starve a well-kept colony, but only after a warning" {
+test "bad weather alone can starve a well-kept colony that isn't fed, but only after a warning" {
   year = play_year(69, (edit colony) => follow(edit colony, most_urgent(colony)))
   expect year.starved > 0 and year.colony.harvested == 0
+}
+
+test "following the advice, and feeding when it says to, nobody starves" {
+  seed = each(0..=20)
+  year = play_year(if seed == 0 { 69 } else { seed }, (edit colony) => {
+    advice = most_urgent(colony)
+    if says_to_feed(advice) { _ = colony.feed() } else { follow(edit colony, advice) }
+  })
+
+  expect year.starved == 0 and not year.colony.is_dead()
 }
 
 test "a greedy harvest in autumn leads to a hungry spring" {
@@ -56,7 +68,7 @@ test "a greedy harvest in autumn leads to a hungry spring" {
     if colony.day < 306 { expect colony.today.starved == 0 }
   })
 
-  expect year.starved > 0 or most_urgent(year.colony) is :hungry(_)
+  expect year.starved > 0 or most_urgent(year.colony) is :hungry(_, _)
 }
 
 test "brood that's been moved out of the nest is pointed out" {
@@ -82,8 +94,6 @@ test "all advice fits on two lines" {
     :starved,
     :dwindled,
     :honey_out_of_reach(9),
-    :hungry(0),
-    :hungry(7),
     :brood_exposed(9),
     :swarmed(18),
     :no_pollen,
@@ -95,7 +105,12 @@ test "all advice fits on two lines" {
     :no_laying_room(cure),
     :no_room_for_nectar(cure),
   ])
-  for advice in others + on_room + Month.all.map(month => Advice.seasonal(month)) {
+  on_food = [false, true].flat_map(can_feed => [
+    Advice.hungry(0, can_feed),
+    :hungry(7, can_feed),
+    :short_for_winter(175, can_feed),
+  ])
+  for advice in others + on_room + on_food + Month.all.map(month => Advice.seasonal(month)) {
     text = advice.text()
     expect text.lines().size == 2 and text.lines().all(line => line.char_count() <= 79)
   }
@@ -184,9 +199,9 @@ test "wherever the honey and the brood are put, nobody starves without a warning
 test "syrup counts toward the days of food, in the feeder or in the comb" {
   var colony = Hive.new(1)
   leave_honey_only_on(edit colony, 2)
-  expect most_urgent(colony) == :hungry(0)
+  expect most_urgent(colony) == :hungry(0, true)
   _ = colony.feed()
-  expect most_urgent(colony) == :hungry(3)
+  expect most_urgent(colony) == :hungry(3, true)
   for _ in 0..3 { _ = colony.feed() }
   expect not dangers(colony).hunger
 
@@ -232,4 +247,52 @@ test "a frame is spare only if the rest meet the need, with their syrup and the 
   }
 
   expect spared_by_syrup > 0
+}
+
+test "the advice says to feed in hunger or a short October, and never with the feeder full" {
+  var seen = Set<(Bool, Bool)>()
+  for seed in 1..=16 {
+    helpers.meddle_and_feed(seed, state => {
+      // The feeder is looked at both as the bees left it and when it's been filled.
+      var colony = copy state.hive
+      for _ in 0..2 {
+        advice = most_urgent(colony)
+        is_full = colony.pantry.feeder == 20
+        is_short = advice is :short_for_winter(_, _)
+        wants_food = is_short or advice is :hungry(_, _)
+        expect says_to_feed(advice) == (wants_food and not is_full)
+        if wants_food { seen.add((is_short, is_full)) }
+
+        stores = colony.comb.sweet_count() + colony.comb.count(:syrup) + colony.pantry.feeder
+        short = calendar.honey_reserve(colony.day) - stores
+        if calendar.month_of(colony.day) is :october and short > 0 {
+          expect advice is not :ripe(_) | :no_laying_room(_) | :no_room_for_nectar(_) | :seasonal(_)
+          if advice is :short_for_winter(cells, _) { expect cells == short }
+        } else {
+          expect not is_short
+        }
+
+        while not colony.is_dead() and not colony.is_feeder_full() { _ = colony.feed() }
+      }
+    })
+  }
+
+  // These colonies are too small to be hungry with a full feeder. The next test has one that isn't.
+  expect seen == Set.of([(true, true), (true, false), (false, false)])
+}
+
+test "a large colony can be hungry with a full feeder, and then isn't told to feed" {
+  var colony = Hive.new(1)
+  while colony.day < 60 {
+    follow(edit colony, most_urgent(colony))
+    colony.pass_day()
+  }
+
+  for frame in 0..2 { leave_honey_only_on(edit colony, frame) }
+  for _ in 0..4 {
+    expect says_to_feed(most_urgent(colony))
+    _ = colony.feed()
+  }
+
+  expect dangers(colony).hunger and not most_urgent(colony).text().lower_ascii().contains("feed")
 }

@@ -42,11 +42,18 @@ const meddling: List<Action> = [
 
 // Plays at random for two years, or until the colony dies, and calls `watch` after each day. Odd
 // seeds meddle gently, and even ones wildly.
-pub fn meddle(seed: Int, watch: fn(App)) {
+pub fn meddle(seed: Int, watch: fn(App)) { play_at_random(seed, meddling, watch) }
+
+// The same, by a player who also feeds.
+pub fn meddle_and_feed(seed: Int, watch: fn(App)) {
+  play_at_random(seed, meddling + [Action.feed], watch)
+}
+
+fn play_at_random(seed: Int, actions: [Action], watch: fn(App)) {
   var state = App.new(u32(seed)), rng = random.new(seed)
   while state.hive.day < 730 and not state.hive.is_dead() {
     for _ in 0..rng.below(if seed % 2 == 1 { 3 } else { 40 }) {
-      state.act(meddling[rng.below(meddling.size)])
+      state.act(actions[rng.below(actions.size)])
     }
 
     state.pass_day()

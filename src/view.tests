@@ -679,3 +679,21 @@ test "the Honey figure is a worry until syrup makes up the need" {
   expect game.press(keys).contains(" 28 (need 35)")
   expect game.frame().runs()[15].any(run => run.style == palette.worry) == is_short
 }
+
+test "a robbed colony asks to be fed, and once it has died it can't be" {
+  var game = Game.robbed_in_december()
+  while not game.screen().contains("Feed with f") { _ = game.press("n") }
+  expect game.screen().contains(" 9 February")
+  expect game.press("n".repeat(40)).contains(" 12 March, year 1      The colony has died.")
+  expect game.press(" f").contains("no bees to feed") and game.figure("Feeder") == 0
+}
+
+test "in October the advice gives the shortfall, and says to feed until the feeder is full" {
+  var game = Game.new(1)
+  game.step_to_date("1 October")
+  expect_all(game.press("1h"), [" 120 (need 175)", " 55 cells short", "Feed with f"])
+  expect_all(game.press("f"), [" 120 (need 175)", " 50 cells short", "Feed with f"])
+  advice_lines = game.press("fff").lines()[21..23].join("\n")
+  expect game.figure("Feeder") == 20 and advice_lines.contains(" 35 cells short")
+  expect not advice_lines.lower_ascii().contains("feed")
+}
