@@ -1,6 +1,7 @@
 // The state of the game, and what the player can do to it. This knows nothing about the screen.
 import ./advice { Dangers }
 import ./calendar
+import ./cell { Cell, Kind }
 import ./comb { Spot }
 import ./hive { Hive }
 import ./journal { Journal }
@@ -153,11 +154,26 @@ fn App.shift_frame(edit self, step: Step) {
 }
 
 fn App.harvest(edit self) {
+  frame = copy @hive.comb.frame(@cursor.frame)
   cells = @hive.harvest(@cursor.frame)
   @journal.record_harvest(cells)
-  honey = cells.with_noun("cell", "cells")
   @cursor.frame = min(@cursor.frame, @hive.comb.frame_count() - 1)
-  @notice = "You took a frame with {honey} of honey. The bees have {@hive.comb.sweet_count()} left."
+  @notice = harvest_notice(frame, cells, @hive.comb.sweet_count())
+}
+
+// It's terser when other stores went with the frame, so that it still fits on a line.
+fn harvest_notice(frame: [Cell], harvested: Size, left: Size) -> Text {
+  honey = harvested.with_noun("cell", "cells")
+  lost = [Kind.nectar, Kind.pollen, Kind.syrup].filter_map(kind => {
+    cells = frame.count(cell => cell.kind() == kind)
+    if cells > 0 { "{cells} {kind.name}" } else { none }
+  })
+
+  if lost.is_empty() {
+    "You took a frame with {honey} of honey. The bees have {left} left."
+  } else {
+    "You took {honey} of honey, leaving {left}. Lost: {lost.join(", ")}."
+  }
 }
 
 fn App.scrape(edit self) {

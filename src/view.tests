@@ -127,7 +127,7 @@ test "frames are added, moved and harvested while the bees carry on" {
   expect game.press("]]").contains("Frame 6  0 brood, 0 honey")
   expect game.press("]").contains("already at the end")
   expect game.press("[6").contains("Frame 6  0 brood, 22 honey")
-  expect game.press("h").contains("22 cells of honey. The bees have 28 left.")
+  expect game.press("h").contains("22 cells of honey, leaving 28. Lost: 4 pollen.")
   expect game.state.cursor.frame == 4
   expect game.wait(1s).contains(" 2 April")
 }
@@ -479,7 +479,7 @@ test "a colony that dies in its second year has still lived through its first" {
   var game = Game.new(1)
   game.step_to(365 + 244)
   expect game.screen().contains(" 1 December, year 2")
-  for cells in [54, 18, 11, 19] { expect game.press("1h").contains("with {cells} cells") }
+  for cells in [54, 18, 11, 19] { expect game.press("1h").contains("took {cells} cells") }
   expect_all(game.press("n".repeat(120)), [
     " 9 March, year 2       The colony has died.",
     "harvested 102 cells of honey, and 948 new workers",
@@ -696,4 +696,16 @@ test "in October the advice gives the shortfall, and says to feed until the feed
   advice_lines = game.press("fff").lines()[21..23].join("\n")
   expect game.figure("Feeder") == 20 and advice_lines.contains(" 35 cells short")
   expect not advice_lines.lower_ascii().contains("feed")
+}
+
+test "a harvest or a scrape takes syrup away, and doesn't count it" {
+  var game = Game.new(1)
+  expect game.press("ffff" + "n".repeat(12)).contains(" 13 April")
+  expect game.press("1h").lines()[19]
+    == " You took 26 cells of honey, leaving 39. Lost: 1 nectar, 6 pollen, 4 syrup."
+  expect game.stores() == Stores { honey: 39, syrup: 9, harvested: 26 }
+
+  helpers.point_at(edit game.state, :syrup)
+  expect_all(game.press("x"), ["You scraped out the syrup.", "[(o)]"])
+  expect game.stores() == Stores { honey: 39, syrup: 8, harvested: 26 }
 }
