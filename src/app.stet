@@ -190,6 +190,7 @@ fn App.scrape(edit self) {
 
 fn App.feed(edit self) {
   cells = @hive.feed()
+  @journal.record_feeding(cells)
   @notice = "You poured {cells.with_noun("cell", "cells")} of syrup into the feeder."
 }
 

@@ -10,6 +10,7 @@ pub data Entry {
   was_warned: Bool,
   report: Report,
   harvested: Size = 0,
+  poured: Size = 0,  // Cells of syrup.
 }
 
 // One page of the journal, with an entry for each day from 1 April on.
@@ -65,6 +66,10 @@ pub fn Journal.record_day(edit self, hive: Hive) {
 
 pub fn Journal.record_harvest(edit self, cells: Size) {
   @current.entries[@current.entries.size - 1].harvested += cells
+}
+
+pub fn Journal.record_feeding(edit self, cells: Size) {
+  @current.entries[@current.entries.size - 1].poured += cells
 }
 
 pub fn Journal.year(self, years_back: Size) -> read Year {

@@ -17,10 +17,12 @@ pub fn draw(edit screen: Frame, year: Year) {
     }
   }
 
+  poured = year.entries.sum(entry => entry.poured).with_noun("cell", "cells")
   screen.put(first_column, 19, "", plain)
   for event in Event.all {
     screen.append(event.mark, ink(event.color))
-    screen.append(" {event.name}   ", muted)
+    screen.append(" {event.name}", muted)
+    screen.append(if event is :feeding { ": {poured} poured" } else { "   " }, plain)
   }
 
   palette.put_lines(edit screen, first_column, 20, year.summary(), plain)
@@ -50,6 +52,7 @@ table Event | mark: Str | color: u8 {
   swarm     | "S"       | 201
   harvest   | "H"       | 214
   starving  | "x"       | 203
+  feeding   | "F"       | 99
 }
 
 fn main_event(days: [Entry]) -> Event? {
@@ -57,5 +60,6 @@ fn main_event(days: [Entry]) -> Event? {
   if days.any(day => day.report.starved > 0) { return :starving }
   if days.any(day => day.harvested > 0) { return :harvest }
   if days.any(day => day.was_warned) { return :warning }
+  if days.any(day => day.poured > 0) { return :feeding }
   none
 }

@@ -612,6 +612,12 @@ test "the bees store three cells of syrup in a day, and f tops the feeder up" {
   expect game.press("ffffn").contains(" 2 April")
   expect game.figure("Syrup") == 3 and game.figure("Feeder") == 17
   expect game.press("f").contains("You poured 3 cells of syrup") and game.figure("Feeder") == 20
+
+  // A pour that's refused isn't counted.
+  page = game.press("fj")
+  expect_all(page, ["F feeding: 23 cells poured", "You harvested 0 cells"])
+  expect page.lines()[18] == "    F"
+  expect page.contains("Honey  peak {max(50, game.state.hive.comb.sweet_count())}\n")
 }
 
 test "syrup stays in the feeder all winter, until the first day of 11°C" {
@@ -708,4 +714,41 @@ test "a harvest or a scrape takes syrup away, and doesn't count it" {
   helpers.point_at(edit game.state, :syrup)
   expect_all(game.press("x"), ["You scraped out the syrup.", "[(o)]"])
   expect game.stores() == Stores { honey: 39, syrup: 8, harvested: 26 }
+}
+
+test "syrup that's poured on 31 March counts in that year, and is stored in the next" {
+  var game = Game.new(1)
+  game.step_to_date("31 March")
+  expect game.press(" fn").contains(" 1 April, year 2")
+  expect game.stores() == Stores { honey: 49, syrup: 3, feeder: 2 }
+
+  second = game.press("j")
+  expect second.contains(": 0 cells poured") and not second.lines()[18].has('F')
+  first = game.press(left_arrow)
+  expect_first_year(first)
+  expect first.contains(": 5 cells poured") and first.lines()[18].char_list().find('F') == 76
+
+  // Feeding in the second year leaves the first year's page alone.
+  expect game.press(" fj").contains(": 5 cells poured") and game.press(left_arrow) == first
+
+  _ = game.press("r")
+  expect game.stores() == Stores { honey: 50 } and game.state.hive == App.new(1).hive
+  expect game.press("j").contains(": 0 cells poured")
+}
+
+test "any other mark takes the column from an F" {
+  (mark, day) = each(("H", 0), ("!", 30), ("S", 38), ("x", 330))
+  var game = if mark == "x" { Game.robbed_in_december() } else { Game.new(1) }
+  game.step_to(day)
+  page = game.press(if mark == "H" { "1hfj" } else { "fj" })
+  expect page.contains(": 5 cells poured") and not page.lines()[18].has('F')
+  expect page.lines()[18][4 + day / 5..] == mark
+}
+
+test "the most syrup that can be poured in a year fits on the journal's page" {
+  var most = App.new(1).journal, screen = palette.blank_screen()
+  most.record_feeding(20 * 365)
+  journal_view.draw(edit screen, most.current)
+  expect screen.text().lines()[19]
+    == "    ! warning   S swarm   H harvest   x starving   F feeding: 7,300 cells poured"
 }
