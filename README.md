@@ -18,11 +18,14 @@ The screen shows every frame in miniature, one frame up close, the colony's numb
 | [ ] | Move the frame left or right |
 | h | Harvest the frame, comb and all |
 | x | Scrape out a cell of stores, or a queen cell |
+| f | Pour 5 cells of syrup into the feeder, which holds 20 |
 | Space, n, +, - | Pause, step one day, go faster, go slower |
 | j | Open the journal, which charts the year so far |
 | left, right | In the journal, turn to the year before or the year after |
 | r | In the journal, on a year that's over, replay the same seed from the start |
 | ?, q | Help, quit |
+
+The bees can eat from the feeder in any weather. On days of 11°C or more they also move up to 3 cells of it into the comb, where syrup takes up room as nectar does. It feeds them as well as honey, but never becomes honey, wax or harvest. The advice says when to feed, and the journal marks it with F.
 
 On 31 March the game pauses and the journal opens. It keeps every year until you replay or quit.
 
@@ -30,7 +33,7 @@ To see a swarm, use seed 1 and do nothing until the middle of May. To see a hung
 
 This is a toy colony, about a hundredth of the size of a real one. The lengths of the brood stages are real, and the other numbers are tuned for play.
 
-Bad weather alone can starve a well-kept colony, as it does in the first year on about 1 seed in 70, such as seed 69. A warning of hunger comes first, but there's no way to feed the bees.
+Bad weather alone can starve a well-kept colony that isn't fed, as it does in the first year on about 1 seed in 70, such as seed 69. A warning of hunger comes first, and feeding when the advice says to saves that colony.
 
 ## What's proved
 These hold for every hive and every day, in calls that don't panic. `stet prove --list-claims` has their exact words.

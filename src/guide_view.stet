@@ -11,6 +11,7 @@ const story = """
   cells too. Crowd her out today, and you'll lack workers in three weeks.
   If the workers are crowded as well, half of them leave in a swarm. Give
   them room, take the honey that they can spare, and see them through March.
+  Syrup saves a hungry colony, but it takes the queen's room and isn't honey.
   """
 
 const keys: List<(Text, Text)> = [
@@ -20,6 +21,7 @@ const keys: List<(Text, Text)> = [
   ("[ ]", "move it left or right"),
   ("h", "harvest it, comb and all"),
   ("x", "scrape out one cell"),
+  ("f", "feed 5 cells of syrup"),
   ("space", "pause"),
   ("n", "step one day"),
   ("+ -", "faster or slower"),
@@ -28,11 +30,11 @@ const keys: List<(Text, Text)> = [
   ("q", "quit"),
 ]
 
-const keys_per_column = 6
+const keys_per_column = 7
 
 pub fn draw(edit screen: Frame) {
   screen.put(left, 4, "A YEAR ON THE COMB", heading)
-  palette.put_lines(edit screen, left, 6, story, plain)
+  palette.put_lines(edit screen, left, 5, story, plain)
 
   for age in 0..brood_days {
     comb_view.draw_cell(edit screen, left + 3 * age, 11, Cell.brood(age).kind(), true)
@@ -46,5 +48,5 @@ pub fn draw(edit screen: Frame) {
     screen.append(meaning, plain)
   }
 
-  comb_view.draw_legend(edit screen, 21)
+  comb_view.draw_legend(edit screen, 22)
 }

@@ -752,3 +752,12 @@ test "the most syrup that can be poured in a year fits on the journal's page" {
   expect screen.text().lines()[19]
     == "    ! warning   S swarm   H harvest   x starving   F feeding: 7,300 cells poured"
 }
+
+test "the guide tells of feeding, and still has every other key" {
+  var game = Game.new(1)
+  page = game.press("?")
+  expect_all(page, ["it takes the queen's room and isn't honey.", "f        feed 5 cells of syrup"])
+  for key in ["arrows", "tab 1-0", "a", "[ ]", "h", "x", "space", "n", "+ -", "j", "?", "q"] {
+    expect page.contains("  " + key.pad_end(9))
+  }
+}
