@@ -40,13 +40,15 @@ const meddling: List<Action> = [
   :move_down(1),
 ]
 
+pub const meddling_and_feeding: List<Action> = meddling + [Action.feed]
+
 // Plays at random for two years, or until the colony dies, and calls `watch` after each day. Odd
 // seeds meddle gently, and even ones wildly.
 pub fn meddle(seed: Int, watch: fn(App)) { play_at_random(seed, meddling, watch) }
 
 // The same, by a player who also feeds.
 pub fn meddle_and_feed(seed: Int, watch: fn(App)) {
-  play_at_random(seed, meddling + [Action.feed], watch)
+  play_at_random(seed, meddling_and_feeding, watch)
 }
 
 fn play_at_random(seed: Int, actions: [Action], watch: fn(App)) {
