@@ -29,6 +29,9 @@ test "whatever I do, all syrup is accounted for, and nobody starves beside the f
       before = copy state
       frame = before.hive.comb.frame(before.cursor.frame)
       action = helpers.meddling_and_feeding[rng.below(helpers.meddling_and_feeding.size)]
+
+      // Half of the players stop feeding in November, so that their feeders run dry.
+      if action is :feed and seed % 2 == 0 and state.hive.day % 365 >= 214 { continue }
       state.act(action)
       notice = state.notice else ""
       if notice.strip_prefix("You poured ") is some(rest) {
