@@ -50,17 +50,19 @@ pub type App {
     if advice.dangers(@hive).hunger and not (old advice.dangers(@hive)).hunger { @speed is :slow }
   }
 
-  // The journal has every day and every harvest.
+  // The journal has every day, every harvest and every pour.
   claim @journal.day_count() == @hive.day + 1
   claim @journal.harvested() == @hive.harvested
+  claim @journal.poured() == @hive.poured
 
-  // A harvest goes in the year when it's taken, and a year is kept as it stood when it ended.
+  // A harvest or a pour goes in its own year, and a year is kept as it stood when it ended.
   claim every pub method except [replay] {
     if @hive.day / 365 == old @hive.day / 365 {
       @journal.earlier == old @journal.earlier
     } else {
       @journal.earlier == old @journal.earlier + [Frozen.of(old @journal.current)]
         and @hive.harvested == old @hive.harvested
+        and @hive.poured == old @hive.poured
     }
   }
 

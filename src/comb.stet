@@ -89,6 +89,7 @@ pub fn Comb.pass_night(edit self) -> Size {
   claim result == (old @cells).count(cell => cell is :brood(20))
   claim sweet_cells(@cells) == sweet_cells(old @cells)
   claim tally(@cells, :bare) == tally(old @cells, :bare)
+  claim tally(@cells, :syrup) == tally(old @cells, :syrup)
 
   emerged = @cells.count(cell => cell.emerges_tomorrow())
   @cells = @cells.map(cell => cell.tomorrow())

@@ -9,7 +9,7 @@ import ./comb {
 }
 import ./meadow { Outdoors }
 import ./nest { Nest }
-import ./pantry { Pantry, feeder_cells, loads_per_cell, pollen_loads, sweet_loads }
+import ./pantry { Pantry, feeder_cells, loads_per_cell, pollen_loads, sweet_loads, syrup_loads }
 import ./workers { Workers }
 
 // These are in loads a day.
@@ -49,6 +49,8 @@ pub data Report {
 
 spec fn Report.honey_gain(self) -> Int { @gathered - @eaten - @made_into_wax - @turned_away }
 
+spec fn Report.meals(self) -> Int { @eaten + @syrup_eaten }
+
 // The hive as it is on the evening of `day`.
 pub type Hive {
   pub readonly seed: u32,
@@ -61,6 +63,7 @@ pub type Hive {
   pub readonly urge: Urge = 0,
   pub readonly days_until_queen: Size = 0,  // This is 0 while there's a laying queen.
   pub readonly harvested: Size = 0,         // Cells of honey, since the first day.
+  pub readonly poured: Size = 0,            // Cells of syrup, since the first day.
 }
   claim @nest.frame < @comb.cells.size / 56
   claim @urge == 0 or @days_until_queen == 0
@@ -131,7 +134,8 @@ pub fn Hive.laying_room(self) -> Size {
 // nurses.
 pub fn Hive.eggs_wanted(self) -> Size {
   claim if result > 0 {
-    tally(@comb.cells, :pollen) > 0 and sweet_cells(@comb.cells) > 0
+    tally(@comb.cells, :pollen) > 0
+      and sweet_cells(@comb.cells) + tally(@comb.cells, :syrup) + @pantry.feeder > 0
   }
 
   claim 7 * result <= @workers.larvae_fed()
@@ -159,7 +163,8 @@ pub fn Hive.days_fed_by(self, cells: Size) -> Size {
 }
 
 pub fn Hive.pass_day(edit self) {
-  claim @day == old @day + 1 and @seed == old @seed and @harvested == old @harvested
+  claim @day == old @day + 1 and @seed == old @seed
+  claim @harvested == old @harvested and @poured == old @poured
 
   // Brood can't skip a day, and only brood that has had its 21 days becomes workers.
   claim is_day_older(old @comb, @comb)
@@ -175,7 +180,7 @@ pub fn Hive.pass_day(edit self) {
 
   // Nobody is reported dead of cold on a mild day, or of hunger with food in reach.
   claim if @today.chilled > 0 { @outdoors().celsius < 18 and @today.chilled <= 4 }
-  claim if @today.starved > 0 { @is_out_of_honey(@outdoors()) }
+  claim if @today.starved > 0 { @is_out_of_stores(@outdoors()) }
   claim if @today.unfed > 0 and @today.swarmed == 0 { @lacks_care_for_larvae(@outdoors()) }
 
   // Every new egg is in a warm cell.
@@ -192,13 +197,17 @@ pub fn Hive.pass_day(edit self) {
   claim (@nest.frame - old @nest.frame).abs() <= 1
 
   // Nothing takes the place of brood or a queen cell, unless that has died or been torn down.
-  claim every at, cell in @comb.cells { @is_fair_change(at, at_dawn(old @comb)[at], cell) }
+  claim every at, cell in @comb.cells {
+    @is_fair_change(at, at_dawn(old @comb)[at], cell, @outdoors())
+  }
 
   // Nor does anything take the place of food, beyond the cells that were opened for today's meals.
   claim cells_reused(at_dawn(old @comb), @comb.cells, cell => cell is :honey | :nectar(_))
     <= cells_needed(@today.eaten, old @pantry.nectar + @today.gathered)
   claim cells_reused(at_dawn(old @comb), @comb.cells, cell => cell is :pollen)
     <= cells_needed(@today.pollen_eaten, old @pantry.pollen + @today.pollen_gathered)
+  claim cells_reused(at_dawn(old @comb), @comb.cells, cell => cell is :syrup)
+    <= cells_needed(@today.syrup_eaten, old @pantry.syrup)
   claim @today.pollen_eaten <= 30 * tally(at_dawn(old @comb), :larva)
 
   // A swarm comes only after 12 days of warning, each of them brought on by crowding.
@@ -222,6 +231,14 @@ pub fn Hive.pass_day(edit self) {
   )
   claim @today.made_into_wax == 200 * (tally(old @comb.cells, :bare) - tally(@comb.cells, :bare))
   claim @today.turned_away <= old @pantry.nectar + @today.gathered
+
+  // Syrup has an account of its own, which only meals draw on, so none becomes honey or wax.
+  claim syrup_loads(@pantry, @comb) == old syrup_loads(@pantry, @comb) - @today.syrup_eaten
+  claim @pantry.feeder <= old @pantry.feeder
+  claim tally(@comb.cells, :syrup) <= tally(old @comb.cells, :syrup) + 3
+
+  // No worker starves while there's syrup in the feeder.
+  claim if @pantry.feeder > 0 { @today.starved == 0 }
 
   // A swarm's meal or the tearing down of queen cells can leave room after the foragers are home.
   claim if @today.turned_away > 0 and @today.swarmed == 0 {
@@ -254,7 +271,7 @@ pub fn Hive.pass_day(edit self) {
 
   // The queen goes last, so she gets only the cells that the foragers have left her.
   @today.turned_away = @pantry.store(edit @comb, @nest)
-  if not @outdoors().is_cold() and not @is_dead() { @pantry.store_syrup(edit @comb, @nest) }
+  @store_syrup()
   prove new_eggs(@comb.cells) == 0
   @lay_eggs()
   @consider_swarming()
@@ -310,14 +327,14 @@ fn Hive.eat(edit self, places: [Place], wanted: Size) -> Size {
 // A fifth of the workers who go without food die that day.
 fn Hive.feed_adults(edit self) {
   claim is_chore(old self, self)
-  claim only_empties(old @comb.cells, @comb.cells, cell => cell.is_sweet())
+  claim only_empties(old @comb.cells, @comb.cells, cell => cell.is_sweet_or_syrup())
   claim sweet_cells(@comb.cells) == sweet_cells(old @comb.cells) or @pantry.nectar < 1000
   claim @pantry.nectar <= max(old @pantry.nectar, 999)
-  claim @today.eaten <= old (@today.eaten + @adult_appetite())
-  claim @today.eaten == old (@today.eaten + @adult_appetite())
+  claim @today.meals() <= old (@today.meals() + @adult_appetite())
+  claim @today.meals() == old (@today.meals() + @adult_appetite())
     or @today.starved > 0
     or @workers.count() == 0
-  claim if @today.starved > old @today.starved { @is_out_of_honey(@outdoors()) }
+  claim if @today.starved > old @today.starved { @is_out_of_stores(@outdoors()) }
 
   appetite = @adult_appetite()
   eaten = @eat(@places_in_reach(), appetite)
@@ -332,17 +349,17 @@ fn Hive.feed_adults(edit self) {
 fn Hive.feed_larvae(edit self) {
   claim is_chore(old self, self)
   claim only_empties(old @comb.cells, @comb.cells, cell => {
-    cell is :pollen | :nectar(_) | :honey or (cell is :brood(3..=8) and @today.unfed > 0)
+    cell is :pollen | :nectar(_) | :honey | :syrup or (cell is :brood(3..=8) and @today.unfed > 0)
   })
 
   claim sweet_cells(@comb.cells) == sweet_cells(old @comb.cells) or @pantry.nectar < 1000
   claim @pantry.nectar <= max(old @pantry.nectar, 999)
   claim @pantry.pollen < 1000 or tally(@comb.cells, :pollen) == tally(old @comb.cells, :pollen)
   claim @today.pollen_eaten <= old @today.pollen_eaten + 30 * tally(old @comb.cells, :larva)
-  claim @today.eaten <= old (@today.eaten + 45 * tally(@comb.cells, :larva))
-  claim @today.eaten == old (@today.eaten + 45 * tally(@comb.cells, :larva)) or @today.unfed > 0
+  claim @today.meals() <= old (@today.meals() + 45 * tally(@comb.cells, :larva))
+  claim @today.meals() == old (@today.meals() + 45 * tally(@comb.cells, :larva)) or @today.unfed > 0
   claim if @today.unfed > old @today.unfed { @lacks_care_for_larvae(@outdoors()) }
-  claim if old @is_out_of_honey(@outdoors()) { @is_out_of_honey(@outdoors()) }
+  claim if old @is_out_of_stores(@outdoors()) { @is_out_of_stores(@outdoors()) }
 
   larvae = @comb.count(:larva)
   places = @places_in_reach()
@@ -374,8 +391,29 @@ fn Hive.build(edit self) {
   @pantry.nectar -= wax
 }
 
+// This is work indoors, so rain doesn't stop it.
+fn Hive.store_syrup(edit self) {
+  claim @pantry == Pantry { ..old @pantry, feeder: @pantry.feeder }
+  claim @wax_at_dawn() == old @wax_at_dawn() and @syrup_at_dawn() == old @syrup_at_dawn()
+  claim tally(@comb.cells, :larva) == tally(old @comb.cells, :larva)
+  claim @honey_at_dawn() == old @honey_at_dawn() and @comb.cells.size == old @comb.cells.size
+  claim 0 <= old @pantry.feeder - @pantry.feeder <= 3
+  claim if old @is_out_of_stores(@outdoors()) { @is_out_of_stores(@outdoors()) }
+  claim if old @is_out_of_pollen(@outdoors()) { @is_out_of_pollen(@outdoors()) }
+  claim every at, cell in old @comb.cells {
+    @comb.cells[at] == cell
+      or (cell is :empty
+        and @comb.cells[at] is :syrup
+        and not @nest.has_at_heart(at)
+        and @outdoors().celsius >= 11)
+  }
+
+  if @outdoors().is_cold() or @is_dead() { return }
+  @pantry.store_syrup(edit @comb, @nest)
+}
+
 fn Hive.lay_eggs(edit self) {
-  claim @wax_at_dawn() == old @wax_at_dawn()
+  claim @wax_at_dawn() == old @wax_at_dawn() and @syrup_at_dawn() == old @syrup_at_dawn()
   claim tally(@comb.cells, :larva) == tally(old @comb.cells, :larva)
   claim @honey_at_dawn() == old @honey_at_dawn() and @comb.cells.size == old @comb.cells.size
 

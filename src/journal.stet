@@ -35,6 +35,10 @@ pub spec fn Journal.harvested(self) -> Int {
   @earlier.sum(year => year.harvested()) + @current.harvested()
 }
 
+pub spec fn Year.poured(self) -> Int { @entries.sum(entry => entry.poured) }
+
+pub spec fn Journal.poured(self) -> Int { @earlier.sum(year => year.poured()) + @current.poured() }
+
 pub spec fn Journal.day_count(self) -> Int { 365 * @earlier.size + @current.entries.size }
 
 pub fn Journal.new(hive: Hive) -> Journal {

@@ -129,10 +129,11 @@ pub fn Hive.feed(edit self) -> Size {
   } else {
     @pantry.feeder == min(old @pantry.feeder + 5, 20)
       and result == @pantry.feeder - old @pantry.feeder
+      and @poured == old @poured + result
   }
 
   // Nothing else changes.
-  claim identical(self, Hive { ..old self, pantry: @pantry })
+  claim identical(self, Hive { ..old self, pantry: @pantry, poured: @poured })
   claim @pantry == Pantry { ..old @pantry, feeder: @pantry.feeder }
 
   if @is_dead() { fail Refusal.colony_dead }
@@ -140,6 +141,7 @@ pub fn Hive.feed(edit self) -> Size {
 
   cells = min(cells_per_pour, feeder_cells - @pantry.feeder)
   @pantry.feeder += cells
+  @poured += cells
   cells
 }
 

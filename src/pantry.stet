@@ -27,6 +27,11 @@ pub spec fn sweet_loads(pantry: Pantry, comb: Comb) -> Int {
   pantry.nectar + 1000 * sweet_cells(comb.cells)
 }
 
+// All of the colony's syrup, in loads.
+pub spec fn syrup_loads(pantry: Pantry, comb: Comb) -> Int {
+  pantry.syrup + 1000 * (pantry.feeder + tally(comb.cells, :syrup))
+}
+
 pub spec fn pollen_loads(pantry: Pantry, comb: Comb) -> Int {
   pantry.pollen + 1000 * tally(comb.cells, :pollen)
 }
@@ -43,6 +48,32 @@ pub data Meal { honey: Size, syrup: Size }
 // Eats up to `wanted` loads, opening cells at `places` as needed. Loose nectar goes first, and then
 // loose syrup, the comb's syrup, its nectar and honey, and last the feeder.
 pub fn Pantry.eat(edit self, edit comb: Comb, places: [Place], wanted: Size) -> Meal {
+  claim only_empties(old comb.cells, comb.cells, cell => cell is :honey | :nectar(_) | :syrup)
+  claim is_same_but_for_food(old comb.cells, comb.cells)
+  claim tally(comb.cells, :pollen) == tally(old comb.cells, :pollen)
+  claim result.honey + result.syrup <= wanted
+  claim sweet_loads(self, comb) == old sweet_loads(self, comb) - result.honey
+  claim syrup_loads(self, comb) == old syrup_loads(self, comb) - result.syrup
+  claim @feeder <= old @feeder and @nectar <= max(old @nectar, 999)
+  claim sweet_cells(comb.cells) == sweet_cells(old comb.cells)
+    or (@nectar < 1000 and result.honey > old @nectar)
+
+  // Each source is touched only when those before it have run out.
+  claim if result.syrup > 0 { result.honey >= old @nectar }
+  claim if result.honey > old @nectar {
+    result.syrup >= old @syrup and every at, cell in comb.cells {
+      if cell is :syrup { not places.has(at) }
+    }
+  }
+
+  claim if @feeder < old @feeder or result.honey + result.syrup < wanted {
+    @nectar == 0 and every at, cell in comb.cells {
+      if cell is :honey | :nectar(_) | :syrup { not places.has(at) }
+    }
+  }
+
+  claim if result.honey + result.syrup < wanted { @syrup == 0 and @feeder == 0 }
+
   syrup = @eat_syrup(edit comb, places, max(wanted - @nectar, 0))
   honey = @eat_honey(edit comb, places, wanted - syrup)
   Meal { honey, syrup: syrup + @eat_from_feeder(wanted - syrup - honey) }
@@ -71,6 +102,7 @@ fn Pantry.eat_honey(edit self, edit comb: Comb, places: [Place], wanted: Size) -
   claim only_empties(old comb.cells, comb.cells, cell => cell.is_sweet())
   claim is_same_but_for_food(old comb.cells, comb.cells)
   claim tally(comb.cells, :pollen) == tally(old comb.cells, :pollen)
+  claim tally(comb.cells, :syrup) == tally(old comb.cells, :syrup)
   claim comb.cells == old comb.cells or (@nectar < 1000 and wanted > old @nectar)
   claim if result < wanted {
     @nectar == 0 and every at, cell in comb.cells {
@@ -99,6 +131,7 @@ pub fn Pantry.eat_pollen(edit self, edit comb: Comb, places: [Place], wanted: Si
 
   claim result <= wanted and pollen_loads(self, comb) == old pollen_loads(self, comb) - result
   claim sweet_loads(self, comb) == old sweet_loads(self, comb)
+  claim syrup_loads(self, comb) == old syrup_loads(self, comb)
 
   @pollen += loads_per_cell * comb.change(places, cells_short(@pollen, wanted), :pollen, :empty)
   eaten = min(@pollen, wanted)
@@ -137,6 +170,7 @@ pub fn Pantry.store(edit self, edit comb: Comb, nest: Nest) -> Size {
   claim tally(comb.cells, :bare) == tally(old comb.cells, :bare)
   claim comb.cells.size == old comb.cells.size
   claim sweet_loads(self, comb) == old sweet_loads(self, comb) - result
+  claim syrup_loads(self, comb) == old syrup_loads(self, comb)
   claim every at, cell in old comb.cells {
     comb.cells[at] == cell
       or (cell is :empty and comb.cells[at] is :pollen | :nectar(0) and not nest.has_at_heart(at))
@@ -154,6 +188,22 @@ pub fn Pantry.store(edit self, edit comb: Comb, nest: Nest) -> Size {
 
 // Moves a day's syrup from the feeder into empty cells. What finds no room stays in the feeder.
 pub fn Pantry.store_syrup(edit self, edit comb: Comb, nest: Nest) {
+  claim comb.cells.size == old comb.cells.size
+  claim every at, cell in old comb.cells {
+    comb.cells[at] == cell
+      or (cell is :empty and comb.cells[at] is :syrup and not nest.has_at_heart(at))
+  }
+
+  claim if old @feeder == 0 { comb.cells == old comb.cells }
+  claim 0 <= old @feeder - @feeder <= 3
+  claim @feeder == max(old @feeder - 3, 0) or every at, cell in comb.cells {
+    if cell is :empty { nest.has_at_heart(at) }
+  }
+
+  claim syrup_loads(self, comb) == old syrup_loads(self, comb)
+  claim sweet_loads(self, comb) == old sweet_loads(self, comb)
+  claim is_same_but_for_food(old comb.cells, comb.cells)
+
   if @feeder == 0 { return }
 
   places = in_nectar_order(storing_places(comb, nest), nest)
@@ -162,11 +212,15 @@ pub fn Pantry.store_syrup(edit self, edit comb: Comb, nest: Nest) {
 
 // The places outside the heart of the nest, nearest first.
 fn storing_places(comb: Comb, nest: Nest) -> List<Place> {
+  claim every at in 0..comb.cells.size { result.has(at) == not nest.has_at_heart(at) }
+
   nest.outward(comb).filter(place => not nest.is_heart(place))
 }
 
 // Nectar goes outside the warmth until that's full, and then into the queen's laying room.
 fn in_nectar_order(places: [Place], nest: Nest) -> List<Place> {
+  claim every place: Place { result.has(place) == places.has(place) }
+
   cool = places.filter(place => not nest.is_warm(place))
   warm = places.filter(place => nest.is_warm(place))
   cool + warm.reversed()

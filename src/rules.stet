@@ -26,10 +26,13 @@ spec fn Hive.can_reach(self, place: Int, outdoors: Outdoors) -> Bool {
   outdoors.celsius >= 11 or -2 <= place / 56 - @nest.frame <= 2
 }
 
-spec fn Hive.is_out_of_honey(self, outdoors: Outdoors) -> Bool {
-  @pantry.nectar == 0 and every at, cell in @comb.cells {
-    if cell is :honey | :nectar(_) { not @can_reach(at, outdoors) }
-  }
+spec fn Hive.is_out_of_stores(self, outdoors: Outdoors) -> Bool {
+  @pantry.nectar == 0
+    and @pantry.syrup == 0
+    and @pantry.feeder == 0
+    and every at, cell in @comb.cells {
+      if cell is :honey | :nectar(_) | :syrup { not @can_reach(at, outdoors) }
+    }
 }
 
 spec fn Hive.is_out_of_pollen(self, outdoors: Outdoors) -> Bool {
@@ -41,12 +44,18 @@ spec fn Hive.is_out_of_pollen(self, outdoors: Outdoors) -> Bool {
 // Whether the colony couldn't have fed one more larva than it has.
 spec fn Hive.lacks_care_for_larvae(self, outdoors: Outdoors) -> Bool {
   tally(@comb.cells, :larva) >= @workers.larvae_fed()
-    or @is_out_of_honey(outdoors)
+    or @is_out_of_stores(outdoors)
     or @is_out_of_pollen(outdoors)
 }
 
 // Whether the day's work could have turned the cell at this place from `dawn` into `evening`.
-spec fn Hive.is_fair_change(self, place: Int, dawn: Cell, evening: Cell) -> Bool {
+spec fn Hive.is_fair_change(
+  self,
+  place: Int,
+  dawn: Cell,
+  evening: Cell,
+  outdoors: Outdoors,
+) -> Bool {
   may_go = match dawn {
     :empty => true
     :bare => @today.made_into_wax > 0
@@ -60,7 +69,8 @@ spec fn Hive.is_fair_change(self, place: Int, dawn: Cell, evening: Cell) -> Bool
     :empty => true
     :brood(0) => @nest.warms(place)
     :queen_cell => dawn is :empty and @nest.warms(place)
-    :pollen | :nectar(0) | :syrup => not @nest.has_at_heart(place)
+    :pollen | :nectar(0) => not @nest.has_at_heart(place)
+    :syrup => not @nest.has_at_heart(place) and outdoors.celsius >= 11
     :bare | :brood(_) | :nectar(_) | :honey => false
   }
 
@@ -94,11 +104,13 @@ spec fn adults_meal(workers: Int, foragers: Int, frames: Int, outdoors: Outdoors
 spec fn Hive.is_eaten_in_meals(self, adults: Int, larvae: Int) -> Bool {
   meals = adults + 45 * larvae + 40 * @today.swarmed
   losses = @today.starved + @today.unfed + @today.chilled + @today.swarmed
-  @today.eaten == meals or (@today.eaten < meals and (losses > 0 or @workers.count() == 0))
+  @today.meals() == meals or (@today.meals() < meals and (losses > 0 or @workers.count() == 0))
 }
 
 // The honey that the colony woke up with, going by what it has now and by today's report.
 spec fn Hive.honey_at_dawn(self) -> Int { sweet_loads(@pantry, @comb) - @today.honey_gain() }
+
+spec fn Hive.syrup_at_dawn(self) -> Int { syrup_loads(@pantry, @comb) + @today.syrup_eaten }
 
 // The loads of wax that it would have taken at dawn to build all of the foundation.
 spec fn Hive.wax_at_dawn(self) -> Int { 200 * tally(@comb.cells, :bare) + @today.made_into_wax }
@@ -117,6 +129,9 @@ spec fn Hive.brood_at_dawn(self) -> Int { brood_cells(@comb.cells) + @today.chil
 spec fn is_chore(before: Hive, after: Hive) -> Bool {
   larvae_lost = tally(before.comb.cells, :larva) - tally(after.comb.cells, :larva)
   after.honey_at_dawn() == before.honey_at_dawn()
+    and after.syrup_at_dawn() == before.syrup_at_dawn()
+    and tally(after.comb.cells, :syrup) <= tally(before.comb.cells, :syrup)
+    and after.pantry.feeder <= before.pantry.feeder
     and after.pollen_at_dawn() == before.pollen_at_dawn()
     and after.wax_at_dawn() == before.wax_at_dawn()
     and after.workers_at_dawn() == before.workers_at_dawn()
@@ -156,9 +171,12 @@ proof fn lost_by_noon(dawn: [Cell], noon: [Cell], evening: [Cell]) {
     <= sweet_cells(dawn) - sweet_cells(noon)
   claim cells_reused(dawn, evening, cell => cell is :pollen)
     <= tally(dawn, :pollen) - tally(noon, :pollen)
+  claim cells_reused(dawn, evening, cell => cell is :syrup)
+    <= tally(dawn, :syrup) - tally(noon, :syrup)
 
-  // The same argument gives each of the three.
+  // The same argument gives each of the four.
   count_lost(dawn, noon, cell => cell is :brood(_))
   count_lost(dawn, noon, cell => cell is :honey | :nectar(_))
   count_lost(dawn, noon, cell => cell is :pollen)
+  count_lost(dawn, noon, cell => cell is :syrup)
 }
