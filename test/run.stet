@@ -1,5 +1,5 @@
 // Types into the built program, PROGRAM, on a terminal of its own, and checks what it draws.
-// It plays a whole year with a full hive, and then a game of 31 years.
+// It plays a whole year with a full hive, another with daily feeding, and then a game of 31 years.
 import exec
 import net
 import tasks
@@ -43,6 +43,14 @@ fn main() {
     wait_for(terminal, edit screen, "May, year 1")
     terminal.add("n".repeat(365).bytes)
     wait_for(terminal, edit screen, "replay seed")
+  })
+
+  play("{program} --seed 1", (terminal, edit screen) => {
+    terminal.add(" n5aaaaaffff".bytes)
+    wait_for(terminal, edit screen, "Feeder 20")
+    terminal.add("nf".repeat(364).bytes)
+    wait_for(terminal, edit screen, "The colony has lived through the year.")
+    wait_for(terminal, edit screen, "cells poured")
   })
 
   // Left alone, this colony dies in its 31st year.
