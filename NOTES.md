@@ -1,8 +1,7 @@
 # Notes
 
 ## Open questions
-- Should October's advice still give the shortfall while the feeder is full? Here it does, and only stops saying to feed.
-- Is the warning of food out of reach "advice about hunger"? Here it isn't, so it says to move the frame and not to feed, though feeding would help too.
+- Should u put back a frame that was harvested in a year that has since ended? The ticket says "today or months ago", and that the journal no longer counts the harvest, but rule 8 says that an ended year's page never changes. Here u is refused from 1 April on, and says why. The frame could go back with the old page left alone, but then the journal would count honey that Harvested doesn't, and count it in two years if it were taken again.
 
 ## Rules that must always hold
 1. A cell holds one kind of thing, and the bees never put one thing on top of another.
@@ -18,6 +17,8 @@
 11. Syrup never becomes honey, wax or harvest. All that I've poured is in the feeder, in the comb, loose, eaten, or taken out by me.
 12. No worker starves while there's syrup in the feeder.
 13. If I never press f, the hive is cell for cell as it was before there was a feeder.
+14. A harvest and then u, with nothing between them, leave the hive and the journal exactly as they were.
+15. A frame goes back at most once, with just the cells that it left with, and no other cell changes.
 
 ## Other rules
 - The year runs from 1 April to 31 March, and ends when that day does.
@@ -33,13 +34,19 @@
 - Foundation is built only from nectar that's left over from that day's foraging.
 - The advice asks for a new frame only on a day with nectar to gather, and with less than half a frame of foundation waiting.
 - Nectar ripens into honey in 4 days. The Honey figure on the screen counts both, but a harvest counts only ripe honey. It takes the frame away, comb and all, so its nectar, pollen and syrup go too, and its notice says how many cells of each.
+- On the hive's page, u puts back the frame that was last harvested, with its cells as they were, so its nectar is no riper. It passes no day, and works in a dead hive too. Its notice gives the frame's cells of ripe honey.
+- A frame that's put back gets the number that it had, the frames from there on move one to the right, and the cursor goes to it. The nest stays with the frame that it's on, unless its middle frame was the one taken and no day has passed. Then it returns to that frame.
+- Putting a frame back takes its ripe honey off Harvested, and off the journal's count for the day when it was taken. An H stays only if other honey was taken in its column. The charts of the days between stay as they were.
+- Only the latest frame is kept. Each harvest replaces it, even one with no honey, and a replay forgets it. A refused harvest or a scrape doesn't affect it.
+- u says why and changes nothing if no frame is kept, if the frame was harvested in a year that has ended, or if the hive has 10 frames. The first of those that applies is the reason given.
 - The feeder starts empty and holds 20 cells. f pours 5, or tops it up if there's less room, and says how much. It's refused if the colony is dead or the feeder is full. Pouring passes no day and changes no cell.
 - On each day of 11°C or more, even in rain, a living colony moves up to 3 cells from the feeder into the comb, after pollen and nectar and before the queen lays. Syrup takes empty cells in the same order as nectar, and what finds no room stays in the feeder.
 - Syrup never ripens. A cell of it feeds the bees as a cell of honey does, for every kind of meal, a swarm's included.
 - The bees eat loose nectar, then loose syrup, and then open syrup in reach, nearest first, then nectar, then honey, and last a cell from the feeder, which is in reach in any weather. What's left of a cell of syrup stays loose, and is never stored.
 - Syrup in the comb or the feeder counts as honey does for the queen's laying, for the month's need, and for the warnings of hunger and of food out of reach. So the advice to harvest counts it too, less any that would go with the frame.
 - Scraping syrup adds nothing to the harvest. The Honey figure and the journal's Honey chart leave syrup out, and the hive's page always shows the cells in the comb and in the feeder.
-- The advice about hunger says to feed. In October, if the stores are below the need, the advice says by how many cells, and to feed, which is just more urgent than a harvest. No advice says to feed while the feeder is full.
+- The advice about hunger says to feed. In October, if the stores are below the need, the advice says by how many cells, and to feed, which is just more urgent than a harvest. No advice says to feed while the feeder is full, though October's still gives the shortfall.
+- The warning of food out of reach says to move the frame, and not to feed.
 - Bees don't fly in rain or below 11°C. Below 11°C they reach food only within two frames of the nest's middle. Each frame adds to the cost of heating.
 - Bad weather alone may starve a well-kept colony that isn't fed, so long as the warning of hunger comes first. Wet spells have no limit.
 - The colony is crowded with more than 2 workers to 3 built cells. It's short of laying room with fewer warm, empty cells than a day's eggs for that month. They're counted after the queen lays, which is the number that the player sees.
