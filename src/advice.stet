@@ -103,7 +103,7 @@ fn spare_frame(hive: Hive) -> Size? {
   surplus = hive.surplus()
   for frame in 0..hive.comb.frame_count() {
     var after = copy hive
-    honey = after.harvest(frame) catch _ { continue }
+    honey = after.harvest(frame).honey() catch _ { continue }
     is_surplus = hive.comb.frame(frame).count(cell => cell.is_sweet_or_syrup()) <= surplus
     if 3 * honey >= 2 * frame_size and is_surplus and not after.is_crowded() { return frame }
   }

@@ -156,11 +156,10 @@ fn App.shift_frame(edit self, step: Step) {
 }
 
 fn App.harvest(edit self) {
-  frame = copy @hive.comb.frame(@cursor.frame)
-  cells = @hive.harvest(@cursor.frame)
-  @journal.record_harvest(cells)
+  taken = @hive.harvest(@cursor.frame)
+  @journal.record_harvest(taken.honey())
   @cursor.frame = min(@cursor.frame, @hive.comb.frame_count() - 1)
-  @notice = harvest_notice(frame, cells, @hive.comb.sweet_count())
+  @notice = harvest_notice(taken.cells, taken.honey(), @hive.comb.sweet_count())
 }
 
 // It's terser when other stores went with the frame, so that it still fits on a line.

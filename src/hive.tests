@@ -90,7 +90,7 @@ test "the hive takes ten frames, and the nest stays on its own" {
 test "a harvest takes the honey on one frame, but never brood or the last frame" {
   var hive = Hive.new(1)
   expect hive.harvest(2) fails :has_brood
-  honey = hive.harvest(0)
+  honey = hive.harvest(0).honey()
   expect honey > 0 and hive.harvested == honey and hive.comb.count(:honey) == 50 - honey
   expect hive.nest.frame == 1
 
@@ -132,7 +132,7 @@ test "scraping out nectar adds nothing to the harvest, and nor does a frame's ne
   _ = hive.comb.change([0, 1], 2, :honey, :nectar(3))
   expect hive.scrape(0) == :nectar and hive.harvested == 0
   ripe = hive.comb.frame(0).count(cell => cell is :honey)
-  expect hive.harvest(0) == ripe and hive.harvested == ripe
+  expect hive.harvest(0).honey() == ripe and hive.harvested == ripe
 }
 
 fn hive_with_queen_cells(seed: u32) -> Hive {
@@ -484,4 +484,20 @@ test "the queen lays with syrup alone, in the comb or in the feeder" {
   _ = hive.comb.change([0], in_comb, :empty, :syrup)
   hive.pass_day()
   expect hive.comb.sweet_count() == 0 and hive.today.starved == 0 and hive.today.laid == eggs
+}
+
+// By 1 December, no frame has brood. The nest's middle is on the third of five.
+fn hive_in_december() -> Hive {
+  var hive = Hive.new(1)
+  hive.pass_days(244)
+  expect hive.nest.frame == 2
+  hive
+}
+
+test "a harvest hands over the frame, and says where and when it hung" {
+  frame = each(0..5)
+  var hive = hive_in_december()
+  cells = copy hive.comb.frame(frame)
+  expect hive.harvest(frame)
+    == TakenFrame { cells, position: frame, day: 244, was_nest_middle: frame == 2 }
 }

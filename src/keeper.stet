@@ -14,6 +14,17 @@ pub table Refusal | message: Str {
 
 const cells_per_pour = 5
 
+// A frame as it was when it was harvested.
+pub type TakenFrame {
+  pub readonly cells: List<Cell>,
+  pub readonly position: Size,
+  pub readonly day: Day,
+  pub readonly was_nest_middle: Bool,
+}
+  claim @cells.size == 56 and not has_young(@cells)
+
+pub fn TakenFrame.honey(self) -> Size { @cells.count(cell => cell is :honey) }
+
 // Hangs a frame of bare foundation at this position, moving later frames along.
 pub fn Hive.add_frame(edit self, frame: Size) {
   require frame <= @comb.frame_count()
@@ -47,8 +58,8 @@ pub fn Hive.swap_frames(edit self, left: Size) {
   @comb.swap_frames(left)
 }
 
-// Takes a frame away, and returns the cells of ripe honey that were on it.
-pub fn Hive.harvest(edit self, frame: Size) -> Size {
+// Takes a frame away, and adds its ripe honey to the harvest.
+pub fn Hive.harvest(edit self, frame: Size) -> TakenFrame {
   require frame < @comb.frame_count()
 
   claim fails == old (@comb.frame_count() == 1 or has_young(@comb.frame(frame)))
@@ -56,8 +67,15 @@ pub fn Hive.harvest(edit self, frame: Size) -> Size {
     identical(self, old self)
   } else {
     @comb.cells == old with_frames(@comb, frame, 1, [])
-      and result == (old @comb).frame(frame).count(cell => cell is :honey)
-      and @harvested == old @harvested + result
+      and result.honey() == (old @comb).frame(frame).count(cell => cell is :honey)
+      and @harvested == old @harvested + result.honey()
+  }
+
+  claim if succeeds {
+    result.cells == (old @comb).frame(frame)
+      and result.position == frame
+      and result.day == @day
+      and result.was_nest_middle == (frame == old @nest.frame)
   }
 
   // Nothing else changes, except that the nest goes along with its frame, or to the next one.
@@ -70,11 +88,17 @@ pub fn Hive.harvest(edit self, frame: Size) -> Size {
   if @comb.frame(frame).any(cell => cell.is_alive()) { fail Refusal.has_brood }
   if @comb.frame_count() == 1 { fail Refusal.last_frame }
 
-  honey = @comb.frame(frame).count(cell => cell is :honey)
-  @harvested += honey
+  taken = TakenFrame {
+    cells: @comb.frame(frame),
+    position: frame,
+    day: @day,
+    was_nest_middle: frame == @nest.frame,
+  }
+
+  @harvested += taken.honey()
   @comb.remove_frame(frame)
   if frame < @nest.frame or @nest.frame == @comb.frame_count() { @nest.frame -= 1 }
-  honey
+  taken
 }
 
 // Empties one cell, and returns what was in it. Ripe honey is added to the harvest. Cutting out the
