@@ -146,12 +146,12 @@ pub fn Comb.change(edit self, places: [Place], limit: Size, from: Kind, to: Cell
   changed
 }
 
-// Hangs a frame of bare foundation at this position.
-pub fn Comb.insert_frame(edit self, frame: Size) {
-  require frame <= @frame_count() < max_frames
+// Hangs a frame with these cells at this position.
+pub fn Comb.insert_frame(edit self, frame: Size, cells: [Cell]) {
+  require frame <= @frame_count() < max_frames, cells.size == frame_size
 
   start = frame * frame_size
-  @cells = @cells[..start] + List.filled(frame_size, Cell.bare) + @cells[start..]
+  @cells = @cells[..start] + cells + @cells[start..]
 }
 
 pub fn Comb.remove_frame(edit self, frame: Size) {

@@ -20,7 +20,7 @@ test "workers emerge on the 21st morning, and leave their cells empty" {
 test "frames keep their cells as others are added, moved and removed" {
   var comb = Comb.new(2)
   _ = comb.change([3], 1, :empty, :honey)
-  comb.insert_frame(1)
+  comb.insert_frame(1, List.filled(frame_size, Cell.bare))
   expect comb.frame(1).all(cell => cell is :bare) and comb.built_count() == 2 * frame_size
   comb.swap_frames(0)
   expect comb.frame(0)[3] == :bare and comb.frame(1)[3] == :honey

@@ -74,7 +74,7 @@ test "exposed brood of any stage is chilled, four cells a day" {
 test "foundation is built while nectar comes in, and not in winter" {
   day = each(35, 280)
   var hive = Hive { ..Hive.new(1), day }
-  hive.comb.insert_frame(5)
+  hive.add_frame(5)
   hive.pass_days(14)
   expect (hive.comb.count(:bare) < 56) == (day == 35)
 }
@@ -500,4 +500,47 @@ test "a harvest hands over the frame, and says where and when it hung" {
   cells = copy hive.comb.frame(frame)
   expect hive.harvest(frame)
     == TakenFrame { cells, position: frame, day: 244, was_nest_middle: frame == 2 }
+}
+
+test "a frame that goes straight back leaves the hive as it was, wherever the nest is" {
+  var hive = hive_in_december()
+  hive.nest.frame = each(0..5)
+  before = copy hive
+  for frame in 0..5 {
+    taken = hive.harvest(frame)
+    hive.put_back(taken)
+    expect hive == before
+  }
+}
+
+test "the nest returns to its middle frame that day, even if other frames were added or moved" {
+  var hive = hive_in_december()
+  taken = hive.harvest(2)
+  hive.add_frame(0)
+  hive.swap_frames(2)
+  expect hive.nest.frame == 3
+  hive.put_back(taken)
+  expect hive.nest.frame == 2 and hive.comb.frame(2) == taken.cells
+}
+
+test "once a day has passed, the nest stays on its frame, whichever one goes back" {
+  var hive = hive_in_december()
+  taken = hive.harvest(each(0..5))
+  hive.pass_day()
+  middle = copy hive.comb.frame(hive.nest.frame)
+  hive.put_back(taken)
+  expect hive.comb.frame(hive.nest.frame) == middle and hive.nest.frame != taken.position
+}
+
+test "a frame can go back as the tenth, but not as the eleventh" {
+  var hive = Hive.new(1)
+  taken = hive.harvest(0)
+  for _ in 0..5 { hive.add_frame(0) }
+
+  var full = copy hive
+  full.add_frame(0)
+  expect full.put_back(taken) fails :no_room_left
+
+  hive.put_back(taken)
+  expect hive.comb.frame_count() == 10 and hive.harvested == 0
 }

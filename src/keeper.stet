@@ -10,6 +10,7 @@ pub table Refusal | message: Str {
   needs_queen     | "The old queen has gone, so the colony needs its queen cells."
   colony_dead     | "The colony has died, so there are no bees to feed."
   feeder_full     | "The feeder is full. Wait until the bees have taken some of the syrup."
+  no_room_left    | "The hive is full, so there's no room to put that frame back."
 }
 
 const cells_per_pour = 5
@@ -44,7 +45,11 @@ pub fn Hive.add_frame(edit self, frame: Size) {
   }
 
   if @comb.frame_count() == max_frames { fail Refusal.hive_full }
-  @comb.insert_frame(frame)
+  @hang_frame(frame, List.filled(frame_size, Cell.bare))
+}
+
+fn Hive.hang_frame(edit self, frame: Size, cells: [Cell]) {
+  @comb.insert_frame(frame, cells)
   if frame <= @nest.frame { @nest.frame += 1 }
 }
 
@@ -99,6 +104,36 @@ pub fn Hive.harvest(edit self, frame: Size) -> TakenFrame {
   @comb.remove_frame(frame)
   if frame < @nest.frame or @nest.frame == @comb.frame_count() { @nest.frame -= 1 }
   taken
+}
+
+// Hangs a harvested frame where it was, and takes its ripe honey off the harvest.
+pub fn Hive.put_back(edit self, taken: TakenFrame) {
+  require taken.position <= @comb.frame_count(), taken.honey() <= @harvested
+
+  claim fails == (old @comb.frame_count() == 10)
+  claim if fails {
+    identical(self, old self)
+  } else {
+    @comb.cells == old with_frames(@comb, taken.position, 0, taken.cells)
+      and @harvested == old @harvested - taken.cells.count(cell => cell is :honey)
+  }
+
+  // Nothing else changes, except that the nest goes along with its frame, or returns to this one.
+  claim identical(self, Hive { ..old self, comb: @comb, nest: @nest, harvested: @harvested })
+  claim @nest.extent == old @nest.extent
+  claim if succeeds {
+    @nest.frame
+      == if taken.was_nest_middle and taken.day == @day {
+        taken.position
+      } else {
+        old @nest.frame + Int(taken.position <= old @nest.frame)
+      }
+  }
+
+  if @comb.frame_count() == max_frames { fail Refusal.no_room_left }
+  @hang_frame(taken.position, taken.cells)
+  @harvested -= taken.honey()
+  if taken.was_nest_middle and taken.day == @day { @nest.frame = taken.position }
 }
 
 // Empties one cell, and returns what was in it. Ripe honey is added to the harvest. Cutting out the
