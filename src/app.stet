@@ -3,7 +3,7 @@ import ./advice { Dangers }
 import ./calendar
 import ./cell { Cell, Kind }
 import ./comb { Spot }
-import ./hive { Hive }
+import ./hive { Hive, Refusal, TakenFrame }
 import ./journal { Journal }
 
 pub table Speed | day_length: Duration | title: Str {
@@ -24,6 +24,7 @@ pub type Action =
   | add_frame
   | shift_frame(Step)
   | harvest
+  | put_back
   | scrape
   | feed
 
@@ -34,6 +35,7 @@ pub type Page = guide | hive | journal(years_back: Size)
 pub type App {
   pub readonly hive: Hive,
   pub readonly journal: Journal,
+  pub readonly kept_frame: TakenFrame? = none,  // The latest harvest, until it's put back.
   pub page: Page = :guide,
   pub readonly speed: Speed = :slow,
   pub readonly is_paused: Bool = false,
@@ -125,6 +127,7 @@ fn App.try_to(edit self, action: Action) {
     :add_frame => @add_frame()
     :shift_frame(step) => @shift_frame(step)
     :harvest => @harvest()
+    :put_back => @put_back()
     :scrape => @scrape()
     :feed => @feed()
   }
@@ -160,6 +163,7 @@ fn App.harvest(edit self) {
   @journal.record_harvest(taken.honey())
   @cursor.frame = min(@cursor.frame, @hive.comb.frame_count() - 1)
   @notice = harvest_notice(taken.cells, taken.honey(), @hive.comb.sweet_count())
+  @kept_frame = taken
 }
 
 // It's terser when other stores went with the frame, so that it still fits on a line.
@@ -175,6 +179,19 @@ fn harvest_notice(frame: [Cell], harvested: Size, left: Size) -> Text {
   } else {
     "You took {honey} of honey, leaving {left}. Lost: {lost.join(", ")}."
   }
+}
+
+fn App.put_back(edit self) {
+  taken = @kept_frame else fail Refusal.no_frame_kept
+
+  // The journal would have to stop counting the harvest, and an ended year's page never changes.
+  if calendar.year(taken.day) != calendar.year(@hive.day) { fail Refusal.year_has_ended }
+
+  @hive.put_back(taken)
+  @journal.cancel_harvest(taken.day, taken.honey())
+  @cursor.frame = taken.position
+  @notice = "You put a frame back, with {taken.honey().with_noun("cell", "cells")} of ripe honey."
+  @kept_frame = none
 }
 
 fn App.scrape(edit self) {

@@ -72,6 +72,13 @@ pub fn Journal.record_harvest(edit self, cells: Size) {
   @current.entries[@current.entries.size - 1].harvested += cells
 }
 
+// Stops counting these cells of a day's harvest. The day has to be in the current year.
+pub fn Journal.cancel_harvest(edit self, day: Day, cells: Size) {
+  require day / calendar.days_in_year == @earlier.size
+
+  @current.entries[calendar.day_of_year(day)].harvested -= cells
+}
+
 pub fn Journal.record_feeding(edit self, cells: Size) {
   @current.entries[@current.entries.size - 1].poured += cells
 }

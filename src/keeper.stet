@@ -10,6 +10,8 @@ pub table Refusal | message: Str {
   needs_queen     | "The old queen has gone, so the colony needs its queen cells."
   colony_dead     | "The colony has died, so there are no bees to feed."
   feeder_full     | "The feeder is full. Wait until the bees have taken some of the syrup."
+  no_frame_kept   | "There's no frame to put back. Only the one that you last harvested is kept."
+  year_has_ended  | "That frame's harvest belongs to a year that has ended, so it can't go back."
   no_room_left    | "The hive is full, so there's no room to put that frame back."
 }
 

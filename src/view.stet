@@ -27,6 +27,7 @@ const bindings: List<(Key, Action)> = [
   (:char('['), :shift_frame(-1)),
   (:char(']'), :shift_frame(1)),
   (:char('h'), :harvest),
+  (:char('u'), :put_back),
   (:char('x'), :scrape),
   (:char('f'), :feed),
 ]
