@@ -17,6 +17,7 @@ The screen shows every frame in miniature, one frame up close, the colony's numb
 | a | Add a frame of bare foundation on its right |
 | [ ] | Move the frame left or right |
 | h | Harvest the frame, comb and all |
+| u | Put back the frame that you last harvested |
 | x | Scrape out a cell of stores, or a queen cell |
 | f | Pour 5 cells of syrup into the feeder, which holds 20 |
 | Space, n, +, - | Pause, step one day, go faster, go slower |
@@ -26,6 +27,8 @@ The screen shows every frame in miniature, one frame up close, the colony's numb
 | ?, q | Help, quit |
 
 The bees can eat from the feeder in any weather. On days of 11°C or more they also move up to 3 cells of it into the comb, where syrup takes up room as nectar does. It feeds them as well as honey, but never becomes honey, wax or harvest. The advice says when to feed, and the journal marks it with F.
+
+If you harvest a frame by mistake, or see months later that you took too much, u hangs it back where it was, with its cells as they were. Its honey comes off Harvested and out of the journal. Only the latest frame is kept. It can't go back into a hive of 10 frames, or once the year of its harvest has ended, since that year's page in the journal is final.
 
 On 31 March the game pauses and the journal opens. It keeps every year until you replay or quit.
 

@@ -20,6 +20,7 @@ const keys: List<(Text, Text)> = [
   ("a", "add a frame on its right"),
   ("[ ]", "move it left or right"),
   ("h", "harvest it, comb and all"),
+  ("u", "put back last harvested frame"),
   ("x", "scrape out one cell"),
   ("f", "feed 5 cells of syrup"),
   ("space", "pause"),

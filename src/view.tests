@@ -929,3 +929,12 @@ test "u does nothing on the guide or in the journal" {
   expect game.state.hive.harvested == 21
   expect game.press(" u").contains("You put a frame back")
 }
+
+test "the guide tells of u, under h" {
+  var game = Game.new(1)
+  expect game.press("?").lines()[18..21] == [
+    "    h        harvest it, comb and all       j        journal; arrows turn years",
+    "    u        put back last harvested frame  ?        this page",
+    "    x        scrape out one cell            q        quit",
+  ]
+}
