@@ -61,3 +61,72 @@ test "whatever I do, all syrup is accounted for, and nobody starves beside the f
     expect year.entries.sum(entry => entry.poured) == poured[at]
   }
 }
+
+// A frame as the player saw it just before harvesting it.
+data Remembered { cells: List<Cell>, frame: Size, day: Size, had_nest: Bool }
+
+fn ripe(cells: [Cell]) -> Size { cells.count(held => held is :honey) }
+
+fn frames_of(hive: Hive) -> List<List<Cell>> { hive.comb.cells.chunks(56).map(cells => copy cells) }
+
+fn expect_put_back(before: Hive, after: Hive, kept: Remembered) {
+  var frames = frames_of(before), is_middle = List.filled(frames.size, false)
+  returns = kept.had_nest and kept.day == before.day
+  is_middle[before.nest.frame] = not returns
+  frames.insert(kept.frame, kept.cells)
+  is_middle.insert(kept.frame, returns)
+  expect frames_of(after) == frames and is_middle[after.nest.frame]
+  expect after.day == before.day and after.pantry == before.pantry
+}
+
+// This remembers the frame for itself, and keeps its own count of each day's harvest.
+test "whatever I do, a frame goes back at most once, as it left, and the journal agrees" {
+  actions = helpers.meddling_and_feeding + [Action.put_back]
+  var same_day = 0, later = 0, too_late = 0, no_room = 0
+  for seed in 1..=16 {
+    var state = App.new(u32(seed)), rng = random.new(seed)
+    var remembered: Remembered? = none, harvests = List.filled(731, 0)
+    while state.hive.day < 730 and not state.hive.is_dead() {
+      for _ in 0..rng.below(2 + seed / 2) {
+        before = copy state
+        (hive, day, frame) = (before.hive, before.hive.day, before.cursor.frame)
+        action = actions[rng.below(actions.size)]
+        state.act(action)
+        if action is :scrape and hive.comb.cells[before.cursor.place()] is :honey {
+          harvests[day] += 1
+        } else if action is :harvest and state.hive != hive {
+          cells = hive.comb.frame(frame)
+          remembered = Remembered { cells, frame, day, had_nest: frame == hive.nest.frame }
+          harvests[day] += ripe(cells)
+        } else if action is :put_back {
+          is_full = hive.comb.frame_count() == 10
+          if remembered is some(kept) and kept.day / 365 == day / 365 and not is_full {
+            expect_put_back(hive, state.hive, kept)
+            expect state.cursor == Spot { ..before.cursor, frame: kept.frame }
+            harvests[kept.day] -= ripe(kept.cells)
+            if kept.day == day { same_day += 1 } else { later += 1 }
+            remembered = none
+          } else {
+            expect state.hive == hive and state.journal == before.journal
+            if remembered is not none {
+              if is_full { no_room += 1 } else { too_late += 1 }
+            }
+          }
+        }
+      }
+
+      was_warned = advice.dangers(state.hive).hunger
+      state.pass_day()
+      expect state.hive.harvested == harvests.sum()
+      expect state.hive.today.starved == 0 or was_warned
+    }
+
+    for years_back in 0..=state.journal.earlier.size {
+      for entry in state.journal.year(years_back).entries {
+        expect entry.harvested == harvests[entry.day]
+      }
+    }
+  }
+
+  expect same_day > 0 and later > 0 and too_late > 0 and no_room > 0
+}
