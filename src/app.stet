@@ -3,7 +3,7 @@ import ./advice { Dangers }
 import ./calendar
 import ./cell { Cell, Kind }
 import ./comb { Spot }
-import ./hive { Hive, Refusal, TakenFrame }
+import ./hive { Hive, Refusal, TakenFrame, with_frames }
 import ./journal { Journal }
 
 pub table Speed | day_length: Duration | title: Str {
@@ -68,6 +68,18 @@ pub type App {
     }
   }
 
+  // The kept frame's number is still there to return to, and the journal still has its honey.
+  claim if @kept_frame is some(kept) {
+    kept.position <= @hive.comb.frame_count() and kept.day <= @hive.day
+  }
+
+  claim if @kept_frame is some(kept) and kept.day / 365 == @hive.day / 365 {
+    kept.honey() <= @journal.current.entries[kept.day % 365].harvested
+  }
+
+  // Time does nothing to the kept frame.
+  claim every pub method except [act, replay] { @kept_frame == old @kept_frame }
+
   // However 31 March comes, the game pauses.
   claim every pub method {
     if @hive.day != old @hive.day and @hive.day % 365 == 364 { @is_paused }
@@ -96,17 +108,60 @@ pub fn App.turn_journal(edit self, step: Step) {
 
 // Starts again with the same weather, to see what other choices would have done.
 pub fn App.replay(edit self) {
+  claim @kept_frame is none
+
   // The pause on 31 March holds however the player leaves the journal.
   is_paused = @is_paused and calendar.is_last_of_year(@hive.day)
   self = App { ..App.new(@hive.seed), page: :hive, is_paused }
 }
 
 pub fn App.act(edit self, action: Action) {
+  // Only a harvest that takes a frame away keeps one, and it's kept just as it hung.
+  claim if action is :harvest and @hive.comb.cells.size < old @hive.comb.cells.size {
+    @kept_frame is some(kept)
+      and kept.cells == (old @hive.comb).frame(old @cursor.frame)
+      and kept.position == old @cursor.frame
+      and kept.day == @hive.day
+      and kept.was_nest_middle == old (@cursor.frame == @hive.nest.frame)
+  } else {
+    action is :put_back or @kept_frame == old @kept_frame
+  }
+
+  // A frame that goes back is no longer kept, so it can't go back twice.
+  claim if action is :put_back {
+    if (old self).frame_to_put_back() is some(kept) {
+      @kept_frame is none
+        and @hive.day == old @hive.day
+        and @hive.comb.cells == with_frames(old @hive.comb, kept.position, 0, kept.cells)
+        and @journal.current.is_without_harvest(old @journal.current, kept.day, kept.honey())
+    } else {
+      @kept_frame == old @kept_frame
+        and identical(@hive, old @hive)
+        and identical(@journal, old @journal)
+    }
+  }
+
   @actions_taken += 1
   @clear_notice()
   known = advice.dangers(@hive)
   @try_to(action) catch refusal { @notice = refusal.message }
   @slow_for_new_danger(known)
+}
+
+spec fn App.frame_to_put_back(self) -> TakenFrame? {
+  kept = try @kept_frame
+  if kept.day / 365 == @hive.day / 365 and @hive.comb.frame_count() < 10 { kept } else { none }
+}
+
+// Nothing calls this. It states a rule about two keys in a row, for the prover.
+pub fn harvest_is_undone(before: App) -> Bool {
+  claim result
+
+  var after = copy before
+  after.act(:harvest)
+  was_refused = after.hive.comb.frame_count() == before.hive.comb.frame_count()
+  after.act(:put_back)
+  was_refused or (after.hive == before.hive and after.journal == before.journal)
 }
 
 pub fn App.clear_notice(edit self) { @notice = none }

@@ -35,6 +35,14 @@ pub spec fn Journal.harvested(self) -> Int {
   @earlier.sum(year => year.harvested()) + @current.harvested()
 }
 
+// Whether this is `before`, but for that many fewer cells harvested on that day.
+pub spec fn Year.is_without_harvest(self, before: Year, day: Int, cells: Int) -> Bool {
+  @entries.size == before.entries.size and every at, entry in @entries {
+    entry == Entry { ..before.entries[at], harvested: entry.harvested }
+      and entry.harvested == before.entries[at].harvested - if entry.day == day { cells } else { 0 }
+  }
+}
+
 pub spec fn Year.poured(self) -> Int { @entries.sum(entry => entry.poured) }
 
 pub spec fn Journal.poured(self) -> Int { @earlier.sum(year => year.poured()) + @current.poured() }

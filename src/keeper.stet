@@ -207,7 +207,7 @@ pub fn Hive.feed(edit self) -> Size {
 }
 
 // The comb's cells, with `replacement` in place of `count` frames from `first` on.
-spec fn with_frames(comb: Comb, first: Int, count: Int, replacement: [Cell]) -> [Cell] {
+pub spec fn with_frames(comb: Comb, first: Int, count: Int, replacement: [Cell]) -> [Cell] {
   comb.cells[..first * frame_size] + replacement + comb.cells[(first + count) * frame_size..]
 }
 
