@@ -1,5 +1,6 @@
 // Types into the built program, PROGRAM, on a terminal of its own, and checks what it draws.
-// It plays a whole year with a full hive, another with daily feeding, and then a game of 31 years.
+// It plays a whole year with a full hive, another with daily feeding, another with a frame taken
+// out and put back daily, and then a game of 31 years.
 import exec
 import net
 import tasks
@@ -53,12 +54,24 @@ fn main() {
     wait_for(terminal, edit screen, "cells poured")
   })
 
+  play("{program} --seed 1", (terminal, edit screen) => {
+    terminal.add(" n5aaaaa5]]]]]h".bytes)
+    wait_for(terminal, edit screen, "You took")
+    terminal.add(("nuh".repeat(300) + "u" + "n".repeat(64)).bytes)
+    wait_for(terminal, edit screen, "replay seed")
+    wait_for(terminal, edit screen, "You harvested 0 cells")
+  })
+
   // Left alone, this colony dies in its 31st year.
   play("{program} --seed 1", (terminal, edit screen) => {
     for year in 1..=31 {
       terminal.add((" " + "n".repeat(365)).bytes)
       wait_for(terminal, edit screen, if year < 31 { "31 March, year {year} " } else { "has died" })
     }
+
+    terminal.add(" 1ahu".bytes)
+    wait_for(terminal, edit screen, "You put a frame back")
+    terminal.add("j".bytes)
 
     for year in reverse 1..=30 {
       terminal.add("\x1b[D".bytes)
