@@ -48,19 +48,20 @@ These hold for every hive and every day, in calls that don't panic. `stet prove 
 - **The forecast.** Tomorrow's is exact. No day's forecast grows as that day comes closer, and it shrinks by no more than the brood that dies. Nothing that the player does to a frame or a cell changes it at once. Drawing it, and the total for three weeks ahead, are only tested.
 - **Swarms.** The urge to swarm rises by at most one step a day, and only from April to July, with more than 2 workers to 3 built cells and fewer warm, empty cells than the month's daily eggs. Any other day takes it a step back. There's a warning at every step, there are queen cells from the 6th on, and a swarm leaves only after the 12th. Nothing that the bees or the player do makes it due sooner than the warning said. Putting the warning on the screen is only tested.
 - **The clock** is set to slow whenever queen cells join the warning or the advice turns to hunger, whether the bees or the player caused it. It's paused whenever 31 March comes. Judging when hunger threatens, timing the days, and that the game stays paused until Space or n are only tested.
-- **The journal** has each day of the game once, in its own year, and each cell of honey that's harvested is counted once, in the year when it was taken, as is each cell of syrup that's poured. A year's record is kept as it stood when 31 March ended, and nothing changes or loses it, short of a replay or quitting. Turning to another year changes only the page. Each day's other figures, drawing the pages, and that no day passes while one is open are only tested.
+- **The journal** has each day of the game once, in its own year, and each cell of honey that's harvested and not put back is counted once, in the year when it was taken, as is each cell of syrup that's poured. A year's record is kept as it stood when 31 March ended, and nothing changes or loses it, short of a replay or quitting. Turning to another year changes only the page. Each day's other figures, drawing the pages, and that no day passes while one is open are only tested.
 - **Frames.** Adding or moving a frame changes no cell. A harvest is refused just when the frame has brood or a queen cell, or is the last one, and otherwise gives exactly that frame's ripe honey. None of the three changes the urge to swarm, the workers, the loose food or the feeder.
+- **Putting back.** A harvest and then u leave the hive and the journal exactly as they were. The latest frame is kept just as it hung, until another harvest, a replay or u, so it goes back at most once. It gets the number that it had, and no other cell changes. Its ripe honey comes off Harvested and off the journal's count for the day when it was taken, and the rest of the journal stays the same. The nest stays with its frame, or returns to a middle frame that was taken that day. u is refused just when no frame is kept, the year of its harvest has ended or the hive has 10 frames, and then it leaves the hive and the journal alone. The cursor, the notices and the H are only tested.
 - **Scraping** empties just the one cell, and never takes worker brood. It adds one cell to the harvest if that was ripe honey, and otherwise none. It changes the urge only by cutting out the last queen cell.
 - **Honey.** Each day, the honey and nectar change by exactly what was gathered, less what was eaten, made into wax or turned away. What's gathered is what the foragers can bring home in that day's weather. What's eaten, with any syrup, is never more than the day's meals, and wax is paid for just the cells that were built. Only loose nectar is turned away, and only when no cell outside the heart of the nest is empty.
 - **Pouring** adds 5 cells to the feeder, or as many as fit in its 20, and changes no cell. It's refused just when the feeder is full or the colony is dead.
-- **Syrup.** Each day, the syrup in the feeder, in the comb and loose falls by exactly what's eaten, so none becomes honey or wax. Otherwise it leaves only with a harvested frame or a scraped cell, and adds nothing to the harvest. No worker starves while there's syrup in the feeder. The bees store at most 3 cells a day, only at 11°C or more, and never in the heart of the nest. In a meal, they eat loose nectar before syrup, open no honey while there's syrup loose or in the comb within reach, and open the feeder last. That they store it on every mild day, and which cells they fill or open, are only tested.
+- **Syrup.** Each day, the syrup in the feeder, in the comb and loose falls by exactly what's eaten, so none becomes honey or wax. Otherwise it leaves only with a harvested frame or a scraped cell, and adds nothing to the harvest. A frame that's put back brings its own syrup with it. No worker starves while there's syrup in the feeder. The bees store at most 3 cells a day, only at 11°C or more, and never in the heart of the nest. In a meal, they eat loose nectar before syrup, open no honey while there's syrup loose or in the comb within reach, and open the feeder last. That they store it on every mild day, and which cells they fill or open, are only tested.
 
 The cause of unfed larvae and the lack of room for nectar are proved for the moment when they arise. They're also proved for the evening, unless a swarm has since left, or queen cells have been torn down to leave room.
 
 ## What's only tested
 The screen and its keys, including that a key acts on the frame or cell under the cursor; the weather and the flowers; the workers' jobs; the journal's charts and summary; and the advice. The warm cells are compared with two pictures and with a plain model that shares no code with the program, and meals with a model that eats one load at a time.
 
-Games of random play check that the screen shows every swarm, gives a colony's true cause of death, and asks only for frames that the bees can build. Random keys around 31 March check that the pause holds, that reading the journal leaves the hive alone, and that the old year's page stays the same. Hives with shuffled frames check that nobody starves without a warning. Games with random feeding keep their own books of the syrup, and check that no advice says to feed while the feeder is full.
+Games of random play check that the screen shows every swarm, gives a colony's true cause of death, and asks only for frames that the bees can build. Random keys around 31 March check that the pause holds, that reading the journal leaves the hive alone, and that the old year's page stays the same. Hives with shuffled frames check that nobody starves without a warning. Games with random feeding keep their own books of the syrup, and check that no advice says to feed while the feeder is full. Games that put frames back at random remember each frame and each day's harvest for themselves.
 
 That a hive that's never fed is as it was before there was a feeder is tested on 24 games of up to two years, against hashes from that version.
 
