@@ -39,24 +39,25 @@ This is a toy colony, about a hundredth of the size of a real one. The lengths o
 Bad weather alone can starve a well-kept colony that isn't fed, as it does in the first year on about 1 seed in 70, such as seed 69. A warning of hunger comes first, and feeding when the advice says to saves that colony.
 
 ## What's proved
-These hold for every hive and every day, in calls that don't panic. `stet prove --list-claims` has their exact words.
+These hold for every hive and every day, unless the program hits an internal error (a panic). They're about the game's state: what the screen shows of it, and which key does what, are only tested. `stet prove --list-claims` has their exact words.
+
+The *nest* is the ball of warm cells that NOTES.md describes, and its *heart* is its inner part. Food is *in reach* anywhere at 11°C or more, and otherwise within two frames of the nest's middle. *Loose* food is what the bees are carrying, outside any cell.
 
 - **Cells.** A cell holds one kind of thing, by its type, and the bees fill only empty ones. Over a whole day, nothing takes the place of brood unless it's reported dead, or of a queen cell at all. No more cells of honey, syrup or pollen are refilled than that day's meals had to open.
-- **Laying.** Every new egg and queen cell is in a warm cell, which means inside the ball that NOTES.md describes. The ball's middle stays on the comb, and moves by at most a frame a day, to a side that has brood. The queen lays no more than the month's daily eggs, and none for 18 days after a swarm, or without pollen, nurses, and honey or syrup. The ball's size, when it moves, and that she lays as many as she should are only tested.
+- **Laying.** Every new egg and queen cell is in a warm cell. The nest's middle stays on the comb, and moves by at most a frame a day, to a side that has brood. The queen lays no more than the month's daily eggs, and none for 18 days after a swarm. She lays only if the hive has pollen, and honey or syrup. She needs workers to feed the larvae too, but older ones can stand in, so she may lay with no nurses. How many workers she needs, that she lays as many eggs as she should, the nest's size and when it moves are only tested.
 - **Brood and workers.** Brood ages by exactly one day each day: 3 as an egg, 6 as a larva and 12 capped. All that finish the 21 days join the workers, and nobody else does. Workers leave only by old age, hunger or a swarm. The length of their lives is only tested.
-- **Deaths.** The brood that's lost in a day is exactly what's reported as chilled or unfed. It's chilled only far outside the nest, and below 18°C. Workers starve only with no honey or syrup in reach and an empty feeder. Larvae go unfed only for that reason, or for lack of nurses or of pollen in reach. How many die, and how many larvae the nurses can feed, are only tested.
-- **The forecast.** Tomorrow's is exact. No day's forecast grows as that day comes closer, and it shrinks by no more than the brood that dies. Nothing that the player does to a frame or a cell changes it at once. Drawing it, and the total for three weeks ahead, are only tested.
-- **Swarms.** The urge to swarm rises by at most one step a day, and only from April to July, with more than 2 workers to 3 built cells and fewer warm, empty cells than the month's daily eggs. Any other day takes it a step back. There's a warning at every step, there are queen cells from the 6th on, and a swarm leaves only after the 12th. Nothing that the bees or the player do makes it due sooner than the warning said. Putting the warning on the screen is only tested.
-- **The clock** is set to slow whenever queen cells join the warning or the advice turns to hunger, whether the bees or the player caused it. It's paused whenever 31 March comes. Judging when hunger threatens, timing the days, and that the game stays paused until Space or n are only tested.
-- **The journal** has each day of the game once, in its own year, and each cell of honey that's harvested and not put back is counted once, in the year when it was taken, as is each cell of syrup that's poured. A year's record is kept as it stood when 31 March ended, and nothing changes or loses it, short of a replay or quitting. Turning to another year changes only the page. Each day's other figures, drawing the pages, and that no day passes while one is open are only tested.
+- **Deaths.** The brood that's lost in a day is exactly what's reported as chilled or unfed. It's chilled only far outside the nest, and below 18°C. Workers starve only with no honey or syrup in reach and an empty feeder. Larvae go unfed only for that reason, or for lack of nurses or of pollen in reach at feeding time. How many die, and how many larvae the nurses can feed, are only tested.
+- **The forecast.** Tomorrow's is exact. No day's forecast grows as that day comes closer, and it shrinks by no more than the brood that dies. Nothing that the player does to a frame or a cell changes it at once. The total for three weeks ahead is only tested.
+- **Swarms.** The urge to swarm has 12 steps, and rises by at most one a day. It rises only from April to July, when the colony is both crowded (more than 2 workers to 3 built cells) and short of laying room (fewer warm, empty cells than the month's daily eggs). Any other day takes it a step back. There's a warning at every step, there are queen cells from the 6th on, and a swarm leaves only after the 12th. Nothing that the bees or the player do makes it due sooner than the warning said.
+- **The clock** is set to slow when queen cells join the swarm warning, and when the advice begins to warn of hunger or of food out of reach, whether the bees or the player caused it. It isn't slowed again when one of those two warnings about food turns into the other. It's paused whenever 31 March comes. Judging when hunger threatens, timing the days, and that the game stays paused until Space or n are only tested.
+- **The journal** has each day of the game once, in its own year, and each cell of honey that's harvested and not put back is counted once, in the year when it was taken, as is each cell of syrup that's poured. A year's record is kept as it stood when 31 March ended, and nothing changes or loses it, short of a replay or quitting. Turning to another year changes only the page. Each day's other figures, and that no day passes while the journal is open, are only tested.
 - **Frames.** Adding or moving a frame changes no cell. A harvest is refused just when the frame has brood or a queen cell, or is the last one, and otherwise gives exactly that frame's ripe honey. None of the three changes the urge to swarm, the workers, the loose food or the feeder.
-- **Putting back.** A harvest and then u leave the hive and the journal exactly as they were. The latest frame is kept just as it hung, until another harvest, a replay or u, so it goes back at most once. It gets the number that it had, and no other cell changes. Its ripe honey comes off Harvested and off the journal's count for the day when it was taken, and the rest of the journal stays the same. The nest stays with its frame, or returns to a middle frame that was taken that day. u is refused just when no frame is kept, the year of its harvest has ended or the hive has 10 frames, and then it leaves the hive and the journal alone. The cursor, the notices and the H are only tested.
+- **Putting back.** A harvest and then u leave the hive and the journal exactly as they were. Only the latest frame is kept, and it goes back at most once. u is refused just when no frame is kept, the year of its harvest has ended or the hive has 10 frames, and then it leaves the hive and the journal alone.
+- **A frame that's put back** has the cells and the number that it left with, and no other cell changes. Its ripe honey comes off Harvested and off the journal's count for the day when it was taken, and the rest of the journal stays the same. If it was the nest's middle frame and no day has passed, the nest returns to it. Otherwise the nest stays with the frame that it's on.
 - **Scraping** empties just the one cell, and never takes worker brood. It adds one cell to the harvest if that was ripe honey, and otherwise none. It changes the urge only by cutting out the last queen cell.
-- **Honey.** Each day, the honey and nectar change by exactly what was gathered, less what was eaten, made into wax or turned away. What's gathered is what the foragers can bring home in that day's weather. What's eaten, with any syrup, is never more than the day's meals, and wax is paid for just the cells that were built. Only loose nectar is turned away, and only when no cell outside the heart of the nest is empty.
+- **Honey.** Each day, the honey and nectar change by exactly what was gathered, less what was eaten, made into wax or turned away. What's gathered is what the foragers can bring home in that day's weather. What's eaten, with any syrup, is never more than the day's meals, and wax is paid for just the cells that were built. Only loose nectar is turned away, and only if no cell outside the heart of the nest is empty when the bees come to store it.
 - **Pouring** adds 5 cells to the feeder, or as many as fit in its 20, and changes no cell. It's refused just when the feeder is full or the colony is dead.
 - **Syrup.** Each day, the syrup in the feeder, in the comb and loose falls by exactly what's eaten, so none becomes honey or wax. Otherwise it leaves only with a harvested frame or a scraped cell, and adds nothing to the harvest. A frame that's put back brings its own syrup with it. No worker starves while there's syrup in the feeder. The bees store at most 3 cells a day, only at 11°C or more, and never in the heart of the nest. In a meal, they eat loose nectar before syrup, open no honey while there's syrup loose or in the comb within reach, and open the feeder last. That they store it on every mild day, and which cells they fill or open, are only tested.
-
-The cause of unfed larvae and the lack of room for nectar are proved for the moment when they arise. They're also proved for the evening, unless a swarm has since left, or queen cells have been torn down to leave room.
 
 ## What's only tested
 The screen and its keys, including that a key acts on the frame or cell under the cursor; the weather and the flowers; the workers' jobs; the journal's charts and summary; and the advice. The warm cells are compared with two pictures and with a plain model that shares no code with the program, and meals with a model that eats one load at a time.
