@@ -18,7 +18,7 @@ Each case below was seen in the built program. Start it with the seed that's giv
 ### For the owner to decide
 - **The advice to move a frame can go round in a circle.** When the stores are low and spread over too many frames, each move pushes another frame out of reach, and "Move that frame … or they'll starve" stays. In the case below one f ends it, but NOTES.md has this warning never say to feed. A player who followed all advice for three years met it on 11 of 200 seeds, though nobody starved. Should it say to feed when moving can't help? With seed 40, type the keys below, where N is ten presses of n. Then, on 15 April of year 2, every `1]]` brings the same advice.
 
-      Nn1annnnnnnnn5aNNnnnnnnnn2aNNNNnnnnnnn6ann3annnnnnnn1hnnnn3annnnn1hnnnnnnnn1hNnnnn1hnnnnnnn1ann1hnnnnn6hNnnn1aNNNn6hNNNNNNNNNNNNNNnnnnn1]]NNnnnnjNnnnnn
+      Nn1annnnnnnnn5aNNnnnnnnnn2aNNNNnnnnnnn6ann3annnnnnnn1hnnnn3annnnn1hnnnnnnnn1hNnnnnn1hnnnnnnn1ann1hnnnnn6hNnnn1aNNNn6hNNNNNNNNNNNNNNnnnnn1]]NNnnnnjNnnnnn
 
 - **The clock doesn't slow when one warning about food turns into the other.** Press `1h3a` on 1 December. On 26 January, frame 5 is out of reach. Press `++5h` and Space: the advice is now "The colony is hungry", and the clock is still fast.
 - **A slip of h can still lose a frame for good,** in three ways that NOTES.md allows. `1hh` on 1 December takes two frames, since the cursor lands on the next one, and u can't bring back the first, with its 55 cells. `1hn` on 31 March ends the year, so u is refused (the open question in NOTES.md). In a hive of 10, `1ha` leaves no room, and making room replaces the kept frame.
