@@ -29,3 +29,34 @@ Each case below was seen in the built program. Start it with the seed that's giv
 - In the built program, on a terminal: the ticket's hungry spring and dead hive, h and u twice, u after a refused harvest, a full hive, the year's end and replays. Also the lowest and highest seeds, bad seeds, no terminal, windows of 40 by 10 and 500 by 200, pasted text, Alt and non-ASCII keys, a held arrow, and stopping the process for five seconds.
 - In tests that aren't committed: 600 games of random play with every action on the hive, 308,352 days in all. Nobody starved or swarmed without a warning, and no notice was too long for its line.
 - Following the advice for a year on seeds 1 to 700. None swarmed. Workers starved on 7 seeds without feeding, and on none with it.
+
+## 8 January 2027, at bec7646
+This second review looked mostly at whether the advice is true, and at what comes of following it. There are three bugs. The first costs the player brood, and the others are false messages. I found no panic. The code hasn't changed since the review above, so its findings stand.
+
+Each case was seen in the built program, started and stepped as above.
+
+### Bugs
+1. **The advice says to harvest the frame that holds all of the hive's pollen, and larvae die of it.**
+   - Input: with seed 7, press `1a` on 1 April. On 15 March the advice is "Frame 1 is heavy with ripe honey, and the bees can spare it." Press `1h`, as it says.
+   - Right answer: it doesn't call that frame spare. The frame has the last 10 cells of pollen, there are larvae to feed, and it's too cold to fly. The game's own advice elsewhere is "In the cold, keep a frame with pollen on it beside the brood". After `1]` in place of `1h`, no more larvae die, and there are 80 cells of brood on 31 March.
+   - What it did: the advice turns at once to "There's no pollen to feed larvae, so the queen has stopped laying." By 31 March, 27 more larvae have died, and 8 cells of brood are left. It still says to harvest that frame after `1]`.
+   - It's common: after `1a` on 1 April, it offers the last pollen in the first year on 12 of seeds 1 to 25. With seed 3 on 16 March, the harvest kills 5 larvae, and doing nothing kills none. With seed 24 on 31 July, 42 die in place of 21.
+2. **When there are too few workers for the queen to lay, the advice never says so, and then blames things that the colony had.**
+   - Input: with seed 1, press `1h` on 31 October. On 15 April of year 2, with 5 workers left, press f four times. Run on to 26 May, when the colony dies.
+   - Right answer: it says that there are too few workers to raise brood. By NOTES.md, that's all that stops the queen here. Every day she has 30 or more cells of pollen, about 19 of syrup, and a Laying room of 3 or more.
+   - What it did: no egg is laid in those 41 days, and there's no warning. All through May it says "The queen is at her busiest". At the end it explains the death by "To replace them, a colony needs pollen, honey and warm, empty cells."
+3. **Cutting out the last queen cell says that the bees need room when they don't.**
+   - Input: with seed 64, leave the hive alone until 5 August. Press x, down, x, left, x.
+   - Right answer: it says that the last one is gone, and no more. The colony isn't crowded (184 workers, Standing room 186) or short of cells (Laying room 22, for 4 eggs a day), and there's no swarm to delay.
+   - What it did: "It buys a few days, but they still need room", just above "it's too late in the year for them to leave". Before the cuts, the cell's description says "Cut them all out with x to delay a swarm."
+
+### For the owner to decide
+- **Should pollen that's running out, or out of reach, have a warning as honey does?** Pollen out of reach is mentioned only once larvae have died. I had a player add, harvest, feed and move honey as advised for four years. On 52 of 200 seeds, a March day killed 10 or more larvae with no warning the day before. In bug 1's game with seed 7, doing nothing after `1a` loses 73 larvae by 31 March.
+- **The advice to harvest can leave a hive too small for its winter's need.** With seed 1, it asks for `1h` on 10 June and `4h` on 17 June. That leaves 168 cells, and October's need is 175. On 1 October it says that the stores are 97 cells short, and to feed. With f each day, the feeder is full by 10 October, the queen has no room, and they're still 52 short. Nobody starves if the player goes on feeding as told.
+- **The advice to harvest counts honey that's out of reach.** So in a wide hive, "the bees can spare it" can turn straight into "Move that frame … or they'll starve". A player who hung each new frame in the middle of the brood met that on 4 of 200 seeds in four years.
+- **With 16 colors, the miniature frames can't tell brood from room or stores.** Under `TERM=xterm` or `TERM=linux`, with COLORTERM empty, capped brood and warm, empty cells are the same red, larvae and syrup the same blue, and nectar and honey the same yellow. With NO_COLOR, every miniature looks the same. The close-up still has its marks, and README.md says only that the game "looks best" with 256.
+
+### What I tried
+- In the built program, on a terminal: 32 control keys, function keys and terminal replies, none of which changed the screen; Ctrl-Z and `fg`; Ctrl-C; and six settings of color and locale. No days passed or were made up after three seconds in the journal, the guide, a pause or a small window. An arrow whose bytes come 0.1 s apart is read as Escape and `[`, and so moves a frame, but at 0.04 s it doesn't.
+- In a caller that isn't committed: nine kinds of player on seeds 1 to 200, for up to four years each, which is 2.3 million days. Each day's advice was compared with the hive, and advised harvests were played out both ways.
+- In those games, the total for three weeks ahead, which is only tested, was always exact unless brood died, workers starved or a swarm left. The journal's summary fitted the screen after every swarm, even with three in a year.
