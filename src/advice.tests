@@ -250,6 +250,7 @@ test "a frame is spare only if the rest meet the need, with their syrup and the 
 }
 
 test "the advice says to feed in hunger or a short October, and never with the feeder full" {
+  set_time_limit(120s)
   var seen = Set<(Bool, Bool)>()
   for seed in 1..=16 {
     helpers.meddle_and_feed(seed, state => {

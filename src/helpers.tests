@@ -51,7 +51,7 @@ pub fn meddle_and_feed(seed: Int, watch: fn(App)) {
   play_at_random(seed, meddling_and_feeding, watch)
 }
 
-fn play_at_random(seed: Int, actions: [Action], watch: fn(App)) {
+pub fn play_at_random(seed: Int, actions: [Action], watch: fn(App)) {
   var state = App.new(u32(seed)), rng = random.new(seed)
   while state.hive.day < 730 and not state.hive.is_dead() {
     for _ in 0..rng.below(if seed % 2 == 1 { 3 } else { 40 }) {

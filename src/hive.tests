@@ -383,6 +383,18 @@ test "a hive that's never fed is cell for cell as it always was" {
   expect meddled_with == 3_780_754_517
 }
 
+// If this hash changes, so has the game that a seed and its keys give.
+test "a hive that's fed and has frames put back is cell for cell as it always was" {
+  var hash: u32 = 0
+  for seed in 1..=6 {
+    helpers.play_at_random(seed, helpers.meddling_and_feeding + [:put_back], state => {
+      hash = state.hive.fingerprint(hash)
+    })
+  }
+
+  expect hash == 2_817_476_877
+}
+
 test "a pour tops up a feeder that has less room than five cells" {
   (level, poured) = each((15, 5), (16, 4), (19, 1))
   var hive = Hive { ..Hive.new(1), pantry: Pantry { feeder: level } }
