@@ -1,6 +1,6 @@
 import random
 import extra/tui { Run }
-import ./calendar
+import ./calendar { Month }
 import ./cell { Kind }
 import ./helpers
 import ./meadow { Flower }
@@ -937,4 +937,30 @@ test "the guide tells of u, under h" {
     "    u        put back last harvested frame  ?        this page",
     "    x        scrape out one cell            q        quit",
   ]
+}
+
+fn Game.advice(edit self) -> Text {
+  @screen().lines()[21..23].map(line => line.trim()).join("\n")
+}
+
+fn usual_lines(month: Month) -> Text { advice.Advice.seasonal(month).text() }
+
+test "the frame with all of the pollen isn't called spare" {
+  (seed, date, month, pollen) =
+    each((7, "15 March", Month.march, 10), (24, "31 July", Month.july, 8))
+  var game = Game.new(u32(seed))
+  _ = game.press("1a")
+  game.step_to_date(date)
+  expect game.state.hive.comb.frame(0).count(held => held is :pollen) == pollen
+  expect game.figure("Pollen") == pollen and game.advice() == usual_lines(month)
+
+  _ = game.press("1]")
+  expect game.advice() == usual_lines(month)
+}
+
+test "a frame with a little of the pollen is still called spare" {
+  var game = Game.new(1)
+  game.step_to_date("10 June")
+  expect game.state.hive.comb.frame(0).count(held => held is :pollen) == 7
+  expect game.figure("Pollen") == 27 and game.advice().starts_with("Frame 1 is heavy")
 }
