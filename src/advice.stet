@@ -111,6 +111,16 @@ fn spare_frame(hive: Hive) -> Size? {
   none
 }
 
+// Nothing calls this. It states what comes of following the advice to harvest, for the prover.
+pub fn advised_harvest_is_safe(before: Hive) -> Bool {
+  claim result
+
+  :ripe(frame) = most_urgent(before) else return true
+  var after = copy before
+  _ = after.harvest(frame) catch _ { return false }
+  2 * after.comb.count(:pollen) >= before.comb.count(:pollen) and not dangers(after).hunger
+}
+
 // Returns two lines, which fit the screen.
 pub fn Advice.text(self) -> Text {
   match self {
