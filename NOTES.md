@@ -19,6 +19,7 @@
 13. If I never press f, the hive is cell for cell as it was before there was a feeder.
 14. A harvest and then u, with nothing between them, leave the hive and the journal exactly as they were.
 15. A frame goes back at most once, with just the cells that it left with, and no other cell changes.
+16. Harvesting a frame that the advice calls spare leaves at least half of the pollen, and no warning of hunger or of food out of reach.
 
 ## Other rules
 - The year runs from 1 April to 31 March, and ends when that day does.
@@ -33,6 +34,7 @@
 - A summer worker nurses for 10 days, builds for 9 and forages for 21. Workers age more slowly from October to April.
 - Foundation is built only from nectar that's left over from that day's foraging.
 - The advice asks for a new frame only on a day with nectar to gather, and with less than half a frame of foundation waiting.
+- The advice offers the first frame from the left that can be spared. That's never one with more than half of the hive's cells of pollen, or one whose harvest would at once bring a warning about food, though h still takes those.
 - Nectar ripens into honey in 4 days. The Honey figure on the screen counts both, but a harvest counts only ripe honey. It takes the frame away, comb and all, so its nectar, pollen and syrup go too, and its notice says how many cells of each.
 - On the hive's page, u puts back the frame that was last harvested, with its cells as they were, so its nectar is no riper. It passes no day, and works in a dead hive too. Its notice gives the frame's cells of ripe honey.
 - A frame that's put back gets the number that it had, the frames from there on move one to the right, and the cursor goes to it. The nest stays with the frame that it's on, unless its middle frame was the one taken and no day has passed. Then it returns to that frame.

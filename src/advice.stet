@@ -32,21 +32,14 @@ pub fn most_urgent(hive: Hive) -> Advice {
     return if hive.today.starved > 0 { :starved } else { :dwindled }
   }
 
-  // The nest may move before their next meal.
-  for nest in [hive.nest, hive.nest.moved(hive.comb)] {
-    if stranded_frame(hive, nest) is some(frame) { return :honey_out_of_reach(frame) }
-  }
-
-  can_feed = not hive.is_feeder_full()
-  days_fed = hive.days_fed_by(hive.stores())
-  if days_fed < hungry_days { return :hungry(days_fed, can_feed) }
+  if food_warning(hive) is some(warning) { return warning }
   if exposed_frame(hive) is some(frame) { return :brood_exposed(frame) }
   if hive.days_until_queen > 0 { return :swarmed(hive.days_until_queen) }
   if hive.has_cause_to_swarm() { return :crowded(remedy(hive)) }
   if month.eggs > 0 and hive.comb.count(:pollen) == 0 { return :no_pollen }
   if hive.today.unfed > 0 { return :larvae_unfed }
   if month is :october and hive.surplus() < 0 {
-    return :short_for_winter(-hive.surplus(), can_feed)
+    return :short_for_winter(-hive.surplus(), not hive.is_feeder_full())
   }
 
   if spare_frame(hive) is some(frame) { return :ripe(frame) }
@@ -56,6 +49,16 @@ pub fn most_urgent(hive: Hive) -> Advice {
 
   if hive.today.turned_away > 0 { return :no_room_for_nectar(remedy(hive)) }
   :seasonal(month)
+}
+
+fn food_warning(hive: Hive) -> Advice? {
+  // The nest may move before their next meal.
+  for nest in [hive.nest, hive.nest.moved(hive.comb)] {
+    if stranded_frame(hive, nest) is some(frame) { return :honey_out_of_reach(frame) }
+  }
+
+  days_fed = hive.days_fed_by(hive.stores())
+  if days_fed < hungry_days { :hungry(days_fed, not hive.is_feeder_full()) } else { none }
 }
 
 // Until it's built, a new frame in the nest only takes warm cells from the queen.
@@ -105,7 +108,10 @@ fn spare_frame(hive: Hive) -> Size? {
     var after = copy hive
     honey = after.harvest(frame).honey() catch _ { continue }
     is_surplus = hive.comb.frame(frame).count(cell => cell.is_sweet_or_syrup()) <= surplus
-    if 3 * honey >= 2 * frame_size and is_surplus and not after.is_crowded() { return frame }
+    if 3 * honey < 2 * frame_size or not is_surplus or after.is_crowded() { continue }
+
+    keeps_pollen = 2 * after.comb.count(:pollen) >= hive.comb.count(:pollen)
+    if keeps_pollen and food_warning(after) is none { return frame }
   }
 
   none

@@ -1,4 +1,5 @@
 import random
+import ./cell { Kind }
 import ./helpers
 
 fn asks_for_frame(advice: Advice) -> Bool { advice.text().contains("Add a frame") }
@@ -296,4 +297,47 @@ test "a large colony can be hungry with a full feeder, and then isn't told to fe
   }
 
   expect dangers(colony).hunger and not most_urgent(colony).text().lower_ascii().contains("feed")
+}
+
+// Passes a day in a hive that gets the frames that it needs, and is never harvested.
+fn pass_day_with_room(edit colony: Hive) {
+  advice = most_urgent(colony)
+  if asks_for_frame(advice) { follow(edit colony, advice) }
+  colony.pass_day()
+}
+
+// Scrapes out all but `kept` of this frame's cells of that kind.
+fn thin_out(edit colony: Hive, frame: Size, kind: Kind, kept: Size = 0) {
+  places = List.filled_by(56, at => 56 * frame + at)
+  for at, place in places.filter(place => colony.comb.cells[place].kind() == kind) {
+    if at >= kept { _ = colony.scrape(place) }
+  }
+}
+
+// The nest's middle is on the sixth of ten frames, and all but the three nearest are heavy.
+fn rich_hive_in_december() -> Hive {
+  var colony = Hive.new(1)
+  while colony.day < 244 { pass_day_with_room(edit colony) }
+  expect colony.nest.frame == 5 and most_urgent(colony) == :ripe(0)
+  colony
+}
+
+test "a frame with half of the pollen is spare, and with more, the next one is offered" {
+  (pollen, spare) = each((2, 0), (3, 1))
+  var colony = rich_hive_in_december()
+  thin_out(edit colony, 0, :pollen, kept: pollen)
+  thin_out(edit colony, 1, :pollen, kept: 2)
+  for frame in 2..10 { thin_out(edit colony, frame, :pollen) }
+  expect colony.comb.count(:pollen) == pollen + 2 and most_urgent(colony) == :ripe(spare)
+  expect colony.harvest(0) succeeds
+}
+
+test "the only honey in reach isn't spare, and a frame that's further out is offered" {
+  var colony = rich_hive_in_december()
+  for frame in 0..2 { thin_out(edit colony, frame, :honey, kept: 30) }
+  for frame in [2, 4, 5, 7] { thin_out(edit colony, frame, :honey) }
+  expect most_urgent(colony) == :ripe(3)
+
+  thin_out(edit colony, 6, :honey)
+  expect most_urgent(colony) == :ripe(8)
 }
