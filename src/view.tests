@@ -964,3 +964,45 @@ test "a frame with a little of the pollen is still called spare" {
   expect game.state.hive.comb.frame(0).count(held => held is :pollen) == 7
   expect game.figure("Pollen") == 27 and game.advice().starts_with("Frame 1 is heavy")
 }
+
+// Steps to this date, and presses these keys on it.
+fn Game.press_on(edit self, date: Str, keys: Str) {
+  @step_to_date(date)
+  _ = @press(keys)
+}
+
+fn Game.food_by_frame(self) -> List<Size> {
+  @state.hive.comb.cells.chunks(56).map(cells => cells.count(held => held.is_sweet_or_syrup()))
+}
+
+test "once no move would bring more food in reach, the advice says to feed" {
+  keys = "Nn1annnnnnnnn5aNNnnnnnnnn2aNNNNnnnnnnn6ann3annnnnnnn1hnnnn3annnnn1hnnnnnnnn1hN"
+    + "nnnnn1hnnnnnnn1ann1hnnnnn6hNnnn1aNNNn6hNNNNNNNNNNNNNNnnnnn1]]NNnnnnnjNnnnnn"
+  var game = Game.new(40)
+  expect game.press(" " + keys.replace("N", "n".repeat(10))).contains("15 April, year 2")
+  expect game.state.hive.nest.frame == 3 and game.food_by_frame() == [4, 3, 11, 0, 0, 6]
+  expect_all(game.advice(), ["reach frame 1.", "Move that frame"])
+
+  _ = game.press("1]]")
+  expect game.food_by_frame() == [3, 11, 4, 0, 0, 6]
+  expect_all(game.advice(), ["The food in reach is low", "Feed with f"])
+
+  _ = game.press("f")
+  expect game.advice() == usual_lines(:april)
+}
+
+test "the advice doesn't say to move a frame that would push a fuller one out of reach" {
+  var game = Game.new(1)
+  game.press_on("1 March", "4]1h2a")
+  game.step_to_date("30 March")
+  expect game.state.hive.nest.frame == 1 and game.food_by_frame() == [1, 0, 0, 12, 6]
+  expect_all(game.advice(), ["The food in reach is low", "Feed with f"])
+}
+
+test "the advice still says to move a full frame that's out of reach" {
+  var game = Game.new(1)
+  game.press_on("1 December", "1h3a")
+  game.step_to_date("26 January")
+  expect game.food_by_frame()[4] == 54
+  expect_all(game.advice(), ["reach frame 5.", "Move that frame"])
+}
