@@ -341,3 +341,83 @@ test "the only honey in reach isn't spare, and a frame that's further out is off
   thin_out(edit colony, 6, :honey)
   expect most_urgent(colony) == :ripe(8)
 }
+
+// Calls `watch` with a hive for each day of a year. It has only a few cells of food on each frame,
+// and its frames have been shuffled.
+fn scatter_food(seed: Int, watch: fn(Hive) fails hive.Refusal) {
+  var colony = Hive.new(u32(seed)), rng = random.new(seed)
+  for _ in 0..365 {
+    colony.pass_day()
+    var scattered = copy colony
+    for frame in 0..5 {
+      for kind in [Kind.honey, Kind.nectar] { thin_out(edit scattered, frame, kind, rng.below(8)) }
+    }
+
+    for _ in 0..rng.below(6) { scattered.add_frame(rng.below(6)) }
+    for _ in 0..8 {
+      scattered.swap_frames(rng.below(scattered.comb.frame_count() - 1))
+    }
+
+    watch(scattered)
+  }
+}
+
+// The cells of food on this frame, and on `span` frames to each side of it.
+fn food_around(colony: Hive, frame: Size, span: Size) -> Size {
+  cells = colony.comb.cells.first_items(56 * (frame + span + 1))[56 * max(frame - span, 0)..]
+  cells.count(held => held is :honey | :nectar(_) | :syrup)
+}
+
+// Moves this frame a step at a time, until it's beside the nest's middle frame.
+fn with_frame_moved_in(take colony: Hive, frame: Size) -> Hive {
+  middle = colony.nest.frame
+  for left in frame..middle - 1 { colony.swap_frames(left) }
+  for left in reverse middle + 1..frame { colony.swap_frames(left) }
+  colony
+}
+
+// The nest's middle frame if it's already cut off from food that it needs, or else tomorrow's.
+fn middle_at_risk(colony: Hive) -> Size {
+  food = food_around(colony, colony.nest.frame, 2) + colony.pantry.feeder
+  if food < colony.stores() and colony.days_fed_by(food) < 8 { return colony.nest.frame }
+
+  var tomorrow = copy colony
+  tomorrow.pass_day()
+  tomorrow.nest.frame
+}
+
+// This tries each move, and counts the food that's then in reach.
+fn helpful_moves(colony: Hive) -> List<Size> {
+  middle = middle_at_risk(colony)
+  List.filled_by(colony.comb.frame_count(), frame => Size(frame)).filter(frame => {
+    food_around(with_frame_moved_in(colony, frame), middle, 2) > food_around(colony, middle, 2)
+  })
+}
+
+test "each advised move is the fullest that helps, and when none would, the advice is to feed" {
+  var moves = 0, feedings = 0
+  scatter_food(each(1..=4), scattered => {
+    var colony = copy scattered, tried = List<comb.Comb>()
+    while most_urgent(colony) is :honey_out_of_reach(frame) {
+      helpful = helpful_moves(colony)
+      expect helpful.has(frame) and not tried.has(colony.comb)
+      expect helpful.all(other => food_around(colony, other, 0) <= food_around(colony, frame, 0))
+      tried.push(colony.comb)
+      colony = with_frame_moved_in(colony, frame)
+      moves += 1
+    }
+
+    if dangers(colony).hunger {
+      expect says_to_feed(most_urgent(colony))
+      if most_urgent(colony) is not :hungry(_, _) {
+        expect helpful_moves(colony).is_empty()
+        feedings += 1
+      }
+    } else {
+      colony.pass_day()
+      expect colony.today.starved == 0
+    }
+  })
+
+  expect moves > 0 and feedings > 0
+}
