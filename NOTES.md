@@ -20,6 +20,7 @@
 14. A harvest and then u, with nothing between them, leave the hive and the journal exactly as they were.
 15. A frame goes back at most once, with just the cells that it left with, and no other cell changes.
 16. Harvesting a frame that the advice calls spare leaves at least half of the pollen, and no warning of hunger or of food out of reach.
+17. Each advised move of a frame of food puts more food in reach, and nobody starves without a warning.
 
 ## Other rules
 - The year runs from 1 April to 31 March, and ends when that day does.
@@ -48,7 +49,7 @@
 - Syrup in the comb or the feeder counts as honey does for the queen's laying, for the month's need, and for the warnings of hunger and of food out of reach. So the advice to harvest counts it too, less any that would go with the frame.
 - Scraping syrup adds nothing to the harvest. The Honey figure and the journal's Honey chart leave syrup out, and the hive's page always shows the cells in the comb and in the feeder.
 - The advice about hunger says to feed. In October, if the stores are below the need, the advice says by how many cells, and to feed, which is just more urgent than a harvest. No advice says to feed while the feeder is full, though October's still gives the shortfall.
-- The warning of food out of reach says to move the frame, and not to feed.
+- The warning of food out of reach says to move a frame only if hanging it beside the nest's middle frame, on its own side, would put more cells of food in reach. It names the fullest such frame, or the leftmost of a tie. If there's none, it says that the food in reach is low, and to feed. Either way it slows the clock.
 - Bees don't fly in rain or below 11°C. Below 11°C they reach food only within two frames of the nest's middle. Each frame adds to the cost of heating.
 - Bad weather alone may starve a well-kept colony that isn't fed, so long as the warning of hunger comes first. Wet spells have no limit.
 - The colony is crowded with more than 2 workers to 3 built cells. It's short of laying room with fewer warm, empty cells than a day's eggs for that month. They're counted after the queen lays, which is the number that the player sees.

@@ -1,8 +1,8 @@
 // What an old hand would say about the hive today.
 import ./calendar { Month }
-import ./comb { Spot, frame_size, max_frames }
+import ./comb { Comb, Spot, frame_size, max_frames }
 import ./hive { Hive }
-import ./nest { Nest }
+import ./nest { Nest, cluster_reach }
 
 const hungry_days = 8         // The colony is hungry if its stores wouldn't last this long.
 const cold_snap_celsius = 14  // Below this usual temperature, any day may be too cold to fly.
@@ -11,6 +11,7 @@ pub type Advice =
   | starved
   | dwindled
   | honey_out_of_reach(frame: Size)
+  | low_in_reach(can_feed: Bool)
   | hungry(days: Size, can_feed: Bool)
   | brood_exposed(frame: Size)
   | crowded(Remedy)
@@ -52,13 +53,17 @@ pub fn most_urgent(hive: Hive) -> Advice {
 }
 
 fn food_warning(hive: Hive) -> Advice? {
+  can_feed = not hive.is_feeder_full()
+
   // The nest may move before their next meal.
   for nest in [hive.nest, hive.nest.moved(hive.comb)] {
-    if stranded_frame(hive, nest) is some(frame) { return :honey_out_of_reach(frame) }
+    if not is_cut_off(hive, nest) { continue }
+    frame = frame_to_move(hive.comb, nest) else return :low_in_reach(can_feed)
+    return :honey_out_of_reach(frame)
   }
 
   days_fed = hive.days_fed_by(hive.stores())
-  if days_fed < hungry_days { :hungry(days_fed, not hive.is_feeder_full()) } else { none }
+  if days_fed < hungry_days { :hungry(days_fed, can_feed) } else { none }
 }
 
 // Until it's built, a new frame in the nest only takes warm cells from the queen.
@@ -74,23 +79,37 @@ pub data Dangers { swarm: Bool, hunger: Bool }
 pub fn dangers(hive: Hive) -> Dangers {
   Dangers {
     swarm: hive.swarm_warning() is some(warning) and warning.has_queen_cells,
-    hunger: most_urgent(hive) is :honey_out_of_reach(_) | :hungry(_, _),
+    hunger: most_urgent(hive) is :honey_out_of_reach(_) | :low_in_reach(_) | :hungry(_, _),
   }
 }
 
-// Returns the fullest frame that's out of this nest's reach, if the bees will soon need it.
-fn stranded_frame(hive: Hive, nest: Nest) -> Size? {
+// Whether there's food out of this nest's reach that the bees will soon need.
+fn is_cut_off(hive: Hive, nest: Nest) -> Bool {
   celsius = min(calendar.usual_celsius(hive.day), calendar.usual_celsius(hive.day + hungry_days))
-  if celsius >= cold_snap_celsius { return none }
+  if celsius >= cold_snap_celsius { return false }
 
-  var in_reach: Int = hive.pantry.feeder, stranded = Map<Size, Int>()
-  for place, cell in hive.comb.cells {
-    if not cell.is_sweet_or_syrup() { continue }
-    if nest.is_in_reach(place) { in_reach += 1 } else { stranded.increment(Spot.of(place).frame) }
-  }
+  stranded = far_frames(hive.comb, nest).sum(frame => food_on(hive.comb, frame))
+  stranded > 0 and hive.days_fed_by(hive.stores() - stranded) < hungry_days
+}
 
-  if hive.days_fed_by(in_reach) >= hungry_days { return none }
-  stranded.entry_list().max_by(entry => entry.value)?.key
+// Returns the fullest frame that would put more food in reach if it hung beside the nest's middle.
+// That pushes out the last frame in reach on its side.
+fn frame_to_move(comb: Comb, nest: Nest) -> Size? {
+  helpful = far_frames(comb, nest).filter(frame => {
+    pushed_out = nest.frame + (frame - nest.frame).sign() * cluster_reach
+    food_on(comb, frame) > food_on(comb, pushed_out)
+  })
+
+  helpful.max_by(frame => food_on(comb, frame))
+}
+
+fn far_frames(comb: Comb, nest: Nest) -> List<Size> {
+  frames = List.filled_by(comb.frame_count(), frame => Size(frame))
+  frames.filter(frame => not nest.is_in_reach(frame * frame_size))
+}
+
+fn food_on(comb: Comb, frame: Size) -> Size {
+  comb.frame(frame).count(cell => cell.is_sweet_or_syrup())
 }
 
 fn exposed_frame(hive: Hive) -> Size? {
@@ -107,7 +126,7 @@ fn spare_frame(hive: Hive) -> Size? {
   for frame in 0..hive.comb.frame_count() {
     var after = copy hive
     honey = after.harvest(frame).honey() catch _ { continue }
-    is_surplus = hive.comb.frame(frame).count(cell => cell.is_sweet_or_syrup()) <= surplus
+    is_surplus = food_on(hive.comb, frame) <= surplus
     if 3 * honey < 2 * frame_size or not is_surplus or after.is_crowded() { continue }
 
     keeps_pollen = 2 * after.comb.count(:pollen) >= hive.comb.count(:pollen)
@@ -141,6 +160,10 @@ pub fn Advice.text(self) -> Text {
     :honey_out_of_reach(frame) => """
       In the cold, the bees can't leave their cluster to reach frame {frame + 1}.
       Move that frame next to the nest with [ or ], or they'll starve.
+      """
+    :low_in_reach(can_feed) => """
+      The food in reach is low, and in the cold the bees can't leave their cluster.
+      {on_reach(can_feed)}
       """
     :hungry(0, true) => """
       The honey is all but gone. Unless nectar comes in each day, larvae and workers
@@ -193,6 +216,11 @@ pub fn Advice.text(self) -> Text {
 table on_hunger(can_feed: Bool) -> Str {
   true  => "Feed with f to tide it over, and don't take any more honey."
   false => "It depends on the flowers and the weather now, so don't take any more."
+}
+
+table on_reach(can_feed: Bool) -> Str {
+  true  => "Feed with f. They can get to the feeder in any weather."
+  false => "They have all the syrup that they can take for now, so don't take any honey."
 }
 
 table on_winter(can_feed: Bool) -> Str {

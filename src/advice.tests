@@ -109,6 +109,7 @@ test "all advice fits on two lines" {
   on_food = [false, true].flat_map(can_feed => [
     Advice.hungry(0, can_feed),
     :hungry(7, can_feed),
+    :low_in_reach(can_feed),
     :short_for_winter(175, can_feed),
   ])
   for advice in others + on_room + on_food + Month.all.map(month => Advice.seasonal(month)) {
@@ -261,7 +262,7 @@ test "the advice says to feed in hunger or a short October, and never with the f
         advice = most_urgent(colony)
         is_full = colony.pantry.feeder == 20
         is_short = advice is :short_for_winter(_, _)
-        wants_food = is_short or advice is :hungry(_, _)
+        wants_food = is_short or advice is :hungry(_, _) | :low_in_reach(_)
         expect says_to_feed(advice) == (wants_food and not is_full)
         if wants_food { seen.add((is_short, is_full)) }
 
@@ -420,4 +421,23 @@ test "each advised move is the fullest that helps, and when none would, the advi
   })
 
   expect moves > 0 and feedings > 0
+}
+
+test "the food in reach can be low with a full feeder, and then I'm not told to feed" {
+  var colony = Hive.new(1)
+  while colony.day < 375 { colony.pass_day() }
+  for frame in 0..5 {
+    thin_out(edit colony, frame, :nectar)
+    thin_out(edit colony, frame, :honey, kept: if frame < 2 { 1 } else { 0 })
+  }
+
+  // Moving the first frame in would only push out the second, which holds as much.
+  colony.add_frame(2)
+  for _ in 0..4 {
+    expect most_urgent(colony) == :low_in_reach(true)
+    _ = colony.feed()
+  }
+
+  expect most_urgent(colony) == :low_in_reach(false) and dangers(colony).hunger
+  expect not most_urgent(colony).text().lower_ascii().contains("feed")
 }

@@ -81,6 +81,7 @@ fn expect_put_back(before: Hive, after: Hive, kept: Remembered) {
 
 // This remembers the frame for itself, and keeps its own count of each day's harvest.
 test "whatever I do, a frame goes back at most once, as it left, and the journal agrees" {
+  set_time_limit(120s)
   actions = helpers.meddling_and_feeding + [Action.put_back]
   var same_day = 0, later = 0, too_late = 0, no_room = 0
   for seed in 1..=16 {

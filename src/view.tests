@@ -994,7 +994,10 @@ test "once no move would bring more food in reach, the advice says to feed" {
 test "the advice doesn't say to move a frame that would push a fuller one out of reach" {
   var game = Game.new(1)
   game.press_on("1 March", "4]1h2a")
+  game.press_on("29 March", "++")
+  expect game.state.speed == :fast
   game.step_to_date("30 March")
+  expect game.state.speed == :slow
   expect game.state.hive.nest.frame == 1 and game.food_by_frame() == [1, 0, 0, 12, 6]
   expect_all(game.advice(), ["The food in reach is low", "Feed with f"])
 }
