@@ -167,6 +167,27 @@ test "honey is pointed out before the nest moves out of reach of it" {
   expect advice == :honey_out_of_reach(0)
 }
 
+test "honey is pointed out even if it's tonight's new workers that tip the nest away from it" {
+  var colony = Hive.new(13)
+  while colony.day < 216 { colony.pass_day() }
+  for left in [0, 1] { colony.swap_frames(left) }
+  leave_honey_only_on(edit colony, 4)
+  advice = most_urgent(colony)
+  colony.pass_day()
+  expect colony.nest.frame == 1 and colony.today.starved == 9
+  expect advice == :honey_out_of_reach(4)
+}
+
+test "no move is advised if tonight's new workers will leave the nest where it is" {
+  var colony = Hive.new(8)
+  while colony.day < 215 { colony.pass_day() }
+  for left in [3, 2] { colony.swap_frames(left) }
+  leave_honey_only_on(edit colony, 0)
+  advice = most_urgent(colony)
+  colony.pass_day()
+  expect colony.nest.frame == 2 and advice == :seasonal(:november)
+}
+
 test "starvation is explained even if the nest is on its way to the honey" {
   var colony = Hive.new(11)
   leave_honey_only_on(edit colony, 4)
