@@ -56,7 +56,7 @@ fn food_warning(hive: Hive) -> Advice? {
   can_feed = not hive.is_feeder_full()
 
   // The nest may move before their next meal.
-  for nest in [hive.nest, hive.nest.moved(hive.comb)] {
+  for nest in [hive.nest, hive.nest_tomorrow()] {
     if not is_cut_off(hive, nest) { continue }
     frame = frame_to_move(hive.comb, nest) else return :low_in_reach(can_feed)
     return :honey_out_of_reach(frame)

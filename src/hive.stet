@@ -106,6 +106,9 @@ pub fn Hive.stores(self) -> Size {
 // The cells by which the stores exceed the month's need. It's negative if they fall short.
 pub fn Hive.surplus(self) -> Int { @stores() - calendar.honey_reserve(@day) }
 
+// Returns today's nest, in the place where it'll be for tomorrow's meals.
+pub fn Hive.nest_tomorrow(self) -> Nest { @nest.moved(@comb) }
+
 fn Hive.warm_places(self) -> List<Place> {
   claim result == @nest.outward(@comb).filter(place => @nest.warms(place))
 
@@ -194,6 +197,8 @@ pub fn Hive.pass_day(edit self) {
   claim if @today.swarmed > 0 { @days_until_queen == 18 }
   claim @days_until_queen == max(old @days_until_queen - 1, 0) or old @urge == 12
 
+  // The nest goes just where the warnings about food expected it to.
+  claim @nest.frame == (old self).nest_tomorrow().frame
   claim (@nest.frame - old @nest.frame).abs() <= 1
 
   // Nothing takes the place of brood or a queen cell, unless that has died or been torn down.
