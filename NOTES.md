@@ -50,6 +50,7 @@
 - Scraping syrup adds nothing to the harvest. The Honey figure and the journal's Honey chart leave syrup out, and the hive's page always shows the cells in the comb and in the feeder.
 - The advice about hunger says to feed. In October, if the stores are below the need, the advice says by how many cells, and to feed, which is just more urgent than a harvest. No advice says to feed while the feeder is full, though October's still gives the shortfall.
 - The warning of food out of reach says to move a frame only if hanging it beside the nest's middle frame, on its own side, would put more cells of food in reach. It names the fullest such frame, or the leftmost of a tie. If there's none, it says that the food in reach is low, and to feed. Either way it slows the clock.
+- That warning goes by today's nest if it's cut off from food that it needs, and otherwise by tomorrow's, so it comes before the nest moves away from a frame.
 - Bees don't fly in rain or below 11°C. Below 11°C they reach food only within two frames of the nest's middle. Each frame adds to the cost of heating.
 - Bad weather alone may starve a well-kept colony that isn't fed, so long as the warning of hunger comes first. Wet spells have no limit.
 - The colony is crowded with more than 2 workers to 3 built cells. It's short of laying room with fewer warm, empty cells than a day's eggs for that month. They're counted after the queen lays, which is the number that the player sees.

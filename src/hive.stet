@@ -107,7 +107,12 @@ pub fn Hive.stores(self) -> Size {
 pub fn Hive.surplus(self) -> Int { @stores() - calendar.honey_reserve(@day) }
 
 // Returns today's nest, in the place where it'll be for tomorrow's meals.
-pub fn Hive.nest_tomorrow(self) -> Nest { @nest.moved(@comb) }
+pub fn Hive.nest_tomorrow(self) -> Nest {
+  // Tonight's new workers leave their cells before the nest moves.
+  var dawn = copy @comb
+  _ = dawn.pass_night()
+  @nest.moved(dawn)
+}
 
 fn Hive.warm_places(self) -> List<Place> {
   claim result == @nest.outward(@comb).filter(place => @nest.warms(place))

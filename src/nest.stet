@@ -85,7 +85,7 @@ pub fn Nest.settled(self, comb: Comb, workers: Size, celsius: Int) -> Nest {
   nest
 }
 
-// Returns this nest, in the place where it'll be tomorrow.
+// Returns this nest, in the place that it moves to if it wakes to this comb.
 pub fn Nest.moved(self, comb: Comb) -> Nest { Nest { ..self, frame: @frame + @pull(comb) } }
 
 // Returns -1 or 1 if there's clearly more brood on that side than in the rest of the hive, or
