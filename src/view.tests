@@ -1009,3 +1009,22 @@ test "the advice still says to move a full frame that's out of reach" {
   expect game.food_by_frame()[4] == 54
   expect_all(game.advice(), ["reach frame 5.", "Move that frame"])
 }
+
+test "larvae that died for lack of honey are said to have, even once there's food again" {
+  var game = Game.new(1)
+  game.press_on("31 October", "1h")
+  game.step_to_date("28 March")
+  expect game.state.hive.today.unfed == 24 and game.figure("Honey") == 0
+
+  _ = game.press(each("f", "u"))
+  expect game.advice().starts_with("Larvae have died today, for lack of honey or syrup")
+  expect not game.advice().contains("nurses") and not game.advice().contains("pollen")
+}
+
+test "larvae that died with honey in reach are still said to have lacked nurses or pollen" {
+  var game = Game.new(7)
+  _ = game.press("1a")
+  game.step_to_date("17 March")
+  expect game.state.hive.today.unfed == 23
+  expect game.advice().contains("for lack of nurses or of pollen")
+}
