@@ -296,7 +296,7 @@ test "the advice says to feed in hunger or a short October, and never with the f
           expect not is_short
         }
 
-        while not colony.is_dead() and not colony.is_feeder_full() { _ = colony.feed() }
+        fill_feeder(edit colony)
       }
     })
   }
@@ -461,4 +461,40 @@ test "the food in reach can be low with a full feeder, and then I'm not told to 
 
   expect most_urgent(colony) == :low_in_reach(false) and dangers(colony).hunger
   expect not most_urgent(colony).text().lower_ascii().contains("feed")
+}
+
+fn fill_feeder(edit colony: Hive) {
+  while not colony.is_dead() and not colony.is_feeder_full() { _ = colony.feed() }
+}
+
+// Each day is played twice, with the feeder filled before it in one hive and after it in the other.
+test "dead larvae are blamed on honey alone just when food would have saved some" {
+  var seen = Set<(Bool, Bool)>()
+  scatter_food(each(1..=3), scattered => {
+    var late = copy scattered
+    for frame in 0..late.comb.frame_count() {
+      is_near = (frame - late.nest.frame).abs() <= 2
+      if late.day % 2 == 0 and is_near { thin_out(edit late, frame, :pollen) }
+      if late.day % 3 == 0 {
+        for kind in [Kind.honey, Kind.nectar] { thin_out(edit late, frame, kind) }
+      }
+    }
+
+    var in_time = copy late
+    fill_feeder(edit in_time)
+    in_time.pass_day()
+    late.pass_day()
+    fill_feeder(edit late)
+
+    text = most_urgent(late).text()
+    if text.starts_with("Larvae have died") {
+      food_saves_some = in_time.today.unfed < late.today.unfed
+      expect text.contains("honey") == food_saves_some
+      expect text.contains("nurses or of pollen") == not food_saves_some
+      seen.add((food_saves_some, in_time.today.unfed > 0))
+    }
+  })
+
+  // Each cause has come up alone, and both on one day.
+  expect seen == Set.of([(true, false), (false, true), (true, true)])
 }
