@@ -32,6 +32,7 @@
 - Stores are put away before the queen lays, but never in the heart of the nest. Nectar and pollen that find no other empty cell are lost.
 - The queen lays up to 9 eggs a day, by the month, and fewer if nurses are short. She lays none from November to January, or without both pollen and either honey or syrup.
 - A larva dies on any day when it lacks a nurse, pollen or honey. A fifth of the workers who go without honey die that day.
+- If any larva that had a nurse and pollen died today for lack of honey or syrup in reach, the advice about dead larvae gives that cause alone, even once there's food again. Otherwise it blames nurses or pollen.
 - A summer worker nurses for 10 days, builds for 9 and forages for 21. Workers age more slowly from October to April.
 - Foundation is built only from nectar that's left over from that day's foraging.
 - The advice asks for a new frame only on a day with nectar to gather, and with less than half a frame of foundation waiting.

@@ -17,6 +17,7 @@ pub type Advice =
   | crowded(Remedy)
   | swarmed(days_until_queen: Size)
   | no_pollen
+  | larvae_lacked_honey
   | larvae_unfed
   | short_for_winter(cells: Size, can_feed: Bool)
   | ripe(frame: Size)
@@ -38,6 +39,7 @@ pub fn most_urgent(hive: Hive) -> Advice {
   if hive.days_until_queen > 0 { return :swarmed(hive.days_until_queen) }
   if hive.has_cause_to_swarm() { return :crowded(remedy(hive)) }
   if month.eggs > 0 and hive.comb.count(:pollen) == 0 { return :no_pollen }
+  if hive.today.lacked_honey > 0 { return :larvae_lacked_honey }
   if hive.today.unfed > 0 { return :larvae_unfed }
   if month is :october and hive.surplus() < 0 {
     return :short_for_winter(-hive.surplus(), not hive.is_feeder_full())
@@ -188,6 +190,10 @@ pub fn Advice.text(self) -> Text {
     :no_pollen => """
       There's no pollen to feed larvae, so the queen has stopped laying.
       Foragers need fair weather to fetch more, and empty cells to put it in.
+      """
+    :larvae_lacked_honey => """
+      Larvae have died today, for lack of honey or syrup within their reach.
+      A larva has to eat every day, so the stores mustn't run out even once.
       """
     :larvae_unfed => """
       Larvae have died today, for lack of nurses or of pollen within their reach.

@@ -98,6 +98,7 @@ test "all advice fits on two lines" {
     :brood_exposed(9),
     :swarmed(18),
     :no_pollen,
+    :larvae_lacked_honey,
     :larvae_unfed,
     :ripe(9),
   ]

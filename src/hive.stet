@@ -34,6 +34,9 @@ pub data Report {
   starved: Size = 0,  // Workers that died of hunger.
   swarmed: Size = 0,  // Workers that left with the old queen.
 
+  // Those of the unfed larvae that had a nurse and pollen, but no honey or syrup.
+  lacked_honey: Size = 0,
+
   // These are loads of nectar or honey.
   gathered: Size = 0,
   eaten: Size = 0,
@@ -190,6 +193,7 @@ pub fn Hive.pass_day(edit self) {
   claim if @today.chilled > 0 { @outdoors().celsius < 18 and @today.chilled <= 4 }
   claim if @today.starved > 0 { @is_out_of_stores(@outdoors()) }
   claim if @today.unfed > 0 and @today.swarmed == 0 { @lacks_care_for_larvae(@outdoors()) }
+  claim @today.lacked_honey <= @today.unfed
 
   // Every new egg is in a warm cell.
   claim every at, cell in @comb.cells {
@@ -328,6 +332,8 @@ fn Hive.forage(edit self) {
 
 // Every meal of honey or syrup is eaten by this. Returns the loads of both together.
 fn Hive.eat(edit self, places: [Place], wanted: Size) -> Size {
+  claim is_chore(old self, self)
+
   meal = @pantry.eat(edit @comb, places, wanted)
   @today.eaten += meal.honey
   @today.syrup_eaten += meal.syrup
@@ -355,7 +361,7 @@ fn Hive.feed_adults(edit self) {
   }
 }
 
-// A larva needs a nurse, pollen and honey every day. Those at the edge are the first to go without.
+// A larva needs a nurse, pollen and honey every day.
 fn Hive.feed_larvae(edit self) {
   claim is_chore(old self, self)
   claim only_empties(old @comb.cells, @comb.cells, cell => {
@@ -369,6 +375,7 @@ fn Hive.feed_larvae(edit self) {
   claim @today.meals() <= old (@today.meals() + 45 * tally(@comb.cells, :larva))
   claim @today.meals() == old (@today.meals() + 45 * tally(@comb.cells, :larva)) or @today.unfed > 0
   claim if @today.unfed > old @today.unfed { @lacks_care_for_larvae(@outdoors()) }
+  claim @today.lacked_honey <= @today.unfed - old @today.unfed
   claim if old @is_out_of_stores(@outdoors()) { @is_out_of_stores(@outdoors()) }
 
   larvae = @comb.count(:larva)
@@ -376,9 +383,27 @@ fn Hive.feed_larvae(edit self) {
   nursed = min(larvae, @workers.larvae_fed())
   pollen = @pantry.eat_pollen(edit @comb, places, nursed * larva_pollen)
   @today.pollen_eaten += pollen
-  eaten = @eat(places, pollen / larva_pollen * larva_honey)
-  unfed = larvae - eaten / larva_honey
-  @today.unfed += @comb.change(@nest.outward(@comb).reversed(), unfed, :larva, :empty)
+  with_pollen = pollen / larva_pollen
+  fed = @eat(places, with_pollen * larva_honey) / larva_honey
+  @today.lacked_honey = with_pollen - fed
+  @lose_unfed(larvae - fed)
+}
+
+// The larvae at the edge are the first to go without.
+fn Hive.lose_unfed(edit self, larvae: Size) {
+  proved require larvae <= tally(@comb.cells, :larva)
+
+  claim is_chore(old self, self)
+  claim only_empties(old @comb.cells, @comb.cells, cell => cell is :brood(3..=8) and larvae > 0)
+  claim @today.unfed == old @today.unfed + larvae
+  claim tally(@comb.cells, :larva) == tally(old @comb.cells, :larva) - larvae
+
+  inward = @nest.outward(@comb).reversed()
+  prove every at in 0..@comb.cells.size { inward.has(at) }
+  @today.unfed += @comb.change(inward, larvae, :larva, :empty)
+  prove tally(@comb.cells, :larva) == @comb.cells.count(cell => cell.kind() == :larva) by {
+    unfold tally(@comb.cells, :larva)
+  }
 }
 
 // Builders make wax only from nectar that's left over from today's foraging.

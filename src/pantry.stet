@@ -58,6 +58,14 @@ pub fn Pantry.eat(edit self, edit comb: Comb, places: [Place], wanted: Size) -> 
   claim sweet_cells(comb.cells) == sweet_cells(old comb.cells)
     or (@nectar < 1000 and result.honey > old @nectar)
 
+  // With nothing to eat, nothing is opened.
+  claim if old (@nectar + @syrup + @feeder == 0)
+      and (every at, cell in old comb.cells {
+        if cell is :honey | :nectar(_) | :syrup { not places.has(at) }
+      }) {
+    self == old self
+  }
+
   // Each source is touched only when those before it have run out.
   claim if result.syrup > 0 { result.honey >= old @nectar }
   claim if result.honey > old @nectar {

@@ -41,11 +41,13 @@ spec fn Hive.is_out_of_pollen(self, outdoors: Outdoors) -> Bool {
   }
 }
 
-// Whether the colony couldn't have fed one more larva than it has.
+// Whether the colony couldn't have fed one more larva than it has, for the reason that's reported.
 spec fn Hive.lacks_care_for_larvae(self, outdoors: Outdoors) -> Bool {
-  tally(@comb.cells, :larva) >= @workers.larvae_fed()
-    or @is_out_of_stores(outdoors)
-    or @is_out_of_pollen(outdoors)
+  if @today.lacked_honey > 0 {
+    @is_out_of_stores(outdoors)
+  } else {
+    tally(@comb.cells, :larva) >= @workers.larvae_fed() or @is_out_of_pollen(outdoors)
+  }
 }
 
 // Whether the day's work could have turned the cell at this place from `dawn` into `evening`.
