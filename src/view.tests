@@ -1028,3 +1028,16 @@ test "larvae that died with honey in reach are still said to have lacked nurses 
   expect game.state.hive.today.unfed == 23
   expect game.advice().contains("for lack of nurses or of pollen")
 }
+
+test "a colony that's fed too late is told that it has too few workers, until it dies" {
+  var game = Game.new(1)
+  game.press_on("31 October", "1h")
+  game.press_on("15 April", "ffff")
+  expect game.figure("Workers") == 5
+  while game.state.page is :hive {
+    expect game.advice().contains("too few workers to raise brood")
+    _ = game.press("n")
+  }
+
+  expect_all(game.press(" "), ["26 May, year 2", "died of old age", "needs enough workers, pollen"])
+}
