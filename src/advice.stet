@@ -29,6 +29,12 @@ pub type Advice =
 pub type Remedy = add_frame | replace_frame | wait_for_builders | use_built_comb
 
 pub fn most_urgent(hive: Hive) -> Advice {
+  // Whatever keeps the queen from laying in her season, no lesser news takes its place.
+  claim if calendar.month_of(hive.day).eggs > 0 and hive.eggs_wanted() == 0 {
+    result is not :larvae_lacked_honey | :larvae_unfed | :short_for_winter(_, _) | :ripe(_)
+      and result is not :no_laying_room(_) | :no_room_for_nectar(_) | :seasonal(_)
+  }
+
   month = calendar.month_of(hive.day)
   if hive.is_dead() {
     return if hive.today.starved > 0 { :starved } else { :dwindled }
