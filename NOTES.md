@@ -31,6 +31,8 @@
 - Each 100 workers warm the nearest 55 cells, and 3 more for each degree of the day's usual temperature, up to 250 in all. Cells that tie with the last one are warm too.
 - Stores are put away before the queen lays, but never in the heart of the nest. Nectar and pollen that find no other empty cell are lost.
 - The queen lays up to 9 eggs a day, by the month, and fewer if nurses are short. She lays none from November to January, or without both pollen and either honey or syrup.
+- To lay even one egg, she needs 7 nurses. Four older workers stand in for each nurse, so with no nurses she needs 28 workers.
+- If the workers are too few for that in a month when she lays, the advice says so, which is just more urgent than having no pollen. After a death of old age, it lists enough workers first among what a colony needs.
 - A larva dies on any day when it lacks a nurse, pollen or honey. A fifth of the workers who go without honey die that day.
 - If any larva that had a nurse and pollen died today for lack of honey or syrup in reach, the advice about dead larvae gives that cause alone, even once there's food again. Otherwise it blames nurses or pollen.
 - A summer worker nurses for 10 days, builds for 9 and forages for 21. Workers age more slowly from October to April.

@@ -16,6 +16,7 @@ pub type Advice =
   | brood_exposed(frame: Size)
   | crowded(Remedy)
   | swarmed(days_until_queen: Size)
+  | too_few_workers
   | no_pollen
   | larvae_lacked_honey
   | larvae_unfed
@@ -35,6 +36,10 @@ pub fn most_urgent(hive: Hive) -> Advice {
       and result is not :no_laying_room(_) | :no_room_for_nectar(_) | :seasonal(_)
   }
 
+  claim if result is :too_few_workers {
+    calendar.month_of(hive.day).eggs > 0 and hive.workers.larvae_fed() < 7
+  }
+
   month = calendar.month_of(hive.day)
   if hive.is_dead() {
     return if hive.today.starved > 0 { :starved } else { :dwindled }
@@ -44,6 +49,7 @@ pub fn most_urgent(hive: Hive) -> Advice {
   if exposed_frame(hive) is some(frame) { return :brood_exposed(frame) }
   if hive.days_until_queen > 0 { return :swarmed(hive.days_until_queen) }
   if hive.has_cause_to_swarm() { return :crowded(remedy(hive)) }
+  if month.eggs > 0 and hive.workers.eggs_raised() == 0 { return :too_few_workers }
   if month.eggs > 0 and hive.comb.count(:pollen) == 0 { return :no_pollen }
   if hive.today.lacked_honey > 0 { return :larvae_lacked_honey }
   if hive.today.unfed > 0 { return :larvae_unfed }
@@ -163,7 +169,7 @@ pub fn Advice.text(self) -> Text {
       """
     :dwindled => """
       The last workers have died of old age, and the hive is silent.
-      To replace them, a colony needs pollen, honey and warm, empty cells.
+      To go on, a colony needs enough workers, pollen, honey and warm, empty cells.
       """
     :honey_out_of_reach(frame) => """
       In the cold, the bees can't leave their cluster to reach frame {frame + 1}.
@@ -192,6 +198,10 @@ pub fn Advice.text(self) -> Text {
     :swarmed(days) => """
       The new queen needs {days.with_noun("more day", "more days")} before she can lay.
       Watch that gap cross the forecast.
+      """
+    :too_few_workers => """
+      There are too few workers to raise brood, so the queen has stopped laying.
+      She needs 7 nurses, and it takes 4 older workers to stand in for each one.
       """
     :no_pollen => """
       There's no pollen to feed larvae, so the queen has stopped laying.

@@ -97,6 +97,7 @@ test "all advice fits on two lines" {
     :honey_out_of_reach(9),
     :brood_exposed(9),
     :swarmed(18),
+    :too_few_workers,
     :no_pollen,
     :larvae_lacked_honey,
     :larvae_unfed,

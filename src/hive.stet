@@ -152,7 +152,7 @@ pub fn Hive.eggs_wanted(self) -> Size {
   claim 7 * result <= @workers.larvae_fed()
 
   if @days_until_queen > 0 or @comb.count(:pollen) == 0 or @stores() == 0 { return 0 }
-  min(calendar.month_of(@day).eggs, @workers.larvae_fed() / 7)
+  min(calendar.month_of(@day).eggs, @workers.eggs_raised())
 }
 
 // The loads of honey that the adults need today. Each frame adds to the cost of heating the hive.

@@ -1,5 +1,6 @@
 import fnv
 import random
+import ./advice
 import ./helpers
 
 fn Hive.pass_days(edit self, days: Size) {
@@ -358,6 +359,26 @@ test "larvae go unfed for lack of nurses, and only those that are too many" {
   // There are 24 larvae, 13 nurses with today's 4, and 30 older bees who do the work of 7 more.
   expect hive.workers.doing(:nurse) == 13 and hive.workers.count() == 43
   expect hive.today.unfed == 4 and hive.comb.count(:larva) == 20
+}
+
+// Returns this many nurses, and this many workers who are too old to be.
+fn workforce(nurses: Size, older: Size) -> Workers {
+  var staff = Workers.of_all_ages(0)
+  staff.pass_night(0, older)
+  staff.pass_night(100, nurses)
+  staff
+}
+
+test "the queen needs 7 nurses or their stand-ins, and the advice puts that before pollen" {
+  (nurses, older, are_enough) =
+    each((7, 0, true), (6, 3, false), (6, 4, true), (0, 27, false), (0, 28, true))
+
+  var hive = Hive { ..Hive.new(1), workers: workforce(nurses, older) }
+  expect hive.eggs_wanted() == Int(are_enough)
+
+  hive.take_all(:pollen)
+  expect advice.most_urgent(hive) == if are_enough { :no_pollen } else { :too_few_workers }
+  expect advice.most_urgent(Hive { ..hive, day: 250 }) == :seasonal(:december)
 }
 
 // Adds this evening's cells, workers, loose food and harvest to a hash of the earlier ones.

@@ -28,6 +28,13 @@ pub fn Workers.larvae_fed(self) -> Size {
   nurses + (@count() - nurses) / 4
 }
 
+// The most eggs a day that the queen will lay for these workers to raise.
+pub fn Workers.eggs_raised(self) -> Size {
+  claim (result == 0) == (4 * @doing(:nurse) + (@count() - @doing(:nurse)) < 28)
+
+  @larvae_fed() / 7
+}
+
 // The number who will have died of old age after this much more wear.
 pub fn Workers.worn_out_by(self, more_wear: Size) -> Size {
   @wear.count(wear => wear + more_wear >= life_wear)
