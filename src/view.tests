@@ -62,6 +62,7 @@ test "a screen of any size can be drawn" (columns: u8, rows: u8) {
 }
 
 const up_arrow = "\x1b[A"
+const down_arrow = "\x1b[B"
 const right_arrow = "\x1b[C"
 const left_arrow = "\x1b[D"
 
@@ -1040,4 +1041,25 @@ test "a colony that's fed too late is told that it has too few workers, until it
   }
 
   expect_all(game.press(" "), ["26 May, year 2", "died of old age", "needs enough workers, pollen"])
+}
+
+test "cutting out queen cells promises nothing once it's too late for a swarm" {
+  var game = Game.new(64)
+  game.step_to_date("5 August")
+  expect_all(game.screen(), ["[(Q)]", "it's too late in the year"])
+  expect not game.screen().contains("delay")
+  expect game.press("x{down_arrow}x{left_arrow}x").lines()[19] == " That was the last queen cell."
+}
+
+test "cutting out queen cells in a crowded May buys time, and they still need room" {
+  var game = Game.new(1)
+  game.step_to_date("2 May")
+  helpers.point_at(edit game.state, :queen_cell)
+  expect_all(game.screen(), ["could leave in 7 days", "Cut them all out with x to delay a swarm."])
+
+  helpers.scrape_all(edit game.state, :queen_cell)
+  expect_all(game.screen(), [
+    "could leave in 11 days",
+    "That was the last queen cell. It buys a few days, but they still need room.",
+  ])
 }
