@@ -1063,3 +1063,37 @@ test "cutting out queen cells in a crowded May buys time, and they still need ro
     "That was the last queen cell. It buys a few days, but they still need room.",
   ])
 }
+
+// Cuts out every queen cell, and checks what was promised against the warning and the figures.
+// Returns whether that put off a swarm, and whether they still need room.
+fn check_cutting(take state: App) -> (Bool, Bool) {
+  helpers.point_at(edit state, :queen_cell)
+  before = hive_page(state)
+  helpers.scrape_all(edit state, :queen_cell)
+  after = hive_page(state)
+
+  // A swarm that was due is put off if it's now due later, or is too late to leave at all.
+  is_put_off = days_in_warning(before) is some(days) and (days_in_warning(after) else 365) > days
+  expect before.contains("delay a swarm") == is_put_off and after.contains("It buys") == is_put_off
+
+  hive = state.hive
+  needs_room = hive.workers.count() > hive.standing_room()
+    and hive.laying_room() < calendar.month_of(hive.day).eggs
+  expect after.contains("the last queen cell") and after.contains("still need room") == needs_room
+  (is_put_off, needs_room)
+}
+
+test "whenever I cut out the queen cells, I'm told just what comes of it" {
+  var seen = Set<(Bool, Bool)>()
+  for seed in [1, 3, 5, 12, 21, 64] {
+    var state = App.new(u32(seed))
+    for _ in 0..500 {
+      state.pass_day()
+      if state.hive.comb.cells.has(:queen_cell) and state.hive.days_until_queen == 0 {
+        seen.add(check_cutting(state))
+      }
+    }
+  }
+
+  expect seen.size == 4
+}
