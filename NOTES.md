@@ -59,6 +59,7 @@
 - The colony is crowded with more than 2 workers to 3 built cells. It's short of laying room with fewer warm, empty cells than a day's eggs for that month. They're counted after the queen lays, which is the number that the player sees.
 - From April to July, each day with both brings a swarm a day closer. Any other day puts it a day further off. If that makes it due after 31 July, the warning says that it's too late.
 - Queen cells appear 5 steps into the warning, and a swarm waits for them. Cutting out all of them sets it back to step 2.
+- A queen cell's description speaks of delaying a swarm, and the notice for the last one says that it buys time, only if cutting them out puts off a living colony's swarm that the warning didn't already call too late. The notice says that they still need room only if, after the cut, they're both crowded and short of laying room.
 - A swarm takes half of the workers and some honey. No eggs are laid for 18 days, and the queen cells that it leaves can't be cut out.
 - The clock drops to slow when queen cells appear or hunger threatens, even by the player's doing. It stops on the guide and the journal, and in a window that's too small.
 - The colony dies with its last worker, and so does any brood that's left. Honey that's then taken from the dead hive counts in its last year.

@@ -250,15 +250,23 @@ fn App.put_back(edit self) {
 }
 
 fn App.scrape(edit self) {
+  buys_time = @hive.can_delay_swarm()
   kind = @hive.scrape(@cursor.place())
   if kind is :honey { @journal.record_harvest(1) }
   @notice = match kind {
     :queen_cell if @hive.comb.count(:queen_cell) > 0 =>
       "You cut out a queen cell, but there's another."
-    :queen_cell => "That was the last queen cell. It buys a few days, but they still need room."
+    :queen_cell => last_cut_notice(buys_time, @hive.needs_room())
     :honey => "You took a spoonful of honey."
     else => "You scraped out the {kind.name}."
   }
+}
+
+table last_cut_notice(buys_time: Bool, needs_room: Bool) -> Str {
+  true  | true  => "That was the last queen cell. It buys a few days, but they still need room."
+  true  | false => "That was the last queen cell. It buys a few days."
+  false | true  => "That was the last queen cell, but they still need room."
+  false | false => "That was the last queen cell."
 }
 
 fn App.feed(edit self) {

@@ -157,7 +157,9 @@ pub fn describe(hive: Hive, place: Place) -> Text {
       "{name}, due to emerge as a worker in {due}."
     }
     :queen_cell if hive.days_until_queen > 0 => "A queen cell. The colony needs it for a new queen."
-    :queen_cell => "A queen cell, for the queen's heir. Cut them all out with x to delay a swarm."
+    :queen_cell if hive.can_delay_swarm() =>
+      "A queen cell, for the queen's heir. Cut them all out with x to delay a swarm."
+    :queen_cell => "A queen cell, for the queen's heir. You can cut it out with x."
     :pollen => "Pollen, which nurses feed to the larvae."
     :nectar(_) => "Nectar. The bees can eat it now, and it ripens into honey in a few days."
     :honey => "Ripe honey: their food for the winter, or your harvest."

@@ -222,6 +222,16 @@ test "cutting out every queen cell only delays a swarm, and missing one doesn't"
   expect not hive.swarms_within(10) and hive.swarms_within(30)
 }
 
+test "cutting delays no swarm once the bees have calmed to step 2, or have died" {
+  var hive = hive_with_queen_cells(1)
+  hive.widen_nest()
+  for urge in reverse 1..=5 {
+    hive.pass_day()
+    expect hive.urge == urge and hive.can_delay_swarm() == (urge > 2)
+    expect not Hive { ..hive, workers: Workers.of_all_ages(0) }.can_delay_swarm()
+  }
+}
+
 test "it takes both crowding and a lack of laying room to start a swarm" {
   is_crowded = each(false, true)
   is_full = each(false, true)

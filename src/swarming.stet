@@ -33,6 +33,12 @@ pub fn Hive.swarm_warning(self) -> SwarmWarning? {
   SwarmWarning { days_left, has_queen_cells: @has_queen_cells(), is_too_late }
 }
 
+// Whether cutting out every queen cell would put off a swarm that could otherwise leave.
+pub fn Hive.can_delay_swarm(self) -> Bool {
+  warning = @swarm_warning() else return false
+  @urge > urge_after_cutting and not warning.is_too_late and not @is_dead()
+}
+
 fn is_swarming_season(day: Day) -> Bool { calendar.month_of(day) is :april | :may | :june | :july }
 
 // The first day on which a swarm could leave, going by what the player is told. With no warning,
@@ -52,6 +58,8 @@ pub fn Hive.is_crowded(self) -> Bool {
 
 pub fn Hive.is_short_of_laying_room(self) -> Bool { @laying_room() < calendar.month_of(@day).eggs }
 
+pub fn Hive.needs_room(self) -> Bool { @is_crowded() and @is_short_of_laying_room() }
+
 // The cause of a swarm, as NOTES.md gives it. April to July are the first 122 days of the year.
 spec fn Hive.is_congested(self) -> Bool {
   @day % 365 < 122
@@ -62,7 +70,7 @@ spec fn Hive.is_congested(self) -> Bool {
 pub fn Hive.has_cause_to_swarm(self) -> Bool {
   claim result == @is_congested()
 
-  is_swarming_season(@day) and @is_crowded() and @is_short_of_laying_room()
+  is_swarming_season(@day) and @needs_room()
 }
 
 // This is done in the morning, when emerging workers have just left some cells empty.
