@@ -1,7 +1,8 @@
 # Notes
 
 ## Open questions
-- Should u put back a frame that was harvested in a year that has since ended? The ticket says "today or months ago", and that the journal no longer counts the harvest, but rule 8 says that an ended year's page never changes. Here u is refused from 1 April on, and says why. The frame could go back with the old page left alone, but then the journal would count honey that Harvested doesn't, and count it in two years if it were taken again.
+- If the nest is about to move away from food, should "more food in reach" go by tomorrow's nest? Here it does, since that's where the next meal is eaten. So the advice may say to move a frame that's still in reach today.
+- If a larva has neither honey nor pollen, or neither honey nor a nurse, which did it die of? Here it's the pollen or the nurse, since feeding wouldn't have saved it.
 
 ## Rules that must always hold
 1. A cell holds one kind of thing, and the bees never put one thing on top of another.
@@ -54,6 +55,7 @@
 - The advice about hunger says to feed. In October, if the stores are below the need, the advice says by how many cells, and to feed, which is just more urgent than a harvest. No advice says to feed while the feeder is full, though October's still gives the shortfall.
 - The warning of food out of reach says to move a frame only if hanging it beside the nest's middle frame, on its own side, would put more cells of food in reach. It names the fullest such frame, or the leftmost of a tie. If there's none, it says that the food in reach is low, and to feed. Either way it slows the clock.
 - That warning goes by today's nest if it's cut off from food that it needs, and otherwise by tomorrow's, so it comes before the nest moves away from a frame.
+- Pollen gets no warning of its own before it runs out or is out of reach.
 - Bees don't fly in rain or below 11°C. Below 11°C they reach food only within two frames of the nest's middle. Each frame adds to the cost of heating.
 - Bad weather alone may starve a well-kept colony that isn't fed, so long as the warning of hunger comes first. Wet spells have no limit.
 - The colony is crowded with more than 2 workers to 3 built cells. It's short of laying room with fewer warm, empty cells than a day's eggs for that month. They're counted after the queen lays, which is the number that the player sees.
@@ -68,4 +70,5 @@
 - In the journal, the left and right arrows turn to the year before and the year after, and do nothing at either end. They're offered only when there's more than one year.
 - An earlier year's page is as it stood when 31 March ended, with any honey that was taken or syrup that was poured that day. It says that the colony lived through that year, even if it has died since, and has a full strip of months and no weather.
 - Each year's page gives the cells of syrup poured that year, and marks feeding with F, unless another mark needs that column. The feeder carries over into a new year.
-- r is offered, and works, only on the page of a year that has reached 31 March or in which the colony died. It starts the same seed from 1 April of year 1, with a fresh journal and an empty feeder. On 31 March the replay starts paused, and on any other day with the clock running.
+- r is offered, and works, only on the page of a year that has reached 31 March or in which the colony died. It starts the same seed from 1 April of year 1, with a fresh journal and an empty feeder. On 31 March the replay starts paused unless the player has unpaused, and on any other day with the clock running.
+- r and q don't ask first.
