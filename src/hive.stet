@@ -401,9 +401,7 @@ fn Hive.lose_unfed(edit self, larvae: Size) {
   inward = @nest.outward(@comb).reversed()
   prove every at in 0..@comb.cells.size { inward.has(at) }
   @today.unfed += @comb.change(inward, larvae, :larva, :empty)
-  prove tally(@comb.cells, :larva) == @comb.cells.count(cell => cell.kind() == :larva) by {
-    unfold tally(@comb.cells, :larva)
-  }
+  prove tally(@comb.cells, :larva) == @comb.cells.count(cell => cell.kind() == :larva)
 }
 
 // Builders make wax only from nectar that's left over from today's foraging.
