@@ -50,7 +50,7 @@ The *nest* is the ball of warm cells that NOTES.md describes, and its *heart* is
 - **The forecast.** Tomorrow's is exact. No day's forecast grows as that day comes closer, and it shrinks by no more than the brood that dies. Nothing that the player does to a frame or a cell changes it at once. The total for three weeks ahead is only tested.
 - **Swarms.** The urge to swarm has 12 steps, and rises by at most one a day. It rises only from April to July, when the colony is both crowded (more than 2 workers to 3 built cells) and short of laying room (fewer warm, empty cells than the month's daily eggs). Any other day takes it a step back. There's a warning at every step, there are queen cells from the 6th on, and a swarm leaves only after the 12th. Nothing that the bees or the player do makes it due sooner than the warning said.
 - **The clock** is set to slow when queen cells join the swarm warning, and when the advice begins to warn of hunger or of food out of reach, whether the bees or the player caused it. It isn't slowed again when one of those two warnings about food turns into the other. It's paused whenever 31 March comes. Judging when hunger threatens, timing the days, and that the game stays paused until Space or n are only tested.
-- **The advice.** A frame that it calls spare can be harvested, and that leaves at least half of the cells of pollen, and no warning of hunger or of food out of reach. The nest that it expects tomorrow is the one that the bees will have. When the queen can't lay in her season for lack of workers or food, it never gives lesser news, such as a harvest or the month's usual lines. It says that there are too few workers only when that's so. That it offers a frame when there is one, and which warning it gives, are only tested.
+- **The advice.** A frame that it calls spare can be harvested, and that leaves at least half of the cells of pollen, and no warning of hunger or of food out of reach. Where the nest's middle will be tomorrow is worked out exactly. When the queen can't lay in her season for lack of workers or food, it never gives lesser news, such as a harvest or the month's usual lines. It says that there are too few workers only when that's so. That it offers a frame when there is one, that its warnings go by tomorrow's nest too, and which warning it gives are only tested.
 - **The journal** has each day of the game once, in its own year, and each cell of honey that's harvested and not put back is counted once, in the year when it was taken, as is each cell of syrup that's poured. A year's record is kept as it stood when 31 March ended, and nothing changes or loses it, short of a replay or quitting. Turning to another year changes only the page. Each day's other figures, and that no day passes while the journal is open, are only tested.
 - **Frames.** Adding or moving a frame changes no cell. A harvest is refused just when the frame has brood or a queen cell, or is the last one, and otherwise gives exactly that frame's ripe honey. None of the three changes the urge to swarm, the workers, the loose food or the feeder.
 - **Putting back.** A harvest and then u leave the hive and the journal exactly as they were. Only the latest frame is kept, and it goes back at most once. u is refused just when no frame is kept, the year of its harvest has ended or the hive has 10 frames, and then it leaves the hive and the journal alone.
