@@ -4,30 +4,9 @@ import ./calendar { Month }
 import ./cell { Kind }
 import ./helpers
 import ./meadow { Flower }
-
-// The game on a screen with no terminal behind it.
-type Game { state: App, session: ui.Session }
-
-fn Game.new(seed: u32) -> Game {
-  var game = Game { state: App.new(seed), session: ui.Session.new((80, 24)) }
-  _ = game.press(" ")
-  game
-}
-
-fn Game.frame(edit self) -> Frame {
-  @session.render((edit provider) => with ui.View = edit provider { show(edit @state) })
-}
-
-fn Game.screen(edit self) -> Text { @frame().text() }
-
-fn Game.press(edit self, keys: Str) -> Text {
-  @session.send_keys(keys)
-  @screen()
-}
-
-fn Game.wait(edit self, time: Duration) -> Text {
-  @session.advance(time)
-  @screen()
+import ./screen/playing {
+  Game, Stores, down_arrow, expect_all, expect_first_year, left_arrow, right_arrow, up_arrow,
+  usual_lines,
 }
 
 test "days pass by themselves, unless the game is paused" {
@@ -60,11 +39,6 @@ test "a screen of any size can be drawn" (columns: u8, rows: u8) {
   game.session.resize((Int(columns), Int(rows)))
   _ = game.screen()
 }
-
-const up_arrow = "\x1b[A"
-const down_arrow = "\x1b[B"
-const right_arrow = "\x1b[C"
-const left_arrow = "\x1b[D"
 
 test "the cursor says what a cell holds, crosses frames and stops at the walls" {
   var game = Game.new(1)
@@ -239,7 +213,7 @@ test "however I leave the journal on 31 March, no day passes until I ask for one
   var game = Game.new(1)
   game.run_to_journal()
   for keys in ["\r", "\x1b", "j", "??", "? ", "?jj", "j+-", "r"] {
-    var left = Game { state: game.state, session: ui.Session.new((80, 24)) }
+    var left = Game.of(game.state)
     expect left.press(keys).contains("Frame 3")
     day = left.state.hive.day
     expect day == if keys == "r" { 0 } else { 364 }
@@ -259,7 +233,7 @@ test "a colony that's robbed of its honey dies, and its year can be replayed" {
 }
 
 test "the game opens on the guide, where the bees wait and the hive's keys do nothing" {
-  var game = Game { state: App.new(1), session: ui.Session.new((80, 24)) }
+  var game = Game.of(App.new(1))
   expect game.press("an").contains("A YEAR ON THE COMB")
   _ = game.wait(5s)
   expect game.state.hive == App.new(1).hive
@@ -318,12 +292,6 @@ test "nothing leaves the screen before its time" (seed: u32, choices: [u8; 4]) {
       if game.state.hive.day > before.hive.day { day_age = 0s }
     }
   }
-}
-
-// With no pollen, no more brood is reared.
-fn Game.pass_day_without_pollen(edit self) {
-  helpers.scrape_all(edit @state, :pollen)
-  @state.pass_day()
 }
 
 test "a colony that dies of old age isn't said to have starved" {
@@ -400,33 +368,6 @@ test "the warning names a day just when a swarm could leave by 31 July" {
     is_possible = state.hive.day % 365 + days <= 121
     expect days_in_warning(hive_page(state)) == if is_possible { days } else { none }
   })
-}
-
-// Steps a day at a time, and closes the journal if it opens on the way.
-fn Game.step_to(edit self, day: Size) {
-  while @state.hive.day < day {
-    expect not @state.hive.is_dead()
-    if @state.page is not :hive { _ = @press(" ") }
-    _ = @press("n".repeat(min(day - @state.hive.day, 365)))
-  }
-}
-
-fn expect_all(screen: Str, parts: [Str]) {
-  for part in parts { expect screen.contains(part) }
-}
-
-// The first year of seed 1, with the hive left alone.
-fn expect_first_year(screen: Str) {
-  expect screen.lines()[0].trim() == "31 March, year 1      The colony has lived through the year."
-  expect_all(screen, [
-    "Brood  peak 112",
-    "Workers  peak 214",
-    "Honey  peak 188",
-    "You harvested 0 cells of honey, and 974 new workers emerged.",
-    "The colony swarmed on 9 May, losing 107 workers.",
-    "Losses: 0 brood chilled, 12 unfed, and 0 workers starved.",
-    "space back to the hive  ←→ other years  r replay seed 1  q quit",
-  ])
 }
 
 test "the arrows turn the journal's years, stop at each end, and leave the hive alone" {
@@ -511,7 +452,7 @@ test "whatever I press around 31 March, reading changes nothing, and the year's 
   var start = Game.new(1), rng = random.new(each(1..=3)), years_kept = 0
   start.step_to(362)
   for _ in 0..10 {
-    var game = Game { state: start.state, session: ui.Session.new((80, 24)) }
+    var game = Game.of(start.state)
     var last_evening = List<List<Run>>(), is_held = false
     _ = game.press(" ")
     for _ in 0..100 {
@@ -562,30 +503,6 @@ test "honey that's taken from a dead hive counts in its last year" {
   page = game.press(" 1hj")
   expect game.state.hive.harvested > 0
   expect_all(page, ["has died", "You harvested {game.state.hive.harvested} cells"])
-}
-
-// The figures on the hive's page.
-data Stores { honey: Int, syrup: Int = 0, feeder: Int = 0, harvested: Int = 0 }
-
-fn Game.figure(edit self, name: Str) -> Int {
-  counts = @screen().lines()[9..18].join("\n")
-  counts.cut_text(name).1?.words().first()?.to_int() else panic("there's no {name}")
-}
-
-fn Game.stores(edit self) -> Stores {
-  Stores {
-    honey: @figure("Honey"),
-    syrup: @figure("Syrup"),
-    feeder: @figure("Feeder"),
-    harvested: @figure("Harvested"),
-  }
-}
-
-// Steps to this date, if it isn't today.
-fn Game.step_to_date(edit self, date: Str) {
-  var day = @state.hive.day
-  while calendar.date(day).text() != date { day += 1 }
-  @step_to(day)
 }
 
 test "f pours five cells at a time until the feeder is full, and changes no cell" {
@@ -654,15 +571,6 @@ test "syrup is left alone while nectar comes in, and is eaten before honey in th
   expect game.press("n").contains(" 9 April") and game.figure("Honey") == 64
   for _ in 0..3 { expect game.press("n").contains("rainy") }
   expect game.stores() == Stores { honey: 64, syrup: 13 }
-}
-
-// Takes 99 cells of honey on 1 December.
-fn Game.robbed_in_december() -> Game {
-  var game = Game.new(1)
-  game.step_to_date("1 December")
-  _ = game.press("1h".repeat(4))
-  expect game.figure("Harvested") == 99
-  game
 }
 
 test "a full feeder sees a robbed colony through the winter, and is eaten last" {
@@ -819,7 +727,7 @@ test "October's frame saves the colony from starving if it goes back in February
   expect game.press("1h").contains("56 cells")
   game.step_to_date("1 February")
 
-  var left_so = Game { state: game.state, session: ui.Session.new((80, 24)) }
+  var left_so = Game.of(game.state)
   left_so.step_to_date("31 March")
   expect left_so.screen().contains(" 89 workers starved")
 
@@ -902,7 +810,7 @@ test "a frame can go back until 31 March has ended, and then that year's page st
   game.step_to_date("31 March")
   if game.state.page is not :hive { _ = game.press(" ") }
 
-  var late = Game { state: game.state, session: ui.Session.new((80, 24)) }
+  var late = Game.of(game.state)
   expect late.press("n").contains(" 1 April, year 2")
   late.expect_no_putting_back(too_late)
   expect_harvests(late.press("j" + left_arrow), cells, marks: 1)
@@ -940,12 +848,6 @@ test "the guide tells of u, under h" {
   ]
 }
 
-fn Game.advice(edit self) -> Text {
-  @screen().lines()[21..23].map(line => line.trim()).join("\n")
-}
-
-fn usual_lines(month: Month) -> Text { advice.Advice.seasonal(month).text() }
-
 test "the frame with all of the pollen isn't called spare" {
   (seed, date, month, pollen) =
     each((7, "15 March", Month.march, 10), (24, "31 July", Month.july, 8))
@@ -964,12 +866,6 @@ test "a frame with a little of the pollen is still called spare" {
   game.step_to_date("10 June")
   expect game.state.hive.comb.frame(0).count(held => held is :pollen) == 7
   expect game.figure("Pollen") == 27 and game.advice().starts_with("Frame 1 is heavy")
-}
-
-// Steps to this date, and presses these keys on it.
-fn Game.press_on(edit self, date: Str, keys: Str) {
-  @step_to_date(date)
-  _ = @press(keys)
 }
 
 fn Game.food_by_frame(self) -> List<Size> {
