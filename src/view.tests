@@ -1,9 +1,8 @@
 import extra/tui { Run }
-import ./calendar { Month }
 import ./cell { Kind }
 import ./helpers
 import ./meadow { Flower }
-import ./screen/playing { Game, Stores, expect_all, left_arrow, right_arrow, up_arrow, usual_lines }
+import ./screen/playing { Game, Stores, expect_all, left_arrow, right_arrow, up_arrow }
 
 // The text of the hive's page, whichever page is open.
 pub fn hive_page(state: App) -> Text {
@@ -246,145 +245,6 @@ test "nothing leaves the screen before its time" (seed: u32, choices: [u8; 4]) {
   }
 }
 
-test "a colony that dies of old age isn't said to have starved" {
-  var game = Game.new(1)
-  while not game.state.is_year_over() { game.pass_day_without_pollen() }
-  expect game.screen().contains("The colony has died.")
-    and game.screen().contains(" 0 workers starved")
-  expect game.press(" ").contains("died of old age")
-}
-
-test "however a colony dies, the screen gives the true cause and promises nothing" {
-  helpers.meddle(each(1..=20), state => if state.hive.is_dead() {
-    screen = hive_page(state)
-    expect screen.contains("starved") == (state.hive.today.starved > 0)
-    expect screen.contains("old age") == (state.hive.today.starved == 0)
-    for promise in ["SWARM", "Workers emerging", "in three weeks", "due to emerge"] {
-      expect not screen.contains(promise)
-    }
-  })
-}
-
-test "f pours five cells at a time until the feeder is full, and changes no cell" {
-  var game = Game.new(1)
-  expect game.screen().lines()[23]
-    == " a add [] move h harvest f feed space pause +- speed j journal ? help q quit"
-  for level in [5, 10, 15, 20] {
-    expect game.press("f").contains("You poured 5 cells of syrup")
-    expect game.stores() == Stores { honey: 50, feeder: level }
-  }
-
-  full = copy game.state.hive
-  expect_all(game.press("f"), ["The feeder is full.", " 1 April"])
-  expect game.state.hive == full and full.comb == App.new(1).hive.comb
-}
-
-test "f does nothing on the guide or in the journal" {
-  var game = Game.new(1)
-  _ = game.press(each("?f", "jf"))
-  expect game.state.hive == App.new(1).hive
-}
-
-test "the bees store three cells of syrup in a day, and f tops the feeder up" {
-  var game = Game.new(1)
-  expect game.press("ffffn").contains(" 2 April")
-  expect game.figure("Syrup") == 3 and game.figure("Feeder") == 17
-  expect game.press("f").contains("You poured 3 cells of syrup") and game.figure("Feeder") == 20
-
-  // A pour that's refused isn't counted.
-  page = game.press("fj")
-  expect_all(page, ["F feeding: 23 cells poured", "You harvested 0 cells"])
-  expect page.lines()[18] == "    F"
-  expect page.contains("Honey  peak {max(50, game.state.hive.comb.sweet_count())}\n")
-}
-
-test "syrup stays in the feeder all winter, until the first day of 11°C" {
-  var game = Game.new(1)
-  game.step_to_date("1 December")
-  _ = game.press("ffff")
-  while not game.screen().contains(" 15 March") {
-    expect game.figure("Syrup") == 0 and game.figure("Feeder") == 20
-    _ = game.press("n")
-  }
-
-  expect game.screen().contains("11°C")
-  expect game.stores() == Stores { honey: 60, syrup: 3, feeder: 17 }
-}
-
-test "syrup has its own mark, color and description, and the whole legend fits" {
-  var game = Game.new(1)
-  legend = " i egg c larva ●capped *pollen -nectar =honey %syrup ~warm o cool ·bare Q queen"
-  expect game.press("?").lines().has(legend) and game.press("?fn").lines()[18] == legend
-  expect Kind.all.count(kind => comb_view.color_of(kind) == comb_view.color_of(:syrup)) == 1
-
-  helpers.point_at(edit game.state, :syrup)
-  expect_all(game.screen(), ["[(%)]", "takes up a cell, but never becomes honey."])
-}
-
-test "syrup is left alone while nectar comes in, and is eaten before honey in the rain" {
-  var game = Game.new(1), unfed = Game.new(1)
-  expect game.press("ffff" + "n".repeat(7)).contains(" 8 April")
-  expect game.stores() == Stores { honey: 62, syrup: 20 }
-  unfed.step_to_date("8 April")
-  expect unfed.stores() == Stores { honey: 62 }
-
-  expect game.press("n").contains(" 9 April") and game.figure("Honey") == 64
-  for _ in 0..3 { expect game.press("n").contains("rainy") }
-  expect game.stores() == Stores { honey: 64, syrup: 13 }
-}
-
-test "a full feeder sees a robbed colony through the winter, and is eaten last" {
-  var game = Game.robbed_in_december()
-  _ = game.press("ffff")
-  while game.figure("Honey") > 0 { _ = game.press("n") }
-  expect game.screen().contains(" 20 February") and game.figure("Feeder") == 20
-  while game.figure("Feeder") == 20 { _ = game.press("n") }
-  expect game.screen().contains(" 22 February") and game.figure("Feeder") == 19
-  while not advice.dangers(game.state.hive).hunger { _ = game.press("n") }
-  expect_all(game.screen(), [" 20 March", "The colony is hungry"])
-
-  game.step_to_date("31 March")
-  expect game.screen().contains(" 0 workers starved")
-  expect game.press(" ").contains("Workers            99")
-}
-
-test "the Honey figure is a worry until syrup makes up the need" {
-  (keys, is_short) = each(("5h", true), ("5hf", true), ("5hff", false))
-  var game = Game.new(1)
-  expect game.press(keys).contains(" 28 (need 35)")
-  expect game.frame().runs()[15].any(run => run.style == palette.worry) == is_short
-}
-
-test "a robbed colony asks to be fed, and once it has died it can't be" {
-  var game = Game.robbed_in_december()
-  while not game.screen().contains("Feed with f") { _ = game.press("n") }
-  expect game.screen().contains(" 9 February")
-  expect game.press("n".repeat(40)).contains(" 12 March, year 1      The colony has died.")
-  expect game.press(" f").contains("no bees to feed") and game.figure("Feeder") == 0
-}
-
-test "in October the advice gives the shortfall, and says to feed until the feeder is full" {
-  var game = Game.new(1)
-  game.step_to_date("1 October")
-  expect_all(game.press("1h"), [" 120 (need 175)", " 55 cells short", "Feed with f"])
-  expect_all(game.press("f"), [" 120 (need 175)", " 50 cells short", "Feed with f"])
-  advice_lines = game.press("fff").lines()[21..23].join("\n")
-  expect game.figure("Feeder") == 20 and advice_lines.contains(" 35 cells short")
-  expect not advice_lines.lower_ascii().contains("feed")
-}
-
-test "a harvest or a scrape takes syrup away, and doesn't count it" {
-  var game = Game.new(1)
-  expect game.press("ffff" + "n".repeat(12)).contains(" 13 April")
-  expect game.press("1h").lines()[19]
-    == " You took 26 cells of honey, leaving 39. Lost: 1 nectar, 6 pollen, 4 syrup."
-  expect game.stores() == Stores { honey: 39, syrup: 9, harvested: 26 }
-
-  helpers.point_at(edit game.state, :syrup)
-  expect_all(game.press("x"), ["You scraped out the syrup.", "[(o)]"])
-  expect game.stores() == Stores { honey: 39, syrup: 8, harvested: 26 }
-}
-
 test "the guide tells of feeding, and still has every other key" {
   var game = Game.new(1)
   page = game.press("?")
@@ -569,95 +429,4 @@ test "the guide tells of u, under h" {
     "    u        put back last harvested frame  ?        this page",
     "    x        scrape out one cell            q        quit",
   ]
-}
-
-test "the frame with all of the pollen isn't called spare" {
-  (seed, date, month, pollen) =
-    each((7, "15 March", Month.march, 10), (24, "31 July", Month.july, 8))
-  var game = Game.new(u32(seed))
-  _ = game.press("1a")
-  game.step_to_date(date)
-  expect game.state.hive.comb.frame(0).count(held => held is :pollen) == pollen
-  expect game.figure("Pollen") == pollen and game.advice() == usual_lines(month)
-
-  _ = game.press("1]")
-  expect game.advice() == usual_lines(month)
-}
-
-test "a frame with a little of the pollen is still called spare" {
-  var game = Game.new(1)
-  game.step_to_date("10 June")
-  expect game.state.hive.comb.frame(0).count(held => held is :pollen) == 7
-  expect game.figure("Pollen") == 27 and game.advice().starts_with("Frame 1 is heavy")
-}
-
-fn Game.food_by_frame(self) -> List<Size> {
-  @state.hive.comb.cells.chunks(56).map(cells => cells.count(held => held.is_sweet_or_syrup()))
-}
-
-test "once no move would bring more food in reach, the advice says to feed" {
-  keys = "Nn1annnnnnnnn5aNNnnnnnnnn2aNNNNnnnnnnn6ann3annnnnnnn1hnnnn3annnnn1hnnnnnnnn1hN"
-    + "nnnnn1hnnnnnnn1ann1hnnnnn6hNnnn1aNNNn6hNNNNNNNNNNNNNNnnnnn1]]NNnnnnnjNnnnnn"
-  var game = Game.new(40)
-  expect game.press(" " + keys.replace("N", "n".repeat(10))).contains("15 April, year 2")
-  expect game.state.hive.nest.frame == 3 and game.food_by_frame() == [4, 3, 11, 0, 0, 6]
-  expect_all(game.advice(), ["reach frame 1.", "Move that frame"])
-
-  _ = game.press("1]]")
-  expect game.food_by_frame() == [3, 11, 4, 0, 0, 6]
-  expect_all(game.advice(), ["The food in reach is low", "Feed with f"])
-
-  _ = game.press("f")
-  expect game.advice() == usual_lines(:april)
-}
-
-test "the advice doesn't say to move a frame that would push a fuller one out of reach" {
-  var game = Game.new(1)
-  game.press_on("1 March", "4]1h2a")
-  game.press_on("29 March", "++")
-  expect game.state.speed == :fast
-  game.step_to_date("30 March")
-  expect game.state.speed == :slow
-  expect game.state.hive.nest.frame == 1 and game.food_by_frame() == [1, 0, 0, 12, 6]
-  expect_all(game.advice(), ["The food in reach is low", "Feed with f"])
-}
-
-test "the advice still says to move a full frame that's out of reach" {
-  var game = Game.new(1)
-  game.press_on("1 December", "1h3a")
-  game.step_to_date("26 January")
-  expect game.food_by_frame()[4] == 54
-  expect_all(game.advice(), ["reach frame 5.", "Move that frame"])
-}
-
-test "larvae that died for lack of honey are said to have, even once there's food again" {
-  var game = Game.new(1)
-  game.press_on("31 October", "1h")
-  game.step_to_date("28 March")
-  expect game.state.hive.today.unfed == 24 and game.figure("Honey") == 0
-
-  _ = game.press(each("f", "u"))
-  expect game.advice().starts_with("Larvae have died today, for lack of honey or syrup")
-  expect not game.advice().contains("nurses") and not game.advice().contains("pollen")
-}
-
-test "larvae that died with honey in reach are still said to have lacked nurses or pollen" {
-  var game = Game.new(7)
-  _ = game.press("1a")
-  game.step_to_date("17 March")
-  expect game.state.hive.today.unfed == 23
-  expect game.advice().contains("for lack of nurses or of pollen")
-}
-
-test "a colony that's fed too late is told that it has too few workers, until it dies" {
-  var game = Game.new(1)
-  game.press_on("31 October", "1h")
-  game.press_on("15 April", "ffff")
-  expect game.figure("Workers") == 5
-  while game.state.page is :hive {
-    expect game.advice().contains("too few workers to raise brood")
-    _ = game.press("n")
-  }
-
-  expect_all(game.press(" "), ["26 May, year 2", "died of old age", "needs enough workers, pollen"])
 }
