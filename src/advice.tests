@@ -1,6 +1,6 @@
 import random
 import ./cell { Kind }
-import ./helpers
+import ./helpers { day_of, left_alone_until }
 
 fn asks_for_frame(advice: Advice) -> Bool { advice.text().contains("Add a frame") }
 
@@ -64,9 +64,10 @@ test "following the advice, and feeding when it says to, nobody starves" {
 }
 
 test "a greedy harvest in autumn leads to a hungry spring" {
+  (autumn, spring) = (day_of("28 October"), day_of("1 February"))
   year = play_year(each(1..=20), (edit colony) => {
-    if colony.day == 210 { _ = colony.harvest(0) }
-    if colony.day < 306 { expect colony.today.starved == 0 }
+    if colony.day == autumn { _ = colony.harvest(0) }
+    if colony.day < spring { expect colony.today.starved == 0 }
   })
 
   expect year.starved > 0 or most_urgent(year.colony) is :hungry(_, _)
@@ -79,14 +80,13 @@ test "brood that's been moved out of the nest is pointed out" {
 }
 
 test "larvae that die with their pollen out of reach are pointed out" {
-  var colony = Hive.new(1)
-  while colony.day < 300 { colony.pass_day() }
+  var colony = left_alone_until("26 January", seed: 1)
   colony.add_frame(4)
   for place in 0..4 * frame_size {
     if colony.comb.cells[place] is :pollen { _ = colony.scrape(place) }
   }
 
-  while colony.today.unfed == 0 and colony.day < 330 { colony.pass_day() }
+  while colony.today.unfed == 0 and colony.day < day_of("25 February") { colony.pass_day() }
   expect most_urgent(colony) == :larvae_unfed
 }
 
@@ -149,8 +149,7 @@ fn leave_honey_only_on(edit colony: Hive, frame: Size) {
 }
 
 test "honey that's out of reach is pointed out before autumn's first cold day" {
-  var colony = Hive.new(3)
-  while colony.day < 198 { colony.pass_day() }
+  var colony = left_alone_until("16 October", seed: 3)
   leave_honey_only_on(edit colony, 0)
   colony.add_frame(1)
   advice = most_urgent(colony)
@@ -170,8 +169,7 @@ test "honey is pointed out before the nest moves out of reach of it" {
 }
 
 test "honey is pointed out even if it's tonight's new workers that tip the nest away from it" {
-  var colony = Hive.new(13)
-  while colony.day < 216 { colony.pass_day() }
+  var colony = left_alone_until("3 November", seed: 13)
   for left in [0, 1] { colony.swap_frames(left) }
   leave_honey_only_on(edit colony, 4)
   advice = most_urgent(colony)
@@ -181,8 +179,7 @@ test "honey is pointed out even if it's tonight's new workers that tip the nest 
 }
 
 test "no move is advised if tonight's new workers will leave the nest where it is" {
-  var colony = Hive.new(8)
-  while colony.day < 215 { colony.pass_day() }
+  var colony = left_alone_until("2 November", seed: 8)
   for left in [3, 2] { colony.swap_frames(left) }
   leave_honey_only_on(edit colony, 0)
   advice = most_urgent(colony)
@@ -237,8 +234,7 @@ test "syrup counts toward the days of food, in the feeder or in the comb" {
 }
 
 test "the feeder is always in reach, so it ends the warning of honey out of reach" {
-  var colony = Hive.new(3)
-  while colony.day < 198 { colony.pass_day() }
+  var colony = left_alone_until("16 October", seed: 3)
   leave_honey_only_on(edit colony, 0)
   colony.add_frame(1)
   expect most_urgent(colony) == :honey_out_of_reach(0)
@@ -309,7 +305,7 @@ test "the advice says to feed in hunger or a short October, and never with the f
 
 test "a large colony can be hungry with a full feeder, and then isn't told to feed" {
   var colony = Hive.new(1)
-  while colony.day < 60 {
+  while colony.day < day_of("31 May") {
     follow(edit colony, most_urgent(colony))
     colony.pass_day()
   }
@@ -341,7 +337,7 @@ fn thin_out(edit colony: Hive, frame: Size, kind: Kind, kept: Size = 0) {
 // The nest's middle is on the sixth of ten frames, and all but the three nearest are heavy.
 fn rich_hive_in_december() -> Hive {
   var colony = Hive.new(1)
-  while colony.day < 244 { pass_day_with_room(edit colony) }
+  while colony.day < day_of("1 December") { pass_day_with_room(edit colony) }
   expect colony.nest.frame == 5 and most_urgent(colony) == :ripe(0)
   colony
 }
@@ -447,8 +443,7 @@ test "each advised move is the fullest that helps, and when none would, the advi
 }
 
 test "the food in reach can be low with a full feeder, and then I'm not told to feed" {
-  var colony = Hive.new(1)
-  while colony.day < 375 { colony.pass_day() }
+  var colony = left_alone_until("11 April", seed: 1, year: 2)
   for frame in 0..5 {
     thin_out(edit colony, frame, :nectar)
     thin_out(edit colony, frame, :honey, kept: if frame < 2 { 1 } else { 0 })

@@ -1,5 +1,5 @@
 import random
-import ./helpers
+import ./helpers { day_of }
 
 test "a harvest's notice names only the stores that were on the frame" {
   expect harvest_notice([:honey, :empty, :bare], 1, 9)
@@ -14,6 +14,8 @@ test "the longest notice of a harvest fits on its line" {
   frame = [Cell.honey, :nectar(0), :pollen, :syrup].flat_map(held => List.filled(14, held))
   expect harvest_notice(frame, 14, 9 * 56).char_count() <= 79
 }
+
+const first_of_november = day_of("1 November")
 
 fn syrup_loads(hive: Hive) -> Int {
   1000 * (hive.pantry.feeder + hive.comb.count(:syrup)) + hive.pantry.syrup
@@ -31,7 +33,10 @@ test "whatever I do, all syrup is accounted for, and nobody starves beside the f
       action = helpers.meddling_and_feeding[rng.below(helpers.meddling_and_feeding.size)]
 
       // Half of the players stop feeding in November, so that their feeders run dry.
-      if action is :feed and seed % 2 == 0 and state.hive.day % 365 >= 214 { continue }
+      if action is :feed and seed % 2 == 0 and state.hive.day % 365 >= first_of_november {
+        continue
+      }
+
       state.act(action)
       notice = state.notice else ""
       if notice.strip_prefix("You poured ") is some(rest) {

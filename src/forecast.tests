@@ -1,6 +1,8 @@
+import ./helpers { left_alone_until }
+
 test "the forecast comes true, apart from the bees that are reported lost" {
-  var colony = Hive.new(u32(each(1..=3)))
-  for _ in 0..each(0, 30, 50, 100, 200, 330) { colony.pass_day() }
+  date = each("1 April", "1 May", "21 May", "10 July", "18 October", "25 February")
+  var colony = left_alone_until(date, seed: u32(each(1..=3)))
 
   start = copy colony
   var missing = 0, brood_dead = 0, workers_lost = 0

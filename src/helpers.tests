@@ -1,8 +1,27 @@
-// Ways to mistreat a colony, using only what the player can do.
+// What tests share: dates, and ways to mistreat a colony with what the player can do.
 import random
 import ./app { Action, App }
+import ./calendar { Day }
 import ./cell { Kind }
 import ./comb { Spot }
+import ./hive { Hive }
+
+// Returns the day with this date, such as "16 October". Each year begins on 1 April.
+pub fn day_of(date: Str, year: Int = 1) -> Day {
+  for day in 365 * (year - 1)..365 * year {
+    if calendar.date(day).text() == date { return day }
+  }
+
+  panic("{date} isn't a date")
+}
+
+pub const first_of_august = day_of("1 August")  // The swarming season is over by then.
+
+pub fn left_alone_until(date: Str, seed: u32, year: Int = 1) -> Hive {
+  var colony = Hive.new(seed)
+  for _ in 0..day_of(date, year) { colony.pass_day() }
+  colony
+}
 
 // Moves the cursor to the first cell of this kind.
 pub fn point_at(edit state: App, kind: Kind) {

@@ -1,11 +1,14 @@
 import fnv
 import random
 import ./advice
-import ./helpers
+import ./helpers { day_of, first_of_august, left_alone_until }
 
 fn Hive.pass_days(edit self, days: Size) {
   for _ in 0..days { @pass_day() }
 }
+
+// Returns the colony that a game starts with, as if the game started on this date.
+fn new_hive_on(date: Str) -> Hive { Hive { ..Hive.new(1), day: day_of(date) } }
 
 fn Hive.take_all(edit self, kind: Kind) {
   _ = @comb.change(@nest.outward(@comb), @comb.cells.size, kind, :empty)
@@ -16,8 +19,7 @@ fn Hive.first_place(self, kind: Kind) -> Place {
 }
 
 test "the colony grows through April" {
-  var hive = Hive.new(u32(each(1..=5)))
-  hive.pass_days(28)
+  hive = left_alone_until("29 April", seed: u32(each(1..=5)))
   expect hive.workers.count() > 160
 }
 
@@ -32,7 +34,7 @@ test "the eggs of one day are the new workers of 21 days later" {
 }
 
 test "with no pollen, the larvae die and the queen stops laying" {
-  var hive = Hive { ..Hive.new(1), day: 310 }
+  var hive = new_hive_on("5 February")
   larvae = hive.comb.count(:larva)
   hive.take_all(:pollen)
   hive.pass_day()
@@ -40,7 +42,7 @@ test "with no pollen, the larvae die and the queen stops laying" {
 }
 
 test "with no honey in winter, the colony starves" {
-  var hive = Hive { ..Hive.new(1), day: 280 }
+  var hive = new_hive_on("6 January")
   hive.take_all(:honey)
   hive.pass_day()
   expect hive.today.starved == 27
@@ -50,11 +52,11 @@ test "with no honey in winter, the colony starves" {
 
 test "only a fifth of the workers who go without are lost" {
   (fed_percent, starved) = each((0, 27), (50, 14), (99, 1), (100, 0))
-  var hive = Hive { ..Hive.new(1), day: 280 }
+  var hive = new_hive_on("6 January")
   hive.take_all(:honey)
 
   // With tomorrow's 4, there'll be 134 workers on 5 frames.
-  meal = 134 * 4 + 5 * 2 * (12 - meadow.outdoors(1, 281).celsius)
+  meal = 134 * 4 + 5 * 2 * (12 - meadow.outdoors(1, hive.day + 1).celsius)
   hive.pantry.nectar = meal * fed_percent / 100
   hive.pass_day()
   expect hive.today.starved == starved
@@ -73,11 +75,11 @@ test "exposed brood of any stage is chilled, four cells a day" {
 }
 
 test "foundation is built while nectar comes in, and not in winter" {
-  day = each(35, 280)
-  var hive = Hive { ..Hive.new(1), day }
+  date = each("6 May", "6 January")
+  var hive = new_hive_on(date)
   hive.add_frame(5)
   hive.pass_days(14)
-  expect (hive.comb.count(:bare) < 56) == (day == 35)
+  expect (hive.comb.count(:bare) < 56) == (date == "6 May")
 }
 
 test "the hive takes ten frames, and the nest stays on its own" {
@@ -102,15 +104,15 @@ test "a harvest takes the honey on one frame, but never brood or the last frame"
 }
 
 test "brood that's moved far from the nest is chilled in April, but not in July" {
-  day = each(0, 100)
-  var hive = Hive { ..Hive.new(1), day }
+  date = each("1 April", "10 July")
+  var hive = new_hive_on(date)
   for _ in 0..3 { hive.add_frame(3) }
   hive.pass_day()
-  expect hive.today.chilled == if day == 0 { max_chilled } else { 0 }
+  expect hive.today.chilled == if date == "1 April" { max_chilled } else { 0 }
 }
 
 test "in the cold, the bees starve unless their honey is moved within reach" {
-  var hive = Hive { ..Hive.new(1), day: 280 }
+  var hive = new_hive_on("6 January")
   hive.take_all(:honey)
   _ = hive.comb.change([0, 1, 2], 3, :empty, :honey)
   hive.add_frame(1)
@@ -138,7 +140,7 @@ test "scraping out nectar adds nothing to the harvest, and nor does a frame's ne
 
 fn hive_with_queen_cells(seed: u32) -> Hive {
   var hive = Hive.new(seed)
-  while not hive.has_queen_cells() and hive.day < 122 { hive.pass_day() }
+  while not hive.has_queen_cells() and hive.day < first_of_august { hive.pass_day() }
   expect hive.has_queen_cells()
   hive
 }
@@ -273,9 +275,19 @@ fn packed_hive(day: Day, room: Size) -> Hive {
 }
 
 test "laying room is short with fewer warm, empty cells than a day's eggs for the month" {
-  (day, eggs) = each((0, 7), (29, 7), (30, 9), (60, 9), (61, 8), (90, 8), (91, 6), (121, 6))
+  (date, eggs) = each(
+    ("1 April", 7),
+    ("30 April", 7),
+    ("1 May", 9),
+    ("31 May", 9),
+    ("1 June", 8),
+    ("30 June", 8),
+    ("1 July", 6),
+    ("31 July", 6),
+  )
+
   room = eggs - each(0, 1)
-  var hive = packed_hive(day, room)
+  var hive = packed_hive(day_of(date), room)
 
   _ = hive.scrape(0)  // This cell is too cool to count.
   expect hive.laying_room() == room
@@ -363,7 +375,7 @@ test "in two years of meddling, every worker has had each stage in full" {
 }
 
 test "larvae go unfed for lack of nurses, and only those that are too many" {
-  var hive = Hive { ..Hive.new(1), day: 100, workers: Workers.of_all_ages(40) }
+  var hive = Hive { ..new_hive_on("10 July"), workers: Workers.of_all_ages(40) }
   hive.pass_day()
 
   // There are 24 larvae, 13 nurses with today's 4, and 30 older bees who do the work of 7 more.
@@ -388,7 +400,7 @@ test "the queen needs 7 nurses or their stand-ins, and the advice puts that befo
 
   hive.take_all(:pollen)
   expect advice.most_urgent(hive) == if are_enough { :no_pollen } else { :too_few_workers }
-  expect advice.most_urgent(Hive { ..hive, day: 250 }) == :seasonal(:december)
+  expect advice.most_urgent(Hive { ..hive, day: day_of("7 December") }) == :seasonal(:december)
 }
 
 // Adds this evening's cells, workers, loose food and harvest to a hash of the earlier ones.
@@ -461,7 +473,7 @@ test "syrup gets the room that nectar leaves, and the queen gets what syrup leav
   (room, syrup, eggs) = each((1, 0, 0), (3, 2, 0), (4, 3, 0), (6, 3, 2))
 
   // Tomorrow is wet, and the loose nectar is enough for its meal and one cell.
-  var hive = Hive { ..Hive.new(1), day: 9, pantry: Pantry { nectar: 1900, feeder: 5 } }
+  var hive = Hive { ..new_hive_on("10 April"), pantry: Pantry { nectar: 1900, feeder: 5 } }
   for kind in [Kind.egg, Kind.larva, Kind.capped] { hive.take_all(kind) }
   outward = hive.nest.outward(hive.comb)
   _ = hive.comb.change(outward, 280, :empty, :honey)
@@ -501,7 +513,7 @@ test "the workers, the larvae and a swarm eat as much syrup as they would honey"
 }
 
 test "in the cold, the feeder is in reach, and syrup on a far frame isn't" {
-  var hive = Hive { ..Hive.new(1), day: 280 }
+  var hive = new_hive_on("6 January")
   hive.take_all(:honey)
   _ = hive.comb.change([0, 1, 2], 3, :empty, :syrup)
   hive.add_frame(1)
@@ -513,7 +525,7 @@ test "in the cold, the feeder is in reach, and syrup on a far frame isn't" {
 }
 
 test "syrup builds no foundation" {
-  var hive = Hive { ..Hive.new(1), day: 9, pantry: Pantry { syrup: 999, feeder: 20 } }
+  var hive = Hive { ..new_hive_on("10 April"), pantry: Pantry { syrup: 999, feeder: 20 } }
   _ = hive.comb.change(hive.nest.outward(hive.comb), 20, :empty, :syrup)
   hive.add_frame(2)
   hive.pass_day()
@@ -522,7 +534,7 @@ test "syrup builds no foundation" {
 
 test "the queen lays with syrup alone, in the comb or in the feeder" {
   (in_comb, feeder, eggs) = each((0, 0, 0), (1, 0, 2), (0, 1, 2))
-  var hive = Hive { ..Hive.new(1), day: 310, pantry: Pantry { nectar: 2400, feeder } }
+  var hive = Hive { ..new_hive_on("5 February"), pantry: Pantry { nectar: 2400, feeder } }
   hive.take_all(:honey)
   _ = hive.comb.change([0], in_comb, :empty, :syrup)
   hive.pass_day()
@@ -531,8 +543,7 @@ test "the queen lays with syrup alone, in the comb or in the feeder" {
 
 // By 1 December, no frame has brood. The nest's middle is on the third of five.
 fn hive_in_december() -> Hive {
-  var hive = Hive.new(1)
-  hive.pass_days(244)
+  hive = left_alone_until("1 December", seed: 1)
   expect hive.nest.frame == 2
   hive
 }
@@ -542,7 +553,7 @@ test "a harvest hands over the frame, and says where and when it hung" {
   var hive = hive_in_december()
   cells = copy hive.comb.frame(frame)
   expect hive.harvest(frame)
-    == TakenFrame { cells, position: frame, day: 244, was_nest_middle: frame == 2 }
+    == TakenFrame { cells, position: frame, day: day_of("1 December"), was_nest_middle: frame == 2 }
 }
 
 test "a frame that goes straight back leaves the hive as it was, wherever the nest is" {

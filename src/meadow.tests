@@ -1,9 +1,11 @@
+import ./helpers { day_of }
+
 test "flowers open in turn, with gaps in June, August and winter" {
-  expect open_flowers(0) == [:cherry]
-  expect open_flowers(28) == [:cherry, :apple]
-  expect open_flowers(365 + 110) == [:lime]
-  expect open_flowers(364) == [:willow]
-  expect open_flowers(each(61, 125, 270)).is_empty()
+  expect open_flowers(day_of("1 April")) == [:cherry]
+  expect open_flowers(day_of("29 April")) == [:cherry, :apple]
+  expect open_flowers(day_of("20 July", year: 2)) == [:lime]
+  expect open_flowers(day_of("31 March")) == [:willow]
+  expect open_flowers(day_of(each("1 June", "4 August", "27 December"))).is_empty()
 }
 
 test "there's forage just when a flower is open and the bees can fly" (seed: u32, day: Day) {
@@ -13,7 +15,8 @@ test "there's forage just when a flower is open and the bees can fly" (seed: u32
 }
 
 test "January is too cold to fly, and July never is" (seed: u32) {
-  expect outdoors(seed, 285).is_cold() and not outdoors(seed, 100).is_cold()
+  expect outdoors(seed, day_of("11 January")).is_cold()
+    and not outdoors(seed, day_of("10 July")).is_cold()
 }
 
 test "different seeds give different years" {

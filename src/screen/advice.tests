@@ -11,7 +11,7 @@ fn Game.food_by_frame(self) -> List<Size> {
 test "the advice still says to move a full frame that's out of reach" {
   var game = Game.new(1)
   game.press_on("1 December", "1h3a")
-  game.step_to_date("26 January")
+  game.step_to("26 January")
   expect game.food_by_frame()[4] == 54
   expect_all(game.advice(), ["reach frame 5.", "Move that frame"])
 }
@@ -37,7 +37,7 @@ test "the advice doesn't say to move a frame that would push a fuller one out of
   game.press_on("1 March", "4]1h2a")
   game.press_on("29 March", "++")
   expect game.state.speed == :fast
-  game.step_to_date("30 March")
+  game.step_to("30 March")
   expect game.state.speed == :slow
   expect game.state.hive.nest.frame == 1 and game.food_by_frame() == [1, 0, 0, 12, 6]
   expect_all(game.advice(), ["The food in reach is low", "Feed with f"])
@@ -45,7 +45,7 @@ test "the advice doesn't say to move a frame that would push a fuller one out of
 
 test "in October the advice gives the shortfall, and says to feed until the feeder is full" {
   var game = Game.new(1)
-  game.step_to_date("1 October")
+  game.step_to("1 October")
   expect_all(game.press("1h"), [" 120 (need 175)", " 55 cells short", "Feed with f"])
   expect_all(game.press("f"), [" 120 (need 175)", " 50 cells short", "Feed with f"])
   advice_lines = game.press("fff").lines()[21..23].join("\n")
@@ -58,7 +58,7 @@ test "the frame with all of the pollen isn't called spare" {
     each((7, "15 March", Month.march, 10), (24, "31 July", Month.july, 8))
   var game = Game.new(u32(seed))
   _ = game.press("1a")
-  game.step_to_date(date)
+  game.step_to(date)
   expect game.state.hive.comb.frame(0).count(held => held is :pollen) == pollen
   expect game.figure("Pollen") == pollen and game.advice() == usual_lines(month)
 
@@ -68,7 +68,7 @@ test "the frame with all of the pollen isn't called spare" {
 
 test "a frame with a little of the pollen is still called spare" {
   var game = Game.new(1)
-  game.step_to_date("10 June")
+  game.step_to("10 June")
   expect game.state.hive.comb.frame(0).count(held => held is :pollen) == 7
   expect game.figure("Pollen") == 27 and game.advice().starts_with("Frame 1 is heavy")
 }
@@ -76,7 +76,7 @@ test "a frame with a little of the pollen is still called spare" {
 test "larvae that died for lack of honey are said to have, even once there's food again" {
   var game = Game.new(1)
   game.press_on("31 October", "1h")
-  game.step_to_date("28 March")
+  game.step_to("28 March")
   expect game.state.hive.today.unfed == 24 and game.figure("Honey") == 0
 
   _ = game.press(each("f", "u"))
@@ -87,7 +87,7 @@ test "larvae that died for lack of honey are said to have, even once there's foo
 test "larvae that died with honey in reach are still said to have lacked nurses or pollen" {
   var game = Game.new(7)
   _ = game.press("1a")
-  game.step_to_date("17 March")
+  game.step_to("17 March")
   expect game.state.hive.today.unfed == 23
   expect game.advice().contains("for lack of nurses or of pollen")
 }
@@ -95,7 +95,8 @@ test "larvae that died with honey in reach are still said to have lacked nurses 
 test "a colony that's fed too late is told that it has too few workers, until it dies" {
   var game = Game.new(1)
   game.press_on("31 October", "1h")
-  game.press_on("15 April", "ffff")
+  game.step_to("15 April", year: 2)
+  _ = game.press("ffff")
   expect game.figure("Workers") == 5
   while game.state.page is :hive {
     expect game.advice().contains("too few workers to raise brood")

@@ -1,5 +1,6 @@
 // When days pass, when the clock slows or stops, and how long a notice stays.
 import /src/app { App }
+import /src/helpers { day_of, first_of_august }
 import ./playing { Game }
 
 test "days pass by themselves, unless the game is paused" {
@@ -26,7 +27,9 @@ test "a harvest that leaves the colony hungry slows the clock" {
 test "the day on which queen cells appear is a slow one" {
   var game = Game.new(1)
   _ = game.press("++")
-  while not game.wait(125ms).contains("Queen cells!") { expect game.state.hive.day < 122 }
+  while not game.wait(125ms).contains("Queen cells!") {
+    expect game.state.hive.day < first_of_august
+  }
 
   day = game.state.hive.day
   expect game.wait(999ms).contains("▶ slow") and game.state.hive.day == day
@@ -34,7 +37,9 @@ test "the day on which queen cells appear is a slow one" {
 
 test "queen cells slow the clock even if the colony was already hungry" {
   var game = Game.new(1)
-  before = game.press("1h4h" + "n".repeat(11) + " ++")
+  _ = game.press("1h4h")
+  game.step_to("12 April")
+  before = game.press(" ++")
   expect before.contains("The colony is hungry") and before.contains("fast")
   expect game.wait(125ms).contains("Queen cells!") and game.state.speed == :slow
 }
@@ -66,7 +71,7 @@ test "however I leave the journal on 31 March, no day passes until I ask for one
     var left = Game.of(game.state)
     expect left.press(keys).contains("Frame 3")
     day = left.state.hive.day
-    expect day == if keys == "r" { 0 } else { 364 }
+    expect day == day_of(if keys == "r" { "1 April" } else { "31 March" })
     expect left.wait(5s).contains("paused") and left.state.hive.day == day
     _ = left.press("n")
     expect left.state.hive.day == day + 1

@@ -42,7 +42,7 @@ test "the bees store three cells of syrup in a day, and f tops the feeder up" {
 
 test "syrup stays in the feeder all winter, until the first day of 11°C" {
   var game = Game.new(1)
-  game.step_to_date("1 December")
+  game.step_to("1 December")
   _ = game.press("ffff")
   while not game.screen().contains(" 15 March") {
     expect game.figure("Syrup") == 0 and game.figure("Feeder") == 20
@@ -57,7 +57,7 @@ test "syrup is left alone while nectar comes in, and is eaten before honey in th
   var game = Game.new(1), unfed = Game.new(1)
   expect game.press("ffff" + "n".repeat(7)).contains(" 8 April")
   expect game.stores() == Stores { honey: 62, syrup: 20 }
-  unfed.step_to_date("8 April")
+  unfed.step_to("8 April")
   expect unfed.stores() == Stores { honey: 62 }
 
   expect game.press("n").contains(" 9 April") and game.figure("Honey") == 64
@@ -75,7 +75,7 @@ test "a full feeder sees a robbed colony through the winter, and is eaten last" 
   while not advice.dangers(game.state.hive).hunger { _ = game.press("n") }
   expect_all(game.screen(), [" 20 March", "The colony is hungry"])
 
-  game.step_to_date("31 March")
+  game.step_to("31 March")
   expect game.screen().contains(" 0 workers starved")
   expect game.press(" ").contains("Workers            99")
 }

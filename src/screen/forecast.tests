@@ -12,7 +12,8 @@ fn forecast_bar(screen: Str, days_ahead: Size) -> Int {
 
 test "the workers that emerge are those that the chart showed" {
   var game = Game.new(1)
-  screen = game.press("n".repeat(14))
+  game.step_to("15 April")
+  screen = game.screen()
   for days in 1..=21 {
     _ = game.press("n")
     expect game.state.hive.today.emerged == forecast_bar(screen, days)

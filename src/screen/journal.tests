@@ -2,6 +2,7 @@
 import random
 import extra/tui { Run }
 import /src/app { App }
+import /src/helpers { day_of }
 import /src/journal_view
 import /src/palette
 import /src/view { journal_page }
@@ -24,7 +25,7 @@ test "the year ends with its journal, and the next has a new one" {
 
 test "the second year ends on its own page, with the first behind it" {
   var game = Game.new(1)
-  game.step_to(729)
+  game.step_to("31 March", year: 2)
   expect_all(game.screen(), [
     "31 March, year 2",
     "Brood  peak 153",
@@ -39,7 +40,7 @@ test "the second year ends on its own page, with the first behind it" {
 
 test "a colony that dies in its second year has still lived through its first" {
   var game = Game.new(1)
-  game.step_to(365 + 244)
+  game.step_to("1 December", year: 2)
   expect game.screen().contains(" 1 December, year 2")
   for cells in [54, 18, 11, 19] { expect game.press("1h").contains("took {cells} cells") }
   expect_all(game.press("n".repeat(120)), [
@@ -53,7 +54,7 @@ test "a colony that dies in its second year has still lived through its first" {
 
 test "the arrows turn the journal's years, stop at each end, and leave the hive alone" {
   var game = Game.new(1)
-  game.step_to(365)
+  game.step_to("1 April", year: 2)
   hive = game.screen()
   second = game.press("j")
   expect_all(second, [
@@ -75,7 +76,7 @@ test "the arrows turn the journal's years, stop at each end, and leave the hive 
 
 test "the arrows go through three years in order, and the longest line of keys fits" {
   var game = Game.new(4_294_967_295)
-  game.step_to(730)
+  game.step_to("1 April", year: 3)
   expect game.press("j").contains(" 1 April, year 3")
   for year in [2, 1, 1] {
     expect_all(game.press(left_arrow), [
@@ -89,7 +90,7 @@ test "the arrows go through three years in order, and the longest line of keys f
 
 test "honey that's taken on 31 March counts in the year that's ending" {
   var game = Game.new(1)
-  game.step_to(364)
+  game.step_to("31 March")
   expect game.press(" 1h").contains("20 cells") and game.press("4h").contains("21 cells")
   expect_all(game.press("nj"), [" 1 April, year 2", "harvested 0 cells"])
   first = game.press(left_arrow)
@@ -107,7 +108,7 @@ test "honey that's taken from a dead hive counts in its last year" {
 
 test "syrup that's poured on 31 March counts in that year, and is stored in the next" {
   var game = Game.new(1)
-  game.step_to_date("31 March")
+  game.step_to("31 March")
   expect game.press(" fn").contains(" 1 April, year 2")
   expect game.stores() == Stores { honey: 49, syrup: 3, feeder: 2 }
 
@@ -126,12 +127,12 @@ test "syrup that's poured on 31 March counts in that year, and is stored in the 
 }
 
 test "any other mark takes the column from an F" {
-  (mark, day) = each(("H", 0), ("!", 30), ("S", 38), ("x", 330))
+  (mark, date) = each(("H", "1 April"), ("!", "1 May"), ("S", "9 May"), ("x", "25 February"))
   var game = if mark == "x" { Game.robbed_in_december() } else { Game.new(1) }
-  game.step_to(day)
+  game.step_to(date)
   page = game.press(if mark == "H" { "1hfj" } else { "fj" })
   expect page.contains(": 5 cells poured") and not page.lines()[18].has('F')
-  expect page.lines()[18][4 + day / 5..] == mark
+  expect page.lines()[18][4 + day_of(date) / 5..] == mark
 }
 
 test "the most syrup that can be poured in a year fits on the journal's page" {
@@ -143,8 +144,9 @@ test "the most syrup that can be poured in a year fits on the journal's page" {
 }
 
 test "whatever I press around 31 March, reading changes nothing, and the year's page is kept" {
+  last_day = day_of("31 March")
   var start = Game.new(1), rng = random.new(each(1..=3)), years_kept = 0
-  start.step_to(362)
+  start.step_to("29 March")
   for _ in 0..10 {
     var game = Game.of(start.state)
     var last_evening = List<List<Run>>(), is_held = false
@@ -160,18 +162,18 @@ test "whatever I press around 31 March, reading changes nothing, and the year's 
       }
 
       if before.page is :hive and event is :key(:char(' ' | 'n'), _) { is_held = false }
-      if game.state.hive.day == 364 { last_evening = journal_page(game.state, 0) }
+      if game.state.hive.day == last_day { last_evening = journal_page(game.state, 0) }
 
       is_reading = game.state.page is :journal(_)
       day = game.state.hive.day
       _ = game.wait(game.state.speed.day_length)
       if is_held or is_reading { expect game.state.hive.day == day }
-      if before.hive.day < 364 and game.state.hive.day == 364 { is_held = true }
-      if game.state.hive.day == 364 { last_evening = journal_page(game.state, 0) }
-      if game.state.hive.day > 364 { expect journal_page(game.state, 1) == last_evening }
+      if before.hive.day < last_day and game.state.hive.day == last_day { is_held = true }
+      if game.state.hive.day == last_day { last_evening = journal_page(game.state, 0) }
+      if game.state.hive.day > last_day { expect journal_page(game.state, 1) == last_evening }
     }
 
-    if game.state.hive.day > 364 { years_kept += 1 }
+    if game.state.hive.day > last_day { years_kept += 1 }
   }
 
   expect years_kept >= 5
@@ -179,7 +181,7 @@ test "whatever I press around 31 March, reading changes nothing, and the year's 
 
 test "r on an earlier year's page starts again with a fresh journal" {
   var game = Game.new(1), fresh = Game.new(1)
-  game.step_to(365 + 9)
+  game.step_to("10 April", year: 2)
   expect_all(game.press("j" + left_arrow + "r"), [" 1 April, year 1", "Workers           130"])
   expect game.state.hive == fresh.state.hive and game.state.journal == fresh.state.journal
   page = game.press("j")
@@ -189,7 +191,8 @@ test "r on an earlier year's page starts again with a fresh journal" {
 
 test "a colony that's robbed of its honey dies, and its year can be replayed" {
   var game = Game.new(1)
-  expect game.press("n".repeat(250) + "1hhhh" + "n".repeat(110)).contains("The colony has died.")
+  game.step_to("7 December")
+  expect game.press("1hhhh" + "n".repeat(110)).contains("The colony has died.")
   day = game.state.hive.day
   expect game.press(" n").contains("the hive is silent") and game.state.hive.day == day
   expect game.press("jr").contains("Frame 3") and game.state.hive == App.new(1).hive

@@ -1,9 +1,9 @@
 // What the tests of the screen share: a game to press keys in, and ways to read what it shows.
 import extra/term_ui as ui
 import extra/tui { Frame }
+import /src/advice
 import /src/app { App }
 import /src/calendar { Month }
-import /src/advice
 import /src/helpers
 import /src/view
 
@@ -28,7 +28,7 @@ pub fn Game.new(seed: u32) -> Game {
 // Takes 99 cells of honey on 1 December.
 pub fn Game.robbed_in_december() -> Game {
   var game = Game.new(1)
-  game.step_to_date("1 December")
+  game.step_to("1 December")
   _ = game.press("1h".repeat(4))
   expect game.figure("Harvested") == 99
   game
@@ -46,7 +46,9 @@ pub fn Game.wait(edit self, time: Duration) -> Text {
 }
 
 // Steps a day at a time, and closes the journal if it opens on the way.
-pub fn Game.step_to(edit self, day: Size) {
+pub fn Game.step_to(edit self, date: Str, year: Int = 1) {
+  day = helpers.day_of(date, year)
+  expect @state.hive.day <= day
   while @state.hive.day < day {
     expect not @state.hive.is_dead()
     if @state.page is not :hive { _ = @press(" ") }
@@ -54,16 +56,9 @@ pub fn Game.step_to(edit self, day: Size) {
   }
 }
 
-// Steps to this date, if it isn't today.
-pub fn Game.step_to_date(edit self, date: Str) {
-  var day = @state.hive.day
-  while calendar.date(day).text() != date { day += 1 }
-  @step_to(day)
-}
-
-// Steps to this date, and presses these keys on it.
+// Steps to this date in the first year, and presses these keys on it.
 pub fn Game.press_on(edit self, date: Str, keys: Str) {
-  @step_to_date(date)
+  @step_to(date)
   _ = @press(keys)
 }
 

@@ -40,10 +40,10 @@ test "u puts back the frame that I've just harvested, once" {
 test "a frame comes back days later with all of its stores, and its nectar no riper" {
   var game = Game.new(1)
   _ = game.press("ffff")
-  game.step_to_date("13 April")
+  game.step_to("13 April")
   cells = copy game.state.hive.comb.frame(0)
   _ = game.press("1h")
-  game.step_to_date("18 April")
+  game.step_to("18 April")
   expect game.stores() == Stores { honey: 50, syrup: 9, harvested: 26 }
   expect game.figure("Pollen") == 33
 
@@ -56,18 +56,18 @@ test "a frame comes back days later with all of its stores, and its nectar no ri
 
 test "October's frame saves the colony from starving if it goes back in February" {
   var game = Game.new(1)
-  game.step_to_date("31 October")
+  game.step_to("31 October")
   expect game.press("1h").contains("56 cells")
-  game.step_to_date("1 February")
+  game.step_to("1 February")
 
   var left_so = Game.of(game.state)
-  left_so.step_to_date("31 March")
+  left_so.step_to("31 March")
   expect left_so.screen().contains(" 89 workers starved")
 
   expect game.figure("Honey") == 55
   _ = game.press("u")
   expect game.figure("Honey") == 111
-  game.step_to_date("31 March")
+  game.step_to("31 March")
   expect_harvests(game.screen(), cells: 0, marks: 0)
   expect game.screen().contains(" 0 workers starved")
   _ = game.press(" ")
@@ -76,7 +76,7 @@ test "October's frame saves the colony from starving if it goes back in February
 
 test "the nest returns to its middle frame only if no day has passed" {
   var game = Game.new(1)
-  game.step_to_date("1 December")
+  game.step_to("1 December")
   for (keys, middle, room) in [("3", 3, 94), ("3hu", 3, 94), ("3hnu", 4, 68)] {
     _ = game.press(keys)
     expect game.state.hive.nest.frame + 1 == middle and game.figure("Laying room") == room
@@ -87,7 +87,7 @@ test "the nest returns to its middle frame only if no day has passed" {
 
 test "only the latest of two harvests goes back, and the other keeps its H" {
   var game = Game.new(1)
-  game.step_to_date("1 December")
+  game.step_to("1 December")
   for total in [55, 71] { expect game.press("1h").contains("Harvested  {total}") }
 
   _ = game.press("u")
@@ -136,11 +136,11 @@ test "a frame goes back into a dead hive, and a replay forgets it" {
 
 test "a frame can go back until 31 March has ended, and then that year's page stays as it is" {
   var game = Game.new(1)
-  game.step_to_date(each("1 April", "31 March"))
+  game.step_to(each("1 April", "31 March"))
   if game.state.page is not :hive { _ = game.press(" ") }
   _ = game.press("5h")
   cells = game.figure("Harvested")
-  game.step_to_date("31 March")
+  game.step_to("31 March")
   if game.state.page is not :hive { _ = game.press(" ") }
 
   var late = Game.of(game.state)
@@ -153,15 +153,16 @@ test "a frame can go back until 31 March has ended, and then that year's page st
 
 test "in the second year, a frame comes off that year's page, and off its own day" {
   var game = Game.new(1)
-  game.step_to(364)
+  game.step_to("31 March")
   first = game.press(" 5hnj" + left_arrow)
-  game.step_to_date("1 December")
-  _ = game.press("1h" + "n".repeat(10))
+  game.step_to("1 December", year: 2)
+  _ = game.press("1h")
+  game.step_to("11 December", year: 2)
   helpers.point_at(edit game.state, :honey)
 
   page = game.press("xuj")
   expect_harvests(page, cells: 1, marks: 1)
-  expect page.lines()[18].char_list().find('H') == 4 + 254 / 5
+  expect page.lines()[18].char_list().find('H') == 4 + helpers.day_of("11 December") / 5
   expect game.press(left_arrow) == first
 }
 

@@ -2,7 +2,7 @@
 import /src/app { App }
 import /src/calendar
 import /src/comb_view
-import /src/helpers
+import /src/helpers { first_of_august }
 import /src/view { hive_page }
 import ./playing { Game, down_arrow, expect_all, left_arrow, right_arrow, up_arrow }
 
@@ -15,7 +15,7 @@ test "the warning is on the screen for the 12 days before a swarm, and slows the
   var game = Game.new(u32(each(1..=5))), days_warned = 0
   var screen = game.press("++")
   while not screen.contains("has swarmed") {
-    expect game.state.hive.day < 122
+    expect game.state.hive.day < first_of_august
     days_warned = if screen.contains("SWARM WARNING") { days_warned + 1 } else { 0 }
     if screen.contains("Queen cells!") { expect game.state.speed == :slow }
     could_leave = screen.contains("could leave tomorrow")
@@ -29,7 +29,7 @@ test "the warning is on the screen for the 12 days before a swarm, and slows the
 test "the warning counts down from 12 days, and a swarm never comes sooner than it said" {
   var game = Game.new(u32(each(1..=6))), counts = List<Int>()
   while game.state.hive.today.swarmed == 0 {
-    expect game.state.hive.day < 122
+    expect game.state.hive.day < first_of_august
     counts.push(days_in_warning(game.screen()) else 13)
     _ = game.press("n")
   }
@@ -42,8 +42,8 @@ test "the warning counts down from 12 days, and a swarm never comes sooner than 
 
 test "the warning doesn't threaten a swarm once the season is over" {
   var game = Game.new(12)
-  _ = game.press("n".repeat(364))
-  screen = game.press(" " + "n".repeat(123))
+  game.step_to("1 August", year: 2)
+  screen = game.screen()
   expect screen.contains(" 1 August") and screen.contains("The swarming season is over")
   expect screen.contains("Queen cells!") and not screen.contains("could leave")
 }
@@ -51,14 +51,16 @@ test "the warning doesn't threaten a swarm once the season is over" {
 test "the warning names a day just when a swarm could leave by 31 July" {
   helpers.meddle(each(21..=30), state => if state.hive.urge > 0 and not state.hive.is_dead() {
     days = 13 - state.hive.urge
-    is_possible = state.hive.day % 365 + days <= 121
+    is_possible = state.hive.day % 365 + days < first_of_august
     expect days_in_warning(hive_page(state)) == if is_possible { days } else { none }
   })
 }
 
 test "a swarm is announced even if the colony is hungry" {
   var game = Game.new(5)
-  screen = game.press("1h4h" + "n".repeat(23))
+  _ = game.press("1h4h")
+  game.step_to("24 April")
+  screen = game.screen()
   expect game.state.hive.today.swarmed > 0 and screen.contains("The colony is hungry")
   expect screen.contains("has swarmed")
 }
@@ -87,13 +89,14 @@ test "a dead colony isn't about to swarm" {
 
 test "the queen cells that a swarm leaves aren't offered for cutting" {
   var game = Game.new(1)
-  expect game.press("n".repeat(38) + up_arrow + right_arrow.repeat(2)).contains("[(Q)]")
+  game.step_to("9 May")
+  expect game.press(up_arrow + right_arrow.repeat(2)).contains("[(Q)]")
   expect game.state.hive.today.swarmed > 0 and not game.screen().contains("Cut them")
 }
 
 test "cutting out queen cells in a crowded May buys time, and they still need room" {
   var game = Game.new(1)
-  game.step_to_date("2 May")
+  game.step_to("2 May")
   helpers.point_at(edit game.state, :queen_cell)
   expect_all(game.screen(), ["could leave in 7 days", "Cut them all out with x to delay a swarm."])
 
@@ -106,7 +109,7 @@ test "cutting out queen cells in a crowded May buys time, and they still need ro
 
 test "cutting out queen cells promises nothing once it's too late for a swarm" {
   var game = Game.new(64)
-  game.step_to_date("5 August")
+  game.step_to("5 August")
   expect_all(game.screen(), ["[(Q)]", "it's too late in the year"])
   expect not game.screen().contains("delay")
   expect game.press("x{down_arrow}x{left_arrow}x").lines()[19] == " That was the last queen cell."
