@@ -1,6 +1,6 @@
 import random
-import ./cell { Kind }
 import ./helpers { day_of, left_alone_until }
+import ./hive { empty_cells, honey_and_nectar }
 
 fn asks_for_frame(advice: Advice) -> Bool { advice.text().contains("Add a frame") }
 
@@ -47,15 +47,17 @@ test "following the advice brings a harvest, and nobody starves" {
   expect year.swarms == 0 and year.starved == 0 and year.colony.harvested >= 150
 }
 
+const bad_weather_seed = 69
+
 // play_year expects the warning of hunger before each day on which workers starve.
 test "bad weather alone can starve a well-kept colony that isn't fed, but only after a warning" {
-  year = play_year(69, (edit colony) => follow(edit colony, most_urgent(colony)))
+  year = play_year(bad_weather_seed, (edit colony) => follow(edit colony, most_urgent(colony)))
   expect year.starved > 0 and year.colony.harvested == 0
 }
 
 test "following the advice, and feeding when it says to, nobody starves" {
-  seed = each(0..=20)
-  year = play_year(if seed == 0 { 69 } else { seed }, (edit colony) => {
+  seeds = List.filled_by(20, at => at + 1) + [bad_weather_seed]
+  year = play_year(each(seeds), (edit colony) => {
     advice = most_urgent(colony)
     if says_to_feed(advice) { _ = colony.feed() } else { follow(edit colony, advice) }
   })
@@ -82,9 +84,7 @@ test "brood that's been moved out of the nest is pointed out" {
 test "larvae that die with their pollen out of reach are pointed out" {
   var colony = left_alone_until("26 January", seed: 1)
   colony.add_frame(4)
-  for place in 0..4 * frame_size {
-    if colony.comb.cells[place] is :pollen { _ = colony.scrape(place) }
-  }
+  for frame in 0..4 { empty_cells(edit colony, [:pollen], on: frame) }
 
   while colony.today.unfed == 0 and colony.day < day_of("25 February") { colony.pass_day() }
   expect most_urgent(colony) == :larvae_unfed
@@ -142,15 +142,9 @@ test "the advice asks for a frame only if it would fit, and the bees could start
   })
 }
 
-fn leave_honey_only_on(edit colony: Hive, frame: Size) {
-  for place in 0..colony.comb.cells.size {
-    if place / 56 != frame and colony.comb.cells[place].is_sweet() { _ = colony.scrape(place) }
-  }
-}
-
 test "honey that's out of reach is pointed out before autumn's first cold day" {
   var colony = left_alone_until("16 October", seed: 3)
-  leave_honey_only_on(edit colony, 0)
+  empty_cells(edit colony, honey_and_nectar, not_on: 0)
   colony.add_frame(1)
   advice = most_urgent(colony)
   colony.pass_day()
@@ -160,7 +154,7 @@ test "honey that's out of reach is pointed out before autumn's first cold day" {
 
 test "honey is pointed out before the nest moves out of reach of it" {
   var colony = Hive.new(11)
-  leave_honey_only_on(edit colony, 0)
+  empty_cells(edit colony, honey_and_nectar, not_on: 0)
   for left in [3, 2, 1] { colony.swap_frames(left) }
   advice = most_urgent(colony)
   colony.pass_day()
@@ -171,7 +165,7 @@ test "honey is pointed out before the nest moves out of reach of it" {
 test "honey is pointed out even if it's tonight's new workers that tip the nest away from it" {
   var colony = left_alone_until("3 November", seed: 13)
   for left in [0, 1] { colony.swap_frames(left) }
-  leave_honey_only_on(edit colony, 4)
+  empty_cells(edit colony, honey_and_nectar, not_on: 4)
   advice = most_urgent(colony)
   colony.pass_day()
   expect colony.nest.frame == 1 and colony.today.starved == 9
@@ -181,7 +175,7 @@ test "honey is pointed out even if it's tonight's new workers that tip the nest 
 test "no move is advised if tonight's new workers will leave the nest where it is" {
   var colony = left_alone_until("2 November", seed: 8)
   for left in [3, 2] { colony.swap_frames(left) }
-  leave_honey_only_on(edit colony, 0)
+  empty_cells(edit colony, honey_and_nectar, not_on: 0)
   advice = most_urgent(colony)
   colony.pass_day()
   expect colony.nest.frame == 2 and advice == :seasonal(:november)
@@ -189,7 +183,7 @@ test "no move is advised if tonight's new workers will leave the nest where it i
 
 test "starvation is explained even if the nest is on its way to the honey" {
   var colony = Hive.new(11)
-  leave_honey_only_on(edit colony, 4)
+  empty_cells(edit colony, honey_and_nectar, not_on: 4)
   for _ in 0..2 { colony.add_frame(4) }
   for bare in 4..6 {
     for left in reverse 0..bare { colony.swap_frames(left) }
@@ -200,17 +194,20 @@ test "starvation is explained even if the nest is on its way to the honey" {
   expect most_urgent(colony) == :honey_out_of_reach(6)
 }
 
+// Hangs up to `most_added` bare frames at random, and then mixes up the order of all of them.
+fn shuffle_frames(edit colony: Hive, edit rng: random.Rng, most_added: Size) {
+  for _ in 0..rng.below(most_added + 1) { colony.add_frame(rng.below(6)) }
+  for _ in 0..8 { colony.swap_frames(rng.below(colony.comb.frame_count() - 1)) }
+}
+
 test "wherever the honey and the brood are put, nobody starves without a warning" {
   seed = each(1..=4)
   var colony = Hive.new(u32(seed)), rng = random.new(seed)
   for _ in 0..365 {
     colony.pass_day()
     var shuffled = copy colony
-    leave_honey_only_on(edit shuffled, rng.below(5))
-    for _ in 0..rng.below(4) { shuffled.add_frame(rng.below(6)) }
-    for _ in 0..8 {
-      shuffled.swap_frames(rng.below(shuffled.comb.frame_count() - 1))
-    }
+    empty_cells(edit shuffled, honey_and_nectar, not_on: rng.below(5))
+    shuffle_frames(edit shuffled, edit rng, most_added: 3)
 
     was_warned = dangers(shuffled).hunger
     shuffled.pass_day()
@@ -220,7 +217,7 @@ test "wherever the honey and the brood are put, nobody starves without a warning
 
 test "syrup counts toward the days of food, in the feeder or in the comb" {
   var colony = Hive.new(1)
-  leave_honey_only_on(edit colony, 2)
+  empty_cells(edit colony, honey_and_nectar, not_on: 2)
   expect most_urgent(colony) == :hungry(0, true)
   _ = colony.feed()
   expect most_urgent(colony) == :hungry(3, true)
@@ -228,14 +225,14 @@ test "syrup counts toward the days of food, in the feeder or in the comb" {
   expect not dangers(colony).hunger
 
   for _ in 0..7 { colony.pass_day() }
-  for frame in 0..2 { leave_honey_only_on(edit colony, frame) }
+  empty_cells(edit colony, honey_and_nectar)
   expect colony.comb.sweet_count() == 0 and colony.pantry.feeder == 0
   expect not dangers(colony).hunger
 }
 
 test "the feeder is always in reach, so it ends the warning of honey out of reach" {
   var colony = left_alone_until("16 October", seed: 3)
-  leave_honey_only_on(edit colony, 0)
+  empty_cells(edit colony, honey_and_nectar, not_on: 0)
   colony.add_frame(1)
   expect most_urgent(colony) == :honey_out_of_reach(0)
   for _ in 0..4 { _ = colony.feed() }
@@ -246,7 +243,7 @@ test "syrup that's out of reach is pointed out, as honey is" {
   var colony = Hive.new(1)
   _ = colony.feed()
   colony.pass_day()
-  for frame in 0..2 { leave_honey_only_on(edit colony, frame) }
+  empty_cells(edit colony, honey_and_nectar)
   place = colony.comb.cells.find(:syrup) else panic("none was stored")
   for left in reverse 0..place / 56 { colony.swap_frames(left) }
   for _ in 0..2 { colony.add_frame(1) }
@@ -310,7 +307,7 @@ test "a large colony can be hungry with a full feeder, and then isn't told to fe
     colony.pass_day()
   }
 
-  for frame in 0..2 { leave_honey_only_on(edit colony, frame) }
+  empty_cells(edit colony, honey_and_nectar)
   for _ in 0..4 {
     expect says_to_feed(most_urgent(colony))
     _ = colony.feed()
@@ -326,14 +323,6 @@ fn pass_day_with_room(edit colony: Hive) {
   colony.pass_day()
 }
 
-// Scrapes out all but `kept` of this frame's cells of that kind.
-fn thin_out(edit colony: Hive, frame: Size, kind: Kind, kept: Size = 0) {
-  places = List.filled_by(56, at => 56 * frame + at)
-  for at, place in places.filter(place => colony.comb.cells[place].kind() == kind) {
-    if at >= kept { _ = colony.scrape(place) }
-  }
-}
-
 // The nest's middle is on the sixth of ten frames, and all but the three nearest are heavy.
 fn rich_hive_in_december() -> Hive {
   var colony = Hive.new(1)
@@ -345,20 +334,20 @@ fn rich_hive_in_december() -> Hive {
 test "a frame with half of the pollen is spare, and with more, the next one is offered" {
   (pollen, spare) = each((2, 0), (3, 1))
   var colony = rich_hive_in_december()
-  thin_out(edit colony, 0, :pollen, kept: pollen)
-  thin_out(edit colony, 1, :pollen, kept: 2)
-  for frame in 2..10 { thin_out(edit colony, frame, :pollen) }
+  empty_cells(edit colony, [:pollen], on: 0, kept: pollen)
+  empty_cells(edit colony, [:pollen], on: 1, kept: 2)
+  for frame in 2..10 { empty_cells(edit colony, [:pollen], on: frame) }
   expect colony.comb.count(:pollen) == pollen + 2 and most_urgent(colony) == :ripe(spare)
   expect colony.harvest(0) succeeds
 }
 
 test "the only honey in reach isn't spare, and a frame that's further out is offered" {
   var colony = rich_hive_in_december()
-  for frame in 0..2 { thin_out(edit colony, frame, :honey, kept: 30) }
-  for frame in [2, 4, 5, 7] { thin_out(edit colony, frame, :honey) }
+  for frame in 0..2 { empty_cells(edit colony, [:honey], on: frame, kept: 30) }
+  for frame in [2, 4, 5, 7] { empty_cells(edit colony, [:honey], on: frame) }
   expect most_urgent(colony) == :ripe(3)
 
-  thin_out(edit colony, 6, :honey)
+  empty_cells(edit colony, [:honey], on: 6)
   expect most_urgent(colony) == :ripe(8)
 }
 
@@ -370,14 +359,12 @@ fn scatter_food(seed: Int, watch: fn(Hive) fails hive.Refusal) {
     colony.pass_day()
     var scattered = copy colony
     for frame in 0..5 {
-      for kind in [Kind.honey, Kind.nectar] { thin_out(edit scattered, frame, kind, rng.below(8)) }
+      for kind in honey_and_nectar {
+        empty_cells(edit scattered, [kind], on: frame, kept: rng.below(8))
+      }
     }
 
-    for _ in 0..rng.below(6) { scattered.add_frame(rng.below(6)) }
-    for _ in 0..8 {
-      scattered.swap_frames(rng.below(scattered.comb.frame_count() - 1))
-    }
-
+    shuffle_frames(edit scattered, edit rng, most_added: 5)
     watch(scattered)
   }
 }
@@ -445,8 +432,8 @@ test "each advised move is the fullest that helps, and when none would, the advi
 test "the food in reach can be low with a full feeder, and then I'm not told to feed" {
   var colony = left_alone_until("11 April", seed: 1, year: 2)
   for frame in 0..5 {
-    thin_out(edit colony, frame, :nectar)
-    thin_out(edit colony, frame, :honey, kept: if frame < 2 { 1 } else { 0 })
+    empty_cells(edit colony, [:nectar], on: frame)
+    empty_cells(edit colony, [:honey], on: frame, kept: if frame < 2 { 1 } else { 0 })
   }
 
   // Moving the first frame in would only push out the second, which holds as much.
@@ -471,11 +458,10 @@ test "dead larvae are blamed on honey alone just when food would have saved some
     var late = copy scattered
     for frame in 0..late.comb.frame_count() {
       is_near = (frame - late.nest.frame).abs() <= 2
-      if late.day % 2 == 0 and is_near { thin_out(edit late, frame, :pollen) }
-      if late.day % 3 == 0 {
-        for kind in [Kind.honey, Kind.nectar] { thin_out(edit late, frame, kind) }
-      }
+      if late.day % 2 == 0 and is_near { empty_cells(edit late, [:pollen], on: frame) }
     }
+
+    if late.day % 3 == 0 { empty_cells(edit late, honey_and_nectar) }
 
     var in_time = copy late
     fill_feeder(edit in_time)

@@ -39,6 +39,8 @@ pub fn point_at(edit state: App, kind: Kind) {
   }
 }
 
+// Scrapes as the player does, so the journal and the notice tell of it. To set up a bare Hive, use
+// `hive.empty_cells`.
 pub fn scrape_all(edit state: App, kind: Kind) {
   while state.hive.comb.count(kind) > 0 {
     point_at(edit state, kind)

@@ -10,8 +10,27 @@ fn Hive.pass_days(edit self, days: Size) {
 // Returns the colony that a game starts with, as if the game started on this date.
 fn new_hive_on(date: Str) -> Hive { Hive { ..Hive.new(1), day: day_of(date) } }
 
-fn Hive.take_all(edit self, kind: Kind) {
-  _ = @comb.change(@nest.outward(@comb), @comb.cells.size, kind, :empty)
+pub const honey_and_nectar: List<Kind> = [:honey, :nectar]
+const all_brood: List<Kind> = [:egg, :larva, :capped]
+
+// Empties the cells of these kinds, on every frame unless `on` or `not_on` says otherwise. Each
+// frame keeps its first `kept` of each kind. Unlike a scrape, this can take brood.
+pub fn empty_cells(
+  edit hive: Hive,
+  kinds: [Kind],
+  on: Size? = none,
+  not_on: Size? = none,
+  kept: Size = 0,
+) {
+  for frame in 0..hive.comb.frame_count() {
+    if (on is not none and on != frame) or not_on == frame { continue }
+
+    for kind in kinds {
+      places = List.filled_by(56, at => Place(56 * frame + at))
+      held = places.filter(place => hive.comb.cells[place].kind() == kind)
+      _ = hive.comb.change(held.reversed(), max(held.size - kept, 0), kind, :empty)
+    }
+  }
 }
 
 fn Hive.first_place(self, kind: Kind) -> Place {
@@ -36,14 +55,14 @@ test "the eggs of one day are the new workers of 21 days later" {
 test "with no pollen, the larvae die and the queen stops laying" {
   var hive = new_hive_on("5 February")
   larvae = hive.comb.count(:larva)
-  hive.take_all(:pollen)
+  empty_cells(edit hive, [:pollen])
   hive.pass_day()
   expect hive.today.unfed == larvae and hive.today.laid == 0 and hive.today.starved == 0
 }
 
 test "with no honey in winter, the colony starves" {
   var hive = new_hive_on("6 January")
-  hive.take_all(:honey)
+  empty_cells(edit hive, [:honey])
   hive.pass_day()
   expect hive.today.starved == 27
   hive.pass_days(30)
@@ -53,7 +72,7 @@ test "with no honey in winter, the colony starves" {
 test "only a fifth of the workers who go without are lost" {
   (fed_percent, starved) = each((0, 27), (50, 14), (99, 1), (100, 0))
   var hive = new_hive_on("6 January")
-  hive.take_all(:honey)
+  empty_cells(edit hive, [:honey])
 
   // With tomorrow's 4, there'll be 134 workers on 5 frames.
   meal = 134 * 4 + 5 * 2 * (12 - meadow.outdoors(1, hive.day + 1).celsius)
@@ -97,7 +116,7 @@ test "a harvest takes the honey on one frame, but never brood or the last frame"
   expect honey > 0 and hive.harvested == honey and hive.comb.count(:honey) == 50 - honey
   expect hive.nest.frame == 1
 
-  for kind in [Kind.egg, Kind.larva, Kind.capped] { hive.take_all(kind) }
+  empty_cells(edit hive, all_brood)
   for frame in reverse 1..4 { _ = hive.harvest(frame) }
   expect hive.nest.frame == 0
   expect hive.harvest(0) fails :last_frame
@@ -113,7 +132,7 @@ test "brood that's moved far from the nest is chilled in April, but not in July"
 
 test "in the cold, the bees starve unless their honey is moved within reach" {
   var hive = new_hive_on("6 January")
-  hive.take_all(:honey)
+  empty_cells(edit hive, [:honey])
   _ = hive.comb.change([0, 1, 2], 3, :empty, :honey)
   hive.add_frame(1)
   is_moved = each(false, true)
@@ -340,7 +359,7 @@ fn Hive.meddle(edit self, edit rng: random.Rng, edit diaries: List<List<Kind>>) 
 test "in two years of meddling, every worker has had each stage in full" {
   seed = each(1..=20)
   var hive = Hive.new(u32(seed)), rng = random.new(seed)
-  for kind in [Kind.egg, Kind.larva, Kind.capped] { hive.take_all(kind) }
+  empty_cells(edit hive, all_brood)
 
   whole = List.filled(3, Kind.egg) + List.filled(6, Kind.larva) + List.filled(12, Kind.capped)
   var diaries = List.filled(hive.comb.cells.size, List<Kind>()), total = 0
@@ -398,7 +417,7 @@ test "the queen needs 7 nurses or their stand-ins, and the advice puts that befo
   var hive = Hive { ..Hive.new(1), workers: workforce(nurses, older) }
   expect hive.eggs_wanted() == Int(are_enough)
 
-  hive.take_all(:pollen)
+  empty_cells(edit hive, [:pollen])
   expect advice.most_urgent(hive) == if are_enough { :no_pollen } else { :too_few_workers }
   expect advice.most_urgent(Hive { ..hive, day: day_of("7 December") }) == :seasonal(:december)
 }
@@ -455,7 +474,7 @@ test "syrup is stored on every day of 11°C or more, even in rain, and on no oth
   var hive = Hive.new(u32(each(1..=3))), rainy_days = 0
   for _ in 0..365 {
     var fed = copy hive
-    fed.take_all(:honey)
+    empty_cells(edit fed, [:honey])
     fed.pantry.nectar = 10_000
     _ = fed.feed()
     fed.pass_day()
@@ -474,7 +493,7 @@ test "syrup gets the room that nectar leaves, and the queen gets what syrup leav
 
   // Tomorrow is wet, and the loose nectar is enough for its meal and one cell.
   var hive = Hive { ..new_hive_on("10 April"), pantry: Pantry { nectar: 1900, feeder: 5 } }
-  for kind in [Kind.egg, Kind.larva, Kind.capped] { hive.take_all(kind) }
+  empty_cells(edit hive, all_brood)
   outward = hive.nest.outward(hive.comb)
   _ = hive.comb.change(outward, 280, :empty, :honey)
   _ = hive.comb.change(outward[70..], room, :honey, :empty)
@@ -488,7 +507,7 @@ test "syrup gets the room that nectar leaves, and the queen gets what syrup leav
 
 test "no syrup is stored once the last worker has died" {
   var hive = Hive { ..Hive.new(1), pantry: Pantry { feeder: 5 } }
-  hive.take_all(:capped)
+  empty_cells(edit hive, [:capped])
   hive.workers.lose_oldest(130)
   hive.pass_day()
   expect hive.outdoors().celsius >= 11 and hive.pantry.feeder == 5
@@ -514,7 +533,7 @@ test "the workers, the larvae and a swarm eat as much syrup as they would honey"
 
 test "in the cold, the feeder is in reach, and syrup on a far frame isn't" {
   var hive = new_hive_on("6 January")
-  hive.take_all(:honey)
+  empty_cells(edit hive, [:honey])
   _ = hive.comb.change([0, 1, 2], 3, :empty, :syrup)
   hive.add_frame(1)
   is_fed = each(false, true)
@@ -535,7 +554,7 @@ test "syrup builds no foundation" {
 test "the queen lays with syrup alone, in the comb or in the feeder" {
   (in_comb, feeder, eggs) = each((0, 0, 0), (1, 0, 2), (0, 1, 2))
   var hive = Hive { ..new_hive_on("5 February"), pantry: Pantry { nectar: 2400, feeder } }
-  hive.take_all(:honey)
+  empty_cells(edit hive, [:honey])
   _ = hive.comb.change([0], in_comb, :empty, :syrup)
   hive.pass_day()
   expect hive.comb.sweet_count() == 0 and hive.today.starved == 0 and hive.today.laid == eggs
