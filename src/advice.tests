@@ -271,7 +271,7 @@ test "the advice says to feed in hunger or a short October, and never with the f
   set_time_limit(120s)
   var seen = Set<(Bool, Bool)>()
   for seed in 1..=16 {
-    helpers.meddle_and_feed(seed, state => {
+    helpers.meddle_with(seed, helpers.meddling_and_feeding, state => {
       // The feeder is looked at both as the bees left it and when it's been filled.
       var colony = copy state.hive
       for _ in 0..2 {

@@ -1,5 +1,4 @@
-import random
-import ./helpers { day_of }
+import ./helpers { Player, play_at_random }
 
 test "a harvest's notice names only the stores that were on the frame" {
   expect harvest_notice([:honey, :empty, :bare], 1, 9)
@@ -15,54 +14,47 @@ test "the longest notice of a harvest fits on its line" {
   expect harvest_notice(frame, 14, 9 * 56).char_count() <= 79
 }
 
-const first_of_november = day_of("1 November")
-
 fn syrup_loads(hive: Hive) -> Int {
   1000 * (hive.pantry.feeder + hive.comb.count(:syrup)) + hive.pantry.syrup
 }
 
 // This keeps its own books, from the notices and from the frames as the player sees them.
 test "whatever I do, all syrup is accounted for, and nobody starves beside the feeder" {
+  // Half of the players stop feeding in November, so that their feeders run dry.
   seed = each(1..=12)
-  var state = App.new(u32(seed)), rng = random.new(seed)
-  var poured = [0; 3], taken = 0, eaten = 0, harvested = 0
-  while state.hive.day < 730 and not state.hive.is_dead() {
-    for _ in 0..rng.below(2 * seed + 1) {
-      before = copy state
-      frame = before.hive.comb.frame(before.cursor.frame)
-      action = helpers.meddling_and_feeding[rng.below(helpers.meddling_and_feeding.size)]
-
-      // Half of the players stop feeding in November, so that their feeders run dry.
-      if action is :feed and seed % 2 == 0 and state.hive.day % 365 >= first_of_november {
-        continue
-      }
-
-      state.act(action)
-      notice = state.notice else ""
-      if notice.strip_prefix("You poured ") is some(rest) {
-        poured[state.hive.day / 365] += (rest.cut(' ').0.to_int() else panic("no number"))
-      } else if notice == "You scraped out the syrup." {
-        taken += 1
-      } else if notice == "You took a spoonful of honey." {
-        harvested += 1
-      } else if notice.starts_with("You took") {
-        taken += frame.count(held => held is :syrup)
-        harvested += frame.count(held => held is :honey)
-      }
-    }
-
-    was_warned = advice.dangers(state.hive).hunger
-    state.pass_day()
-    hive = state.hive
-    eaten += hive.today.syrup_eaten
-    expect 1000 * (poured.sum() - taken) == syrup_loads(hive) + eaten
-    expect hive.harvested == harvested
-    if hive.today.starved > 0 { expect hive.pantry.feeder == 0 and was_warned }
+  player = Player {
+    actions: helpers.meddling_and_feeding,
+    most_a_day: 2 * seed,
+    feeds_in_winter: seed % 2 == 1,
   }
 
+  var poured = [0; 3], taken = 0, eaten = 0, harvested = 0
+  end = play_at_random(seed, player, (turn, before, after) => {
+    hive = after.hive
+    notice = after.notice else ""
+    if turn is :pass_day {
+      eaten += hive.today.syrup_eaten
+      expect 1000 * (poured.sum() - taken) == syrup_loads(hive) + eaten
+      expect hive.harvested == harvested
+      if hive.today.starved > 0 {
+        expect hive.pantry.feeder == 0 and advice.dangers(before.hive).hunger
+      }
+    } else if notice.strip_prefix("You poured ") is some(rest) {
+      poured[hive.day / 365] += (rest.cut(' ').0.to_int() else panic("no number"))
+    } else if notice == "You scraped out the syrup." {
+      taken += 1
+    } else if notice == "You took a spoonful of honey." {
+      harvested += 1
+    } else if notice.starts_with("You took") {
+      frame = before.hive.comb.frame(before.cursor.frame)
+      taken += frame.count(held => held is :syrup)
+      harvested += frame.count(held => held is :honey)
+    }
+  })
+
   expect eaten > 0
-  for at in 0..=state.hive.day / 365 {
-    year = state.journal.year(state.hive.day / 365 - at)
+  for at in 0..=end.hive.day / 365 {
+    year = end.journal.year(end.hive.day / 365 - at)
     expect year.entries.sum(entry => entry.poured) == poured[at]
   }
 }
@@ -87,48 +79,44 @@ fn expect_put_back(before: Hive, after: Hive, kept: Remembered) {
 // This remembers the frame for itself, and keeps its own count of each day's harvest.
 test "whatever I do, a frame goes back at most once, as it left, and the journal agrees" {
   set_time_limit(120s)
-  actions = helpers.meddling_and_feeding + [Action.put_back]
   var same_day = 0, later = 0, too_late = 0, no_room = 0
   for seed in 1..=16 {
-    var state = App.new(u32(seed)), rng = random.new(seed)
+    player = Player { actions: helpers.meddling_feeding_and_putting_back, most_a_day: 1 + seed / 2 }
     var remembered: Remembered? = none, harvests = List.filled(731, 0)
-    while state.hive.day < 730 and not state.hive.is_dead() {
-      for _ in 0..rng.below(2 + seed / 2) {
-        before = copy state
-        (hive, day, frame) = (before.hive, before.hive.day, before.cursor.frame)
-        action = actions[rng.below(actions.size)]
-        state.act(action)
-        if action is :scrape and hive.comb.cells[before.cursor.place()] is :honey {
-          harvests[day] += 1
-        } else if action is :harvest and state.hive != hive {
+    end = play_at_random(seed, player, (turn, before, after) => {
+      (hive, day, frame) = (before.hive, before.hive.day, before.cursor.frame)
+      match turn {
+        :pass_day => {
+          expect after.hive.harvested == harvests.sum()
+          expect after.hive.today.starved == 0 or advice.dangers(hive).hunger
+        }
+        :act(:scrape) if hive.comb.cells[before.cursor.place()] is :honey => harvests[day] += 1
+        :act(:harvest) if after.hive != hive => {
           cells = hive.comb.frame(frame)
           remembered = Remembered { cells, frame, day, had_nest: frame == hive.nest.frame }
           harvests[day] += ripe(cells)
-        } else if action is :put_back {
+        }
+        :act(:put_back) => {
           is_full = hive.comb.frame_count() == 10
           if remembered is some(kept) and kept.day / 365 == day / 365 and not is_full {
-            expect_put_back(hive, state.hive, kept)
-            expect state.cursor == Spot { ..before.cursor, frame: kept.frame }
+            expect_put_back(hive, after.hive, kept)
+            expect after.cursor == Spot { ..before.cursor, frame: kept.frame }
             harvests[kept.day] -= ripe(kept.cells)
             if kept.day == day { same_day += 1 } else { later += 1 }
             remembered = none
           } else {
-            expect state.hive == hive and state.journal == before.journal
+            expect after.hive == hive and after.journal == before.journal
             if remembered is not none {
               if is_full { no_room += 1 } else { too_late += 1 }
             }
           }
         }
+        :act(_) => {}
       }
+    })
 
-      was_warned = advice.dangers(state.hive).hunger
-      state.pass_day()
-      expect state.hive.harvested == harvests.sum()
-      expect state.hive.today.starved == 0 or was_warned
-    }
-
-    for years_back in 0..=state.journal.earlier.size {
-      for entry in state.journal.year(years_back).entries {
+    for years_back in 0..=end.journal.earlier.size {
+      for entry in end.journal.year(years_back).entries {
         expect entry.harvested == harvests[entry.day]
       }
     }

@@ -62,24 +62,43 @@ const meddling: List<Action> = [
 ]
 
 pub const meddling_and_feeding: List<Action> = meddling + [Action.feed]
+pub const meddling_feeding_and_putting_back: List<Action> = meddling_and_feeding + [Action.put_back]
 
-// Plays at random for two years, or until the colony dies, and calls `watch` after each day. Odd
-// seeds meddle gently, and even ones wildly.
-pub fn meddle(seed: Int, watch: fn(App)) { play_at_random(seed, meddling, watch) }
+// A player who picks up to `most_a_day` of these actions at random each day.
+pub data Player { actions: List<Action>, most_a_day: Size, feeds_in_winter: Bool = true }
 
-// The same, by a player who also feeds.
-pub fn meddle_and_feed(seed: Int, watch: fn(App)) {
-  play_at_random(seed, meddling_and_feeding, watch)
-}
+pub type Turn = act(Action) | pass_day
 
-pub fn play_at_random(seed: Int, actions: [Action], watch: fn(App)) {
+const first_of_november = day_of("1 November")
+
+// Plays for two years, or until the colony dies, and returns the game as it then is. `watch` gets
+// each turn, with the game before and after it.
+pub fn play_at_random(seed: Int, player: Player, watch: fn(Turn, App, App)) -> App {
   var state = App.new(u32(seed)), rng = random.new(seed)
-  while state.hive.day < 730 and not state.hive.is_dead() {
-    for _ in 0..rng.below(if seed % 2 == 1 { 3 } else { 40 }) {
-      state.act(actions[rng.below(actions.size)])
+  while state.hive.day < 2 * 365 and not state.hive.is_dead() {
+    is_winter = state.hive.day % 365 >= first_of_november
+    for _ in 0..rng.below(player.most_a_day + 1) {
+      action = player.actions[rng.below(player.actions.size)]
+      if action is :feed and is_winter and not player.feeds_in_winter { continue }
+
+      before = copy state
+      state.act(action)
+      watch(:act(action), before, state)
     }
 
+    evening = copy state
     state.pass_day()
-    watch(state)
+    watch(:pass_day, evening, state)
   }
+
+  state
 }
+
+// Plays at random, and calls `watch` after each day. Odd seeds meddle gently, and even ones wildly.
+pub fn meddle_with(seed: Int, actions: [Action], watch: fn(App)) {
+  player = Player { actions, most_a_day: if seed % 2 == 1 { 2 } else { 39 } }
+  _ = play_at_random(seed, player, (turn, _, state) => if turn is :pass_day { watch(state) })
+}
+
+// The same, by a player who never feeds or puts a frame back.
+pub fn meddle(seed: Int, watch: fn(App)) { meddle_with(seed, meddling, watch) }

@@ -334,7 +334,7 @@ test "a swarm comes closer from 1 April to 31 July, and not a day sooner or late
 }
 
 // Does one thing at random, and does the same to `diaries`, which has an item for each cell.
-fn Hive.meddle(edit self, edit rng: random.Rng, edit diaries: List<List<Kind>>) {
+fn Hive.act_with_diaries(edit self, edit rng: random.Rng, edit diaries: List<List<Kind>>) {
   frame = rng.below(@comb.frame_count())
   start = frame * 56
   match rng.below(4) {
@@ -365,7 +365,7 @@ test "in two years of meddling, every worker has had each stage in full" {
   var diaries = List.filled(hive.comb.cells.size, List<Kind>()), total = 0
   for _ in 0..730 {
     if rng.below(seed) == 0 {
-      hive.meddle(edit rng, edit diaries) catch Refusal(_) {}
+      hive.act_with_diaries(edit rng, edit diaries) catch Refusal(_) {}
     }
 
     hive.pass_day()
@@ -449,7 +449,7 @@ test "a hive that's never fed is cell for cell as it always was" {
 test "a hive that's fed and has frames put back is cell for cell as it always was" {
   var hash: u32 = 0
   for seed in 1..=6 {
-    helpers.play_at_random(seed, helpers.meddling_and_feeding + [:put_back], state => {
+    helpers.meddle_with(seed, helpers.meddling_feeding_and_putting_back, state => {
       hash = state.hive.fingerprint(hash)
     })
   }
