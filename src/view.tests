@@ -33,6 +33,19 @@ test "a screen of any size can be drawn" (columns: u8, rows: u8) {
   _ = game.screen()
 }
 
+test "the top row says what the foragers are doing" {
+  (date, activity) = each(
+    ("10 April", "too wet to fly"),
+    ("29 April", "foraging on cherry and apple"),
+    ("1 June", "nothing in flower"),
+    ("1 December", "too cold to fly"),
+  )
+
+  var game = Game.new(1)
+  game.step_to(date)
+  expect game.screen().lines()[0].contains(activity)
+}
+
 test "every flower is named under the months" {
   var game = Game.new(1)
   expect game.screen().lines()[2].contains(each(Flower.all).name)

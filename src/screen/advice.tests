@@ -16,6 +16,17 @@ test "the advice still says to move a full frame that's out of reach" {
   expect_all(game.advice(), ["reach frame 5.", "Move that frame"])
 }
 
+test "of two frames out of reach that hold as much, the advice says to move the leftmost" {
+  var game = Game.new(1)
+  game.press_on("1 January", "2a5a")
+  game.step_to("6 February")
+  expect game.advice() == usual_lines(:february)
+
+  game.step_to("7 February")
+  expect game.state.hive.nest.frame == 3 and game.food_by_frame() == [48, 8, 0, 0, 0, 0, 48]
+  expect_all(game.advice(), ["reach frame 1.", "Move that frame"])
+}
+
 test "once no move would bring more food in reach, the advice says to feed" {
   keys = "Nn1annnnnnnnn5aNNnnnnnnnn2aNNNNnnnnnnn6ann3annnnnnnn1hnnnn3annnnn1hnnnnnnnn1hN"
     + "nnnnn1hnnnnnnn1ann1hnnnnn6hNnnn1aNNNn6hNNNNNNNNNNNNNNnnnnn1]]NNnnnnnjNnnnnn"
@@ -41,6 +52,20 @@ test "the advice doesn't say to move a frame that would push a fuller one out of
   expect game.state.speed == :slow
   expect game.state.hive.nest.frame == 1 and game.food_by_frame() == [1, 0, 0, 12, 6]
   expect_all(game.advice(), ["The food in reach is low", "Feed with f"])
+}
+
+test "in a hungry spring, the advice counts the days, and then says that the honey is gone" {
+  var game = Game.new(1)
+  game.press_on("31 October", "1h")
+  game.step_to("10 March")
+  expect game.advice().contains("its stores would last only 6 days.")
+
+  game.step_to("20 March")
+  expect game.advice().starts_with("The honey is all but gone.")
+  expect game.advice().ends_with("Feed with f.")
+
+  _ = game.press("ffff")
+  expect game.advice() == usual_lines(:march)
 }
 
 test "in October the advice gives the shortfall, and says to feed until the feeder is full" {

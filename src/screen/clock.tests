@@ -1,7 +1,7 @@
 // When days pass, when the clock slows or stops, and how long a notice stays.
 import /src/app { App }
 import /src/helpers { day_of, first_of_august }
-import ./playing { Game }
+import ./playing { Game, expect_all }
 
 test "days pass by themselves, unless the game is paused" {
   var game = Game.new(1)
@@ -18,10 +18,26 @@ test "the speed goes up and down, and stops at each end" {
   expect game.press("---").contains("slow")
 }
 
+test "= speeds up the clock, as + does" {
+  var game = Game.new(1)
+  expect game.press(each("==", "++")).contains("▶▶▶ fast")
+}
+
 test "a harvest that leaves the colony hungry slows the clock" {
   var game = Game.new(1)
   screen = game.press("++1h4h")
   expect screen.contains("The colony is hungry") and screen.contains("▶ slow")
+}
+
+test "the clock isn't slowed again when one warning about food turns into the other" {
+  var game = Game.new(1)
+  game.press_on("1 December", "1h3a")
+  game.step_to("26 January")
+  expect_all(game.advice(), ["reach frame 5.", "Move that frame"])
+
+  _ = game.press("++5h")
+  expect game.advice().starts_with("The colony is hungry: its stores would last only 7 days.")
+  expect game.press(" ").contains("▶▶▶ fast")
 }
 
 test "the day on which queen cells appear is a slow one" {
@@ -76,6 +92,13 @@ test "however I leave the journal on 31 March, no day passes until I ask for one
     _ = left.press("n")
     expect left.state.hive.day == day + 1
   }
+}
+
+test "a replay on 31 March starts with the clock running if I've unpaused" {
+  var game = Game.new(1)
+  game.step_to("31 March")
+  expect_all(game.press("  jr"), [" 1 April, year 1", "▶ slow"])
+  expect game.wait(1s).contains(" 2 April, year 1")
 }
 
 test "a refusal is explained for a few seconds, and changes nothing" {

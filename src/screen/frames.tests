@@ -41,6 +41,21 @@ test "frames are added, moved and harvested while the bees carry on" {
   expect game.wait(1s).contains(" 2 April")
 }
 
+test "the hive takes ten frames, 0 picks the tenth, and bare foundation can't be scraped" {
+  var game = Game.new(1)
+  expect game.press(" 5aaaaa").lines()[19]
+    == " You hung a frame of bare foundation. Move it with [ and ]."
+  expect game.press("1").contains("Frame 1 ") and game.press("0").contains("Frame 10 ")
+  expect game.press("a").lines()[19]
+    == " The hive is full. Harvest a frame to make space for another."
+  expect game.press("x").lines()[19] == " There's nothing in that cell to scrape out."
+}
+
+test "the last frame can't be harvested" {
+  var game = Game.robbed_in_december()
+  expect game.press("h").lines()[19] == " The bees need at least one frame."
+}
+
 test "no keys move the cursor or the nest off the comb" (seed: u32, choices: List<u8>) {
   set_time_limit(120s)
   var game = Game.new(seed)

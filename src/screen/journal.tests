@@ -38,6 +38,14 @@ test "the second year ends on its own page, with the first behind it" {
   expect_first_year(game.press(left_arrow))
 }
 
+test "a year with two swarms has a mark and a date for each" {
+  var game = Game.new(80)
+  game.step_to("31 March", year: 2)
+  page = game.screen()
+  expect page.lines()[18].count("S") == 2
+  expect page.contains("The colony swarmed on 1 May and 30 July, losing 234 workers.")
+}
+
 test "a colony that dies in its second year has still lived through its first" {
   var game = Game.new(1)
   game.step_to("1 December", year: 2)

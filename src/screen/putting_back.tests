@@ -122,6 +122,14 @@ test "no frame goes back into a hive of ten" {
   expect game.state.hive.comb.frame_count() == 10 and game.figure("Harvested") == 21
 }
 
+test "if the hive is full and the year has ended too, u gives the year as its reason" {
+  var game = Game.new(1)
+  game.press_on("31 March", "j1haaaaaa")
+  game.expect_no_putting_back(no_room)
+  _ = game.press("n")
+  game.expect_no_putting_back(too_late)
+}
+
 test "a frame goes back into a dead hive, and a replay forgets it" {
   var game = Game.robbed_in_december()
   expect game.press("n".repeat(110)).contains(" 12 March, year 1      The colony has died.")

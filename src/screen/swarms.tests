@@ -40,6 +40,14 @@ test "the warning counts down from 12 days, and a swarm never comes sooner than 
   }
 }
 
+test "a new frame calms the bees from the next day on" {
+  var game = Game.new(1)
+  game.press_on("2 May", "3a")
+  expect game.screen().contains("Half of the colony could leave in 7 days.")
+  expect game.press("n").lines()[20].trim()
+    == "SWARM WARNING  Queen cells! Calmer today, but could leave in 8 days."
+}
+
 test "the warning doesn't threaten a swarm once the season is over" {
   var game = Game.new(12)
   game.step_to("1 August", year: 2)
@@ -87,11 +95,13 @@ test "a dead colony isn't about to swarm" {
   expect game.state.hive.urge > 0 and not game.press(" ").contains("SWARM")
 }
 
-test "the queen cells that a swarm leaves aren't offered for cutting" {
+test "the queen cells that a swarm leaves aren't offered for cutting, and can't be cut" {
   var game = Game.new(1)
   game.step_to("9 May")
   expect game.press(up_arrow + right_arrow.repeat(2)).contains("[(Q)]")
   expect game.state.hive.today.swarmed > 0 and not game.screen().contains("Cut them")
+  expect game.press("x").lines()[19]
+    == " The old queen has gone, so the colony needs its queen cells."
 }
 
 test "cutting out queen cells in a crowded May buys time, and they still need room" {
