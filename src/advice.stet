@@ -122,9 +122,7 @@ fn far_frames(comb: Comb, nest: Nest) -> List<Size> {
   frames.filter(frame => not nest.is_in_reach(frame * frame_size))
 }
 
-fn food_on(comb: Comb, frame: Size) -> Size {
-  comb.frame(frame).count(cell => cell.is_sweet_or_syrup())
-}
+fn food_on(comb: Comb, frame: Size) -> Size { comb.frame(frame).count(cell => cell.is_food()) }
 
 fn exposed_frame(hive: Hive) -> Size? {
   for place, cell in hive.comb.cells {
@@ -139,7 +137,7 @@ fn spare_frame(hive: Hive) -> Size? {
   surplus = hive.surplus()
   for frame in 0..hive.comb.frame_count() {
     var after = copy hive
-    honey = after.harvest(frame).honey() catch _ { continue }
+    honey = after.harvest(frame).ripe_honey() catch _ { continue }
     is_surplus = food_on(hive.comb, frame) <= surplus
     if 3 * honey < 2 * frame_size or not is_surplus or after.is_crowded() { continue }
 

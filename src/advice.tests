@@ -226,7 +226,7 @@ test "syrup counts toward the days of food, in the feeder or in the comb" {
 
   for _ in 0..7 { colony.pass_day() }
   empty_cells(edit colony, honey_and_nectar)
-  expect colony.comb.sweet_count() == 0 and colony.pantry.feeder == 0
+  expect colony.comb.honey_and_nectar_count() == 0 and colony.pantry.feeder == 0
   expect not dangers(colony).hunger
 }
 
@@ -258,7 +258,7 @@ test "a frame is spare only if the rest meet the need, with their syrup and the 
     advice = most_urgent(colony)
     follow(edit colony, advice)
     if advice is :ripe(_) {
-      short = calendar.honey_reserve(colony.day) - colony.comb.sweet_count()
+      short = calendar.honey_reserve(colony.day) - colony.comb.honey_and_nectar_count()
       expect colony.comb.count(:syrup) + colony.pantry.feeder >= short
       if short > 0 { spared_by_syrup += 1 }
     }
@@ -282,7 +282,8 @@ test "the advice says to feed in hunger or a short October, and never with the f
         expect says_to_feed(advice) == (wants_food and not is_full)
         if wants_food { seen.add((is_short, is_full)) }
 
-        stores = colony.comb.sweet_count() + colony.comb.count(:syrup) + colony.pantry.feeder
+        stores =
+          colony.comb.honey_and_nectar_count() + colony.comb.count(:syrup) + colony.pantry.feeder
         short = calendar.honey_reserve(colony.day) - stores
         if calendar.month_of(colony.day) is :october and short > 0 {
           expect advice is not :ripe(_) | :no_laying_room(_) | :no_room_for_nectar(_) | :seasonal(_)

@@ -74,7 +74,7 @@ pub type App {
   }
 
   claim if @kept_frame is some(kept) and kept.day / 365 == @hive.day / 365 {
-    kept.honey() <= @journal.current.entries[kept.day % 365].harvested
+    kept.ripe_honey() <= @journal.current.entries[kept.day % 365].harvested
   }
 
   // Time does nothing to the kept frame.
@@ -133,7 +133,7 @@ pub fn App.act(edit self, action: Action) {
       @kept_frame is none
         and @hive.day == old @hive.day
         and @hive.comb.cells == with_frames(old @hive.comb, kept.position, 0, kept.cells)
-        and @journal.current.is_without_harvest(old @journal.current, kept.day, kept.honey())
+        and @journal.current.is_without_harvest(old @journal.current, kept.day, kept.ripe_honey())
     } else {
       @kept_frame == old @kept_frame
         and identical(@hive, old @hive)
@@ -215,9 +215,9 @@ fn App.shift_frame(edit self, step: Step) {
 
 fn App.harvest(edit self) {
   taken = @hive.harvest(@cursor.frame)
-  @journal.record_harvest(taken.honey())
+  @journal.record_harvest(taken.ripe_honey())
   @cursor.frame = min(@cursor.frame, @hive.comb.frame_count() - 1)
-  @notice = harvest_notice(taken.cells, taken.honey(), @hive.comb.sweet_count())
+  @notice = harvest_notice(taken.cells, taken.ripe_honey(), @hive.comb.honey_and_nectar_count())
   @kept_frame = taken
 }
 
@@ -243,9 +243,10 @@ fn App.put_back(edit self) {
   if calendar.year(taken.day) != calendar.year(@hive.day) { fail Refusal.year_has_ended }
 
   @hive.put_back(taken)
-  @journal.cancel_harvest(taken.day, taken.honey())
+  @journal.cancel_harvest(taken.day, taken.ripe_honey())
   @cursor.frame = taken.position
-  @notice = "You put a frame back, with {taken.honey().with_noun("cell", "cells")} of ripe honey."
+  @notice =
+    "You put a frame back, with {taken.ripe_honey().with_noun("cell", "cells")} of ripe honey."
   @kept_frame = none
 }
 

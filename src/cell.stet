@@ -1,4 +1,8 @@
 // What one cell can hold, and how that changes overnight.
+//
+// The whole program uses these words in the same way:
+// - "Honey" includes nectar, as the screen's Honey figure does. A `:honey` cell is "ripe honey".
+// - "Food" is honey or syrup. Pollen is always named apart.
 
 const egg_days = 3
 const larva_days = 6
@@ -42,11 +46,10 @@ pub fn Cell.kind(self) -> Kind {
   }
 }
 
-// Nectar feeds the bees as well as honey does, though only honey can be harvested. Syrup is kept
-// out of this, since it never becomes honey.
-pub fn Cell.is_sweet(self) -> Bool { self is :nectar(_) | :honey }
+// Syrup is counted apart from these, since it never becomes honey.
+pub fn Cell.is_honey_or_nectar(self) -> Bool { self is :nectar(_) | :honey }
 
-pub fn Cell.is_sweet_or_syrup(self) -> Bool { @is_sweet() or self is :syrup }
+pub fn Cell.is_food(self) -> Bool { @is_honey_or_nectar() or self is :syrup }
 
 pub fn Cell.is_alive(self) -> Bool { self is :brood(_) | :queen_cell }
 

@@ -11,7 +11,7 @@ import ./palette { heading, ink, muted, patch, plain, worry }
 pub fn draw_counts(edit screen: Frame, left: Int, top: Int, hive: Hive) {
   workers = hive.workers
   pollen = hive.comb.count(:pollen)
-  honey = hive.comb.sweet_count()
+  honey = hive.comb.honey_and_nectar_count()
   reserve = calendar.honey_reserve(hive.day)
   lines: List<(Text, Style)> = [
     (figure("Workers", "{workers.count()}"), heading),

@@ -47,11 +47,11 @@ pub fn Comb.count(self, kind: Kind) -> Size {
 
 pub fn Comb.brood_count(self) -> Size { @cells.count(cell => cell is :brood(_)) }
 
-pub fn Comb.sweet_count(self) -> Size { @cells.count(cell => cell.is_sweet()) }
+pub fn Comb.honey_and_nectar_count(self) -> Size { @cells.count(cell => cell.is_honey_or_nectar()) }
 
 pub fn Comb.built_count(self) -> Size { @cells.count(cell => cell is not :bare) }
 
-pub spec fn sweet_cells(cells: [Cell]) -> Int { cells.count(cell => cell is :honey | :nectar(_)) }
+pub spec fn honey_cells(cells: [Cell]) -> Int { cells.count(cell => cell is :honey | :nectar(_)) }
 
 // Whether all that has changed is that some cells that pass `test` have been emptied.
 pub spec fn only_empties(before: [Cell], after: [Cell], test: fn(Cell) -> Bool) -> Bool {
@@ -76,7 +76,7 @@ spec fn brood_gain(from: Kind, to: Cell, changed: Int) -> Int {
   gained - lost
 }
 
-spec fn sweet_gain(from: Kind, to: Cell, changed: Int) -> Int {
+spec fn honey_gain(from: Kind, to: Cell, changed: Int) -> Int {
   gained = if to is :honey | :nectar(_) { changed } else { 0 }
   lost = if from is :honey | :nectar { changed } else { 0 }
   gained - lost
@@ -87,7 +87,7 @@ pub fn Comb.pass_night(edit self) -> Size {
   claim @cells.size == old @cells.size
   claim every at in 0..@cells.size { @cells[at] == (old @cells)[at].tomorrow() }
   claim result == (old @cells).count(cell => cell is :brood(20))
-  claim sweet_cells(@cells) == sweet_cells(old @cells)
+  claim honey_cells(@cells) == honey_cells(old @cells)
   claim tally(@cells, :bare) == tally(old @cells, :bare)
   claim tally(@cells, :syrup) == tally(old @cells, :syrup)
 
@@ -109,7 +109,7 @@ pub fn Comb.change(edit self, places: [Place], limit: Size, from: Kind, to: Cell
       or (@cells[at] == to and (old @cells)[at].kind() == from and places.has(at))
   }
 
-  claim sweet_cells(@cells) == sweet_cells(old @cells) + sweet_gain(from, to, result)
+  claim honey_cells(@cells) == honey_cells(old @cells) + honey_gain(from, to, result)
   claim brood_cells(@cells) == brood_cells(old @cells) + brood_gain(from, to, result)
   claim if from is not :egg {
     new_eggs(@cells) == new_eggs(old @cells) + if to is :brood(0) { result } else { 0 }

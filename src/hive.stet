@@ -4,12 +4,12 @@ part keeper, rules, swarming
 import ./calendar { Day }
 import ./cell { BroodAge, Cell, Kind, brood_days }
 import ./comb {
-  Comb, Place, Spot, brood_cells, frame_size, max_frames, new_eggs, only_empties, sweet_cells,
+  Comb, Place, Spot, brood_cells, frame_size, max_frames, new_eggs, only_empties, honey_cells,
   tally,
 }
 import ./meadow { Outdoors }
 import ./nest { Nest }
-import ./pantry { Pantry, feeder_cells, loads_per_cell, pollen_loads, sweet_loads, syrup_loads }
+import ./pantry { Pantry, feeder_cells, loads_per_cell, pollen_loads, honey_loads, syrup_loads }
 import ./workers { Workers }
 
 // These are in loads a day.
@@ -37,9 +37,9 @@ pub data Report {
   // Those of the unfed larvae that had a nurse and pollen, but no honey or syrup.
   lacked_honey: Size = 0,
 
-  // These are loads of nectar or honey.
+  // These are loads of honey.
   gathered: Size = 0,
-  eaten: Size = 0,
+  honey_eaten: Size = 0,
   made_into_wax: Size = 0,
   turned_away: Size = 0,
 
@@ -50,9 +50,9 @@ pub data Report {
   syrup_eaten: Size = 0,  // In loads.
 }
 
-spec fn Report.honey_gain(self) -> Int { @gathered - @eaten - @made_into_wax - @turned_away }
+spec fn Report.honey_gain(self) -> Int { @gathered - @honey_eaten - @made_into_wax - @turned_away }
 
-spec fn Report.meals(self) -> Int { @eaten + @syrup_eaten }
+spec fn Report.food_eaten(self) -> Int { @honey_eaten + @syrup_eaten }
 
 // The hive as it is on the evening of `day`.
 pub type Hive {
@@ -102,9 +102,7 @@ pub fn Hive.is_dead(self) -> Bool { @workers.count() == 0 }
 pub fn Hive.outdoors(self) -> Outdoors { meadow.outdoors(@seed, @day) }
 
 // The cells of honey, nectar and syrup that the colony has to live on, the feeder's included.
-pub fn Hive.stores(self) -> Size {
-  @comb.cells.count(cell => cell.is_sweet_or_syrup()) + @pantry.feeder
-}
+pub fn Hive.stores(self) -> Size { @comb.cells.count(cell => cell.is_food()) + @pantry.feeder }
 
 // The cells by which the stores exceed the month's need. It's negative if they fall short.
 pub fn Hive.surplus(self) -> Int { @stores() - calendar.honey_reserve(@day) }
@@ -146,7 +144,7 @@ pub fn Hive.laying_room(self) -> Size {
 pub fn Hive.eggs_wanted(self) -> Size {
   claim if result > 0 {
     tally(@comb.cells, :pollen) > 0
-      and sweet_cells(@comb.cells) + tally(@comb.cells, :syrup) + @pantry.feeder > 0
+      and honey_cells(@comb.cells) + tally(@comb.cells, :syrup) + @pantry.feeder > 0
   }
 
   claim 7 * result <= @workers.larvae_fed()
@@ -217,7 +215,7 @@ pub fn Hive.pass_day(edit self) {
 
   // Nor does anything take the place of food, beyond the cells that were opened for today's meals.
   claim cells_reused(at_dawn(old @comb), @comb.cells, cell => cell is :honey | :nectar(_))
-    <= cells_needed(@today.eaten, old @pantry.nectar + @today.gathered)
+    <= cells_needed(@today.honey_eaten, old @pantry.honey + @today.gathered)
   claim cells_reused(at_dawn(old @comb), @comb.cells, cell => cell is :pollen)
     <= cells_needed(@today.pollen_eaten, old @pantry.pollen + @today.pollen_gathered)
   claim cells_reused(at_dawn(old @comb), @comb.cells, cell => cell is :syrup)
@@ -234,8 +232,8 @@ pub fn Hive.pass_day(edit self) {
   }
 
   // All of the honey is accounted for.
-  claim sweet_loads(@pantry, @comb) == old sweet_loads(@pantry, @comb) + @today.honey_gain()
-  claim @pantry.nectar < 1000
+  claim honey_loads(@pantry, @comb) == old honey_loads(@pantry, @comb) + @today.honey_gain()
+  claim @pantry.honey < 1000
 
   // Each entry in that account has its cause.
   claim is_days_forage(@today.gathered, old @foragers_tomorrow(), @outdoors())
@@ -244,7 +242,7 @@ pub fn Hive.pass_day(edit self) {
     tally(at_dawn(old @comb), :larva),
   )
   claim @today.made_into_wax == 200 * (tally(old @comb.cells, :bare) - tally(@comb.cells, :bare))
-  claim @today.turned_away <= old @pantry.nectar + @today.gathered
+  claim @today.turned_away <= old @pantry.honey + @today.gathered
 
   // Syrup has an account of its own, which only meals draw on, so none becomes honey or wax.
   claim syrup_loads(@pantry, @comb) == old syrup_loads(@pantry, @comb) - @today.syrup_eaten
@@ -280,8 +278,8 @@ pub fn Hive.pass_day(edit self) {
     adults_meal(@workers_at_dawn(), old @foragers_tomorrow(), @comb.frame_count(), @outdoors()),
     tally(dawn, :larva),
   )
-  prove sweet_cells(dawn) - sweet_cells(noon)
-    <= cells_needed(@today.eaten, old @pantry.nectar + @today.gathered)
+  prove honey_cells(dawn) - honey_cells(noon)
+    <= cells_needed(@today.honey_eaten, old @pantry.honey + @today.gathered)
 
   // The queen goes last, so she gets only the cells that the foragers have left her.
   @today.turned_away = @pantry.store(edit @comb, @nest)
@@ -324,7 +322,7 @@ fn Hive.forage(edit self) {
   for_pollen = if @comb.count(:pollen) < pollen_cells_wanted { foragers / 4 } else { 0 }
   nectar = (foragers - for_pollen) * outdoors.nectar
   @today.gathered += nectar
-  @pantry.nectar += nectar
+  @pantry.honey += nectar
   pollen = for_pollen * outdoors.pollen
   @today.pollen_gathered += pollen
   @pantry.pollen += pollen
@@ -335,7 +333,7 @@ fn Hive.eat(edit self, places: [Place], wanted: Size) -> Size {
   claim is_chore(old self, self)
 
   meal = @pantry.eat(edit @comb, places, wanted)
-  @today.eaten += meal.honey
+  @today.honey_eaten += meal.honey
   @today.syrup_eaten += meal.syrup
   meal.honey + meal.syrup
 }
@@ -343,11 +341,11 @@ fn Hive.eat(edit self, places: [Place], wanted: Size) -> Size {
 // A fifth of the workers who go without food die that day.
 fn Hive.feed_adults(edit self) {
   claim is_chore(old self, self)
-  claim only_empties(old @comb.cells, @comb.cells, cell => cell.is_sweet_or_syrup())
-  claim sweet_cells(@comb.cells) == sweet_cells(old @comb.cells) or @pantry.nectar < 1000
-  claim @pantry.nectar <= max(old @pantry.nectar, 999)
-  claim @today.meals() <= old (@today.meals() + @adult_appetite())
-  claim @today.meals() == old (@today.meals() + @adult_appetite())
+  claim only_empties(old @comb.cells, @comb.cells, cell => cell.is_food())
+  claim honey_cells(@comb.cells) == honey_cells(old @comb.cells) or @pantry.honey < 1000
+  claim @pantry.honey <= max(old @pantry.honey, 999)
+  claim @today.food_eaten() <= old (@today.food_eaten() + @adult_appetite())
+  claim @today.food_eaten() == old (@today.food_eaten() + @adult_appetite())
     or @today.starved > 0
     or @workers.count() == 0
   claim if @today.starved > old @today.starved { @is_out_of_stores(@outdoors()) }
@@ -368,12 +366,13 @@ fn Hive.feed_larvae(edit self) {
     cell is :pollen | :nectar(_) | :honey | :syrup or (cell is :brood(3..=8) and @today.unfed > 0)
   })
 
-  claim sweet_cells(@comb.cells) == sweet_cells(old @comb.cells) or @pantry.nectar < 1000
-  claim @pantry.nectar <= max(old @pantry.nectar, 999)
+  claim honey_cells(@comb.cells) == honey_cells(old @comb.cells) or @pantry.honey < 1000
+  claim @pantry.honey <= max(old @pantry.honey, 999)
   claim @pantry.pollen < 1000 or tally(@comb.cells, :pollen) == tally(old @comb.cells, :pollen)
   claim @today.pollen_eaten <= old @today.pollen_eaten + 30 * tally(old @comb.cells, :larva)
-  claim @today.meals() <= old (@today.meals() + 45 * tally(@comb.cells, :larva))
-  claim @today.meals() == old (@today.meals() + 45 * tally(@comb.cells, :larva)) or @today.unfed > 0
+  claim @today.food_eaten() <= old (@today.food_eaten() + 45 * tally(@comb.cells, :larva))
+  claim @today.food_eaten() == old (@today.food_eaten() + 45 * tally(@comb.cells, :larva))
+    or @today.unfed > 0
   claim if @today.unfed > old @today.unfed { @lacks_care_for_larvae(@outdoors()) }
   claim @today.lacked_honey <= @today.unfed - old @today.unfed
   claim if old @is_out_of_stores(@outdoors()) { @is_out_of_stores(@outdoors()) }
@@ -413,15 +412,16 @@ fn Hive.build(edit self) {
     cell => cell is :bare and @today.made_into_wax > 0,
   )
 
-  claim sweet_cells(@comb.cells) == sweet_cells(old @comb.cells)
-    and @pantry.nectar <= old @pantry.nectar
-  claim @today.made_into_wax - old @today.made_into_wax <= max(@today.gathered - @today.eaten, 0)
+  claim honey_cells(@comb.cells) == honey_cells(old @comb.cells)
+    and @pantry.honey <= old @pantry.honey
+  claim @today.made_into_wax - old @today.made_into_wax
+    <= max(@today.gathered - @today.honey_eaten, 0)
 
-  spare = max(@today.gathered - @today.eaten, 0)
+  spare = max(@today.gathered - @today.honey_eaten, 0)
   cells = min(@workers.doing(:builder) / builders_per_cell, spare / wax_loads)
   wax = wax_loads * @comb.change(@nest.outward(@comb), cells, :bare, :empty)
   @today.made_into_wax += wax
-  @pantry.nectar -= wax
+  @pantry.honey -= wax
 }
 
 // This is work indoors, so rain doesn't stop it.

@@ -76,7 +76,7 @@ test "only a fifth of the workers who go without are lost" {
 
   // With tomorrow's 4, there'll be 134 workers on 5 frames.
   meal = 134 * 4 + 5 * 2 * (12 - meadow.outdoors(1, hive.day + 1).celsius)
-  hive.pantry.nectar = meal * fed_percent / 100
+  hive.pantry.honey = meal * fed_percent / 100
   hive.pass_day()
   expect hive.today.starved == starved
 }
@@ -112,7 +112,7 @@ test "the hive takes ten frames, and the nest stays on its own" {
 test "a harvest takes the honey on one frame, but never brood or the last frame" {
   var hive = Hive.new(1)
   expect hive.harvest(2) fails :has_brood
-  honey = hive.harvest(0).honey()
+  honey = hive.harvest(0).ripe_honey()
   expect honey > 0 and hive.harvested == honey and hive.comb.count(:honey) == 50 - honey
   expect hive.nest.frame == 1
 
@@ -154,7 +154,7 @@ test "scraping out nectar adds nothing to the harvest, and nor does a frame's ne
   _ = hive.comb.change([0, 1], 2, :honey, :nectar(3))
   expect hive.scrape(0) == :nectar and hive.harvested == 0
   ripe = hive.comb.frame(0).count(cell => cell is :honey)
-  expect hive.harvest(0).honey() == ripe and hive.harvested == ripe
+  expect hive.harvest(0).ripe_honey() == ripe and hive.harvested == ripe
 }
 
 fn hive_with_queen_cells(seed: u32) -> Hive {
@@ -325,7 +325,7 @@ test "a swarm comes closer from 1 April to 31 July, and not a day sooner or late
   )
 
   // No brood emerges and no cell of honey is opened, so the comb stays full all day.
-  var hive = Hive { ..packed_hive(day - 1, 0), urge: 3, pantry: Pantry { nectar: 5000 } }
+  var hive = Hive { ..packed_hive(day - 1, 0), urge: 3, pantry: Pantry { honey: 5000 } }
   _ = hive.comb.change(hive.nest.outward(hive.comb), 280, :capped, :pollen)
   hive.pass_day()
   expect calendar.date(hive.day).text() == date
@@ -422,9 +422,9 @@ test "the queen needs 7 nurses or their stand-ins, and the advice puts that befo
   expect advice.most_urgent(Hive { ..hive, day: day_of("7 December") }) == :seasonal(:december)
 }
 
-// Adds this evening's cells, workers, loose food and harvest to a hash of the earlier ones.
+// Adds this evening's cells, workers, loose honey and pollen, and harvest to a running hash.
 fn Hive.fingerprint(self, earlier: u32) -> u32 {
-  counts = [@workers.count(), @pantry.nectar, @pantry.pollen, @urge, @harvested]
+  counts = [@workers.count(), @pantry.honey, @pantry.pollen, @urge, @harvested]
   fnv.hash_32("{@comb.cells} {counts}", earlier)
 }
 
@@ -475,7 +475,7 @@ test "syrup is stored on every day of 11°C or more, even in rain, and on no oth
   for _ in 0..365 {
     var fed = copy hive
     empty_cells(edit fed, [:honey])
-    fed.pantry.nectar = 10_000
+    fed.pantry.honey = 10_000
     _ = fed.feed()
     fed.pass_day()
     hive.pass_day()
@@ -491,8 +491,8 @@ test "syrup is stored on every day of 11°C or more, even in rain, and on no oth
 test "syrup gets the room that nectar leaves, and the queen gets what syrup leaves" {
   (room, syrup, eggs) = each((1, 0, 0), (3, 2, 0), (4, 3, 0), (6, 3, 2))
 
-  // Tomorrow is wet, and the loose nectar is enough for its meal and one cell.
-  var hive = Hive { ..new_hive_on("10 April"), pantry: Pantry { nectar: 1900, feeder: 5 } }
+  // Tomorrow is wet, and the loose honey is enough for its meal and one cell.
+  var hive = Hive { ..new_hive_on("10 April"), pantry: Pantry { honey: 1900, feeder: 5 } }
   empty_cells(edit hive, all_brood)
   outward = hive.nest.outward(hive.comb)
   _ = hive.comb.change(outward, 280, :empty, :honey)
@@ -518,7 +518,7 @@ test "the workers, the larvae and a swarm eat as much syrup as they would honey"
   while on_honey.urge < 12 { on_honey.pass_day() }
   var on_syrup = copy on_honey
   for place, cell in on_honey.comb.cells {
-    if cell.is_sweet() {
+    if cell.is_honey_or_nectar() {
       _ = on_syrup.comb.change([place], 1, cell.kind(), :empty)
       _ = on_syrup.comb.change([place], 1, :empty, :syrup)
     }
@@ -528,7 +528,7 @@ test "the workers, the larvae and a swarm eat as much syrup as they would honey"
   on_syrup.pass_day()
   expect on_syrup.today.swarmed == on_honey.today.swarmed and on_syrup.today.swarmed > 0
   expect on_syrup.today.syrup_eaten > 0
-  expect on_syrup.today.eaten + on_syrup.today.syrup_eaten == on_honey.today.eaten
+  expect on_syrup.today.honey_eaten + on_syrup.today.syrup_eaten == on_honey.today.honey_eaten
 }
 
 test "in the cold, the feeder is in reach, and syrup on a far frame isn't" {
@@ -553,11 +553,13 @@ test "syrup builds no foundation" {
 
 test "the queen lays with syrup alone, in the comb or in the feeder" {
   (in_comb, feeder, eggs) = each((0, 0, 0), (1, 0, 2), (0, 1, 2))
-  var hive = Hive { ..new_hive_on("5 February"), pantry: Pantry { nectar: 2400, feeder } }
+  var hive = Hive { ..new_hive_on("5 February"), pantry: Pantry { honey: 2400, feeder } }
   empty_cells(edit hive, [:honey])
   _ = hive.comb.change([0], in_comb, :empty, :syrup)
   hive.pass_day()
-  expect hive.comb.sweet_count() == 0 and hive.today.starved == 0 and hive.today.laid == eggs
+  expect hive.comb.honey_and_nectar_count() == 0
+    and hive.today.starved == 0
+    and hive.today.laid == eggs
 }
 
 // By 1 December, no frame has brood. The nest's middle is on the third of five.

@@ -60,7 +60,7 @@ fn entry_for(hive: Hive) -> Entry {
     day: hive.day,
     workers: hive.workers.count(),
     brood: hive.comb.brood_count(),
-    honey: hive.comb.sweet_count(),
+    honey: hive.comb.honey_and_nectar_count(),
     was_warned: hive.swarm_warning() is not none,
     report: hive.today,
   }

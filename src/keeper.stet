@@ -26,7 +26,7 @@ pub type TakenFrame {
 }
   claim @cells.size == 56 and not has_young(@cells)
 
-pub fn TakenFrame.honey(self) -> Size { @cells.count(cell => cell is :honey) }
+pub fn TakenFrame.ripe_honey(self) -> Size { @cells.count(cell => cell is :honey) }
 
 // Hangs a frame of bare foundation at this position, moving later frames along.
 pub fn Hive.add_frame(edit self, frame: Size) {
@@ -74,8 +74,8 @@ pub fn Hive.harvest(edit self, frame: Size) -> TakenFrame {
     identical(self, old self)
   } else {
     @comb.cells == old with_frames(@comb, frame, 1, [])
-      and result.honey() == (old @comb).frame(frame).count(cell => cell is :honey)
-      and @harvested == old @harvested + result.honey()
+      and result.ripe_honey() == (old @comb).frame(frame).count(cell => cell is :honey)
+      and @harvested == old @harvested + result.ripe_honey()
   }
 
   claim if succeeds {
@@ -102,7 +102,7 @@ pub fn Hive.harvest(edit self, frame: Size) -> TakenFrame {
     was_nest_middle: frame == @nest.frame,
   }
 
-  @harvested += taken.honey()
+  @harvested += taken.ripe_honey()
   @comb.remove_frame(frame)
   if frame < @nest.frame or @nest.frame == @comb.frame_count() { @nest.frame -= 1 }
   taken
@@ -110,7 +110,7 @@ pub fn Hive.harvest(edit self, frame: Size) -> TakenFrame {
 
 // Hangs a harvested frame where it was, and takes its ripe honey off the harvest.
 pub fn Hive.put_back(edit self, taken: TakenFrame) {
-  require taken.position <= @comb.frame_count(), taken.honey() <= @harvested
+  require taken.position <= @comb.frame_count(), taken.ripe_honey() <= @harvested
 
   claim fails == (old @comb.frame_count() == 10)
   claim if fails {
@@ -134,7 +134,7 @@ pub fn Hive.put_back(edit self, taken: TakenFrame) {
 
   if @comb.frame_count() == max_frames { fail Refusal.no_room_left }
   @hang_frame(taken.position, taken.cells)
-  @harvested -= taken.honey()
+  @harvested -= taken.ripe_honey()
   if taken.was_nest_middle and taken.day == @day { @nest.frame = taken.position }
 }
 

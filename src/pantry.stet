@@ -1,9 +1,9 @@
-// Putting food into cells and taking it out again.
+// Putting food and pollen into cells, and taking them out again.
 import ./cell { Cell }
-import ./comb { Comb, Place, brood_cells, only_empties, sweet_cells, tally }
+import ./comb { Comb, Place, brood_cells, only_empties, honey_cells, tally }
 import ./nest { Nest }
 
-// Food is measured in loads, and takes up a cell only once there's enough to fill it.
+// Food and pollen are measured in loads, and take up a cell only once there's enough to fill it.
 pub const loads_per_cell = 1000
 
 pub const feeder_cells = 20
@@ -12,19 +12,19 @@ const syrup_cells_a_day = 3  // The most that the bees move from the feeder into
 pub type FeederLevel = Int where 0 <= it <= feeder_cells
 pub type PartOfCell = Int where 0 <= it < loads_per_cell
 
-// The food that isn't in any cell.
+// The food and pollen that aren't in any cell.
 pub data Pantry {
   // These are the loose loads that the bees are passing around.
-  nectar: Size = 0,
+  honey: Size = 0,  // Fresh nectar, and what's left of opened cells. It's stored as nectar.
   pollen: Size = 0,
   syrup: PartOfCell = 0,  // What's left of a cell that was opened. It's never stored.
 
   feeder: FeederLevel = 0,  // Cells of syrup.
 }
 
-// All of the colony's honey and nectar, in loads.
-pub spec fn sweet_loads(pantry: Pantry, comb: Comb) -> Int {
-  pantry.nectar + 1000 * sweet_cells(comb.cells)
+// All of the colony's honey, in loads.
+pub spec fn honey_loads(pantry: Pantry, comb: Comb) -> Int {
+  pantry.honey + 1000 * honey_cells(comb.cells)
 }
 
 // All of the colony's syrup, in loads.
@@ -36,30 +36,30 @@ pub spec fn pollen_loads(pantry: Pantry, comb: Comb) -> Int {
   pantry.pollen + 1000 * tally(comb.cells, :pollen)
 }
 
-pub spec fn is_same_but_for_food(before: [Cell], after: [Cell]) -> Bool {
+pub spec fn has_same_brood_and_foundation(before: [Cell], after: [Cell]) -> Bool {
   brood_cells(after) == brood_cells(before)
     and tally(after, :larva) == tally(before, :larva)
     and tally(after, :bare) == tally(before, :bare)
 }
 
-// The loads that were eaten. `honey` includes nectar.
+// The loads that were eaten.
 pub data Meal { honey: Size, syrup: Size }
 
-// Eats up to `wanted` loads, opening cells at `places` as needed. Loose nectar goes first, and then
-// loose syrup, the comb's syrup, its nectar and honey, and last the feeder.
+// Eats up to `wanted` loads, opening cells at `places` as needed. Loose honey goes first, and then
+// loose syrup, the comb's syrup, its nectar, its ripe honey, and last the feeder.
 pub fn Pantry.eat(edit self, edit comb: Comb, places: [Place], wanted: Size) -> Meal {
   claim only_empties(old comb.cells, comb.cells, cell => cell is :honey | :nectar(_) | :syrup)
-  claim is_same_but_for_food(old comb.cells, comb.cells)
+  claim has_same_brood_and_foundation(old comb.cells, comb.cells)
   claim tally(comb.cells, :pollen) == tally(old comb.cells, :pollen)
   claim result.honey + result.syrup <= wanted
-  claim sweet_loads(self, comb) == old sweet_loads(self, comb) - result.honey
+  claim honey_loads(self, comb) == old honey_loads(self, comb) - result.honey
   claim syrup_loads(self, comb) == old syrup_loads(self, comb) - result.syrup
-  claim @feeder <= old @feeder and @nectar <= max(old @nectar, 999)
-  claim sweet_cells(comb.cells) == sweet_cells(old comb.cells)
-    or (@nectar < 1000 and result.honey > old @nectar)
+  claim @feeder <= old @feeder and @honey <= max(old @honey, 999)
+  claim honey_cells(comb.cells) == honey_cells(old comb.cells)
+    or (@honey < 1000 and result.honey > old @honey)
 
   // With nothing to eat, nothing is opened.
-  claim if old (@nectar + @syrup + @feeder == 0)
+  claim if old (@honey + @syrup + @feeder == 0)
       and (every at, cell in old comb.cells {
         if cell is :honey | :nectar(_) | :syrup { not places.has(at) }
       }) {
@@ -67,22 +67,22 @@ pub fn Pantry.eat(edit self, edit comb: Comb, places: [Place], wanted: Size) -> 
   }
 
   // Each source is touched only when those before it have run out.
-  claim if result.syrup > 0 { result.honey >= old @nectar }
-  claim if result.honey > old @nectar {
+  claim if result.syrup > 0 { result.honey >= old @honey }
+  claim if result.honey > old @honey {
     result.syrup >= old @syrup and every at, cell in comb.cells {
       if cell is :syrup { not places.has(at) }
     }
   }
 
   claim if @feeder < old @feeder or result.honey + result.syrup < wanted {
-    @nectar == 0 and every at, cell in comb.cells {
+    @honey == 0 and every at, cell in comb.cells {
       if cell is :honey | :nectar(_) | :syrup { not places.has(at) }
     }
   }
 
   claim if result.honey + result.syrup < wanted { @syrup == 0 and @feeder == 0 }
 
-  syrup = @eat_syrup(edit comb, places, max(wanted - @nectar, 0))
+  syrup = @eat_syrup(edit comb, places, max(wanted - @honey, 0))
   honey = @eat_honey(edit comb, places, wanted - syrup)
   Meal { honey, syrup: syrup + @eat_from_feeder(wanted - syrup - honey) }
 }
@@ -107,29 +107,29 @@ fn Pantry.eat_opened_syrup(edit self, cells: Size, wanted: Size) -> Size {
 }
 
 fn Pantry.eat_honey(edit self, edit comb: Comb, places: [Place], wanted: Size) -> Size {
-  claim only_empties(old comb.cells, comb.cells, cell => cell.is_sweet())
-  claim is_same_but_for_food(old comb.cells, comb.cells)
+  claim only_empties(old comb.cells, comb.cells, cell => cell.is_honey_or_nectar())
+  claim has_same_brood_and_foundation(old comb.cells, comb.cells)
   claim tally(comb.cells, :pollen) == tally(old comb.cells, :pollen)
   claim tally(comb.cells, :syrup) == tally(old comb.cells, :syrup)
-  claim comb.cells == old comb.cells or (@nectar < 1000 and wanted > old @nectar)
+  claim comb.cells == old comb.cells or (@honey < 1000 and wanted > old @honey)
   claim if result < wanted {
-    @nectar == 0 and every at, cell in comb.cells {
-      if cell.is_sweet() { not places.has(at) }
+    @honey == 0 and every at, cell in comb.cells {
+      if cell.is_honey_or_nectar() { not places.has(at) }
     }
   }
 
-  claim result <= wanted and sweet_loads(self, comb) == old sweet_loads(self, comb) - result
+  claim result <= wanted and honey_loads(self, comb) == old honey_loads(self, comb) - result
 
-  @nectar += loads_per_cell * comb.change(places, cells_short(@nectar, wanted), :nectar, :empty)
-  @nectar += loads_per_cell * comb.change(places, cells_short(@nectar, wanted), :honey, :empty)
-  eaten = min(@nectar, wanted)
-  @nectar -= eaten
+  @honey += loads_per_cell * comb.change(places, cells_short(@honey, wanted), :nectar, :empty)
+  @honey += loads_per_cell * comb.change(places, cells_short(@honey, wanted), :honey, :empty)
+  eaten = min(@honey, wanted)
+  @honey -= eaten
   eaten
 }
 
 pub fn Pantry.eat_pollen(edit self, edit comb: Comb, places: [Place], wanted: Size) -> Size {
   claim only_empties(old comb.cells, comb.cells, cell => cell is :pollen)
-  claim is_same_but_for_food(old comb.cells, comb.cells)
+  claim has_same_brood_and_foundation(old comb.cells, comb.cells)
   claim comb.cells == old comb.cells or @pollen < 1000
   claim if result < wanted {
     @pollen == 0 and every at, cell in comb.cells {
@@ -138,7 +138,7 @@ pub fn Pantry.eat_pollen(edit self, edit comb: Comb, places: [Place], wanted: Si
   }
 
   claim result <= wanted and pollen_loads(self, comb) == old pollen_loads(self, comb) - result
-  claim sweet_loads(self, comb) == old sweet_loads(self, comb)
+  claim honey_loads(self, comb) == old honey_loads(self, comb)
   claim syrup_loads(self, comb) == old syrup_loads(self, comb)
 
   @pollen += loads_per_cell * comb.change(places, cells_short(@pollen, wanted), :pollen, :empty)
@@ -151,13 +151,13 @@ fn cells_short(loose: Size, wanted: Size) -> Size {
   max(wanted - loose, 0).ceil_div(loads_per_cell)
 }
 
-// Puts loose food into empty cells, and returns the loads of nectar for which there was no room.
-// Pollen goes as near to the brood as it may.
+// Puts loose pollen and honey into empty cells, and returns the loads of honey for which there was
+// no room. Pollen goes as near to the brood as it may.
 pub fn Pantry.store(edit self, edit comb: Comb, nest: Nest) -> Size {
-  // With no loose food, it stores none.
-  claim if old @nectar == 0 {
-    @nectar == 0 and every at, cell in comb.cells {
-      if cell.is_sweet() { (old comb.cells)[at] == cell }
+  // It stores only what was loose.
+  claim if old @honey == 0 {
+    @honey == 0 and every at, cell in comb.cells {
+      if cell.is_honey_or_nectar() { (old comb.cells)[at] == cell }
     }
   }
 
@@ -168,7 +168,7 @@ pub fn Pantry.store(edit self, edit comb: Comb, nest: Nest) -> Size {
   }
 
   claim tally(comb.cells, :larva) == tally(old comb.cells, :larva)
-  claim @nectar < 1000 and (result == 0 or 1000 <= result <= old @nectar)
+  claim @honey < 1000 and (result == 0 or 1000 <= result <= old @honey)
   claim if result > 0 {
     every at, cell in comb.cells {
       if cell is :empty { nest.has_at_heart(at) }
@@ -177,7 +177,7 @@ pub fn Pantry.store(edit self, edit comb: Comb, nest: Nest) -> Size {
 
   claim tally(comb.cells, :bare) == tally(old comb.cells, :bare)
   claim comb.cells.size == old comb.cells.size
-  claim sweet_loads(self, comb) == old sweet_loads(self, comb) - result
+  claim honey_loads(self, comb) == old honey_loads(self, comb) - result
   claim syrup_loads(self, comb) == old syrup_loads(self, comb)
   claim every at, cell in old comb.cells {
     comb.cells[at] == cell
@@ -188,9 +188,9 @@ pub fn Pantry.store(edit self, edit comb: Comb, nest: Nest) -> Size {
   _ = comb.change(places, @pollen / loads_per_cell, :empty, :pollen)
   @pollen %= loads_per_cell
 
-  cells = @nectar / loads_per_cell
+  cells = @honey / loads_per_cell
   stored = comb.change(in_nectar_order(places, nest), cells, :empty, :nectar(0))
-  @nectar %= loads_per_cell
+  @honey %= loads_per_cell
   (cells - stored) * loads_per_cell
 }
 
@@ -209,8 +209,8 @@ pub fn Pantry.store_syrup(edit self, edit comb: Comb, nest: Nest) {
   }
 
   claim syrup_loads(self, comb) == old syrup_loads(self, comb)
-  claim sweet_loads(self, comb) == old sweet_loads(self, comb)
-  claim is_same_but_for_food(old comb.cells, comb.cells)
+  claim honey_loads(self, comb) == old honey_loads(self, comb)
+  claim has_same_brood_and_foundation(old comb.cells, comb.cells)
 
   if @feeder == 0 { return }
 

@@ -3,16 +3,16 @@ import random
 const small_nest = Nest { frame: 0, extent: 150 }
 
 test "nectar stays out of the warm cells while there's room elsewhere" {
-  var frames = Comb.new(1), pantry = Pantry { nectar: 5300 }
+  var frames = Comb.new(1), pantry = Pantry { honey: 5300 }
   expect pantry.store(edit frames, small_nest) == 0
-  expect frames.count(:nectar) == 5 and pantry.nectar == 300
+  expect frames.count(:nectar) == 5 and pantry.honey == 300
   for place, each_cell in frames.cells {
     if small_nest.is_warm(place) { expect each_cell == :empty }
   }
 }
 
 test "a glut fills all but the heart of the nest, and the rest is turned away" {
-  var frames = Comb.new(1), pantry = Pantry { nectar: 100_000, pollen: 2000 }
+  var frames = Comb.new(1), pantry = Pantry { honey: 100_000, pollen: 2000 }
   turned_away = pantry.store(edit frames, small_nest)
   expect turned_away == 100_000 - 1000 * frames.count(:nectar) and frames.count(:pollen) == 2
   for place, each_cell in frames.cells {
@@ -25,7 +25,7 @@ test "the bees eat nectar before honey, and only what they can reach" {
   _ = frames.change([0, 9], 2, :empty, :honey)
   _ = frames.change([1], 1, :empty, :nectar(0))
   expect pantry.eat_honey(edit frames, [0, 1], 400) == 400
-  expect frames.cells[..2] == [:honey, :empty] and pantry.nectar == 600
+  expect frames.cells[..2] == [:honey, :empty] and pantry.honey == 600
   expect pantry.eat_honey(edit frames, [0, 1], 5000) == 1600 and frames.cells[9] == :honey
 }
 
@@ -39,14 +39,14 @@ test "syrup takes the cells that nectar would, three a day, and what's left stay
     expect fed.count(:syrup) == min(3 * day, room)
     expect feeder == Pantry { feeder: 20 - (fed.count(:syrup) - before) }
 
-    var foragers = Pantry { nectar: 3000 }
+    var foragers = Pantry { honey: 3000 }
     _ = foragers.store(edit foraged, small_nest)
     expect fed.cells.map(held => held is :syrup) == foraged.cells.map(held => held is :nectar(_))
   }
 }
 
-test "a meal is loose nectar, loose syrup, the comb's syrup, nectar, honey, and last the feeder" {
-  var frames = Comb.new(1), pantry = Pantry { nectar: 300, syrup: 200, feeder: 2 }
+test "a meal is loose honey, loose syrup, the comb's syrup, nectar, honey, and last the feeder" {
+  var frames = Comb.new(1), pantry = Pantry { honey: 300, syrup: 200, feeder: 2 }
   for place, held in [Cell.honey, :nectar(0), :syrup, :syrup, :syrup] {
     _ = frames.change([place], 1, :empty, held)
   }
@@ -60,7 +60,7 @@ test "a meal is loose nectar, loose syrup, the comb's syrup, nectar, honey, and 
   expect pantry.syrup == 700 and frames.cells[..4] == [:honey, :nectar(0), :empty, :syrup]
 
   expect pantry.eat(edit frames, places, 2000) == Meal { honey: 300, syrup: 1700 }
-  expect pantry == Pantry { nectar: 700, feeder: 2 } and frames.cells[..2] == [:honey, :empty]
+  expect pantry == Pantry { honey: 700, feeder: 2 } and frames.cells[..2] == [:honey, :empty]
 
   expect pantry.eat(edit frames, places, 2000) == Meal { honey: 1700, syrup: 300 }
   expect pantry == Pantry { syrup: 700, feeder: 1 }
@@ -73,8 +73,8 @@ test "a meal is loose nectar, loose syrup, the comb's syrup, nectar, honey, and 
 fn eat_slowly(edit pantry: Pantry, edit cells: List<Cell>, places: [Place], wanted: Size) -> Meal {
   var meal = Meal { honey: 0, syrup: 0 }
   for _ in 0..wanted {
-    if pantry.nectar > 0 {
-      pantry.nectar -= 1
+    if pantry.honey > 0 {
+      pantry.honey -= 1
       meal.honey += 1
     } else if pantry.syrup > 0 {
       pantry.syrup -= 1
@@ -87,7 +87,7 @@ fn eat_slowly(edit pantry: Pantry, edit cells: List<Cell>, places: [Place], want
           else places.first_where(place => cells[place] is :honey))
         is some(place) {
       cells[place] = :empty
-      pantry.nectar = 999
+      pantry.honey = 999
       meal.honey += 1
     } else if pantry.feeder > 0 {
       pantry.feeder -= 1
@@ -112,7 +112,7 @@ test "any meal is as if it were eaten a load at a time" {
     // Round numbers make meals that end just as a cell does.
     unit = [1, 250][rng.below(2)]
     var pantry = Pantry {
-      nectar: unit * rng.below(2000 / unit),
+      honey: unit * rng.below(2000 / unit),
       syrup: unit * rng.below(1000 / unit),
       feeder: rng.below(4),
     }

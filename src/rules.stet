@@ -27,7 +27,7 @@ spec fn Hive.can_reach(self, place: Int, outdoors: Outdoors) -> Bool {
 }
 
 spec fn Hive.is_out_of_stores(self, outdoors: Outdoors) -> Bool {
-  @pantry.nectar == 0
+  @pantry.honey == 0
     and @pantry.syrup == 0
     and @pantry.feeder == 0
     and every at, cell in @comb.cells {
@@ -106,11 +106,12 @@ spec fn adults_meal(workers: Int, foragers: Int, frames: Int, outdoors: Outdoors
 spec fn Hive.is_eaten_in_meals(self, adults: Int, larvae: Int) -> Bool {
   meals = adults + 45 * larvae + 40 * @today.swarmed
   losses = @today.starved + @today.unfed + @today.chilled + @today.swarmed
-  @today.meals() == meals or (@today.meals() < meals and (losses > 0 or @workers.count() == 0))
+  @today.food_eaten() == meals
+    or (@today.food_eaten() < meals and (losses > 0 or @workers.count() == 0))
 }
 
 // The honey that the colony woke up with, going by what it has now and by today's report.
-spec fn Hive.honey_at_dawn(self) -> Int { sweet_loads(@pantry, @comb) - @today.honey_gain() }
+spec fn Hive.honey_at_dawn(self) -> Int { honey_loads(@pantry, @comb) - @today.honey_gain() }
 
 spec fn Hive.syrup_at_dawn(self) -> Int { syrup_loads(@pantry, @comb) + @today.syrup_eaten }
 
@@ -170,7 +171,7 @@ proof fn lost_by_noon(dawn: [Cell], noon: [Cell], evening: [Cell]) {
   claim cells_lost(dawn, evening, cell => cell is :brood(_))
     == brood_cells(dawn) - brood_cells(noon)
   claim cells_reused(dawn, evening, cell => cell is :honey | :nectar(_))
-    <= sweet_cells(dawn) - sweet_cells(noon)
+    <= honey_cells(dawn) - honey_cells(noon)
   claim cells_reused(dawn, evening, cell => cell is :pollen)
     <= tally(dawn, :pollen) - tally(noon, :pollen)
   claim cells_reused(dawn, evening, cell => cell is :syrup)

@@ -97,17 +97,18 @@ fn Hive.remove_queen_cells(edit self) {
 fn Hive.consider_swarming(edit self) {
   claim is_chore(old self, self)
   claim only_empties(old @comb.cells, @comb.cells, cell => {
-    (cell.is_sweet_or_syrup() and @today.swarmed > 0)
+    (cell.is_food() and @today.swarmed > 0)
       or (cell is :queen_cell and @urge == 0 and old @urge <= 1)
   })
 
   claim new_eggs(@comb.cells) == new_eggs(old @comb.cells)
   claim @days_until_queen == max(old @days_until_queen - 1, 0) or old @urge == 12
-  claim @pantry.nectar <= max(old @pantry.nectar, 999)
+  claim @pantry.honey <= max(old @pantry.honey, 999)
   claim if old @is_out_of_stores(@outdoors()) { @pantry == old @pantry }
   claim if @today.swarmed == 0 { @workers == old @workers and @pantry == old @pantry }
-  claim old @today.eaten <= @today.eaten and old @today.syrup_eaten <= @today.syrup_eaten
-  claim @today.meals() <= old @today.meals() + 40 * @today.swarmed
+  claim old @today.honey_eaten <= @today.honey_eaten
+    and old @today.syrup_eaten <= @today.syrup_eaten
+  claim @today.food_eaten() <= old @today.food_eaten() + 40 * @today.swarmed
   claim @urge <= old @urge or (@urge == old @urge + 1 and @is_congested())
   claim if @today.swarmed != old @today.swarmed { old @urge == 12 and old @is_congested() }
 

@@ -5,7 +5,7 @@ import /src/view { hive_page }
 import ./playing { Game, expect_all, usual_lines }
 
 fn Game.food_by_frame(self) -> List<Size> {
-  @state.hive.comb.cells.chunks(56).map(cells => cells.count(held => held.is_sweet_or_syrup()))
+  @state.hive.comb.cells.chunks(56).map(cells => cells.count(held => held.is_food()))
 }
 
 test "the advice still says to move a full frame that's out of reach" {

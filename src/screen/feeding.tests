@@ -37,7 +37,7 @@ test "the bees store three cells of syrup in a day, and f tops the feeder up" {
   page = game.press("fj")
   expect_all(page, ["F feeding: 23 cells poured", "You harvested 0 cells"])
   expect page.lines()[18] == "    F"
-  expect page.contains("Honey  peak {max(50, game.state.hive.comb.sweet_count())}\n")
+  expect page.contains("Honey  peak {max(50, game.state.hive.comb.honey_and_nectar_count())}\n")
 }
 
 test "syrup stays in the feeder all winter, until the first day of 11°C" {
