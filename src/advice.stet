@@ -4,13 +4,13 @@ import ./comb { Comb, Spot, frame_size, max_frames }
 import ./hive { Hive }
 import ./nest { Nest, cluster_reach }
 
-const hungry_days = 8         // The colony is hungry if its stores wouldn't last this long.
+const hungry_days = 8         // The colony is hungry if its food wouldn't last this long.
 const cold_snap_celsius = 14  // Below this usual temperature, any day may be too cold to fly.
 
 pub type Advice =
   | starved
   | dwindled
-  | honey_out_of_reach(frame: Size)
+  | food_out_of_reach(frame: Size)
   | low_in_reach(can_feed: Bool)
   | hungry(days: Size, can_feed: Bool)
   | brood_exposed(frame: Size)
@@ -18,8 +18,8 @@ pub type Advice =
   | swarmed(days_until_queen: Size)
   | too_few_workers
   | no_pollen
-  | larvae_lacked_honey
-  | larvae_unfed
+  | larvae_lacked_food
+  | larvae_lacked_nurses_or_pollen
   | short_for_winter(cells: Size, can_feed: Bool)
   | ripe(frame: Size)
   | no_laying_room(Remedy)
@@ -32,12 +32,15 @@ pub type Remedy = add_frame | replace_frame | wait_for_builders | use_built_comb
 pub fn most_urgent(hive: Hive) -> Advice {
   // Whatever keeps the queen from laying in her season, no lesser news takes its place.
   claim if calendar.month_of(hive.day).eggs > 0 and hive.eggs_wanted() == 0 {
-    result is not :larvae_lacked_honey | :larvae_unfed | :short_for_winter(_, _) | :ripe(_)
+    result is not :larvae_lacked_food
+        | :larvae_lacked_nurses_or_pollen
+        | :short_for_winter(_, _)
+        | :ripe(_)
       and result is not :no_laying_room(_) | :no_room_for_nectar(_) | :seasonal(_)
   }
 
   claim if result is :too_few_workers {
-    calendar.month_of(hive.day).eggs > 0 and hive.workers.larvae_fed() < 7
+    calendar.month_of(hive.day).eggs > 0 and hive.workers.max_larvae() < 7
   }
 
   month = calendar.month_of(hive.day)
@@ -49,10 +52,10 @@ pub fn most_urgent(hive: Hive) -> Advice {
   if exposed_frame(hive) is some(frame) { return :brood_exposed(frame) }
   if hive.days_until_queen > 0 { return :swarmed(hive.days_until_queen) }
   if hive.has_cause_to_swarm() { return :crowded(remedy(hive)) }
-  if month.eggs > 0 and hive.workers.eggs_raised() == 0 { return :too_few_workers }
+  if month.eggs > 0 and hive.workers.max_eggs() == 0 { return :too_few_workers }
   if month.eggs > 0 and hive.comb.count(:pollen) == 0 { return :no_pollen }
-  if hive.today.lacked_honey > 0 { return :larvae_lacked_honey }
-  if hive.today.unfed > 0 { return :larvae_unfed }
+  if hive.today.lacked_food > 0 { return :larvae_lacked_food }
+  if hive.today.unfed > 0 { return :larvae_lacked_nurses_or_pollen }
   if month is :october and hive.surplus() < 0 {
     return :short_for_winter(-hive.surplus(), not hive.is_feeder_full())
   }
@@ -73,10 +76,10 @@ fn food_warning(hive: Hive) -> Advice? {
   for nest in [hive.nest, hive.nest_tomorrow()] {
     if not is_cut_off(hive, nest) { continue }
     frame = frame_to_move(hive.comb, nest) else return :low_in_reach(can_feed)
-    return :honey_out_of_reach(frame)
+    return :food_out_of_reach(frame)
   }
 
-  days_fed = hive.days_fed_by(hive.stores())
+  days_fed = hive.days_fed_by(hive.food())
   if days_fed < hungry_days { :hungry(days_fed, can_feed) } else { none }
 }
 
@@ -93,7 +96,7 @@ pub data Dangers { swarm: Bool, hunger: Bool }
 pub fn dangers(hive: Hive) -> Dangers {
   Dangers {
     swarm: hive.swarm_warning() is some(warning) and warning.has_queen_cells,
-    hunger: most_urgent(hive) is :honey_out_of_reach(_) | :low_in_reach(_) | :hungry(_, _),
+    hunger: most_urgent(hive) is :food_out_of_reach(_) | :low_in_reach(_) | :hungry(_, _),
   }
 }
 
@@ -103,7 +106,7 @@ fn is_cut_off(hive: Hive, nest: Nest) -> Bool {
   if celsius >= cold_snap_celsius { return false }
 
   stranded = far_frames(hive.comb, nest).sum(frame => food_on(hive.comb, frame))
-  stranded > 0 and hive.days_fed_by(hive.stores() - stranded) < hungry_days
+  stranded > 0 and hive.days_fed_by(hive.food() - stranded) < hungry_days
 }
 
 // Returns the fullest frame that would put more food in reach if it hung beside the nest's middle.
@@ -169,7 +172,7 @@ pub fn Advice.text(self) -> Text {
       The last workers have died of old age, and the hive is silent.
       To go on, a colony needs enough workers, pollen, honey and warm, empty cells.
       """
-    :honey_out_of_reach(frame) => """
+    :food_out_of_reach(frame) => """
       In the cold, the bees can't leave their cluster to reach frame {frame + 1}.
       Move that frame next to the nest with [ or ], or they'll starve.
       """
@@ -205,11 +208,11 @@ pub fn Advice.text(self) -> Text {
       There's no pollen to feed larvae, so the queen has stopped laying.
       Foragers need fair weather to fetch more, and empty cells to put it in.
       """
-    :larvae_lacked_honey => """
+    :larvae_lacked_food => """
       Larvae have died today, for lack of honey or syrup within their reach.
       A larva has to eat every day, so the stores mustn't run out even once.
       """
-    :larvae_unfed => """
+    :larvae_lacked_nurses_or_pollen => """
       Larvae have died today, for lack of nurses or of pollen within their reach.
       In the cold, keep a frame with pollen on it beside the brood.
       """

@@ -12,7 +12,7 @@ fn follow(edit colony: Hive, advice: Advice) {
   frames = colony.comb.frame_count()
   match advice {
     :ripe(frame) => _ = colony.harvest(frame)
-    :honey_out_of_reach(frame) => colony.swap_frames(if frame < nest { frame } else { frame - 1 })
+    :food_out_of_reach(frame) => colony.swap_frames(if frame < nest { frame } else { frame - 1 })
     _ if asks_for_frame(advice) =>
       colony.add_frame(if 2 * nest < frames { max(nest - 1, 0) } else { min(nest + 2, frames) })
     else => {}
@@ -87,20 +87,20 @@ test "larvae that die with their pollen out of reach are pointed out" {
   for frame in 0..4 { empty_cells(edit colony, [:pollen], on: frame) }
 
   while colony.today.unfed == 0 and colony.day < day_of("25 February") { colony.pass_day() }
-  expect most_urgent(colony) == :larvae_unfed
+  expect most_urgent(colony) == :larvae_lacked_nurses_or_pollen
 }
 
 test "all advice fits on two lines" {
   others: List<Advice> = [
     :starved,
     :dwindled,
-    :honey_out_of_reach(9),
+    :food_out_of_reach(9),
     :brood_exposed(9),
     :swarmed(18),
     :too_few_workers,
     :no_pollen,
-    :larvae_lacked_honey,
-    :larvae_unfed,
+    :larvae_lacked_food,
+    :larvae_lacked_nurses_or_pollen,
     :ripe(9),
   ]
   on_room = Remedy.all.flat_map(cure => [
@@ -149,7 +149,7 @@ test "honey that's out of reach is pointed out before autumn's first cold day" {
   advice = most_urgent(colony)
   colony.pass_day()
   expect colony.today.starved > 0
-  expect advice == :honey_out_of_reach(0)
+  expect advice == :food_out_of_reach(0)
 }
 
 test "honey is pointed out before the nest moves out of reach of it" {
@@ -159,7 +159,7 @@ test "honey is pointed out before the nest moves out of reach of it" {
   advice = most_urgent(colony)
   colony.pass_day()
   expect colony.today.starved > 0
-  expect advice == :honey_out_of_reach(0)
+  expect advice == :food_out_of_reach(0)
 }
 
 test "honey is pointed out even if it's tonight's new workers that tip the nest away from it" {
@@ -169,7 +169,7 @@ test "honey is pointed out even if it's tonight's new workers that tip the nest 
   advice = most_urgent(colony)
   colony.pass_day()
   expect colony.nest.frame == 1 and colony.today.starved == 9
-  expect advice == :honey_out_of_reach(4)
+  expect advice == :food_out_of_reach(4)
 }
 
 test "no move is advised if tonight's new workers will leave the nest where it is" {
@@ -191,7 +191,7 @@ test "starvation is explained even if the nest is on its way to the honey" {
 
   colony.pass_day()
   expect colony.nest.frame == 3 and colony.today.starved > 0
-  expect most_urgent(colony) == :honey_out_of_reach(6)
+  expect most_urgent(colony) == :food_out_of_reach(6)
 }
 
 // Hangs up to `most_added` bare frames at random, and then mixes up the order of all of them.
@@ -234,7 +234,7 @@ test "the feeder is always in reach, so it ends the warning of honey out of reac
   var colony = left_alone_until("16 October", seed: 3)
   empty_cells(edit colony, honey_and_nectar, not_on: 0)
   colony.add_frame(1)
-  expect most_urgent(colony) == :honey_out_of_reach(0)
+  expect most_urgent(colony) == :food_out_of_reach(0)
   for _ in 0..4 { _ = colony.feed() }
   expect not dangers(colony).hunger
 }
@@ -247,7 +247,7 @@ test "syrup that's out of reach is pointed out, as honey is" {
   place = colony.comb.cells.find(:syrup) else panic("none was stored")
   for left in reverse 0..place / 56 { colony.swap_frames(left) }
   for _ in 0..2 { colony.add_frame(1) }
-  expect most_urgent(colony) == :honey_out_of_reach(0)
+  expect most_urgent(colony) == :food_out_of_reach(0)
 }
 
 test "a frame is spare only if the rest meet the need, with their syrup and the feeder's" {
@@ -258,7 +258,7 @@ test "a frame is spare only if the rest meet the need, with their syrup and the 
     advice = most_urgent(colony)
     follow(edit colony, advice)
     if advice is :ripe(_) {
-      short = calendar.honey_reserve(colony.day) - colony.comb.honey_and_nectar_count()
+      short = calendar.food_need(colony.day) - colony.comb.honey_and_nectar_count()
       expect colony.comb.count(:syrup) + colony.pantry.feeder >= short
       if short > 0 { spared_by_syrup += 1 }
     }
@@ -282,9 +282,9 @@ test "the advice says to feed in hunger or a short October, and never with the f
         expect says_to_feed(advice) == (wants_food and not is_full)
         if wants_food { seen.add((is_short, is_full)) }
 
-        stores =
+        food =
           colony.comb.honey_and_nectar_count() + colony.comb.count(:syrup) + colony.pantry.feeder
-        short = calendar.honey_reserve(colony.day) - stores
+        short = calendar.food_need(colony.day) - food
         if calendar.month_of(colony.day) is :october and short > 0 {
           expect advice is not :ripe(_) | :no_laying_room(_) | :no_room_for_nectar(_) | :seasonal(_)
           if advice is :short_for_winter(cells, _) { expect cells == short }
@@ -387,7 +387,7 @@ fn with_frame_moved_in(take colony: Hive, frame: Size) -> Hive {
 // The nest's middle frame if it's already cut off from food that it needs, or else tomorrow's.
 fn middle_at_risk(colony: Hive) -> Size {
   food = food_around(colony, colony.nest.frame, 2) + colony.pantry.feeder
-  if food < colony.stores() and colony.days_fed_by(food) < 8 { return colony.nest.frame }
+  if food < colony.food() and colony.days_fed_by(food) < 8 { return colony.nest.frame }
 
   var tomorrow = copy colony
   tomorrow.pass_day()
@@ -406,7 +406,7 @@ test "each advised move is the fullest that helps, and when none would, the advi
   var moves = 0, feedings = 0
   scatter_food(each(1..=4), scattered => {
     var colony = copy scattered, tried = List<comb.Comb>()
-    while most_urgent(colony) is :honey_out_of_reach(frame) {
+    while most_urgent(colony) is :food_out_of_reach(frame) {
       helpful = helpful_moves(colony)
       expect helpful.has(frame) and not tried.has(colony.comb)
       expect helpful.all(other => food_around(colony, other, 0) <= food_around(colony, frame, 0))

@@ -12,7 +12,7 @@ pub fn draw_counts(edit screen: Frame, left: Int, top: Int, hive: Hive) {
   workers = hive.workers
   pollen = hive.comb.count(:pollen)
   honey = hive.comb.honey_and_nectar_count()
-  reserve = calendar.honey_reserve(hive.day)
+  need = calendar.food_need(hive.day)
   lines: List<(Text, Style)> = [
     (figure("Workers", "{workers.count()}"), heading),
     (figure(" nursing", "{workers.doing(:nurse)}"), muted),
@@ -20,7 +20,7 @@ pub fn draw_counts(edit screen: Frame, left: Int, top: Int, hive: Hive) {
     (figure(" foraging", "{workers.doing(:forager)}"), muted),
     (figure("Standing room", "{hive.standing_room()}"), worry_if(hive.is_crowded())),
     (figure("Laying room", "{hive.laying_room()}"), worry_if(hive.is_short_of_laying_room())),
-    (figure("Honey", "{honey} (need {reserve})"), worry_if(hive.surplus() < 0)),
+    (figure("Honey", "{honey} (need {need})"), worry_if(hive.surplus() < 0)),
     (figure("Pollen", "{pollen}", width: 13), worry_if(pollen == 0)),
     (figure("Harvested", "{hive.harvested}", width: 13), ink(comb_view.color_of(:honey))),
   ]

@@ -13,10 +13,10 @@ import ./pantry { Pantry, feeder_cells, loads_per_cell, pollen_loads, honey_load
 import ./workers { Workers }
 
 // These are in loads a day.
-const worker_honey = 4
-const flying_honey = 1
-const heating_honey = 2  // For each frame, and each degree below 12°C.
-const larva_honey = 45
+const worker_food = 4
+const flying_food = 1
+const heating_food = 2  // For each frame, and each degree below 12°C.
+const larva_food = 45
 const larva_pollen = 30
 
 const wax_loads = 200  // The nectar that it takes to build one cell.
@@ -30,12 +30,12 @@ pub data Report {
   emerged: Size = 0,
   laid: Size = 0,
   chilled: Size = 0,  // Brood that died of cold.
-  unfed: Size = 0,    // Larvae that died for lack of food or nurses.
+  unfed: Size = 0,    // Larvae that died for lack of a nurse, pollen or food.
   starved: Size = 0,  // Workers that died of hunger.
   swarmed: Size = 0,  // Workers that left with the old queen.
 
-  // Those of the unfed larvae that had a nurse and pollen, but no honey or syrup.
-  lacked_honey: Size = 0,
+  // Those of the unfed larvae that had a nurse and pollen, but no food.
+  lacked_food: Size = 0,
 
   // These are loads of honey.
   gathered: Size = 0,
@@ -65,7 +65,7 @@ pub type Hive {
   pub readonly today: Report = Report {},
   pub readonly urge: Urge = 0,
   pub readonly days_until_queen: Size = 0,  // This is 0 while there's a laying queen.
-  pub readonly harvested: Size = 0,         // Cells of honey, since the first day.
+  pub readonly harvested: Size = 0,         // Cells of ripe honey, since the first day.
   pub readonly poured: Size = 0,            // Cells of syrup, since the first day.
 }
   claim @nest.frame < @comb.cells.size / 56
@@ -101,11 +101,11 @@ pub fn Hive.is_dead(self) -> Bool { @workers.count() == 0 }
 
 pub fn Hive.outdoors(self) -> Outdoors { meadow.outdoors(@seed, @day) }
 
-// The cells of honey, nectar and syrup that the colony has to live on, the feeder's included.
-pub fn Hive.stores(self) -> Size { @comb.cells.count(cell => cell.is_food()) + @pantry.feeder }
+// The cells of food that the colony has to live on, the feeder's included.
+pub fn Hive.food(self) -> Size { @comb.cells.count(cell => cell.is_food()) + @pantry.feeder }
 
-// The cells by which the stores exceed the month's need. It's negative if they fall short.
-pub fn Hive.surplus(self) -> Int { @stores() - calendar.honey_reserve(@day) }
+// The cells by which the food exceeds the month's need. It's negative if it falls short.
+pub fn Hive.surplus(self) -> Int { @food() - calendar.food_need(@day) }
 
 // Returns today's nest, in the place where it'll be for tomorrow's meals.
 pub fn Hive.nest_tomorrow(self) -> Nest {
@@ -121,7 +121,7 @@ fn Hive.warm_places(self) -> List<Place> {
   @nest.outward(@comb).filter(place => @nest.is_warm(place))
 }
 
-// The places that the bees can take food from today, nearest first.
+// The places that the bees can take food or pollen from today, nearest first.
 fn Hive.places_in_reach(self) -> List<Place> {
   claim every at in 0..@comb.cells.size { result.has(at) == @can_reach(at, @outdoors()) }
 
@@ -139,36 +139,36 @@ pub fn Hive.laying_room(self) -> Size {
   @warm_places().count(place => @comb.cells[place] is :empty)
 }
 
-// The eggs that the queen would lay today if she had room. She holds back for lack of food or
-// nurses.
+// The eggs that the queen would lay today if she had room. She holds back for lack of nurses,
+// pollen or food.
 pub fn Hive.eggs_wanted(self) -> Size {
   claim if result > 0 {
     tally(@comb.cells, :pollen) > 0
       and honey_cells(@comb.cells) + tally(@comb.cells, :syrup) + @pantry.feeder > 0
   }
 
-  claim 7 * result <= @workers.larvae_fed()
+  claim 7 * result <= @workers.max_larvae()
 
-  if @days_until_queen > 0 or @comb.count(:pollen) == 0 or @stores() == 0 { return 0 }
-  min(calendar.month_of(@day).eggs, @workers.eggs_raised())
+  if @days_until_queen > 0 or @comb.count(:pollen) == 0 or @food() == 0 { return 0 }
+  min(calendar.month_of(@day).eggs, @workers.max_eggs())
 }
 
-// The loads of honey that the adults need today. Each frame adds to the cost of heating the hive.
+// The loads of food that the adults need today. Each frame adds to the cost of heating the hive.
 fn Hive.adult_appetite(self) -> Size {
   claim result
     == adults_meal(@workers.count(), @workers.doing(:forager), @comb.frame_count(), @outdoors())
 
   outdoors = @outdoors()
-  flight = if outdoors.can_fly() { @workers.doing(:forager) * flying_honey } else { 0 }
-  heating = max(12 - outdoors.celsius, 0) * @comb.frame_count() * heating_honey
-  @workers.count() * worker_honey + flight + heating
+  flight = if outdoors.can_fly() { @workers.doing(:forager) * flying_food } else { 0 }
+  heating = max(12 - outdoors.celsius, 0) * @comb.frame_count() * heating_food
+  @workers.count() * worker_food + flight + heating
 }
 
-// The days that this many cells of stores would feed the colony, at today's rate.
+// The days that this many cells of food would feed the colony, at today's rate.
 pub fn Hive.days_fed_by(self, cells: Size) -> Size {
   require not @is_dead()
 
-  cells * loads_per_cell / (@adult_appetite() + @comb.count(:larva) * larva_honey)
+  cells * loads_per_cell / (@adult_appetite() + @comb.count(:larva) * larva_food)
 }
 
 pub fn Hive.pass_day(edit self) {
@@ -189,9 +189,9 @@ pub fn Hive.pass_day(edit self) {
 
   // Nobody is reported dead of cold on a mild day, or of hunger with food in reach.
   claim if @today.chilled > 0 { @outdoors().celsius < 18 and @today.chilled <= 4 }
-  claim if @today.starved > 0 { @is_out_of_stores(@outdoors()) }
+  claim if @today.starved > 0 { @is_out_of_food(@outdoors()) }
   claim if @today.unfed > 0 and @today.swarmed == 0 { @lacks_care_for_larvae(@outdoors()) }
-  claim @today.lacked_honey <= @today.unfed
+  claim @today.lacked_food <= @today.unfed
 
   // Every new egg is in a warm cell.
   claim every at, cell in @comb.cells {
@@ -213,7 +213,7 @@ pub fn Hive.pass_day(edit self) {
     @is_fair_change(at, at_dawn(old @comb)[at], cell, @outdoors())
   }
 
-  // Nor does anything take the place of food, beyond the cells that were opened for today's meals.
+  // Nor does anything take the place of food or pollen, beyond the cells opened for today's meals.
   claim cells_reused(at_dawn(old @comb), @comb.cells, cell => cell is :honey | :nectar(_))
     <= cells_needed(@today.honey_eaten, old @pantry.honey + @today.gathered)
   claim cells_reused(at_dawn(old @comb), @comb.cells, cell => cell is :pollen)
@@ -328,8 +328,8 @@ fn Hive.forage(edit self) {
   @pantry.pollen += pollen
 }
 
-// Every meal of honey or syrup is eaten by this. Returns the loads of both together.
-fn Hive.eat(edit self, places: [Place], wanted: Size) -> Size {
+// Every meal is eaten by this. Returns the loads of honey and syrup together.
+fn Hive.eat_food(edit self, places: [Place], wanted: Size) -> Size {
   claim is_chore(old self, self)
 
   meal = @pantry.eat(edit @comb, places, wanted)
@@ -348,10 +348,10 @@ fn Hive.feed_adults(edit self) {
   claim @today.food_eaten() == old (@today.food_eaten() + @adult_appetite())
     or @today.starved > 0
     or @workers.count() == 0
-  claim if @today.starved > old @today.starved { @is_out_of_stores(@outdoors()) }
+  claim if @today.starved > old @today.starved { @is_out_of_food(@outdoors()) }
 
   appetite = @adult_appetite()
-  eaten = @eat(@places_in_reach(), appetite)
+  eaten = @eat_food(@places_in_reach(), appetite)
   if eaten < appetite {
     starved = (@workers.count() * (appetite - eaten)).ceil_div(5 * appetite)
     @today.starved += starved
@@ -359,7 +359,7 @@ fn Hive.feed_adults(edit self) {
   }
 }
 
-// A larva needs a nurse, pollen and honey every day.
+// A larva needs a nurse, pollen and food every day.
 fn Hive.feed_larvae(edit self) {
   claim is_chore(old self, self)
   claim only_empties(old @comb.cells, @comb.cells, cell => {
@@ -374,17 +374,17 @@ fn Hive.feed_larvae(edit self) {
   claim @today.food_eaten() == old (@today.food_eaten() + 45 * tally(@comb.cells, :larva))
     or @today.unfed > 0
   claim if @today.unfed > old @today.unfed { @lacks_care_for_larvae(@outdoors()) }
-  claim @today.lacked_honey <= @today.unfed - old @today.unfed
-  claim if old @is_out_of_stores(@outdoors()) { @is_out_of_stores(@outdoors()) }
+  claim @today.lacked_food <= @today.unfed - old @today.unfed
+  claim if old @is_out_of_food(@outdoors()) { @is_out_of_food(@outdoors()) }
 
   larvae = @comb.count(:larva)
   places = @places_in_reach()
-  nursed = min(larvae, @workers.larvae_fed())
+  nursed = min(larvae, @workers.max_larvae())
   pollen = @pantry.eat_pollen(edit @comb, places, nursed * larva_pollen)
   @today.pollen_eaten += pollen
   with_pollen = pollen / larva_pollen
-  fed = @eat(places, with_pollen * larva_honey) / larva_honey
-  @today.lacked_honey = with_pollen - fed
+  fed = @eat_food(places, with_pollen * larva_food) / larva_food
+  @today.lacked_food = with_pollen - fed
   @lose_unfed(larvae - fed)
 }
 
@@ -431,7 +431,7 @@ fn Hive.store_syrup(edit self) {
   claim tally(@comb.cells, :larva) == tally(old @comb.cells, :larva)
   claim @honey_at_dawn() == old @honey_at_dawn() and @comb.cells.size == old @comb.cells.size
   claim 0 <= old @pantry.feeder - @pantry.feeder <= 3
-  claim if old @is_out_of_stores(@outdoors()) { @is_out_of_stores(@outdoors()) }
+  claim if old @is_out_of_food(@outdoors()) { @is_out_of_food(@outdoors()) }
   claim if old @is_out_of_pollen(@outdoors()) { @is_out_of_pollen(@outdoors()) }
   claim every at, cell in old @comb.cells {
     @comb.cells[at] == cell

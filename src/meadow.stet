@@ -46,7 +46,7 @@ pub fn outdoors(seed: u32, day: Day) -> Outdoors {
   today
 }
 
-// Weather comes in spells, since it's several wet days in a row that test a colony's stores. It
+// Weather comes in spells, since it's several wet days in a row that use up a colony's food. It
 // draws on the seed's even streams, and the flowers on its odd ones.
 fn weather(seed: u32, day: Day) -> Outdoors {
   var rng = random.stream(seed, day / days_in_spell * 2)

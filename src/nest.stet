@@ -7,14 +7,14 @@ const max_warm_cells = 250
 // In cells of brood. Without this, the last few cells of autumn drag the nest to the hive's wall.
 const inertia = 20
 
-// In the cold, the bees can't leave their cluster for food that's more frames away than this.
+// In the cold, the bees can't leave their cluster for anything that's more frames away than this.
 pub const cluster_reach = 2
 
 // `frame` is the middle of the nest. A cell is warm if its `distance` is less than `extent`.
 pub data Nest { frame: Size, extent: Size = 0 }
 
 // The square of a cell's distance from the heart of the nest, in quarters of a cell's width. The
-// heart is a little below the middle of its frame, which leaves an arch of stores above the brood.
+// heart is a little below the middle of its frame, which leaves an arch of honey above the brood.
 fn Nest.distance(self, place: Place) -> Int {
   spot = Spot.of(place)
   across = 4 * spot.column + 2 * (spot.row % 2) - 13

@@ -26,7 +26,7 @@ spec fn Hive.can_reach(self, place: Int, outdoors: Outdoors) -> Bool {
   outdoors.celsius >= 11 or -2 <= place / 56 - @nest.frame <= 2
 }
 
-spec fn Hive.is_out_of_stores(self, outdoors: Outdoors) -> Bool {
+spec fn Hive.is_out_of_food(self, outdoors: Outdoors) -> Bool {
   @pantry.honey == 0
     and @pantry.syrup == 0
     and @pantry.feeder == 0
@@ -43,10 +43,10 @@ spec fn Hive.is_out_of_pollen(self, outdoors: Outdoors) -> Bool {
 
 // Whether the colony couldn't have fed one more larva than it has, for the reason that's reported.
 spec fn Hive.lacks_care_for_larvae(self, outdoors: Outdoors) -> Bool {
-  if @today.lacked_honey > 0 {
-    @is_out_of_stores(outdoors)
+  if @today.lacked_food > 0 {
+    @is_out_of_food(outdoors)
   } else {
-    tally(@comb.cells, :larva) >= @workers.larvae_fed() or @is_out_of_pollen(outdoors)
+    tally(@comb.cells, :larva) >= @workers.max_larvae() or @is_out_of_pollen(outdoors)
   }
 }
 
@@ -127,8 +127,8 @@ spec fn Hive.pollen_at_dawn(self) -> Int {
 
 spec fn Hive.brood_at_dawn(self) -> Int { brood_cells(@comb.cells) + @today.chilled + @today.unfed }
 
-// A chore adds no brood and no workers, and reports any that it loses. It reports any food that
-// it gains or uses.
+// A chore adds no brood and no workers, and reports any that it loses. It reports any food or
+// pollen that it gains or uses.
 spec fn is_chore(before: Hive, after: Hive) -> Bool {
   larvae_lost = tally(before.comb.cells, :larva) - tally(after.comb.cells, :larva)
   after.honey_at_dawn() == before.honey_at_dawn()
@@ -156,7 +156,7 @@ proof fn count_lost(before: [Cell], after: [Cell], test: fn(Cell) -> Bool) {
   claim cells_lost(before, after, test) == before.count(test) - after.count(test)
 }
 
-// Brood and food are only taken out of cells before noon, and only put into empty ones after it.
+// Brood, food and pollen only leave cells before noon, and only go into empty ones after it.
 proof fn lost_by_noon(dawn: [Cell], noon: [Cell], evening: [Cell]) {
   require noon.size == dawn.size, evening.size == dawn.size
   require every at, cell in noon { cell == dawn[at] or cell is :empty | :queen_cell }

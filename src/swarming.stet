@@ -5,7 +5,7 @@ pub const warning_days = 12
 const queen_cell_urge = 5  // The urge at which the bees raise queen cells.
 const urge_after_cutting = 2
 const queen_cells_raised = 3
-const swarm_honey = 40  // The loads that each bee eats before she leaves.
+const swarm_food = 40  // The loads that each bee eats before she leaves.
 
 // After a swarm, a new queen has to emerge and then mate before she can lay.
 const queen_emerging_days = 8
@@ -104,7 +104,7 @@ fn Hive.consider_swarming(edit self) {
   claim new_eggs(@comb.cells) == new_eggs(old @comb.cells)
   claim @days_until_queen == max(old @days_until_queen - 1, 0) or old @urge == 12
   claim @pantry.honey <= max(old @pantry.honey, 999)
-  claim if old @is_out_of_stores(@outdoors()) { @pantry == old @pantry }
+  claim if old @is_out_of_food(@outdoors()) { @pantry == old @pantry }
   claim if @today.swarmed == 0 { @workers == old @workers and @pantry == old @pantry }
   claim old @today.honey_eaten <= @today.honey_eaten
     and old @today.syrup_eaten <= @today.syrup_eaten
@@ -142,7 +142,7 @@ fn Hive.swarm(edit self) {
   claim is_chore(old self, self)
 
   @today.swarmed += @workers.lose_half()
-  _ = @eat(@places_in_reach(), @today.swarmed * swarm_honey)
+  _ = @eat_food(@places_in_reach(), @today.swarmed * swarm_food)
   @urge = 0
   @days_until_queen = queen_emerging_days + queen_mating_days
 }

@@ -5,6 +5,11 @@ const builder_wear = 100
 const forager_wear = 190
 const life_wear = 400
 
+const older_workers_per_nurse = 4
+
+// Each day's egg is a larva for six days, so this leaves a nurse to spare.
+const nurses_per_daily_egg = 7
+
 pub type Job = nurse | builder | forager
 
 fn job_at(wear: Size) -> Job {
@@ -22,17 +27,18 @@ pub fn Workers.count(self) -> Size { @wear.size }
 
 pub fn Workers.doing(self, job: Job) -> Size { @wear.count(wear => job_at(wear) == job) }
 
-// A nurse feeds one larva. Older bees can stand in, as they must after winter, but it takes four.
-pub fn Workers.larvae_fed(self) -> Size {
+// The most larvae that these workers can feed in a day. A nurse feeds one, and older bees can stand
+// in for nurses, as they must after winter.
+pub fn Workers.max_larvae(self) -> Size {
   nurses = @doing(:nurse)
-  nurses + (@count() - nurses) / 4
+  nurses + (@count() - nurses) / older_workers_per_nurse
 }
 
 // The most eggs a day that the queen will lay for these workers to raise.
-pub fn Workers.eggs_raised(self) -> Size {
+pub fn Workers.max_eggs(self) -> Size {
   claim (result == 0) == (4 * @doing(:nurse) + (@count() - @doing(:nurse)) < 28)
 
-  @larvae_fed() / 7
+  @max_larvae() / nurses_per_daily_egg
 }
 
 // The number who will have died of old age after this much more wear.

@@ -12,9 +12,9 @@ test "a summer worker nurses for 10 days, builds for 9 and forages for 21" {
 test "old bees feed fewer larvae than nurses do" {
   var workers = Workers.of_all_ages(0)
   workers.pass_night(0, 20)
-  expect workers.larvae_fed() == 20
+  expect workers.max_larvae() == 20
   workers.pass_night(builder_wear, 0)
-  expect workers.larvae_fed() == 5
+  expect workers.max_larvae() == 5
 }
 
 test "the oldest are lost first" {

@@ -5,7 +5,7 @@ import /src/cell { Kind }
 import /src/comb_view
 import /src/helpers
 import /src/palette
-import ./playing { Game, Stores, expect_all }
+import ./playing { Game, Figures, expect_all }
 
 test "f pours five cells at a time until the feeder is full, and changes no cell" {
   var game = Game.new(1)
@@ -13,7 +13,7 @@ test "f pours five cells at a time until the feeder is full, and changes no cell
     == " a add [] move h harvest f feed space pause +- speed j journal ? help q quit"
   for level in [5, 10, 15, 20] {
     expect game.press("f").contains("You poured 5 cells of syrup")
-    expect game.stores() == Stores { honey: 50, feeder: level }
+    expect game.figures() == Figures { honey: 50, feeder: level }
   }
 
   full = copy game.state.hive
@@ -50,19 +50,19 @@ test "syrup stays in the feeder all winter, until the first day of 11°C" {
   }
 
   expect game.screen().contains("11°C")
-  expect game.stores() == Stores { honey: 60, syrup: 3, feeder: 17 }
+  expect game.figures() == Figures { honey: 60, syrup: 3, feeder: 17 }
 }
 
 test "syrup is left alone while nectar comes in, and is eaten before honey in the rain" {
   var game = Game.new(1), unfed = Game.new(1)
   expect game.press("ffff" + "n".repeat(7)).contains(" 8 April")
-  expect game.stores() == Stores { honey: 62, syrup: 20 }
+  expect game.figures() == Figures { honey: 62, syrup: 20 }
   unfed.step_to("8 April")
-  expect unfed.stores() == Stores { honey: 62 }
+  expect unfed.figures() == Figures { honey: 62 }
 
   expect game.press("n").contains(" 9 April") and game.figure("Honey") == 64
   for _ in 0..3 { expect game.press("n").contains("rainy") }
-  expect game.stores() == Stores { honey: 64, syrup: 13 }
+  expect game.figures() == Figures { honey: 64, syrup: 13 }
 }
 
 test "a full feeder sees a robbed colony through the winter, and is eaten last" {
@@ -110,9 +110,9 @@ test "a harvest or a scrape takes syrup away, and doesn't count it" {
   expect game.press("ffff" + "n".repeat(12)).contains(" 13 April")
   expect game.press("1h").lines()[19]
     == " You took 26 cells of honey, leaving 39. Lost: 1 nectar, 6 pollen, 4 syrup."
-  expect game.stores() == Stores { honey: 39, syrup: 9, harvested: 26 }
+  expect game.figures() == Figures { honey: 39, syrup: 9, harvested: 26 }
 
   helpers.point_at(edit game.state, :syrup)
   expect_all(game.press("x"), ["You scraped out the syrup.", "[(o)]"])
-  expect game.stores() == Stores { honey: 39, syrup: 8, harvested: 26 }
+  expect game.figures() == Figures { honey: 39, syrup: 8, harvested: 26 }
 }

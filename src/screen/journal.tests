@@ -6,7 +6,7 @@ import /src/helpers { day_of }
 import /src/journal_view
 import /src/palette
 import /src/view { journal_page }
-import ./playing { Game, Stores, expect_all, expect_first_year, left_arrow, right_arrow }
+import ./playing { Game, Figures, expect_all, expect_first_year, left_arrow, right_arrow }
 
 test "the journal stops the clock, and shows the harvest so far" {
   var game = Game.new(1)
@@ -118,7 +118,7 @@ test "syrup that's poured on 31 March counts in that year, and is stored in the 
   var game = Game.new(1)
   game.step_to("31 March")
   expect game.press(" fn").contains(" 1 April, year 2")
-  expect game.stores() == Stores { honey: 49, syrup: 3, feeder: 2 }
+  expect game.figures() == Figures { honey: 49, syrup: 3, feeder: 2 }
 
   second = game.press("j")
   expect second.contains(": 0 cells poured") and not second.lines()[18].has('F')
@@ -130,7 +130,7 @@ test "syrup that's poured on 31 March counts in that year, and is stored in the 
   expect game.press(" fj").contains(": 5 cells poured") and game.press(left_arrow) == first
 
   _ = game.press("r")
-  expect game.stores() == Stores { honey: 50 } and game.state.hive == App.new(1).hive
+  expect game.figures() == Figures { honey: 50 } and game.state.hive == App.new(1).hive
   expect game.press("j").contains(": 0 cells poured")
 }
 

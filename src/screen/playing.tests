@@ -80,10 +80,10 @@ pub fn Game.figure(edit self, name: Str) -> Int {
 }
 
 // The figures on the hive's page.
-pub data Stores { honey: Int, syrup: Int = 0, feeder: Int = 0, harvested: Int = 0 }
+pub data Figures { honey: Int, syrup: Int = 0, feeder: Int = 0, harvested: Int = 0 }
 
-pub fn Game.stores(edit self) -> Stores {
-  Stores {
+pub fn Game.figures(edit self) -> Figures {
+  Figures {
     honey: @figure("Honey"),
     syrup: @figure("Syrup"),
     feeder: @figure("Feeder"),

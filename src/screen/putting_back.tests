@@ -2,7 +2,7 @@
 import /src/app { App }
 import /src/cell { Kind }
 import /src/helpers
-import ./playing { Game, Stores, expect_all, left_arrow, up_arrow }
+import ./playing { Game, Figures, expect_all, left_arrow, up_arrow }
 
 const no_frame = "There's no frame to put back. Only the one that you last harvested is kept."
 const no_room = "The hive is full, so there's no room to put that frame back."
@@ -26,11 +26,11 @@ test "u puts back the frame that I've just harvested, once" {
 
   _ = game.press("1h")
   expect game.state.hive.comb.frame_count() == 4 and game.figure("Pollen") == 14
-  expect game.stores() == Stores { honey: 29, harvested: 21 }
+  expect game.figures() == Figures { honey: 29, harvested: 21 }
 
   expect_all(game.press("u"), ["You put a frame back, with 21 cells of ripe honey.", "Frame 1 "])
   expect game.state.hive.comb.frame_count() == 5 and game.figure("Pollen") == 20
-  expect game.stores() == Stores { honey: 50 }
+  expect game.figures() == Figures { honey: 50 }
   expect game.state.hive == App.new(1).hive and game.state.journal == App.new(1).journal
 
   game.expect_no_putting_back(no_frame)
@@ -44,11 +44,11 @@ test "a frame comes back days later with all of its stores, and its nectar no ri
   cells = copy game.state.hive.comb.frame(0)
   _ = game.press("1h")
   game.step_to("18 April")
-  expect game.stores() == Stores { honey: 50, syrup: 9, harvested: 26 }
+  expect game.figures() == Figures { honey: 50, syrup: 9, harvested: 26 }
   expect game.figure("Pollen") == 33
 
   expect_all(game.press("u"), [" 18 April", "with 26 cells of ripe honey"])
-  expect game.stores() == Stores { honey: 77, syrup: 13 } and game.figure("Pollen") == 39
+  expect game.figures() == Figures { honey: 77, syrup: 13 } and game.figure("Pollen") == 39
   expect game.state.hive.comb.frame(0) == cells
   kinds = [Kind.honey, :pollen, :syrup, :nectar]
   expect kinds.map(kind => cells.count(held => held.kind() == kind)) == [26, 6, 4, 1]
@@ -92,7 +92,7 @@ test "only the latest of two harvests goes back, and the other keeps its H" {
 
   _ = game.press("u")
   expect game.state.hive.comb.frame_count() == 4
-  expect game.stores() == Stores { honey: 98, harvested: 55 }
+  expect game.figures() == Figures { honey: 98, harvested: 55 }
   game.expect_no_putting_back(no_frame)
   expect_harvests(game.press("j"), cells: 55, marks: 1)
 }
@@ -100,7 +100,7 @@ test "only the latest of two harvests goes back, and the other keeps its H" {
 test "a frame with no honey replaces the kept one too" {
   var game = Game.new(1)
   expect game.press("1hahu").contains("You put a frame back, with 0 cells")
-  expect game.stores() == Stores { honey: 29, harvested: 21 }
+  expect game.figures() == Figures { honey: 29, harvested: 21 }
   game.expect_no_putting_back(no_frame)
 }
 
@@ -110,7 +110,7 @@ test "a refused harvest and a scrape leave the kept frame alone, and aren't undo
   expect game.press(up_arrow.repeat(4) + left_arrow.repeat(3) + "x").contains("Harvested  22")
 
   expect game.press("u").contains("Frame 1 ")
-  expect game.stores() == Stores { honey: 49, harvested: 1 }
+  expect game.figures() == Figures { honey: 49, harvested: 1 }
   expect game.state.hive.comb.frame(2)[0] is :empty
   expect_harvests(game.press("j"), cells: 1, marks: 1)
 }
@@ -135,7 +135,7 @@ test "a frame goes back into a dead hive, and a replay forgets it" {
   expect game.press("n".repeat(110)).contains(" 12 March, year 1      The colony has died.")
   expect_all(game.press(" u"), [" 12 March", "the hive is silent"])
   expect game.state.hive.comb.frame_count() == 2
-  expect game.stores() == Stores { honey: 18, harvested: 81 }
+  expect game.figures() == Figures { honey: 18, harvested: 81 }
   expect_all(game.press("j"), ["You harvested 81 cells", "The colony has died."])
 
   expect game.press(" 1h").contains("Harvested  99") and game.press("jr").contains(" 1 April")
