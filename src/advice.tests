@@ -1,10 +1,15 @@
 import random
+import ./advice_view
 import ./helpers { day_of, left_alone_until }
 import ./hive { empty_cells, honey_and_nectar }
 
-fn asks_for_frame(advice: Advice) -> Bool { advice.text().contains("Add a frame") }
+fn asks_for_frame(advice: Advice) -> Bool { advice_view.text(advice).contains("Add a frame") }
 
-fn says_to_feed(advice: Advice) -> Bool { advice.text().contains("Feed with f") }
+fn says_to_feed(advice: Advice) -> Bool { advice_view.text(advice).contains("Feed with f") }
+
+fn speaks_of_feeding(advice: Advice) -> Bool {
+  advice_view.text(advice).lower_ascii().contains("feed")
+}
 
 // Does just what the advice says, as a beginner would, but never feeds.
 fn follow(edit colony: Hive, advice: Advice) {
@@ -90,48 +95,18 @@ test "larvae that die with their pollen out of reach are pointed out" {
   expect most_urgent(colony) == :larvae_lacked_nurses_or_pollen
 }
 
-test "all advice fits on two lines" {
-  others: List<Advice> = [
-    :starved,
-    :dwindled,
-    :food_out_of_reach(9),
-    :brood_exposed(9),
-    :swarmed(18),
-    :too_few_workers,
-    :no_pollen,
-    :larvae_lacked_food,
-    :larvae_lacked_nurses_or_pollen,
-    :ripe(9),
-  ]
-  on_room = Remedy.all.flat_map(cure => [
-    Advice.crowded(cure),
-    :no_laying_room(cure),
-    :no_room_for_nectar(cure),
-  ])
-  on_food = [false, true].flat_map(can_feed => [
-    Advice.hungry(0, can_feed),
-    :hungry(7, can_feed),
-    :low_in_reach(can_feed),
-    :short_for_winter(175, can_feed),
-  ])
-  for advice in others + on_room + on_food + Month.all.map(month => Advice.seasonal(month)) {
-    text = advice.text()
-    expect text.lines().size == 2 and text.lines().all(line => line.char_count() <= 79)
-  }
-}
-
 test "with no nectar to build on them, the advice doesn't ask for frames" {
   var colony = Hive.new(17)
   while not dangers(colony).swarm { colony.pass_day() }
   expect colony.outdoors().nectar == 0 and most_urgent(colony) is :crowded(_)
-  expect not most_urgent(colony).text().contains("Add a frame")
+  expect not asks_for_frame(most_urgent(colony))
 }
 
 test "the advice doesn't ask for another frame when I've just added one" {
   var colony = Hive.new(1)
-  while not most_urgent(colony).text().contains("Add a frame") { colony.pass_day() }
+  while not asks_for_frame(most_urgent(colony)) { colony.pass_day() }
   colony.add_frame(4)
-  expect not most_urgent(colony).text().contains("Add a frame")
+  expect not asks_for_frame(most_urgent(colony))
 }
 
 test "the advice asks for a frame only if it would fit, and the bees could start on it" {
@@ -314,7 +289,7 @@ test "a large colony can be hungry with a full feeder, and then isn't told to fe
     _ = colony.feed()
   }
 
-  expect dangers(colony).hunger and not most_urgent(colony).text().lower_ascii().contains("feed")
+  expect dangers(colony).hunger and not speaks_of_feeding(most_urgent(colony))
 }
 
 // Passes a day in a hive that gets the frames that it needs, and is never harvested.
@@ -445,7 +420,7 @@ test "the food in reach can be low with a full feeder, and then I'm not told to 
   }
 
   expect most_urgent(colony) == :low_in_reach(false) and dangers(colony).hunger
-  expect not most_urgent(colony).text().lower_ascii().contains("feed")
+  expect not speaks_of_feeding(most_urgent(colony))
 }
 
 fn fill_feeder(edit colony: Hive) {
@@ -470,7 +445,7 @@ test "dead larvae are blamed on honey alone just when food would have saved some
     late.pass_day()
     fill_feeder(edit late)
 
-    text = most_urgent(late).text()
+    text = advice_view.text(most_urgent(late))
     if text.starts_with("Larvae have died") {
       food_saves_some = in_time.today.unfed < late.today.unfed
       expect text.contains("honey") == food_saves_some

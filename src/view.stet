@@ -2,6 +2,7 @@
 import extra/term_ui as ui
 import extra/tui { Frame, Key }
 import ./advice
+import ./advice_view
 import ./app { Action, App }
 import ./colony_view
 import ./comb_view
@@ -145,7 +146,7 @@ fn draw_hive_page(edit screen: Frame, app: App) {
     colony_view.draw_swarm_news(edit screen, 20, app.hive)
   }
 
-  palette.put_lines(edit screen, 1, 21, advice.most_urgent(app.hive).text(), ink(151))
+  palette.put_lines(edit screen, 1, 21, advice_view.text(advice.most_urgent(app.hive)), ink(151))
   draw_keys(edit screen, hive_keys, gap: " ")
 }
 

@@ -1,7 +1,7 @@
 // What the tests of the screen share: a game to press keys in, and ways to read what it shows.
 import extra/term_ui as ui
 import extra/tui { Frame }
-import /src/advice
+import /src/advice_view
 import /src/app { App }
 import /src/calendar { Month }
 import /src/helpers
@@ -95,7 +95,7 @@ pub fn Game.advice(edit self) -> Text {
   @screen().lines()[21..23].map(line => line.trim()).join("\n")
 }
 
-pub fn usual_lines(month: Month) -> Text { advice.Advice.seasonal(month).text() }
+pub fn usual_lines(month: Month) -> Text { advice_view.text(:seasonal(month)) }
 
 pub fn expect_all(screen: Str, parts: [Str]) {
   for part in parts { expect screen.contains(part) }
