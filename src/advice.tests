@@ -17,7 +17,8 @@ fn follow(edit colony: Hive, advice: Advice) {
   frames = colony.comb.frame_count()
   match advice {
     :ripe(frame) => _ = colony.harvest(frame)
-    :food_out_of_reach(frame) => colony.swap_frames(if frame < nest { frame } else { frame - 1 })
+    :short_of_food(:out_of_reach(frame)) =>
+      colony.swap_frames(if frame < nest { frame } else { frame - 1 })
     _ if asks_for_frame(advice) =>
       colony.add_frame(if 2 * nest < frames { max(nest - 1, 0) } else { min(nest + 2, frames) })
     else => {}
@@ -77,7 +78,7 @@ test "a greedy harvest in autumn leads to a hungry spring" {
     if colony.day < spring { expect colony.today.starved == 0 }
   })
 
-  expect year.starved > 0 or most_urgent(year.colony) is :hungry(_, _)
+  expect year.starved > 0 or most_urgent(year.colony) is :short_of_food(:hungry(_, _))
 }
 
 test "brood that's been moved out of the nest is pointed out" {
@@ -124,7 +125,7 @@ test "honey that's out of reach is pointed out before autumn's first cold day" {
   advice = most_urgent(colony)
   colony.pass_day()
   expect colony.today.starved > 0
-  expect advice == :food_out_of_reach(0)
+  expect advice == :short_of_food(:out_of_reach(0))
 }
 
 test "honey is pointed out before the nest moves out of reach of it" {
@@ -134,7 +135,7 @@ test "honey is pointed out before the nest moves out of reach of it" {
   advice = most_urgent(colony)
   colony.pass_day()
   expect colony.today.starved > 0
-  expect advice == :food_out_of_reach(0)
+  expect advice == :short_of_food(:out_of_reach(0))
 }
 
 test "honey is pointed out even if it's tonight's new workers that tip the nest away from it" {
@@ -144,7 +145,7 @@ test "honey is pointed out even if it's tonight's new workers that tip the nest 
   advice = most_urgent(colony)
   colony.pass_day()
   expect colony.nest.frame == 1 and colony.today.starved == 9
-  expect advice == :food_out_of_reach(4)
+  expect advice == :short_of_food(:out_of_reach(4))
 }
 
 test "no move is advised if tonight's new workers will leave the nest where it is" {
@@ -166,7 +167,7 @@ test "starvation is explained even if the nest is on its way to the honey" {
 
   colony.pass_day()
   expect colony.nest.frame == 3 and colony.today.starved > 0
-  expect most_urgent(colony) == :food_out_of_reach(6)
+  expect most_urgent(colony) == :short_of_food(:out_of_reach(6))
 }
 
 // Hangs up to `most_added` bare frames at random, and then mixes up the order of all of them.
@@ -193,9 +194,9 @@ test "wherever the honey and the brood are put, nobody starves without a warning
 test "syrup counts toward the days of food, in the feeder or in the comb" {
   var colony = Hive.new(1)
   empty_cells(edit colony, honey_and_nectar, not_on: 2)
-  expect most_urgent(colony) == :hungry(0, true)
+  expect most_urgent(colony) == :short_of_food(:hungry(0, true))
   _ = colony.feed()
-  expect most_urgent(colony) == :hungry(3, true)
+  expect most_urgent(colony) == :short_of_food(:hungry(3, true))
   for _ in 0..3 { _ = colony.feed() }
   expect not dangers(colony).hunger
 
@@ -209,7 +210,7 @@ test "the feeder is always in reach, so it ends the warning of honey out of reac
   var colony = left_alone_until("16 October", seed: 3)
   empty_cells(edit colony, honey_and_nectar, not_on: 0)
   colony.add_frame(1)
-  expect most_urgent(colony) == :food_out_of_reach(0)
+  expect most_urgent(colony) == :short_of_food(:out_of_reach(0))
   for _ in 0..4 { _ = colony.feed() }
   expect not dangers(colony).hunger
 }
@@ -222,7 +223,7 @@ test "syrup that's out of reach is pointed out, as honey is" {
   place = colony.comb.cells.find(:syrup) else panic("none was stored")
   for left in reverse 0..place / 56 { colony.swap_frames(left) }
   for _ in 0..2 { colony.add_frame(1) }
-  expect most_urgent(colony) == :food_out_of_reach(0)
+  expect most_urgent(colony) == :short_of_food(:out_of_reach(0))
 }
 
 test "a frame is spare only if the rest meet the need, with their syrup and the feeder's" {
@@ -253,7 +254,7 @@ test "the advice says to feed in hunger or a short October, and never with the f
         advice = most_urgent(colony)
         is_full = colony.pantry.feeder == 20
         is_short = advice is :short_for_winter(_, _)
-        wants_food = is_short or advice is :hungry(_, _) | :low_in_reach(_)
+        wants_food = is_short or advice is :short_of_food(:hungry(_, _) | :low_in_reach(_))
         expect says_to_feed(advice) == (wants_food and not is_full)
         if wants_food { seen.add((is_short, is_full)) }
 
@@ -381,7 +382,7 @@ test "each advised move is the fullest that helps, and when none would, the advi
   var moves = 0, feedings = 0
   scatter_food(each(1..=4), scattered => {
     var colony = copy scattered, tried = List<comb.Comb>()
-    while most_urgent(colony) is :food_out_of_reach(frame) {
+    while most_urgent(colony) is :short_of_food(:out_of_reach(frame)) {
       helpful = helpful_moves(colony)
       expect helpful.has(frame) and not tried.has(colony.comb)
       expect helpful.all(other => food_around(colony, other, 0) <= food_around(colony, frame, 0))
@@ -392,7 +393,7 @@ test "each advised move is the fullest that helps, and when none would, the advi
 
     if dangers(colony).hunger {
       expect says_to_feed(most_urgent(colony))
-      if most_urgent(colony) is not :hungry(_, _) {
+      if most_urgent(colony) is not :short_of_food(:hungry(_, _)) {
         expect helpful_moves(colony).is_empty()
         feedings += 1
       }
@@ -415,11 +416,11 @@ test "the food in reach can be low with a full feeder, and then I'm not told to 
   // Moving the first frame in would only push out the second, which holds as much.
   colony.add_frame(2)
   for _ in 0..4 {
-    expect most_urgent(colony) == :low_in_reach(true)
+    expect most_urgent(colony) == :short_of_food(:low_in_reach(true))
     _ = colony.feed()
   }
 
-  expect most_urgent(colony) == :low_in_reach(false) and dangers(colony).hunger
+  expect most_urgent(colony) == :short_of_food(:low_in_reach(false)) and dangers(colony).hunger
   expect not speaks_of_feeding(most_urgent(colony))
 }
 

@@ -1,6 +1,7 @@
 // The words for each piece of advice.
 import ./advice { Advice, Remedy }
 import ./calendar { Month }
+import ./food { Shortage }
 
 // Returns two lines, which fit the screen.
 pub fn text(advice: Advice) -> Text {
@@ -13,22 +14,7 @@ pub fn text(advice: Advice) -> Text {
       The last workers have died of old age, and the hive is silent.
       To go on, a colony needs enough workers, pollen, honey and warm, empty cells.
       """
-    :food_out_of_reach(frame) => """
-      In the cold, the bees can't leave their cluster to reach frame {frame + 1}.
-      Move that frame next to the nest with [ or ], or they'll starve.
-      """
-    :low_in_reach(can_feed) => """
-      The food in reach is low, and in the cold the bees can't leave their cluster.
-      {on_reach(can_feed)}
-      """
-    :hungry(0, true) => """
-      The honey is all but gone. Unless nectar comes in each day, larvae and workers
-      will starve, and the queen won't lay until there's some to spare. Feed with f.
-      """
-    :hungry(days, can_feed) => """
-      The colony is hungry: its stores would last only {days.with_noun("day", "days")}.
-      {on_hunger(can_feed)}
-      """
+    :short_of_food(shortage) => shortage_text(shortage)
     :brood_exposed(frame) => """
       The workers can't cover the brood on frame {frame + 1}, and a cool day will kill it.
       Keep the frames of brood together, over the ~~~ that marks the nest.
@@ -74,6 +60,29 @@ pub fn text(advice: Advice) -> Text {
       {instruction(cure)}
       """
     :seasonal(month) => almanac(month).join("\n")
+  }
+}
+
+fn shortage_text(shortage: Shortage) -> Text {
+  match shortage {
+    :out_of_reach(frame) => """
+      In the cold, the bees can't leave their cluster to reach frame {frame + 1}.
+      Move that frame next to the nest with [ or ], or they'll starve.
+      """
+    :low_in_reach(can_feed) => """
+      The food in reach is low, and in the cold the bees can't leave their cluster.
+      {on_reach(can_feed)}
+      """
+    // There isn't a whole day to count down, so this says what comes next. The words end in "Feed
+    // with f", so they're only for a feeder that has room.
+    :hungry(0, true) => """
+      The honey is all but gone. Unless nectar comes in each day, larvae and workers
+      will starve, and the queen won't lay until there's some to spare. Feed with f.
+      """
+    :hungry(days, can_feed) => """
+      The colony is hungry: its stores would last only {days.with_noun("day", "days")}.
+      {on_hunger(can_feed)}
+      """
   }
 }
 

@@ -2,7 +2,7 @@ test "all advice fits on two lines" {
   others: List<Advice> = [
     :starved,
     :dwindled,
-    :food_out_of_reach(9),
+    :short_of_food(:out_of_reach(9)),
     :brood_exposed(9),
     :swarmed(18),
     :too_few_workers,
@@ -17,9 +17,9 @@ test "all advice fits on two lines" {
     :no_room_for_nectar(cure),
   ])
   on_food = [false, true].flat_map(can_feed => [
-    Advice.hungry(0, can_feed),
-    :hungry(7, can_feed),
-    :low_in_reach(can_feed),
+    Advice.short_of_food(:hungry(0, can_feed)),
+    :short_of_food(:hungry(7, can_feed)),
+    :short_of_food(:low_in_reach(can_feed)),
     :short_for_winter(175, can_feed),
   ])
   for advice in others + on_room + on_food + Month.all.map(month => Advice.seasonal(month)) {
