@@ -6,10 +6,10 @@ import ./comb { Spot }
 import ./hive { Hive, Refusal, TakenFrame, with_frames }
 import ./journal { Journal }
 
-pub table Speed | day_length: Duration | title: Str {
-  slow          | 1s                   | "▶ slow"
-  medium        | 400ms                | "▶▶ medium"
-  fast          | 125ms                | "▶▶▶ fast"
+pub table Speed | day_length: Duration {
+  slow          | 1s
+  medium        | 400ms
+  fast          | 125ms
 }
 
 pub type Action =
@@ -30,6 +30,19 @@ pub type Action =
 
 pub type Step = Int where it == -1 or it == 1
 
+// What came of the player's last action. notice_view.stet has the words.
+pub type Notice =
+  | added_frame
+  | harvested(cells: List<Cell>, honey_left: Size)
+  | put_back(ripe_honey: Size)
+  | scraped(Kind)
+  | cut_last_queen_cell(buys_time: Bool, needs_room: Bool)
+  | poured(cells: Size)
+  | at_end_of_row
+  | no_frame_kept
+  | year_has_ended
+  | refused(Refusal)
+
 pub type Page = guide | hive | journal(years_back: Size)
 
 pub type App {
@@ -41,7 +54,7 @@ pub type App {
   pub readonly is_paused: Bool = false,
   pub readonly cursor: Spot = Spot { frame: 2, row: 4, column: 3 },
   pub readonly actions_taken: Size = 0,
-  pub readonly notice: Text? = none,  // What came of the player's last action.
+  pub readonly notice: Notice? = none,
 }
   // Each danger slows the clock as it begins, whatever caused it and whatever else is wrong.
   claim every pub method {
@@ -144,7 +157,7 @@ pub fn App.act(edit self, action: Action) {
   @actions_taken += 1
   @clear_notice()
   known = advice.dangers(@hive)
-  @try_to(action) catch refusal { @notice = refusal.message }
+  @try_to(action) catch refusal { @notice = :refused(refusal) }
   @slow_for_new_danger(known)
 }
 
@@ -199,7 +212,7 @@ fn App.move_across(edit self, step: Step) {
 fn App.add_frame(edit self) {
   @hive.add_frame(@cursor.frame + 1)
   @cursor.frame += 1
-  @notice = "You hung a frame of bare foundation. Move it with [ and ]."
+  @notice = :added_frame
 }
 
 // The cursor stays on the frame that it moves.
@@ -209,7 +222,7 @@ fn App.shift_frame(edit self, step: Step) {
     @hive.swap_frames(min(@cursor.frame, target))
     @cursor.frame = target
   } else {
-    @notice = "That frame is already at the end of the row."
+    @notice = :at_end_of_row
   }
 }
 
@@ -217,36 +230,26 @@ fn App.harvest(edit self) {
   taken = @hive.harvest(@cursor.frame)
   @journal.record_harvest(taken.ripe_honey())
   @cursor.frame = min(@cursor.frame, @hive.comb.frame_count() - 1)
-  @notice = harvest_notice(taken.cells, taken.ripe_honey(), @hive.comb.honey_and_nectar_count())
+  @notice = :harvested(taken.cells, @hive.comb.honey_and_nectar_count())
   @kept_frame = taken
 }
 
-// It's terser when other stores went with the frame, so that it still fits on a line.
-fn harvest_notice(frame: [Cell], harvested: Size, left: Size) -> Text {
-  honey = harvested.with_noun("cell", "cells")
-  lost = [Kind.nectar, Kind.pollen, Kind.syrup].filter_map(kind => {
-    cells = frame.count(cell => cell.kind() == kind)
-    if cells > 0 { "{cells} {kind.name}" } else { none }
-  })
-
-  if lost.is_empty() {
-    "You took a frame with {honey} of honey. The bees have {left} left."
-  } else {
-    "You took {honey} of honey, leaving {left}. Lost: {lost.join(", ")}."
-  }
-}
-
 fn App.put_back(edit self) {
-  taken = @kept_frame else fail Refusal.no_frame_kept
+  taken = @kept_frame else {
+    @notice = :no_frame_kept
+    return
+  }
 
   // The journal would have to stop counting the harvest, and an ended year's page never changes.
-  if calendar.year(taken.day) != calendar.year(@hive.day) { fail Refusal.year_has_ended }
+  if calendar.year(taken.day) != calendar.year(@hive.day) {
+    @notice = :year_has_ended
+    return
+  }
 
   @hive.put_back(taken)
   @journal.cancel_harvest(taken.day, taken.ripe_honey())
   @cursor.frame = taken.position
-  @notice =
-    "You put a frame back, with {taken.ripe_honey().with_noun("cell", "cells")} of ripe honey."
+  @notice = :put_back(taken.ripe_honey())
   @kept_frame = none
 }
 
@@ -254,26 +257,17 @@ fn App.scrape(edit self) {
   buys_time = @hive.can_delay_swarm()
   kind = @hive.scrape(@cursor.place())
   if kind is :honey { @journal.record_harvest(1) }
-  @notice = match kind {
-    :queen_cell if @hive.comb.count(:queen_cell) > 0 =>
-      "You cut out a queen cell, but there's another."
-    :queen_cell => last_cut_notice(buys_time, @hive.needs_room())
-    :honey => "You took a spoonful of honey."
-    else => "You scraped out the {kind.name}."
+  @notice = if kind is :queen_cell and @hive.comb.count(:queen_cell) == 0 {
+    :cut_last_queen_cell(buys_time, @hive.needs_room())
+  } else {
+    :scraped(kind)
   }
-}
-
-table last_cut_notice(buys_time: Bool, needs_room: Bool) -> Str {
-  true  | true  => "That was the last queen cell. It buys a few days, but they still need room."
-  true  | false => "That was the last queen cell. It buys a few days."
-  false | true  => "That was the last queen cell, but they still need room."
-  false | false => "That was the last queen cell."
 }
 
 fn App.feed(edit self) {
   cells = @hive.feed()
   @journal.record_feeding(cells)
-  @notice = "You poured {cells.with_noun("cell", "cells")} of syrup into the feeder."
+  @notice = :poured(cells)
 }
 
 pub fn App.pass_day(edit self) {

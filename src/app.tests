@@ -1,18 +1,5 @@
 import ./helpers { Player, play_at_random }
-
-test "a harvest's notice names only the stores that were on the frame" {
-  expect harvest_notice([:honey, :empty, :bare], 1, 9)
-    == "You took a frame with 1 cell of honey. The bees have 9 left."
-  expect harvest_notice([:syrup, :syrup], 0, 9)
-    == "You took 0 cells of honey, leaving 9. Lost: 2 syrup."
-  expect harvest_notice([:pollen, :nectar(0), :nectar(3)], 0, 9)
-    == "You took 0 cells of honey, leaving 9. Lost: 2 nectar, 1 pollen."
-}
-
-test "the longest notice of a harvest fits on its line" {
-  frame = [Cell.honey, :nectar(0), :pollen, :syrup].flat_map(held => List.filled(14, held))
-  expect harvest_notice(frame, 14, 9 * 56).char_count() <= 79
-}
+import ./notice_view
 
 fn syrup_loads(hive: Hive) -> Int {
   1000 * (hive.pantry.feeder + hive.comb.count(:syrup)) + hive.pantry.syrup
@@ -31,7 +18,7 @@ test "whatever I do, all syrup is accounted for, and nobody starves beside the f
   var poured = [0; 3], taken = 0, eaten = 0, harvested = 0
   end = play_at_random(seed, player, (turn, before, after) => {
     hive = after.hive
-    notice = after.notice else ""
+    notice = after.notice.map(told => notice_view.text(told)) else ""
     if turn is :pass_day {
       eaten += hive.today.syrup_eaten
       expect 1000 * (poured.sum() - taken) == syrup_loads(hive) + eaten

@@ -106,7 +106,7 @@ test "the hive takes ten frames, and the nest stays on its own" {
   middle = copy hive.comb.frame(hive.nest.frame)
   for frame in [0, 6, 3, 5, 0] { hive.add_frame(frame) }
   expect hive.comb.frame(hive.nest.frame) == middle
-  expect hive.add_frame(0) fails :hive_full
+  expect hive.add_frame(0) fails :no_room_to_add
 }
 
 test "a harvest takes the honey on one frame, but never brood or the last frame" {
@@ -614,7 +614,7 @@ test "a frame can go back as the tenth, but not as the eleventh" {
 
   var full = copy hive
   full.add_frame(0)
-  expect full.put_back(taken) fails :no_room_left
+  expect full.put_back(taken) fails :no_room_to_put_back
 
   hive.put_back(taken)
   expect hive.comb.frame_count() == 10 and hive.harvested == 0

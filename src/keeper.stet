@@ -1,19 +1,17 @@
 // What the beekeeper can do to the hive. None of it takes any of the bees' time.
 part of hive
 
-pub table Refusal | message: Str {
-  hive_full       | "The hive is full. Harvest a frame to make space for another."
-  last_frame      | "The bees need at least one frame."
-  has_brood       | "That frame has brood on it. Wait until it has all emerged."
-  is_brood        | "That's a future worker. Leave it be."
-  holds_nothing   | "There's nothing in that cell to scrape out."
-  needs_queen     | "The old queen has gone, so the colony needs its queen cells."
-  colony_dead     | "The colony has died, so there are no bees to feed."
-  feeder_full     | "The feeder is full. Wait until the bees have taken some of the syrup."
-  no_frame_kept   | "There's no frame to put back. Only the one that you last harvested is kept."
-  year_has_ended  | "That frame's harvest belongs to a year that has ended, so it can't go back."
-  no_room_left    | "The hive is full, so there's no room to put that frame back."
-}
+// Why the hive can't do what the beekeeper asked.
+pub type Refusal =
+  | no_room_to_add
+  | last_frame
+  | has_brood
+  | no_room_to_put_back
+  | is_brood
+  | holds_nothing
+  | needs_queen
+  | colony_dead
+  | feeder_full
 
 const cells_per_pour = 5
 
@@ -46,7 +44,7 @@ pub fn Hive.add_frame(edit self, frame: Size) {
     @nest.frame == old @nest.frame + Int(frame <= old @nest.frame)
   }
 
-  if @comb.frame_count() == max_frames { fail Refusal.hive_full }
+  if @comb.frame_count() == max_frames { fail Refusal.no_room_to_add }
   @hang_frame(frame, List.filled(frame_size, Cell.bare))
 }
 
@@ -132,7 +130,7 @@ pub fn Hive.put_back(edit self, taken: TakenFrame) {
       }
   }
 
-  if @comb.frame_count() == max_frames { fail Refusal.no_room_left }
+  if @comb.frame_count() == max_frames { fail Refusal.no_room_to_put_back }
   @hang_frame(taken.position, taken.cells)
   @harvested -= taken.ripe_honey()
   if taken.was_nest_middle and taken.day == @day { @nest.frame = taken.position }

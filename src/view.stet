@@ -3,11 +3,12 @@ import extra/term_ui as ui
 import extra/tui { Frame, Key }
 import ./advice
 import ./advice_view
-import ./app { Action, App }
+import ./app { Action, App, Speed }
 import ./colony_view
 import ./comb_view
 import ./guide_view
 import ./journal_view
+import ./notice_view
 import ./palette { heading, ink, muted, patch, plain, screen_columns, screen_rows }
 import ./season_view
 
@@ -121,13 +122,15 @@ fn draw(app: App) -> Frame {
 fn draw_top(edit screen: Frame, app: App) {
   season_view.draw_date(edit screen, app.hive.day)
   season_view.draw_weather(edit screen, app.hive)
-  screen.put(
-    69,
-    0,
-    (if app.is_running() { app.speed.title } else { "paused" }).pad_start(10),
-    plain,
-  )
+  clock = if app.is_running() { speed_title(app.speed) } else { "paused" }
+  screen.put(69, 0, clock.pad_start(10), plain)
   season_view.draw_year(edit screen, 1, app.hive.day)
+}
+
+table speed_title(speed: Speed) -> Str {
+  :slow   => "▶ slow"
+  :medium => "▶▶ medium"
+  :fast   => "▶▶▶ fast"
 }
 
 fn draw_hive_page(edit screen: Frame, app: App) {
@@ -136,7 +139,7 @@ fn draw_hive_page(edit screen: Frame, app: App) {
   colony_view.draw_counts(edit screen, 32, 9, app.hive)
   comb_view.draw_legend(edit screen, 18)
   if app.notice is some(notice) {
-    screen.put(1, 19, notice, ink(51))
+    screen.put(1, 19, notice_view.text(notice), ink(51))
   } else {
     screen.put(1, 19, comb_view.describe(app.hive, app.cursor.place()), plain)
   }
