@@ -108,7 +108,8 @@ pub fn Hive.harvest(edit self, frame: Size) -> TakenFrame {
 
 // Hangs a harvested frame where it was, and takes its ripe honey off the harvest.
 pub fn Hive.put_back(edit self, taken: TakenFrame) {
-  require taken.position <= @comb.frame_count(), taken.ripe_honey() <= @harvested
+  require taken.position <= @comb.frame_count()
+  proved require taken.ripe_honey() <= @harvested
 
   claim fails == (old @comb.frame_count() == 10)
   claim if fails {
