@@ -50,10 +50,6 @@ pub data Report {
   syrup_eaten: Size = 0,  // In loads.
 }
 
-spec fn Report.honey_gain(self) -> Int { @gathered - @honey_eaten - @made_into_wax - @turned_away }
-
-spec fn Report.food_eaten(self) -> Int { @honey_eaten + @syrup_eaten }
-
 // The hive as it is on the evening of `day`.
 pub type Hive {
   pub readonly seed: u32,
@@ -127,10 +123,6 @@ fn Hive.places_in_reach(self) -> List<Place> {
 
   is_cold = @outdoors().is_cold()
   @nest.outward(@comb).filter(place => not is_cold or @nest.is_in_reach(place))
-}
-
-spec fn Hive.warm_empty_cells(self) -> Int {
-  range_list(0, @comb.cells.size).count(at => @comb.cells[at] is :empty and @nest.warms(at))
 }
 
 pub fn Hive.laying_room(self) -> Size {

@@ -204,12 +204,3 @@ pub fn Hive.feed(edit self) -> Size {
   @poured += cells
   cells
 }
-
-// The comb's cells, with `replacement` in place of `count` frames from `first` on.
-pub spec fn with_frames(comb: Comb, first: Int, count: Int, replacement: [Cell]) -> [Cell] {
-  comb.cells[..first * frame_size] + replacement + comb.cells[(first + count) * frame_size..]
-}
-
-spec fn has_young(cells: [Cell]) -> Bool {
-  any cell in cells { cell is :brood(_) | :queen_cell }
-}

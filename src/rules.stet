@@ -1,5 +1,5 @@
-// The terms that the claims on a day and its chores are written in, and two lemmas. None of this is
-// built into the program. Its numbers are written out, so that a slip in a constant is caught.
+// All of the terms that the hive's claims are written in, and two lemmas. None of this is built
+// into the program. Its numbers are written out, so that a slip in a constant is caught.
 part of hive
 
 // The cells as they'll be tomorrow, before the bees have done any work.
@@ -20,6 +20,10 @@ pub spec fn cells_lost(dawn: [Cell], evening: [Cell], test: fn(Cell) -> Bool) ->
 
 pub spec fn brood_lost(yesterday: Comb, today: Comb) -> Int {
   cells_lost(at_dawn(yesterday), today.cells, cell => cell is :brood(_))
+}
+
+spec fn Hive.warm_empty_cells(self) -> Int {
+  range_list(0, @comb.cells.size).count(at => @comb.cells[at] is :empty and @nest.warms(at))
 }
 
 spec fn Hive.can_reach(self, place: Int, outdoors: Outdoors) -> Bool {
@@ -102,6 +106,8 @@ spec fn adults_meal(workers: Int, foragers: Int, frames: Int, outdoors: Outdoors
   4 * workers + flying + 2 * frames * max(12 - outdoors.celsius, 0)
 }
 
+spec fn Report.food_eaten(self) -> Int { @honey_eaten + @syrup_eaten }
+
 // The bees never eat more than their meals, and eat less only on a day when some die or swarm.
 spec fn Hive.is_eaten_in_meals(self, adults: Int, larvae: Int) -> Bool {
   meals = adults + 45 * larvae + 40 * @today.swarmed
@@ -109,6 +115,8 @@ spec fn Hive.is_eaten_in_meals(self, adults: Int, larvae: Int) -> Bool {
   @today.food_eaten() == meals
     or (@today.food_eaten() < meals and (losses > 0 or @workers.count() == 0))
 }
+
+spec fn Report.honey_gain(self) -> Int { @gathered - @honey_eaten - @made_into_wax - @turned_away }
 
 // The honey that the colony woke up with, going by what it has now and by today's report.
 spec fn Hive.honey_at_dawn(self) -> Int { honey_loads(@pantry, @comb) - @today.honey_gain() }
@@ -144,6 +152,26 @@ spec fn is_chore(before: Hive, after: Hive) -> Bool {
     and every at, cell in after.comb.cells {
       if cell is :brood(_) { before.comb.cells[at] == cell }
     }
+}
+
+// The first day on which a swarm could leave, going by what the player is told. With no warning,
+// all 12 days of one are still to come.
+spec fn Hive.soonest_swarm(self) -> Int { @day + (@swarm_warning()?.days_left else 13) }
+
+// The cause of a swarm, as NOTES.md gives it. April to July are the first 122 days of the year.
+spec fn Hive.is_congested(self) -> Bool {
+  @day % 365 < 122
+    and 3 * @workers.count() > 2 * @comb.cells.count(cell => cell is not :bare)
+    and @warm_empty_cells() < calendar.month_of(@day).eggs
+}
+
+// The comb's cells, with `replacement` in place of `count` frames from `first` on.
+pub spec fn with_frames(comb: Comb, first: Int, count: Int, replacement: [Cell]) -> [Cell] {
+  comb.cells[..first * 56] + replacement + comb.cells[(first + count) * 56..]
+}
+
+spec fn has_young(cells: [Cell]) -> Bool {
+  any cell in cells { cell is :brood(_) | :queen_cell }
 }
 
 // While no cell that passes `test` is added, the cells that are lost are the fall in their count.

@@ -41,10 +41,6 @@ pub fn Hive.can_delay_swarm(self) -> Bool {
 
 fn is_swarming_season(day: Day) -> Bool { calendar.month_of(day) is :april | :may | :june | :july }
 
-// The first day on which a swarm could leave, going by what the player is told. With no warning,
-// all 12 days of one are still to come.
-spec fn Hive.soonest_swarm(self) -> Int { @day + (@swarm_warning()?.days_left else 13) }
-
 fn Hive.has_queen_cells(self) -> Bool { @comb.cells.has(:queen_cell) }
 
 // The number of workers that fit on the comb in comfort. Bare foundation doesn't count.
@@ -59,13 +55,6 @@ pub fn Hive.is_crowded(self) -> Bool {
 pub fn Hive.is_short_of_laying_room(self) -> Bool { @laying_room() < calendar.month_of(@day).eggs }
 
 pub fn Hive.needs_room(self) -> Bool { @is_crowded() and @is_short_of_laying_room() }
-
-// The cause of a swarm, as NOTES.md gives it. April to July are the first 122 days of the year.
-spec fn Hive.is_congested(self) -> Bool {
-  @day % 365 < 122
-    and 3 * @workers.count() > 2 * @comb.cells.count(cell => cell is not :bare)
-    and @warm_empty_cells() < calendar.month_of(@day).eggs
-}
 
 pub fn Hive.has_cause_to_swarm(self) -> Bool {
   claim result == @is_congested()
