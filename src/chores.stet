@@ -145,9 +145,8 @@ fn Hive.build(edit self) {
 // This is work indoors, so rain doesn't stop it.
 fn Hive.store_syrup(edit self) {
   claim @pantry == Pantry { ..old @pantry, feeder: @pantry.feeder }
-  claim @wax_at_dawn() == old @wax_at_dawn() and @syrup_at_dawn() == old @syrup_at_dawn()
+  claim keeps_accounts(old self, self)
   claim tally(@comb.cells, :larva) == tally(old @comb.cells, :larva)
-  claim @honey_at_dawn() == old @honey_at_dawn() and @comb.cells.size == old @comb.cells.size
   claim 0 <= old @pantry.feeder - @pantry.feeder <= 3
   claim if old @is_out_of_food(@outdoors()) { @is_out_of_food(@outdoors()) }
   claim if old @is_out_of_pollen(@outdoors()) { @is_out_of_pollen(@outdoors()) }
@@ -164,9 +163,8 @@ fn Hive.store_syrup(edit self) {
 }
 
 fn Hive.lay_eggs(edit self) {
-  claim @wax_at_dawn() == old @wax_at_dawn() and @syrup_at_dawn() == old @syrup_at_dawn()
+  claim keeps_accounts(old self, self)
   claim tally(@comb.cells, :larva) == tally(old @comb.cells, :larva)
-  claim @honey_at_dawn() == old @honey_at_dawn() and @comb.cells.size == old @comb.cells.size
 
   // The queen changes only warm, empty cells.
   claim every at, cell in @comb.cells {

@@ -4,12 +4,12 @@ part chores, keeper, rules, swarming
 import ./calendar { Day }
 import ./cell { BroodAge, Cell, Kind, brood_days }
 import ./comb {
-  Comb, Place, Spot, brood_cells, frame_size, max_frames, new_eggs, only_empties, honey_cells,
+  Comb, Place, Spot, brood_cells, frame_size, honey_cells, max_frames, new_eggs, only_empties,
   tally,
 }
 import ./meadow { Outdoors }
 import ./nest { Nest }
-import ./pantry { Pantry, feeder_cells, loads_per_cell, pollen_loads, honey_loads, syrup_loads }
+import ./pantry { Pantry, feeder_cells, honey_loads, loads_per_cell, pollen_loads, syrup_loads }
 import ./workers { Workers }
 
 // These are in loads a day.
@@ -223,10 +223,7 @@ pub fn Hive.pass_day(edit self) {
 
   // Each entry in that account has its cause.
   claim is_days_forage(@today.gathered, old @foragers_tomorrow(), @outdoors())
-  claim @is_eaten_in_meals(
-    adults_meal(@workers_at_dawn(), old @foragers_tomorrow(), @comb.frame_count(), @outdoors()),
-    tally(at_dawn(old @comb), :larva),
-  )
+  claim @has_eaten_its_meals(old self, @outdoors())
   claim @today.made_into_wax == 200 * (tally(old @comb.cells, :bare) - tally(@comb.cells, :bare))
   claim @today.turned_away <= old @pantry.honey + @today.gathered
 
@@ -247,31 +244,53 @@ pub fn Hive.pass_day(edit self) {
     }
   }
 
-  @day += 1
-  @today = Report { emerged: @comb.pass_night() }
+  @pass_night()
+
+  // This ties the cells that the chores start from to `at_dawn`, which the claims above speak of.
   spec dawn = @comb.cells
   prove dawn == at_dawn(old @comb)
+
+  @work_until_noon()
+
+  // The meals are settled at noon, since the afternoon refills opened cells and may feed a swarm.
+  spec noon = @comb.cells
+  prove @has_eaten_its_meals(old self, @outdoors())
+  prove honey_cells(dawn) - honey_cells(noon)
+    <= cells_needed(@today.honey_eaten, old @pantry.honey + @today.gathered)
+
+  // Yesterday's eggs are a day old, so every new egg this evening is one that was laid today.
+  prove new_eggs(noon) == 0
+
+  @work_until_evening()
+
+  // A cell can be emptied and filled again in one day, so what it lost is counted at noon.
+  proof lost_by_noon(dawn, noon, @comb.cells)
+}
+
+// The three parts of a day are inline so that its proof sees their chores' claims.
+
+// Everything grows a day older, and the nest settles around the brood that's left.
+inline fn Hive.pass_night(edit self) {
+  @day += 1
+  @today = Report { emerged: @comb.pass_night() }
   @workers.pass_night(calendar.month_of(@day).wear, @today.emerged)
   @nest = @nest.settled(@comb, @workers.count(), calendar.usual_celsius(@day))
+}
+
+// The morning puts no brood, food or pollen into any cell.
+inline fn Hive.work_until_noon(edit self) {
   @raise_queen_cells()
   @chill_brood()
   @forage()
   @feed_adults()
   @feed_larvae()
   @build()
-  spec noon = @comb.cells
-  prove @is_eaten_in_meals(
-    adults_meal(@workers_at_dawn(), old @foragers_tomorrow(), @comb.frame_count(), @outdoors()),
-    tally(dawn, :larva),
-  )
-  prove honey_cells(dawn) - honey_cells(noon)
-    <= cells_needed(@today.honey_eaten, old @pantry.honey + @today.gathered)
+}
 
-  // The queen goes last, so she gets only the cells that the foragers have left her.
+// The queen lays after the storing, so she gets only the cells that the foragers have left her.
+inline fn Hive.work_until_evening(edit self) {
   @today.turned_away = @pantry.store(edit @comb, @nest)
   @store_syrup()
-  prove new_eggs(@comb.cells) == 0
   @lay_eggs()
   @consider_swarming()
-  proof lost_by_noon(dawn, noon, @comb.cells)
 }

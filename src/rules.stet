@@ -1,5 +1,6 @@
-// All of the terms that the hive's claims are written in, and two lemmas. None of this is built
-// into the program. Its numbers are written out, so that a slip in a constant is caught.
+// The terms for claims about the whole hive, and two lemmas. Those about just its comb, nest,
+// pantry or workers are in their modules. None of this is built into the program. Its numbers are
+// written out, so that a slip in a constant is caught.
 part of hive
 
 // The cells as they'll be tomorrow, before the bees have done any work.
@@ -109,8 +110,10 @@ spec fn adults_meal(workers: Int, foragers: Int, frames: Int, outdoors: Outdoors
 spec fn Report.food_eaten(self) -> Int { @honey_eaten + @syrup_eaten }
 
 // The bees never eat more than their meals, and eat less only on a day when some die or swarm.
-spec fn Hive.is_eaten_in_meals(self, adults: Int, larvae: Int) -> Bool {
-  meals = adults + 45 * larvae + 40 * @today.swarmed
+spec fn Hive.has_eaten_its_meals(self, yesterday: Hive, outdoors: Outdoors) -> Bool {
+  foragers = yesterday.foragers_tomorrow()
+  adults = adults_meal(@workers_at_dawn(), foragers, @comb.frame_count(), outdoors)
+  meals = adults + 45 * tally(at_dawn(yesterday.comb), :larva) + 40 * @today.swarmed
   losses = @today.starved + @today.unfed + @today.chilled + @today.swarmed
   @today.food_eaten() == meals
     or (@today.food_eaten() < meals and (losses > 0 or @workers.count() == 0))
@@ -135,20 +138,26 @@ spec fn Hive.pollen_at_dawn(self) -> Int {
 
 spec fn Hive.brood_at_dawn(self) -> Int { brood_cells(@comb.cells) + @today.chilled + @today.unfed }
 
-// A chore adds no brood and no workers, and reports any that it loses. It reports any food or
-// pollen that it gains or uses.
-spec fn is_chore(before: Hive, after: Hive) -> Bool {
-  larvae_lost = tally(before.comb.cells, :larva) - tally(after.comb.cells, :larva)
+// All of the honey, syrup and wax that was gained or used is in today's report, and no frame came
+// or went. Storing syrup and laying eggs claim just this much of `is_chore`.
+spec fn keeps_accounts(before: Hive, after: Hive) -> Bool {
   after.honey_at_dawn() == before.honey_at_dawn()
     and after.syrup_at_dawn() == before.syrup_at_dawn()
+    and after.wax_at_dawn() == before.wax_at_dawn()
+    and after.comb.cells.size == before.comb.cells.size
+}
+
+// A chore like this adds no brood, syrup or workers, and reports any bees that it loses. It reports
+// any food or pollen that it gains or uses.
+spec fn is_chore(before: Hive, after: Hive) -> Bool {
+  larvae_lost = tally(before.comb.cells, :larva) - tally(after.comb.cells, :larva)
+  keeps_accounts(before, after)
     and tally(after.comb.cells, :syrup) <= tally(before.comb.cells, :syrup)
     and after.pantry.feeder <= before.pantry.feeder
     and after.pollen_at_dawn() == before.pollen_at_dawn()
-    and after.wax_at_dawn() == before.wax_at_dawn()
     and after.workers_at_dawn() == before.workers_at_dawn()
     and after.brood_at_dawn() == before.brood_at_dawn()
     and 0 <= larvae_lost <= brood_cells(before.comb.cells) - brood_cells(after.comb.cells)
-    and after.comb.cells.size == before.comb.cells.size
     and every at, cell in after.comb.cells {
       if cell is :brood(_) { before.comb.cells[at] == cell }
     }
