@@ -35,23 +35,23 @@
 ### Food and pollen
 - Bees don't fly in rain or below 11°C, and wet spells have no limit. Below 11°C they reach only the feeder and the cells within two frames of the nest's middle. Each frame adds to the cost of heating.
 - Each day the bees store pollen, then nectar, then syrup, and then the queen lays. They store nothing in the heart of the nest. Pollen and nectar that find no other empty cell are lost.
-- Nectar ripens into honey in 4 days. The Honey figure and the journal's Honey chart count both, and leave syrup out. A harvest or a scrape counts only ripe honey.
-- The feeder starts empty, and carries over into a new year. f tops it up if there's room for fewer than 5 cells, and says how much it poured. It passes no day, changes no cell, and is refused if the colony is dead or the feeder is full.
+- Nectar ripens into honey in 4 days. The Honey figure and the journal's Honey chart count both, and leave syrup out.
+- The feeder starts empty, and carries over into a new year. f tops it up if there's room for fewer than 5 cells, and says how much it poured. It passes no day, and is refused if the colony is dead or the feeder is full.
 - A living colony stores syrup even in rain. Syrup takes empty cells in the same order as nectar, and what finds no room stays in the feeder.
 - A cell of syrup, in the comb or the feeder, counts as a cell of honey does: for every meal, a swarm's included, for the queen's laying, for the month's need and for the advice. The hive's page always shows how much is in each place.
 - The bees eat loose honey and nectar, then loose syrup, and then open syrup in reach, nearest first, then nectar, then honey, and last a cell from the feeder. What's left of a cell of syrup stays loose, and is never stored.
 
 ### Swarms
 - The colony is crowded with more than 2 workers to 3 built cells. It's short of laying room with fewer warm, empty cells than a day's eggs for that month. They're counted after the queen lays, which is the number that the player sees.
-- From April to July, each day with both brings a swarm a day closer. Any other day puts it a day further off. If that makes it due after 31 July, the warning says that it's too late.
+- Each day of the season with both brings a swarm a day closer. Any other day puts it a day further off. If that makes it due after 31 July, the warning says that it's too late.
 - Queen cells appear 5 steps into the warning, and a swarm waits for them. Cutting out all of them sets it back to step 2.
 - A queen cell's description speaks of delaying a swarm, and the notice for the last one says that it buys time, only if cutting them out puts off a living colony's swarm that the warning didn't already call too late. The notice says that they still need room only if, after the cut, they're both crowded and short of laying room.
-- A swarm takes half of the workers and some food. No eggs are laid for 18 days, and the queen cells that it leaves can't be cut out.
+- A swarm takes some food with it, and the queen cells that it leaves can't be cut out.
 
 ### Harvesting and putting back
-- h refuses a frame with brood or a queen cell, and the last frame. A frame's nectar, pollen and syrup go with it, and the notice says how many cells of each.
+- A harvested frame's nectar, pollen and syrup go with it, and the notice says how many cells of each.
 - Each harvest replaces the kept frame, even one with no honey, and a replay forgets it. A refused harvest or a scrape doesn't affect it.
-- u works on the hive's page, even in a dead hive, and passes no day. It says why and changes nothing if no frame is kept, if the frame was harvested in a year that has ended, or if the hive has 10 frames. The first of those that applies is the reason given.
+- u works on the hive's page, even in a dead hive, and passes no day. If it's refused, it changes nothing, and gives the first reason that applies: no frame is kept, the year has ended, or the hive is full.
 - A frame that's put back gets the number that it had, the frames from there on move one to the right, and the cursor goes to it. Its nectar is no riper, and the notice gives its cells of ripe honey. The nest stays with the frame that it's on, unless its middle frame was the one taken and no day has passed. Then it returns to that frame.
 - That honey comes off the journal's count for the day when it was taken. An H stays only if other honey was taken in its column, and the charts of the days between stay as they were.
 
@@ -63,13 +63,12 @@
 - If any larva died today for lack of food, the advice about dead larvae gives that cause alone, even once there's food again. Otherwise it blames nurses or pollen.
 - The advice asks for a new frame only on a day with nectar to gather, and with less than half a frame of foundation waiting.
 - It offers the first frame from the left that can be spared, counting the food that would be left. h still takes a frame that can't be spared.
-- Pollen gets no warning of its own before it runs out or is out of reach.
+- Pollen gets no warning before it runs out.
 
 ### The clock and the journal
-- The clock drops to slow when queen cells appear, or a warning of hunger or of food out of reach begins, even by the player's doing. It isn't slowed again when one warning about food turns into the other. It stops on the guide and the journal, and in a window that's too small.
+- A new danger slows the clock even if the player caused it, but one warning about food that turns into the other doesn't. The clock stops on the guide and the journal, and in a window that's too small.
 - The year runs from 1 April to 31 March, and ends when that day does. However the player leaves the journal on 31 March, no day passes until they press Space or n on the hive's page.
 - The journal also opens when the colony dies. It always opens on the current year, and each page says which year it shows. The arrows are offered only when there's more than one year, and do nothing at either end.
 - An earlier year's page includes any honey that was taken or syrup that was poured on its 31 March. It says that the colony lived through that year, even if it has died since, and has a full strip of months and no weather.
 - Each page gives the cells of syrup poured that year. Any other mark takes the column from an F.
 - r is offered, and works, only on the page of a year that has reached 31 March or in which the colony died. It starts from 1 April of year 1, with a fresh journal and an empty feeder. On 31 March the replay starts paused unless the player has unpaused, and on any other day with the clock running.
-- r and q don't ask first.
